@@ -18,3 +18,22 @@ checksums are CRC-32, as in zlib.
 
 A group or a name is a byte that gives its size, and then 1 to 255 characters of printable ASCII,
 with no spaces. The group says what the atom is part of, such as `heavy`, `antigen` or `SOL`.
+
+## A frame
+
+A frame is a summary of 43 bytes, and then the positions. Lengths are in picometers (0.001 nm).
+
+| Bytes | Field |
+|-|-|
+| 8 | the simulation's step, below 2^63, and higher than that of the frame before |
+| 9 each | for x, y and z: the box's length (4 bytes, from 1 to 2^31 - 1), an origin (4 bytes, signed) and a width (1 byte, from 0 to 32) |
+| 4 | the checksum of the positions |
+| 4 | the checksum of the summary's other bytes |
+| varies | the positions: every atom's x, then every y, then every z |
+
+A coordinate is stored as its distance above its axis's origin, in that axis's width of bits, lowest
+bit first. Each axis is padded with zeros to a whole byte. A coordinate has to fit in a signed 32-bit
+number, and may lie outside the box, which reaches from 0 to its length.
+
+The summary has a checksum of its own so that a frame that was cut short, as when a job is killed,
+can be told from one whose size was damaged.
