@@ -37,3 +37,18 @@ number, and may lie outside the box, which reaches from 0 to its length.
 
 The summary has a checksum of its own so that a frame that was cut short, as when a job is killed,
 can be told from one whose size was damaged.
+
+## The text form
+
+`trajclean pack` makes a recording from text. Blank lines, and lines that begin with `#`, are skipped.
+
+    restart 0
+    atom heavy N
+    atom heavy CA
+    bond 0 1
+    frame 0 box 5000 5000 5000
+    4950 1200 800
+    95 1200 800
+
+The restart number comes first, and then the atoms and bonds, with each bond below its two atoms.
+Each frame gives its step and its box, and then a line of x, y and z for each atom.

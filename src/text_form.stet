@@ -1,0 +1,103 @@
+// A recording as lines of text, for people and for other programs. FORMAT.md describes it.
+import arrays
+import ./frame { Axis, BoxLength, Frame, Step }
+import ./header { Header }
+import ./packing
+import ./topology { Atom, Bond, Name, Topology }
+
+pub table Problem | message: Str {
+  no_restart      | "expected `restart NUMBER` first, with a number from 0 to 2^32 - 1"
+  unknown_line    | "expected `atom GROUP NAME`, `bond ATOM ATOM` or `frame STEP box X Y Z`"
+  bad_name        | "a group or a name is 1 to 255 characters of printable ASCII"
+  bad_bond        | "a bond joins two different atoms that are listed above it, counted from 0"
+  bad_frame       | "expected `frame STEP box X Y Z`, with box lengths from 1 to 2^31 - 1"
+  step_too_low    | "a frame's step has to be higher than that of the frame before"
+  bad_position    | "expected an atom's position, as three whole numbers that fit in 32 bits"
+  last_frame      | "the last frame doesn't have a position for every atom"
+}
+
+// Turns text into a recording, a line at a time, and holds no more than one frame.
+pub type Packer {
+  restart: u32? = none,
+  topology: Topology = Topology { atoms: [], bonds: [] },
+  frame: Frame? = none,
+}
+
+pub fn Packer.new() -> Packer { Packer {} }
+
+// Returns the bytes of the header or the frame that this line brings to an end, if any.
+pub fn Packer.read_line(edit self, line: [u8]) -> List<u8> {
+  words = line.words().list()
+  if words.is_empty() or words[0].starts_with("#") { return [] }
+
+  if @restart is none {
+    ["restart", number] = words else fail Problem.no_restart
+    @restart = parse_u32(number) else fail Problem.no_restart
+  } else if @needs_position() {
+    @add_position(words)
+  } else if @frame is not none or words[0] == "frame" {
+    next = parse_frame_line(words)
+    if @frame is some(last) and next.step <= last.step { fail Problem.step_too_low }
+    finished = @finish()
+    @frame = next
+    return finished
+  } else {
+    @add_to_topology(words)
+  }
+
+  []
+}
+
+// Returns the bytes of the part that was being read: the latest frame, or else the header.
+pub fn Packer.finish(self) -> List<u8> {
+  restart = @restart else fail Problem.no_restart
+  if @needs_position() { fail Problem.last_frame }
+  frame = @frame else return header.encode(Header { restart, topology: @topology })
+  packing.encode(frame)
+}
+
+fn Packer.needs_position(self) -> Bool {
+  @frame is some(frame) and frame.axes[0].coordinates.size < @topology.atoms.size
+}
+
+fn Packer.add_position(edit self, words: [[u8]]) {
+  edit frame = @frame else panic("only a frame needs a position")
+  if words.size != 3 { fail Problem.bad_position }
+  for axis, word in words {
+    number = word.to_int() else fail Problem.bad_position
+    frame.axes[axis].coordinates.push(i32.of(number) else fail Problem.bad_position)
+  }
+}
+
+fn Packer.add_to_topology(edit self, words: [[u8]]) {
+  match words {
+    ["atom", group, name] => {
+      @topology.atoms.push(Atom { group: parse_name(group), name: parse_name(name) })
+    }
+    ["bond", first_word, second_word] => {
+      first = parse_u32(first_word) else fail Problem.bad_bond
+      second = parse_u32(second_word) else fail Problem.bad_bond
+      if first == second or max(first, second) >= @topology.atoms.size { fail Problem.bad_bond }
+      @topology.bonds.push(Bond { first, second })
+    }
+    else => fail Problem.unknown_line
+  }
+}
+
+fn parse_frame_line(words: [[u8]]) -> Frame {
+  ["frame", step, "box", x, y, z] = words else fail Problem.bad_frame
+  axes = arrays.map([x, y, z], word => {
+    length = word.to_int() else fail Problem.bad_frame
+    Axis { box_length: BoxLength.of(length) else fail Problem.bad_frame, coordinates: [] }
+  })
+
+  number = step.to_int() else fail Problem.bad_frame
+  Frame { step: Step.of(number) else fail Problem.bad_frame, axes }
+}
+
+fn parse_u32(word: [u8]) -> u32? { u32.of(try word.to_u64()) }
+
+fn parse_name(word: [u8]) -> Name {
+  text = word.utf8() else fail Problem.bad_name
+  Name.of(text) else fail Problem.bad_name
+}
