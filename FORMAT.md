@@ -40,7 +40,8 @@ can be told from one whose size was damaged.
 
 ## The text form
 
-`trajclean pack` makes a recording from text. Blank lines, and lines that begin with `#`, are skipped.
+`trajclean dump` prints a recording as text, and `trajclean pack` makes one from that text. Blank
+lines, and lines that begin with `#`, are skipped.
 
     restart 0
     atom heavy N

@@ -1,10 +1,19 @@
 // These tests run the real main on a simulated machine.
-import server/scenarios { CommandResult, read_file, read_file_bytes, run_command, write_file }
+import server/scenarios {
+  CommandResult, read_file, read_file_bytes, run_command, start_command, write_file,
+}
 
 fn with_tool(scene: fn()) { scenarios.run(main, autostart: false, scene) }
 
 fn refused(message: Str) -> CommandResult {
   CommandResult { exit_code: 1, stderr: "trajclean: {message}\n" }
+}
+
+// Packs the text into a file with this name, and returns the file's bytes.
+fn write_recording(name: Str, text: Str) -> List<u8> {
+  write_file("recording.txt", text)
+  expect run_command("pack recording.txt -o {name}") == CommandResult {}
+  read_file_bytes(name) else panic("pack succeeded")
 }
 
 const sample = """
@@ -24,11 +33,15 @@ const sample = """
 
   """
 
-test "pack writes a recording" with scenarios {
+// Where the sample's frames begin, in its text and in its recording.
+const second_frame_text = sample.find_bytes("frame 50") else panic("it has two frames")
+const first_frame_at = 28 + 17 + 8 + 4
+const second_frame_at = first_frame_at + 43 + 8
+
+test "pack writes a recording, and dump prints it" with scenarios {
   with_tool(() => {
-    write_file("in.txt", sample)
-    expect run_command("pack in.txt -o run") == CommandResult {}
-    expect read_file_bytes("run") is some(bytes) and bytes.starts_with("MOLTRAJ1")
+    expect write_recording("run", sample).starts_with("MOLTRAJ1")
+    expect run_command("dump run") == CommandResult { stdout: sample }
   })
 }
 
@@ -59,5 +72,62 @@ test "a missing file or a wrong command line exits with 2" with scenarios {
       == CommandResult { exit_code: 2, stderr: "trajclean: x: no such file or folder\n" }
     expect run_command("pack x").exit_code == 2
     expect run_command("--help").stdout.contains("usage")
+  })
+}
+
+test "a last frame that's cut short anywhere is left out, with a warning" with scenarios {
+  with_tool(() => {
+    bytes = write_recording("run", sample)
+    for size in second_frame_at + 1..bytes.size {
+      write_file("run", bytes[..size])
+      expect run_command("dump run") == CommandResult {
+        stdout: sample[..second_frame_text],
+        stderr: "trajclean: run: warning: its last frame is cut short, and is left out\n",
+      }
+    }
+  })
+}
+
+test "damage to any byte is refused, and isn't mistaken for a short file" with scenarios {
+  with_tool(() => {
+    bytes = write_recording("run", sample)
+    for at in 0..bytes.size {
+      var damaged = copy bytes
+      damaged[at] ^= 0x10
+      write_file("run", damaged)
+      result = run_command("dump run")
+      expect result.exit_code == 1
+      if at >= first_frame_at {
+        frame_at = if at < second_frame_at { first_frame_at } else { second_frame_at }
+        expect result.stderr.starts_with("trajclean: run: the frame at byte {frame_at}: ")
+      }
+    }
+  })
+}
+
+test "a file whose steps don't rise is refused" with scenarios {
+  with_tool(() => {
+    bytes = write_recording("run", sample)
+    write_file("run", concat([bytes, bytes[second_frame_at..]]))
+    expect run_command("dump run") == refused(
+      "run: the frame at byte {bytes.size}: its step isn't higher than that of the frame before"
+    )
+  })
+}
+
+test "something that isn't a recording is refused" with scenarios {
+  with_tool(() => {
+    write_file("run", each("", sample))
+    expect run_command("dump run") == refused("run: it isn't a MOLTRAJ1 recording")
+    expect run_command("dump .").exit_code == 2
+  })
+}
+
+test "a reader that goes away ends the tool with 141" with scenarios {
+  with_tool(() => {
+    _ = write_recording("run", sample)
+    process = start_command("dump run")
+    process.close_output()
+    expect process.wait_for_exit(1m) == 141
   })
 }

@@ -16,6 +16,23 @@ pub table Problem | message: Str {
   last_frame      | "the last frame doesn't have a position for every atom"
 }
 
+pub fn header_text(restart: u32, topology: Topology) -> Text {
+  var text = "restart {restart}\n"
+  for atom in topology.atoms { text.add("atom {atom.group} {atom.name}\n") }
+  for bond in topology.bonds { text.add("bond {bond.first} {bond.second}\n") }
+  text
+}
+
+pub fn frame_text(frame: Frame) -> Text {
+  [x, y, z] = frame.axes
+  var text = "frame {frame.step} box {x.box_length} {y.box_length} {z.box_length}\n"
+  for atom in 0..x.coordinates.size {
+    text.add("{x.coordinates[atom]} {y.coordinates[atom]} {z.coordinates[atom]}\n")
+  }
+
+  text
+}
+
 // Turns text into a recording, a line at a time, and holds no more than one frame.
 pub type Packer {
   restart: u32? = none,

@@ -15,3 +15,4 @@ frame 0 box 100 100 100
 END
 "$PROGRAM" pack run0.txt -o run0.mtj
 test "$(head -c 8 run0.mtj)" = MOLTRAJ1
+"$PROGRAM" dump run0.mtj | diff run0.txt -
