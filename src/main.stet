@@ -2,23 +2,37 @@
 import cli
 import io
 import system
+import ./header { Header }
+import ./packing
 import ./recording { Recording }
 import ./refusal { Refusal }
+import ./report
+import ./series { Series }
 import ./text_form
 import ./topology { Topology }
 
 // Joins restarted molecular recordings, removes the water and makes the molecules whole.
 type Command =
+  | clean(runs: Runs, CleanOptions)    // join the runs, and write one clean recording
   | dump(file: cli.File)               // print a recording as text
   | pack(text: cli.File, PackOptions)  // make a recording from its text form
+
+type Runs = List<cli.File> where it.size > 0
+
+data CleanOptions {
+  out: cli.File,  // the recording to write
+}
 
 data PackOptions {
   out: cli.File,  // the recording to write
 }
 
 Command is cli.Cli
+CleanOptions is cli.Cli { out as "-o --out FILE" }
 PackOptions is cli.Cli { out as "-o --out FILE" }
 
+// A file's name may have control characters in it, which these two escape.
+fn print(line: Str) { Console.line(system.unquoted_line(line)) }
 fn log(message: Str) { Log.line("trajclean: {system.unquoted_line(message)}") }
 
 fn refuse_to_overwrite(input: cli.File, output: Path) {
@@ -34,6 +48,32 @@ fn scan(file: cli.File) -> (Recording, Topology) {
   }
 
   (found, topology)
+}
+
+fn join(runs: Runs) -> Series {
+  (first, topology) = scan(runs[0])
+  var joined = Series.new(first, topology)
+  for file in runs[1..] {
+    (next, its_topology) = scan(file)
+    joined.add(next, its_topology)
+  }
+
+  joined
+}
+
+fn clean(runs: Runs, output: Path) {
+  for file in runs { refuse_to_overwrite(file, output) }
+  joined = join(runs)
+  counts = joined.surviving_counts()
+  every_atom = List.filled_by(joined.topology.atoms.size, atom => u32(atom))
+  io.save_with(output, add => {
+    add(header.encode(Header { restart: joined.latest_restart(), topology: joined.topology }))
+    for at, found in joined.recordings {
+      found.each_frame(counts[at], every_atom, frame => add(packing.encode(frame)))
+    }
+  })
+
+  for at, found in joined.recordings { print(report.kept_frames(found, counts[at])) }
 }
 
 fn dump(file: cli.File) {
@@ -62,6 +102,7 @@ fn pack(text: cli.File, output: Path) {
 
 fn run(command: Command) {
   match command {
+    :clean(runs, options) => clean(runs, options.out.path())
     :dump(file) => dump(file)
     :pack(text, options) => pack(text, options.out.path())
   }

@@ -1,6 +1,7 @@
 // These tests run the real main on a simulated machine.
 import server/scenarios {
-  CommandResult, read_file, read_file_bytes, run_command, start_command, write_file,
+  CommandResult, check_all_or_nothing, check_concurrent, read_file, read_file_bytes, run_command,
+  start_command, write_file,
 }
 
 fn with_tool(scene: fn()) { scenarios.run(main, autostart: false, scene) }
@@ -129,5 +130,97 @@ test "a reader that goes away ends the tool with 141" with scenarios {
     process = start_command("dump run")
     process.close_output()
     expect process.wait_for_exit(1m) == 141
+  })
+}
+
+// A run of one atom, whose position is its restart number, so that each frame shows its source.
+fn run_text(restart: Int, steps: [Int]) -> Text {
+  frames = steps.map(step => "frame {step} box 100 100 100\n{restart} 0 0\n")
+  "restart {restart}\natom ab N\n" + frames.join("")
+}
+
+fn write_overlapping_runs() {
+  _ = write_recording("a", run_text(0, [0, 10, 20, 30]))
+  _ = write_recording("b", run_text(1, [20, 40]))
+  _ = write_recording("c", run_text(2, []))
+}
+
+test "the later restart wins, in whatever order the runs are named" with scenarios {
+  with_tool(() => {
+    write_overlapping_runs()
+    expect run_command("clean {each("a b c", "c b a", "b a c")} -o out") == CommandResult {
+      stdout: """
+        a (restart 0): kept 2 frames, steps 0 to 10; a later restart replaced 2 frames, steps 20 to 30
+        b (restart 1): kept 2 frames, steps 20 to 40
+        c (restart 2): kept no frames
+
+        """,
+    }
+
+    expect run_command("dump out").stdout == """
+      restart 2
+      atom ab N
+      frame 0 box 100 100 100
+      0 0 0
+      frame 10 box 100 100 100
+      0 0 0
+      frame 20 box 100 100 100
+      1 0 0
+      frame 40 box 100 100 100
+      1 0 0
+
+      """
+  })
+}
+
+test "runs that don't belong together aren't joined" with scenarios {
+  with_tool(() => {
+    write_overlapping_runs()
+    _ = write_recording("other", "restart 3\natom ab C")
+    expect run_command("clean a b other -o out")
+      == refused("other: it can't be joined to a: atom 0 is ab C, not ab N")
+    _ = write_recording("twin", run_text(1, [50]))
+    expect run_command("clean a b twin -o out")
+      == refused("twin: b is restart 1 too, so neither is later")
+    expect read_file_bytes("out") is none
+  })
+}
+
+test "clean doesn't overwrite an input" with scenarios {
+  with_tool(() => {
+    write_overlapping_runs()
+    before = read_file_bytes("b")
+    expect run_command("clean a b -o ./b") == refused("b: it's an input, so it can't be the output")
+    expect read_file_bytes("b") == before
+  })
+}
+
+test "damaged positions stop clean, unless their frame is replaced" with scenarios {
+  with_tool(() => {
+    var bytes = write_recording("a", sample)
+    bytes[bytes.size - 1] ^= 1
+    write_file("a", bytes)
+    write_file("out", "as it was")
+    expect run_command("clean a -o out")
+      == refused("a: the frame at byte {second_frame_at}: its positions are damaged")
+    expect read_file("out") == "as it was"
+
+    _ = write_recording("b", sample.replace("restart 2", "restart 3"))
+    expect run_command("clean a b -o out").exit_code == 0
+  })
+}
+
+test "whatever fails, the output is the old one or the new one" with scenarios {
+  with_tool(() => {
+    write_overlapping_runs()
+    _ = write_recording("out", sample)
+    check_all_or_nothing("clean a b -o out", reads: ["dump out"])
+  })
+}
+
+test "two commands at once act as if one ran after the other" with scenarios {
+  with_tool(() => {
+    write_overlapping_runs()
+    check_concurrent("clean a b -o out", each("clean a -o out", "dump out"), reads: ["dump out"])
   })
 }

@@ -1,0 +1,46 @@
+// The recordings of one simulation, in the order of their restarts.
+import ./recording { Recording }
+import ./refusal
+import ./restarts
+import ./topology { Topology }
+
+// The fields can't be written from outside, so `add` is the only way to join two recordings.
+pub type Series { pub readonly topology: Topology, pub readonly recordings: List<Recording> }
+  claim @recordings.size > 0
+  claim every i in 1..@recordings.size { @recordings[i - 1].restart < @recordings[i].restart }
+
+pub fn Series.new(take first: Recording, take topology: Topology) -> Series {
+  Series { topology, recordings: [first] }
+}
+
+pub fn Series.add(edit self, take next: Recording, topology: Topology) {
+  claim @topology == old @topology
+  claim @recordings.size == (old @recordings).size + if succeeds { 1 } else { 0 }
+
+  // It's refused if its atoms or bonds differ, or if its restart number is taken, and only then.
+  claim fails
+    == (topology.atoms != @topology.atoms
+      or topology.bonds != @topology.bonds
+      or any other in old @recordings { other.restart == (old next).restart })
+
+  if restarts.difference(topology, @topology) is some(difference) {
+    fail refusal.of_file(next.name, "it can't be joined to {@recordings[0].name}: {difference}")
+  }
+
+  at = @recordings.partition_point(other => other.restart < next.restart)
+  if @recordings.get(at) is some(other) and other.restart == next.restart {
+    fail refusal.of_file(
+      next.name,
+      "{other.name} is restart {next.restart} too, so neither is later",
+    )
+  }
+
+  @recordings.insert(at, next)
+}
+
+pub fn Series.latest_restart(self) -> u32 { @recordings[@recordings.size - 1].restart }
+
+// Returns how many frames to keep from the start of each recording.
+pub fn Series.surviving_counts(self) -> List<Size> {
+  restarts.surviving_counts(@recordings.map(each => restarts.Steps(each.steps())))
+}
