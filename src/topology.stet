@@ -13,3 +13,52 @@ pub data Topology { atoms: List<Atom>, bonds: List<Bond> }
   where atoms.size <= u32.max_value(),
     bonds.size <= u32.max_value(),
     every bond in bonds { bond.first < atoms.size and bond.second < atoms.size }
+
+// Some of a topology's atoms, numbered afresh. `originals` has the number that each one had before.
+pub data Subset { topology: Topology, originals: List<u32> }
+
+// Whether `bond`, in a subset's numbers, joins the same two atoms as `original`.
+spec fn is_same_bond(bond: Bond, original: Bond, originals: [u32]) -> Bool {
+  originals.get(bond.first) == original.first and originals.get(bond.second) == original.second
+}
+
+pub fn Topology.subset(self, is_kept: [Bool]) -> Subset {
+  require is_kept.size == @atoms.size
+
+  // No molecule is cut in two.
+  require @bonds.all(bond => is_kept[bond.first] == is_kept[bond.second])
+
+  // It has exactly the atoms that are kept, each once, in the same order and with the same names.
+  claim every atom in 0..@atoms.size { result.originals.has(u32(atom)) == is_kept[atom] }
+  claim every i in 1..result.originals.size { result.originals[i - 1] < result.originals[i] }
+  claim result.topology.atoms.size == result.originals.size
+  claim every i, original in result.originals { @atoms.get(original) == result.topology.atoms[i] }
+
+  // It has every bond of those atoms and no other, and each joins the same two atoms as before.
+  spec kept_bonds = @bonds.filter(bond => is_kept[bond.first] or is_kept[bond.second])
+  claim result.topology.bonds.size == kept_bonds.size
+  claim every i, bond in result.topology.bonds {
+    is_same_bond(bond, kept_bonds[i], result.originals)
+  }
+
+  var atoms = List<Atom>(), originals = List<u32>(), new_number = List<u32>()
+  for at, atom in @atoms {
+    invariant new_number.size == at and atoms.size == originals.size <= at
+    invariant every done in 0..at {
+      if is_kept[done] {
+        new_number[done] < originals.size and originals[new_number[done]] == done
+      }
+    }
+
+    new_number.push(u32(atoms.size))
+    if is_kept[at] {
+      atoms.push(atom)
+      originals.push(u32(at))
+    }
+  }
+
+  bonds = @bonds
+    .filter(bond => is_kept[bond.first] or is_kept[bond.second])
+    .map(bond => Bond { first: new_number[bond.first], second: new_number[bond.second] })
+  Subset { topology: Topology { atoms, bonds }, originals }
+}

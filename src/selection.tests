@@ -1,0 +1,63 @@
+import ./samples { lowest_connected, topology_of }
+import ./topology { Bond }
+
+// Water, two chains that share a bond, an ion and an antigen, with their atoms interleaved.
+fn solvated() -> Topology {
+  topology_of(
+    ["SOL", "heavy", "SOL", "light", "NA", "antigen", "antigen"],
+    [(0, 2), (6, 5), (1, 3)],
+  )
+}
+
+test "water is removed, and the other bonds are renumbered" {
+  selection = select(solvated(), Request {})
+  expect selection.subset.originals == [1, 3, 4, 5, 6]
+  expect selection.subset.topology.bonds
+    == [Bond { first: 4, second: 3 }, Bond { first: 0, second: 1 }]
+  expect selection.fates == [:water, :kept, :kept, :kept]
+}
+
+test "selecting one chain keeps all of its molecule" {
+  selection = select(solvated(), Request { groups: ["light"] })
+  expect selection.subset.originals == [1, 3]
+  expect selection.fates == [:water, :kept, :unselected, :unselected]
+}
+
+test "water that's bonded to something else stays with it" {
+  expect select(topology_of(["SOL", "ZN", "SOL"], [(0, 1)]), Request {}).subset.originals == [0, 1]
+}
+
+test "another name for water adds to the usual ones" {
+  topology = topology_of(["W", "HOH", "ab"], [])
+  expect select(topology, Request { other_water: ["W"] }).subset.originals == [2]
+}
+
+test "a selection that finds nothing is refused" {
+  group = each("lihgt", "SOL")
+  expect select(solvated(), Request { groups: ["heavy", group] }) fails Refusal {
+    message: "no molecule but water has an atom in the group {group}",
+  }
+
+  expect select(topology_of(List.filled(each(0, 1), "WAT"), []), Request {}) fails Refusal {
+    message: "there's nothing but water to keep",
+  }
+}
+
+type Group = water | heavy | antigen
+
+test "matches a simple model" (groups: List<Group>, pairs: List<(u8, u8)>, only_heavy: Bool) {
+  topology = topology_of(groups.map(group => group.name), pairs)
+  lowest = lowest_connected(topology)
+  atoms = List.filled_by(groups.size, atom => u32(atom))
+  expected = atoms.filter(atom => {
+    mates = atoms.filter(other => lowest[other] == lowest[atom]).map(other => groups[other])
+    if only_heavy { mates.has(:heavy) } else { mates.any(group => group != :water) }
+  })
+
+  request = if only_heavy { Request { groups: ["heavy"] } } else { Request {} }
+  if expected.is_empty() {
+    expect select(topology, request) fails Refusal { .. }
+  } else {
+    expect select(topology, request).subset.originals == expected
+  }
+}
