@@ -7,6 +7,7 @@ import ./packing
 import ./recording { Recording }
 import ./refusal { Refusal }
 import ./report
+import ./selection
 import ./series { Series }
 import ./text_form
 import ./topology { Topology }
@@ -14,13 +15,16 @@ import ./topology { Topology }
 // Joins restarted molecular recordings, removes the water and makes the molecules whole.
 type Command =
   | clean(runs: Runs, CleanOptions)    // join the runs, and write one clean recording
+  | info(file: cli.File)               // list the groups and frames of a recording
   | dump(file: cli.File)               // print a recording as text
   | pack(text: cli.File, PackOptions)  // make a recording from its text form
 
 type Runs = List<cli.File> where it.size > 0
 
 data CleanOptions {
-  out: cli.File,  // the recording to write
+  out: cli.File,       // the recording to write
+  select: List<Text>,  // keep just the molecules with an atom in GROUP (may be repeated)
+  water: List<Text>,   // treat GROUP as water too, like SOL, WAT and HOH (may be repeated)
 }
 
 data PackOptions {
@@ -28,7 +32,11 @@ data PackOptions {
 }
 
 Command is cli.Cli
-CleanOptions is cli.Cli { out as "-o --out FILE" }
+
+CleanOptions is cli.Cli {
+  out as "-o --out FILE", select as "-s --select GROUP", water as "--water GROUP"
+}
+
 PackOptions is cli.Cli { out as "-o --out FILE" }
 
 // A file's name may have control characters in it, which these two escape.
@@ -61,19 +69,28 @@ fn join(runs: Runs) -> Series {
   joined
 }
 
-fn clean(runs: Runs, output: Path) {
+fn clean(runs: Runs, options: CleanOptions) {
+  output = options.out.path()
   for file in runs { refuse_to_overwrite(file, output) }
   joined = join(runs)
   counts = joined.surviving_counts()
-  every_atom = List.filled_by(joined.topology.atoms.size, atom => u32(atom))
+  request = selection.Request { groups: options.select, other_water: options.water }
+  chosen = selection.select(joined.topology, request)
+  kept = chosen.subset
   io.save_with(output, add => {
-    add(header.encode(Header { restart: joined.latest_restart(), topology: joined.topology }))
+    add(header.encode(Header { restart: joined.latest_restart(), topology: kept.topology }))
     for at, found in joined.recordings {
-      found.each_frame(counts[at], every_atom, frame => add(packing.encode(frame)))
+      found.each_frame(counts[at], kept.originals, frame => add(packing.encode(frame)))
     }
   })
 
   for at, found in joined.recordings { print(report.kept_frames(found, counts[at])) }
+  print(report.kept_molecules(chosen))
+}
+
+fn info(file: cli.File) {
+  (found, topology) = scan(file)
+  for line in report.contents(found, topology) { print(line) }
 }
 
 fn dump(file: cli.File) {
@@ -102,7 +119,8 @@ fn pack(text: cli.File, output: Path) {
 
 fn run(command: Command) {
   match command {
-    :clean(runs, options) => clean(runs, options.out.path())
+    :clean(runs, options) => clean(runs, options)
+    :info(file) => info(file)
     :dump(file) => dump(file)
     :pack(text, options) => pack(text, options.out.path())
   }

@@ -153,6 +153,7 @@ test "the later restart wins, in whatever order the runs are named" with scenari
         a (restart 0): kept 2 frames, steps 0 to 10; a later restart replaced 2 frames, steps 20 to 30
         b (restart 1): kept 2 frames, steps 20 to 40
         c (restart 2): kept no frames
+        kept 1 molecule (1 atom, 0 bonds); removed 0 of water
 
         """,
     }
@@ -222,5 +223,67 @@ test "two commands at once act as if one ran after the other" with scenarios {
   with_tool(() => {
     write_overlapping_runs()
     check_concurrent("clean a b -o out", each("clean a -o out", "dump out"), reads: ["dump out"])
+  })
+}
+
+const mixture = """
+  restart 0
+  atom SOL O
+  atom antigen C
+  atom W W
+  atom ab N
+  atom ab CA
+  bond 4 3
+  frame 7 box 100 100 100
+  10 11 12
+  20 21 22
+  30 31 32
+  40 41 42
+  50 51 52
+  """
+
+test "clean writes just the selected molecules" with scenarios {
+  with_tool(() => {
+    _ = write_recording("run", mixture)
+    expect run_command("clean run -o out --select ab --water W").stdout == """
+      run (restart 0): kept 1 frame, step 7
+      kept 1 molecule (2 atoms, 1 bond); removed 2 of water and 1 not selected
+
+      """
+    expect run_command("dump out").stdout == """
+      restart 0
+      atom ab N
+      atom ab CA
+      bond 1 0
+      frame 7 box 100 100 100
+      40 41 42
+      50 51 52
+
+      """
+    expect run_command("clean run -o out -s ab -s antigne")
+      == refused("no molecule but water has an atom in the group antigne")
+  })
+}
+
+test "runs that differ only in their water still aren't joined" with scenarios {
+  with_tool(() => {
+    _ = write_recording("a", mixture)
+    _ = write_recording("b", mixture.replace("restart 0", "restart 1").replace("SOL", "WAT"))
+    expect run_command("clean a b -o out")
+      == refused("b: it can't be joined to a: atom 0 is WAT O, not SOL O")
+  })
+}
+
+test "info lists the groups that can be selected" with scenarios {
+  with_tool(() => {
+    _ = write_recording("run", sample)
+    expect run_command("info run").stdout == """
+      restart 2
+      2 frames, steps 0 to 50
+      3 atoms, 1 bond
+        ab: 2 atoms
+        SOL: 1 atom
+
+      """
   })
 }

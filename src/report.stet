@@ -1,6 +1,21 @@
 // What the commands tell the user about recordings.
 import ./frame { Step }
 import ./recording { Recording }
+import ./selection { Selection }
+import ./topology { Topology }
+
+pub fn contents(recording: Recording, topology: Topology) -> List<Text> {
+  var group_sizes = Map<Text, Int>()
+  for atom in topology.atoms { group_sizes.increment(atom.group) }
+
+  var lines: List<Text> = [
+    "restart {recording.restart}",
+    frames(recording.steps()),
+    sizes(topology),
+  ]
+  for group, size in group_sizes { lines.push("  {group}: {size.with_noun("atom")}") }
+  lines
+}
 
 // Says which of a recording's frames were kept, given that its first `count` were.
 pub fn kept_frames(recording: Recording, count: Size) -> Text {
@@ -11,6 +26,20 @@ pub fn kept_frames(recording: Recording, count: Size) -> Text {
   }
 
   line
+}
+
+pub fn kept_molecules(selection: Selection) -> Text {
+  kept = selection.fates.count(fate => fate == :kept).with_noun("molecule")
+  water = selection.fates.count(fate => fate == :water)
+  unselected = selection.fates.count(fate => fate == :unselected)
+  var line =
+    "kept {kept} ({sizes(selection.subset.topology)}); removed {water.with_commas()} of water"
+  if unselected > 0 { line.add(" and {unselected.with_commas()} not selected") }
+  line
+}
+
+fn sizes(topology: Topology) -> Text {
+  "{topology.atoms.size.with_noun("atom")}, {topology.bonds.size.with_noun("bond")}"
 }
 
 fn frames(steps: [Step]) -> Text {
