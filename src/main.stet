@@ -4,12 +4,14 @@ import io
 import system
 import ./header { Header }
 import ./packing
+import ./periodic
 import ./recording { Recording }
 import ./refusal { Refusal }
 import ./report
 import ./selection
 import ./series { Series }
 import ./text_form
+import ./tidy { Tidier }
 import ./topology { Topology }
 
 // Joins restarted molecular recordings, removes the water and makes the molecules whole.
@@ -77,10 +79,24 @@ fn clean(runs: Runs, options: CleanOptions) {
   request = selection.Request { groups: options.select, other_water: options.water }
   chosen = selection.select(joined.topology, request)
   kept = chosen.subset
+  tidier = Tidier.new(kept.topology)
   io.save_with(output, add => {
     add(header.encode(Header { restart: joined.latest_restart(), topology: kept.topology }))
     for at, found in joined.recordings {
-      found.each_frame(counts[at], kept.originals, frame => add(packing.encode(frame)))
+      found.each_frame(counts[at], kept.originals, frame => {
+        step = frame.step
+        tidied = tidier.tidy(frame) catch failure {
+          problem = match failure {
+            tidy.StillBroken(broken) => report.broken_bond(broken.bond, kept.originals)
+            periodic.OutOfRange(_) =>
+              "an atom would move to a coordinate that doesn't fit in 32 bits"
+          }
+
+          fail refusal.of_file(found.name, "step {step}: {problem}")
+        }
+
+        add(packing.encode(tidied))
+      })
     }
   })
 

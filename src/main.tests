@@ -287,3 +287,34 @@ test "info lists the groups that can be selected" with scenarios {
       """
   })
 }
+
+const ring = """
+  restart 0
+  atom SOL O
+  atom ab A
+  atom ab B
+  atom ab C
+  bond 1 2
+  bond 2 3
+  bond 3 1
+  frame 5 box 100 200 300
+
+  """
+
+test "clean makes a molecule whole on every axis" with scenarios {
+  with_tool(() => {
+    _ = write_recording("run", ring + "0 0 0\n90 10 295\n95 199 1\n2 20 280")
+    expect run_command("clean run -o out").exit_code == 0
+    expect run_command("dump out").stdout.ends_with("300\n90 10 295\n95 -1 301\n102 20 280\n")
+  })
+}
+
+test "a molecule that can't be made whole is refused" with scenarios {
+  with_tool(() => {
+    _ = write_recording("run", ring + "0 0 0\n0 0 0\n0 0 100\n0 0 200")
+    expect run_command("clean run -o out") == refused(
+      "run: step 5: the molecule with atoms 2 and 3 can't be made whole, since its bonds go right around the box"
+    )
+    expect read_file_bytes("out") is none
+  })
+}

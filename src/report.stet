@@ -2,7 +2,7 @@
 import ./frame { Step }
 import ./recording { Recording }
 import ./selection { Selection }
-import ./topology { Topology }
+import ./topology { Bond, Topology }
 
 pub fn contents(recording: Recording, topology: Topology) -> List<Text> {
   var group_sizes = Map<Text, Int>()
@@ -36,6 +36,12 @@ pub fn kept_molecules(selection: Selection) -> Text {
     "kept {kept} ({sizes(selection.subset.topology)}); removed {water.with_commas()} of water"
   if unselected > 0 { line.add(" and {unselected.with_commas()} not selected") }
   line
+}
+
+// Names the atoms by the numbers that they have in the input.
+pub fn broken_bond(bond: Bond, originals: [u32]) -> Text {
+  atoms = "atoms {originals[bond.first]} and {originals[bond.second]}"
+  "the molecule with {atoms} can't be made whole, since its bonds go right around the box"
 }
 
 fn sizes(topology: Topology) -> Text {

@@ -1,0 +1,51 @@
+import ./frame { BoxLength }
+import ./samples { lowest_connected, topology_of }
+
+fn bonded(atom_count: Size, pairs: [(u8, u8)]) -> Topology {
+  topology_of(List.filled(atom_count, "ab"), pairs)
+}
+
+// Tidies a frame whose three axes are alike, and returns the coordinates on one of them.
+fn Tidier.tidy_line(self, box_length: BoxLength, coordinates: [i32]) -> List<i32> {
+  axis = Axis { box_length, coordinates }
+  [x, y, z] = @tidy(Frame { step: 0, axes: [axis, axis, axis] }).axes
+  expect x == y and y == z
+  x.coordinates
+}
+
+// Returns where each atom is, measured from the first.
+fn shape(coordinates: [i32]) -> List<Int> { coordinates.map(each => Int(each) - coordinates[0]) }
+
+test "a molecule that's torn across the edge is made whole" {
+  var tidier = Tidier.new(bonded(3, [(2, 1), (0, 2)]))
+  expect shape(tidier.tidy_line(100, [90, 10, 0])) == [0, 20, 10]
+}
+
+test "a chain may be longer than the box" {
+  var tidier = Tidier.new(bonded(5, [(0, 1), (1, 2), (2, 3), (3, 4)]))
+  expect shape(tidier.tidy_line(100, [0, 40, 80, 20, 60])) == [0, 40, 80, 120, 160]
+}
+
+test "a ring is closed, unless it goes right around the box" {
+  var tidier = Tidier.new(bonded(3, [(0, 1), (1, 2), (2, 0)]))
+  expect shape(tidier.tidy_line(100, [95, 5, 15])) == [0, 10, 20]
+  expect tidier.tidy_line(100, [0, 33, 66]) fails StillBroken { bond: Bond { first: 1, second: 2 } }
+}
+
+test "a molecule that's too long for 32 bits is refused" {
+  var tidier = Tidier.new(bonded(6, [(0, 1), (1, 2), (2, 3), (3, 4), (4, 5)]))
+  coordinates = List.filled_by(6, atom => i32(atom * 900_000_000 % 2_000_000_000))
+  expect tidier.tidy_line(2_000_000_000, coordinates) fails periodic.OutOfRange {}
+}
+
+// Each atom has its true place, which is within half a box of the others, and is then thrown into
+// another image.
+test "any molecule gets its true shape back" (atoms: List<(u8, i8)>, pairs: List<(u8, u8)>) {
+  if atoms.is_empty() { return }
+  topology = bonded(atoms.size, pairs)
+  var tidier = Tidier.new(topology)
+  whole = tidier.tidy_line(511, atoms.map(((place, image)) => i32(place + 511 * Int(image))))
+  for atom, lowest in lowest_connected(topology) {
+    expect whole[atom] - whole[lowest] == Int(atoms[atom].0) - atoms[lowest].0
+  }
+}
