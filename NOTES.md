@@ -21,3 +21,10 @@
 5. No water is written, and every other molecule that was selected is.
 6. Every molecule that's written is whole, and the molecules are kept together from frame to frame.
 7. The input files are never changed, and a damaged frame is never passed off as a good one.
+
+## Other rules
+- A molecule's middle is halfway between its two ends, on each axis. Of two images that are equally
+  near, the lower is taken. Of two molecules that are equally large, the first counts as the largest.
+- Only molecules with at least a tenth of the largest one's atoms decide where the gap in the box
+  is. If they leave no gap on an axis, each molecule goes nearest to the largest one's middle.
+- When the box is resized, a molecule's earlier place is scaled with it before the two are compared.

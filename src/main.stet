@@ -79,7 +79,7 @@ fn clean(runs: Runs, options: CleanOptions) {
   request = selection.Request { groups: options.select, other_water: options.water }
   chosen = selection.select(joined.topology, request)
   kept = chosen.subset
-  tidier = Tidier.new(kept.topology)
+  var tidier = Tidier.new(kept.topology)
   io.save_with(output, add => {
     add(header.encode(Header { restart: joined.latest_restart(), topology: kept.topology }))
     for at, found in joined.recordings {

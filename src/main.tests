@@ -318,3 +318,23 @@ test "a molecule that can't be made whole is refused" with scenarios {
     expect read_file_bytes("out") is none
   })
 }
+
+// An antibody of two atoms and an antigen of one, with a frame for each step and three x values.
+fn complex_text(restart: Int, frames: [(Int, Int, Int, Int)]) -> Text {
+  var text = "restart {restart}\natom ab N\natom ab C\natom antigen C\nbond 0 1\n"
+  for (step, n, c, antigen) in frames {
+    text.add("frame {step} box 100 100 100\n{n} 0 0\n{c} 0 0\n{antigen} 0 0\n")
+  }
+
+  text
+}
+
+test "a complex is kept together across the edge, and across a restart" with scenarios {
+  with_tool(() => {
+    _ = write_recording("a", complex_text(0, [(0, 80, 90, 5), (1, 95, 5, 20), (2, 60, 70, 85)]))
+    _ = write_recording("b", complex_text(1, [(2, 30, 40, 55)]))
+    expect run_command("clean a b -o out").exit_code == 0
+    expect run_command("dump out").stdout
+      == complex_text(1, [(0, 80, 90, 105), (1, 95, 105, 120), (2, 130, 140, 155)])
+  })
+}

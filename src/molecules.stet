@@ -16,6 +16,13 @@ pub data Molecules {
 
 pub fn Molecules.count(self) -> Size { @first_atoms.size }
 
+// Returns the number of atoms in each molecule.
+pub fn Molecules.sizes(self) -> List<Int> {
+  var sizes = List.filled(@count(), 0)
+  for molecule in @molecule_of { sizes[molecule] += 1 }
+  sizes
+}
+
 pub fn find(topology: Topology) -> Molecules {
   atom_count = topology.atoms.size
   neighbors = find_neighbors(topology)

@@ -1,5 +1,6 @@
-// Makes the molecules of each frame whole.
+// Makes the molecules of each frame whole, and keeps them together from frame to frame.
 import ./frame { Axis, Frame }
+import ./gathering { Gatherer, Span }
 import ./molecules { Molecules }
 import ./periodic { is_same_scene }
 import ./topology { Bond, Topology }
@@ -7,10 +8,12 @@ import ./topology { Bond, Topology }
 // The bond is part of a ring that goes right around the box, so no moves can close it.
 pub data StillBroken { bond: Bond }
 
-pub type Tidier { bonds: List<Bond>, molecules: Molecules }
+pub type Tidier { bonds: List<Bond>, molecules: Molecules, gatherers: [Gatherer; 3] }
 
 pub fn Tidier.new(topology: Topology) -> Tidier {
-  Tidier { bonds: topology.bonds, molecules: molecules.find(topology) }
+  found = molecules.find(topology)
+  gatherer = Gatherer.new(found.sizes())
+  Tidier { bonds: topology.bonds, molecules: found, gatherers: [gatherer, gatherer, gatherer] }
 }
 
 // Whether no bond reaches more than halfway across the box.
@@ -22,7 +25,8 @@ spec fn is_whole(axis: Axis, bonds: [Bond]) -> Bool {
   }
 }
 
-pub fn Tidier.tidy(self, take frame: Frame) -> Frame {
+// Call it for each frame in turn.
+pub fn Tidier.tidy(edit self, take frame: Frame) -> Frame {
   claim if succeeds { result.step == (old frame).step }
   claim if succeeds {
     every i in 0..3 { is_same_scene(result.axes[i], (old frame).axes[i]) }
@@ -32,8 +36,10 @@ pub fn Tidier.tidy(self, take frame: Frame) -> Frame {
     every axis in result.axes { is_whole(axis, @bonds) }
   }
 
-  for edit axis in frame.axes {
+  for i, edit axis in frame.axes {
     follow_bonds(edit axis, @molecules)
+    moves = @gatherers[i].next_moves(find_spans(axis, @molecules), axis.box_length)
+    move_molecules(edit axis, @molecules, moves)
     check_whole(axis, @bonds)
   }
 
@@ -52,6 +58,29 @@ fn follow_bonds(edit axis: Axis, molecules: Molecules) {
   for link in molecules.links {
     beside = axis.coordinates[link.from]
     axis.coordinates[link.to] = periodic.nearest_image(axis.coordinates[link.to], beside, length)
+  }
+}
+
+fn find_spans(axis: Axis, molecules: Molecules) -> List<Span> {
+  var spans = molecules.first_atoms.map(atom => {
+    Span { low: axis.coordinates[atom], high: axis.coordinates[atom] }
+  })
+
+  for atom, coordinate in axis.coordinates {
+    edit span = spans[molecules.molecule_of[atom]]
+    span = Span { low: min(span.low, coordinate), high: max(span.high, coordinate) }
+  }
+
+  spans
+}
+
+// `moves` has a number of box lengths for each molecule.
+fn move_molecules(edit axis: Axis, molecules: Molecules, moves: [Int]) {
+  claim is_same_scene(axis, old axis)
+
+  for atom in 0..axis.coordinates.size {
+    boxes = moves[molecules.molecule_of[atom]]
+    axis.coordinates[atom] = periodic.moved(axis.coordinates[atom], boxes, axis.box_length)
   }
 }
 

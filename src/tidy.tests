@@ -6,7 +6,7 @@ fn bonded(atom_count: Size, pairs: [(u8, u8)]) -> Topology {
 }
 
 // Tidies a frame whose three axes are alike, and returns the coordinates on one of them.
-fn Tidier.tidy_line(self, box_length: BoxLength, coordinates: [i32]) -> List<i32> {
+fn Tidier.tidy_line(edit self, box_length: BoxLength, coordinates: [i32]) -> List<i32> {
   axis = Axis { box_length, coordinates }
   [x, y, z] = @tidy(Frame { step: 0, axes: [axis, axis, axis] }).axes
   expect x == y and y == z
