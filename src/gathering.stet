@@ -16,40 +16,51 @@ pub data Span { low: Int, high: Int }
 
 fn Span.middle(self) -> Int { (@low + @high).ceil_div(2) }
 
-pub type Gatherer {
-  anchor: Size,
-  large: List<Size>,
+// With `drift`, the molecules are only gathered in the first frame, and then each follows its own
+// path.
+pub type Mode = together | drift
 
-  // Where the anchor's middle was put in the frame before.
-  previous: Placed? = none,
-}
+pub type Gatherer { mode: Mode, anchor: Size, large: List<Size>, previous: Placed? = none }
 
-type Placed { middle: Int, box_length: BoxLength }
+// Where each molecule's middle was put in a frame.
+type Placed { middles: List<Int>, box_length: BoxLength }
 
 // `sizes` has the number of atoms in each molecule.
-pub fn Gatherer.new(sizes: [Int]) -> Gatherer {
+pub fn Gatherer.new(sizes: [Int], mode: Mode = :together) -> Gatherer {
   anchor = sizes.find_max_by(size => size) else panic("an empty selection is refused")
   molecules = List.filled_by(sizes.size, molecule => Size(molecule))
-  Gatherer {
-    anchor,
-    large: molecules.filter(each => sizes[each] * max_size_ratio >= sizes[anchor]),
-  }
+  large = molecules.filter(molecule => sizes[molecule] * max_size_ratio >= sizes[anchor])
+  Gatherer { mode, anchor, large }
 }
 
 // Returns how many box lengths to move each molecule by. Call it for each frame in turn.
 pub fn Gatherer.next_moves(edit self, spans: [Span], box_length: BoxLength) -> List<Int> {
-  anchor = spans[@anchor]
+  moves = if @mode == :drift and @previous is not none {
+    List.filled_by(spans.size, molecule => @move_along_path(molecule, spans[molecule], box_length))
+  } else {
+    @moves_to_gather(spans, box_length)
+  }
+
+  middles = List.filled_by(spans.size, i => spans[i].middle() + moves[i] * box_length)
+  @previous = Placed { middles, box_length }
+  moves
+}
+
+// Returns the move that puts a molecule nearest to where it last was, or at first in the box.
+fn Gatherer.move_along_path(self, molecule: Size, span: Span, box_length: BoxLength) -> Int {
   expected = if @previous is some(previous) {
-    stretched(previous.middle, previous.box_length, box_length)
+    stretched(previous.middles[molecule], previous.box_length, box_length)
   } else {
     box_length / 2
   }
 
-  anchor_shift = boxes_toward(anchor.middle(), expected, box_length) * box_length
-  @previous = Placed { middle: anchor.middle() + anchor_shift, box_length }
+  boxes_toward(span.middle(), expected, box_length)
+}
 
+fn Gatherer.moves_to_gather(self, spans: [Span], box_length: BoxLength) -> List<Int> {
+  anchor = spans[@anchor]
   cluster = cluster_span(anchor, @large.map(molecule => spans[molecule]), box_length)
-  target = cluster.middle() + anchor_shift
+  target = cluster.middle() + @move_along_path(@anchor, anchor, box_length) * box_length
   spans.map(span => boxes_toward(span.middle(), target, box_length))
 }
 

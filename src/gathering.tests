@@ -28,6 +28,13 @@ test "a molecule that binds to another image of the anchor is shown bound" {
   expect gatherer.place(100, [(40, 60), (30, 40)]) == [40, 30]
 }
 
+test "molecules that may drift are gathered at first, and then never jump" {
+  var gatherer = Gatherer.new([9, 5], :drift)
+  expect gatherer.place(100, [(70, 90), (0, 10)]) == [70, 100]
+  expect gatherer.place(100, [(70, 90), (40, 50)]) == [70, 140]
+  expect gatherer.place(100, [(70, 90), (80, 90)]) == [70, 180]
+}
+
 test "a complex that's longer than half the box isn't torn, even among ions" {
   var gatherer = Gatherer.new([100, 90, 20, 1, 1, 1])
   ends = [(0, 30), (54, 84), (32, 52), (85, 85), (86, 86), (87, 87)]
@@ -40,7 +47,7 @@ test "if there's no gap, the molecules go nearest to the anchor" {
 }
 
 test "a box that breathes doesn't throw off a molecule that has drifted far" {
-  var gatherer = Gatherer.new([1])
+  var gatherer = Gatherer.new([1], each(Mode.all))
   for tenths in 0..2000 {
     length = 1000 + tenths % 2 * 50
     place = tenths * length / 10

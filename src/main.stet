@@ -27,6 +27,7 @@ data CleanOptions {
   out: cli.File,       // the recording to write
   select: List<Text>,  // keep just the molecules with an atom in GROUP (may be repeated)
   water: List<Text>,   // treat GROUP as water too, like SOL, WAT and HOH (may be repeated)
+  drift: Bool,         // let the molecules drift apart after the first frame, so that none jumps
 }
 
 data PackOptions {
@@ -79,7 +80,7 @@ fn clean(runs: Runs, options: CleanOptions) {
   request = selection.Request { groups: options.select, other_water: options.water }
   chosen = selection.select(joined.topology, request)
   kept = chosen.subset
-  var tidier = Tidier.new(kept.topology)
+  var tidier = Tidier.new(kept.topology, if options.drift { :drift } else { :together })
   io.save_with(output, add => {
     add(header.encode(Header { restart: joined.latest_restart(), topology: kept.topology }))
     for at, found in joined.recordings {

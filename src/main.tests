@@ -338,3 +338,13 @@ test "a complex is kept together across the edge, and across a restart" with sce
       == complex_text(1, [(0, 80, 90, 105), (1, 95, 105, 120), (2, 130, 140, 155)])
   })
 }
+
+test "a molecule that leaves is brought back, unless it may drift" with scenarios {
+  with_tool(() => {
+    _ = write_recording("a", complex_text(0, [(0, 40, 50, 70), (1, 40, 50, 10)]))
+    expect run_command("clean a -o out").exit_code == 0
+    expect run_command("dump out").stdout == complex_text(0, [(0, 40, 50, 70), (1, 40, 50, 10)])
+    expect run_command("clean a -o out --drift").exit_code == 0
+    expect run_command("dump out").stdout == complex_text(0, [(0, 40, 50, 70), (1, 40, 50, 110)])
+  })
+}

@@ -1,6 +1,6 @@
 // Makes the molecules of each frame whole, and keeps them together from frame to frame.
 import ./frame { Axis, Frame }
-import ./gathering { Gatherer, Span }
+import ./gathering { Gatherer, Mode, Span }
 import ./molecules { Molecules }
 import ./periodic { is_same_scene }
 import ./topology { Bond, Topology }
@@ -10,9 +10,9 @@ pub data StillBroken { bond: Bond }
 
 pub type Tidier { bonds: List<Bond>, molecules: Molecules, gatherers: [Gatherer; 3] }
 
-pub fn Tidier.new(topology: Topology) -> Tidier {
+pub fn Tidier.new(topology: Topology, mode: Mode = :together) -> Tidier {
   found = molecules.find(topology)
-  gatherer = Gatherer.new(found.sizes())
+  gatherer = Gatherer.new(found.sizes(), mode)
   Tidier { bonds: topology.bonds, molecules: found, gatherers: [gatherer, gatherer, gatherer] }
 }
 

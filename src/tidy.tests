@@ -49,3 +49,29 @@ test "any molecule gets its true shape back" (atoms: List<(u8, i8)>, pairs: List
     expect whole[atom] - whole[lowest] == Int(atoms[atom].0) - atoms[lowest].0
   }
 }
+
+// Tidies a frame for each of several box lengths, with each atom thrown into the given image first.
+fn tidy_all(
+  topology: Topology,
+  mode: Mode,
+  frames: [(BoxLength, List<i32>)],
+  images: [i8],
+) -> List<(BoxLength, List<i32>)> {
+  var tidier = Tidier.new(topology, mode)
+  frames.map(((length, places)) => {
+    thrown = List.filled_by(places.size, i => i32(places[i] + length * images[i % images.size]))
+    (length, tidier.tidy_line(length, thrown))
+  })
+}
+
+test "the result doesn't depend on the images given, and tidying it again changes nothing" (
+  mode: Mode,
+  steps: List<(u8, [u8; 5])>,
+  images: [i8; 5],
+) {
+  topology = bonded(5, [(0, 3), (1, 2)])
+  frames = steps.map(((extra, places)) => (BoxLength(200 + Int(extra)), places.map(x => i32(x))))
+  tidied = tidy_all(topology, mode, frames, [0])
+  expect tidy_all(topology, mode, frames, images) == tidied
+  expect tidy_all(topology, mode, tidied, [0]) == tidied
+}
