@@ -2,16 +2,14 @@
 import cli
 import io
 import system
-import ./header { Header }
-import ./packing
-import ./periodic
+import ./cleaning
+import ./gathering
 import ./recording { Recording }
 import ./refusal { Refusal }
 import ./report
 import ./selection
 import ./series { Series }
 import ./text_form
-import ./tidy { Tidier }
 import ./topology { Topology }
 
 // Joins restarted molecular recordings, removes the water and makes the molecules whole.
@@ -76,31 +74,12 @@ fn clean(runs: Runs, options: CleanOptions) {
   output = options.out.path()
   for file in runs { refuse_to_overwrite(file, output) }
   joined = join(runs)
-  counts = joined.surviving_counts()
   request = selection.Request { groups: options.select, other_water: options.water }
   chosen = selection.select(joined.topology, request)
-  kept = chosen.subset
-  var tidier = Tidier.new(kept.topology, if options.drift { :drift } else { :together })
-  io.save_with(output, add => {
-    add(header.encode(Header { restart: joined.latest_restart(), topology: kept.topology }))
-    for at, found in joined.recordings {
-      found.each_frame(counts[at], kept.originals, frame => {
-        step = frame.step
-        tidied = tidier.tidy(frame) catch failure {
-          problem = match failure {
-            tidy.StillBroken(broken) => report.broken_bond(broken.bond, kept.originals)
-            periodic.OutOfRange(_) =>
-              "an atom would move to a coordinate that doesn't fit in 32 bits"
-          }
+  mode: gathering.Mode = if options.drift { :drift } else { :together }
+  io.save_with(output, add => cleaning.write(joined, chosen.subset, mode, add))
 
-          fail refusal.of_file(found.name, "step {step}: {problem}")
-        }
-
-        add(packing.encode(tidied))
-      })
-    }
-  })
-
+  counts = joined.surviving_counts()
   for at, found in joined.recordings { print(report.kept_frames(found, counts[at])) }
   print(report.kept_molecules(chosen))
 }
