@@ -28,3 +28,6 @@
 - Only molecules with at least a tenth of the largest one's atoms decide where the gap in the box
   is. If they leave no gap on an axis, each molecule goes nearest to the largest one's middle.
 - When the box is resized, a molecule's earlier place is scaled with it before the two are compared.
+- A file is damaged if a checksum fails or its steps don't rise. `clean` ignores damage to the positions
+  of a replaced frame, and to anything after one. Other damage stops it, with the frame's byte offset,
+  where the file can be truncated.

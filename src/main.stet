@@ -86,11 +86,13 @@ fn clean(runs: Runs, options: CleanOptions) {
 
 fn info(file: cli.File) {
   (found, topology) = scan(file)
+  found.check_complete()
   for line in report.contents(found, topology) { print(line) }
 }
 
 fn dump(file: cli.File) {
   (found, topology) = scan(file)
+  found.check_complete()
   every_atom = List.filled_by(topology.atoms.size, atom => u32(atom))
   io.with_stdout(add => {
     add(text_form.header_text(found.restart, topology))

@@ -211,6 +211,24 @@ test "damaged positions stop clean, unless their frame is replaced" with scenari
   })
 }
 
+test "a tail of zeros stops clean, unless a restart replaces the frame before it" with scenarios {
+  with_tool(() => {
+    bytes = write_recording("a", run_text(0, [0, 10, 20]))
+    write_file("a", bytes + List.filled(100, u8(0)))
+    damaged = refused("a: the frame at byte {bytes.size}: its summary is damaged")
+    expect run_command("info a") == damaged
+    expect run_command("clean a -o out") == damaged
+
+    // The damage may hide a frame between steps 20 and 30.
+    _ = write_recording("b", run_text(1, [30]))
+    expect run_command("clean a b -o out") == damaged
+
+    _ = write_recording("b", run_text(1, [20]))
+    expect run_command("clean a b -o out").exit_code == 0
+    expect run_command("dump out").stdout.count("frame") == 3
+  })
+}
+
 test "whatever fails, the output is the old one or the new one" with scenarios {
   with_tool(() => {
     write_overlapping_runs()

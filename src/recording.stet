@@ -19,6 +19,9 @@ pub type Recording {
 
   // A job that's killed may leave part of a frame at the end of its file.
   pub readonly is_cut_short: Bool = false,
+
+  // A bad summary hides all that follows it, which doesn't matter if a restart replaces that part.
+  damage: Refusal? = none,
 }
 
 // Reads the header and each frame's summary, but no positions.
@@ -42,9 +45,14 @@ fn Recording.find_frames(edit self, file: io.File, start: Size, file_size: Size)
   var at = start
   while file_size - at >= packing.summary_size {
     bytes = read_bytes(file, at, packing.summary_size)
-    summary = packing.decode_summary(bytes) catch e { fail @bad_frame(at, e.message) }
+    summary = packing.decode_summary(bytes) catch e {
+      @damage = @bad_frame(at, e.message)
+      return
+    }
+
     if @frames.last() is some(last) and summary.step <= last.summary.step {
-      fail @bad_frame(at, "its step isn't higher than that of the frame before")
+      @damage = @bad_frame(at, "its step isn't higher than that of the frame before")
+      return
     }
 
     end = at + packing.summary_size + summary.positions_size(@atom_count)
@@ -54,6 +62,11 @@ fn Recording.find_frames(edit self, file: io.File, start: Size, file_size: Size)
   }
 
   @is_cut_short = at < file_size
+}
+
+// Fails if `scan` had to stop at a bad summary, so that there may be more frames than it found.
+pub fn Recording.check_complete(self) {
+  if @damage is some(damage) { fail damage }
 }
 
 pub fn Recording.steps(self) -> List<Step> { @frames.map(frame => frame.summary.step) }
@@ -67,6 +80,7 @@ pub fn Recording.each_frame<E>(
   wanted: [u32],
   visit: fn(take Frame) fails E | io.Error | Refusal,
 ) {
+  if count == @frames.size { @check_complete() }
   file = io.open(@path)
   for stored in @frames[..count] {
     size = stored.summary.positions_size(@atom_count)
