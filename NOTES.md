@@ -23,6 +23,12 @@
 7. The input files are never changed, and a damaged frame is never passed off as a good one.
 
 ## Other rules
+- Bond lists have to match exactly, in order and direction, for two files to be joined.
+- The output has the highest restart number of its inputs. A missing restart isn't an error, and just
+  leaves a gap in the steps.
+- Group names are case-sensitive. Water can't be selected. `clean` refuses a `--select` that matches
+  nothing else, and a recording that has nothing but water.
+- An atom with no bonds, such as an ion or a water model's extra site, is a molecule of its own.
 - A molecule's middle is halfway between its two ends, on each axis. Of two images that are equally
   near, the lower is taken. Of two molecules that are equally large, the first counts as the largest.
 - Only molecules with at least a tenth of the largest one's atoms decide where the gap in the box

@@ -23,8 +23,8 @@ type Runs = List<cli.File> where it.size > 0
 
 data CleanOptions {
   out: cli.File,       // the recording to write
-  select: List<Text>,  // keep just the molecules with an atom in GROUP (may be repeated)
-  water: List<Text>,   // treat GROUP as water too, like SOL, WAT and HOH (may be repeated)
+  select: List<Text>,  // keep just the molecules with an atom in GROUP
+  water: List<Text>,   // treat GROUP as water too, like SOL, WAT and HOH
   drift: Bool,         // let the molecules drift apart after the first frame, so that none jumps
 }
 

@@ -42,5 +42,6 @@ pub fn Series.latest_restart(self) -> u32 { @recordings[@recordings.size - 1].re
 
 // Returns how many frames to keep from the start of each recording.
 pub fn Series.surviving_counts(self) -> List<Size> {
+  // allow(slow-guard): it looks at each frame's step once, which is nothing beside reading the frame.
   restarts.surviving_counts(@recordings.map(each => restarts.Steps(each.steps())))
 }

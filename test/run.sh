@@ -1,18 +1,57 @@
 #!/bin/sh
-# Tries each command of the built program, $PROGRAM. It runs in an empty folder.
+# Tries each command of the built program, $PROGRAM, on README.md's example. It runs in an empty
+# folder.
 set -eu
 
-cat > run0.txt <<END
-restart 0
-atom ab N
-atom ab CA
-atom SOL O
+examples=$(dirname "$0")/../examples
+for run in run0 run1; do
+  "$PROGRAM" pack "$examples/$run.txt" -o $run.mtj
+  "$PROGRAM" dump $run.mtj > dumped
+  grep -v '^#' "$examples/$run.txt" | diff - dumped
+done
+
+"$PROGRAM" info run0.mtj > info
+grep -qx '  antibody: 3 atoms' info
+
+"$PROGRAM" clean run0.mtj run1.mtj -o clean.mtj --select antibody --select antigen
+"$PROGRAM" dump clean.mtj > dumped
+diff - dumped <<END
+restart 1
+atom antibody N
+atom antibody CA
+atom antibody C
+atom antigen CA
 bond 0 1
-frame 0 box 100 100 100
-95 10 10
-15 10 10
-50 50 50
+bond 1 2
+frame 0 box 3000 3000 3000
+2750 1500 1500
+2890 1540 1500
+3030 1500 1500
+3400 1500 1500
+frame 100 box 3000 3000 3000
+2830 1500 1500
+2970 1540 1500
+3110 1500 1500
+3480 1500 1500
+frame 200 box 3000 3000 3000
+2950 1500 1500
+3090 1540 1500
+3230 1500 1500
+3600 1500 1500
 END
-"$PROGRAM" pack run0.txt -o run0.mtj
-test "$(head -c 8 run0.mtj)" = MOLTRAJ1
-"$PROGRAM" dump run0.mtj | diff run0.txt -
+
+expect_exit() {
+  expected=$1
+  shift
+  code=0
+  "$@" || code=$?
+  [ $code = "$expected" ] || { echo "$*: expected exit code $expected, but got $code"; exit 1; }
+}
+
+# An input can't be overwritten through a link either.
+ln -s run0.mtj link.mtj
+expect_exit 1 "$PROGRAM" clean run0.mtj -o link.mtj
+
+# A recording is read twice, so a pipe is refused, and doesn't hang.
+mkfifo pipe
+expect_exit 2 "$PROGRAM" clean pipe -o out.mtj
