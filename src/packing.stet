@@ -1,7 +1,6 @@
 // A frame as it's stored: a summary of fixed size, and then its packed positions. FORMAT.md has the
 // layout. Every coordinate of an axis takes the same number of bits, so the atoms that aren't
 // wanted, which are most of them, never have to be unpacked.
-import arrays
 import crc
 import cursor/low_bits
 import ./frame { Axis, BoxLength, Frame, Step }
@@ -31,9 +30,15 @@ pub fn Summary.positions_size(self, atom_count: u32) -> Size {
 
 pub fn encode(frame: Frame) -> List<u8> {
   var positions = List<u8>()
-  axes = arrays.map(frame.axes, axis => pack_axis(axis, edit positions))
-  var bytes =
-    encode_summary(Summary { step: frame.step, axes, positions_checksum: crc.crc32(0, positions) })
+  x = pack_axis(frame.axes[0], edit positions)
+  y = pack_axis(frame.axes[1], edit positions)
+  z = pack_axis(frame.axes[2], edit positions)
+  var bytes = encode_summary(Summary {
+    step: frame.step,
+    axes: [x, y, z],
+    positions_checksum: crc.crc32(0, positions),
+  })
+
   bytes.extend(positions)
   bytes
 }

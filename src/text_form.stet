@@ -1,5 +1,4 @@
 // A recording as lines of text, for people and for other programs. FORMAT.md describes it.
-import arrays
 import ./frame { Axis, BoxLength, Frame, Step }
 import ./header { Header }
 import ./packing
@@ -103,13 +102,14 @@ fn Packer.add_to_topology(edit self, words: [[u8]]) {
 
 fn parse_frame_line(words: [[u8]]) -> Frame {
   ["frame", step, "box", x, y, z] = words else fail Problem.bad_frame
-  axes = arrays.map([x, y, z], word => {
-    length = word.to_int() else fail Problem.bad_frame
-    Axis { box_length: BoxLength.of(length) else fail Problem.bad_frame, coordinates: [] }
-  })
-
+  axes = [empty_axis(x), empty_axis(y), empty_axis(z)]
   number = step.to_int() else fail Problem.bad_frame
   Frame { step: Step.of(number) else fail Problem.bad_frame, axes }
+}
+
+fn empty_axis(box_length: [u8]) -> Axis {
+  number = box_length.to_int() else fail Problem.bad_frame
+  Axis { box_length: BoxLength.of(number) else fail Problem.bad_frame, coordinates: [] }
 }
 
 fn parse_u32(word: [u8]) -> u32? { u32.of(try word.to_u64()) }
