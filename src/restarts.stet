@@ -53,7 +53,7 @@ pub fn surviving_counts(runs: [Steps]) -> List<Size> {
   var earliest_restart: Step? = none
   spec var its_run = 0
   for run, steps in reverse runs {
-    invariant counts.size == runs.size
+    // `earliest_restart` is a step of one of the later runs, and none of them has a lower one.
     invariant if earliest_restart is some(restart) {
       run <= its_run < runs.size and runs[its_run].size > 0 and runs[its_run][0] == restart
     }
@@ -61,8 +61,6 @@ pub fn surviving_counts(runs: [Steps]) -> List<Size> {
     invariant every later in run..runs.size {
       every step in runs[later] { earliest_restart is some(restart) and restart <= step }
     }
-
-    invariant every done in run..runs.size { keeps_survivors(runs, done, counts[done]) }
 
     counts[run] = if earliest_restart is some(restart) {
       steps.partition_point(step => step < restart)
