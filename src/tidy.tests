@@ -75,3 +75,16 @@ test "the result doesn't depend on the images given, and tidying it again change
   expect tidy_all(topology, mode, frames, images) == tidied
   expect tidy_all(topology, mode, tidied, [0]) == tidied
 }
+
+// The sums behind a move are only guarded, so this looks for an overflow with huge and tiny boxes.
+test "any frames that a file can hold are tidied or refused, without a panic" (
+  mode: Mode,
+  frames: List<(BoxLength, [i32; 4])>,
+  pairs: List<(u8, u8)>,
+) {
+  var tidier = Tidier.new(bonded(4, pairs), mode)
+  for (length, places) in frames {
+    tidied = tidier.tidy_line(length, places) catch _ { return }
+    for atom, place in places { expect (Int(tidied[atom]) - place) % length == 0 }
+  }
+}
