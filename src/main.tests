@@ -366,3 +366,240 @@ test "a molecule that leaves is brought back, unless it may drift" with scenario
     expect run_command("dump out").stdout == complex_text(0, [(0, 40, 50, 70), (1, 40, 50, 110)])
   })
 }
+
+const bound_header = """
+  restart 0
+  atom antibody CA
+  atom antibody CA
+  atom antibody CA
+  atom antibody CA
+  atom antigen CA
+  atom antigen CA
+  bond 0 1
+  bond 1 2
+  bond 2 3
+  bond 4 5
+
+  """
+
+// The antigen is bound to the antibody's last atom. At step 200 it's exactly 500 pm away, at step
+// 300 it's just too far to touch, and at step 400 it touches two images of the antibody.
+const bound_frames = """
+  frame 0 box 4000 4000 4000
+  500 500 2000
+  1500 1000 2000
+  2500 1500 2000
+  3500 2000 2000
+  3900 2200 2000
+  500 2500 2000
+  frame 100 box 4000 4000 4000
+  1400 2200 2000
+  2400 2700 2000
+  3400 3200 2000
+  400 3700 2000
+  800 3900 2000
+  1400 200 2000
+  frame 200 box 4000 4000 4000
+  2300 2200 2000
+  3300 2700 2000
+  300 3200 2000
+  1300 3700 2000
+  1600 100 2000
+  2300 200 2000
+  frame 300 box 4000 4000 4000
+  3200 2200 2000
+  200 2700 2000
+  1200 3200 2000
+  2200 3700 2000
+  2500 100 2001
+  3200 200 2000
+  frame 400 box 4000 4000 4000
+  3200 3700 2000
+  200 3700 2000
+  1200 3700 2000
+  2200 3700 2000
+  2650 3700 2000
+  2800 3700 2000
+
+  """
+
+fn expect_bound_cleaned(options: Str, frames: Str) {
+  _ = write_recording("bound.mtj", bound_header + bound_frames)
+  expect run_command("clean bound.mtj {options}") == CommandResult {
+    stdout: """
+      bound.mtj (restart 0): kept 5 frames, steps 0 to 400
+      kept 2 molecules (6 atoms, 4 bonds); removed 0 of water
+
+      """,
+  }
+
+  expect run_command("dump out") == CommandResult { stdout: bound_header + frames }
+}
+
+test "a bound antigen is written where it's bound" with scenarios {
+  with_tool(() => {
+    expect_bound_cleaned(
+      "-o out",
+      """
+        frame 0 box 4000 4000 4000
+        500 500 2000
+        1500 1000 2000
+        2500 1500 2000
+        3500 2000 2000
+        3900 2200 2000
+        4500 2500 2000
+        frame 100 box 4000 4000 4000
+        1400 2200 2000
+        2400 2700 2000
+        3400 3200 2000
+        4400 3700 2000
+        4800 3900 2000
+        5400 4200 2000
+        frame 200 box 4000 4000 4000
+        2300 2200 2000
+        3300 2700 2000
+        4300 3200 2000
+        5300 3700 2000
+        5600 4100 2000
+        6300 4200 2000
+        frame 300 box 4000 4000 4000
+        3200 2200 2000
+        4200 2700 2000
+        5200 3200 2000
+        6200 3700 2000
+        2500 4100 2001
+        3200 4200 2000
+        frame 400 box 4000 4000 4000
+        3200 3700 2000
+        4200 3700 2000
+        5200 3700 2000
+        6200 3700 2000
+        2650 3700 2000
+        2800 3700 2000
+
+        """,
+    )
+  })
+}
+
+test "a bound antigen that may drift starts where it's bound" with scenarios {
+  with_tool(() => {
+    expect_bound_cleaned(
+      "-o out --drift",
+      """
+        frame 0 box 4000 4000 4000
+        500 500 2000
+        1500 1000 2000
+        2500 1500 2000
+        3500 2000 2000
+        3900 2200 2000
+        4500 2500 2000
+        frame 100 box 4000 4000 4000
+        1400 2200 2000
+        2400 2700 2000
+        3400 3200 2000
+        4400 3700 2000
+        4800 3900 2000
+        5400 4200 2000
+        frame 200 box 4000 4000 4000
+        2300 2200 2000
+        3300 2700 2000
+        4300 3200 2000
+        5300 3700 2000
+        5600 4100 2000
+        6300 4200 2000
+        frame 300 box 4000 4000 4000
+        3200 2200 2000
+        4200 2700 2000
+        5200 3200 2000
+        6200 3700 2000
+        6500 4100 2001
+        7200 4200 2000
+        frame 400 box 4000 4000 4000
+        3200 3700 2000
+        4200 3700 2000
+        5200 3700 2000
+        6200 3700 2000
+        6650 3700 2000
+        6800 3700 2000
+
+        """,
+    )
+  })
+}
+
+// The antigen touches both Fabs. Only the water, which is removed, would join them around the box.
+const bridge = """
+  restart 0
+  atom fab1 CA
+  atom fab1 CA
+  atom fab1 CA
+  atom fab2 CA
+  atom fab2 CA
+  atom fab2 CA
+  atom antigen CA
+  atom NA NA
+  atom SOL OW
+  atom SOL HW1
+  atom SOL HW2
+  bond 0 1
+  bond 1 2
+  bond 3 4
+  bond 4 5
+  bond 8 9
+  bond 8 10
+  frame 0 box 5000 4000 3000
+  500 500 1500
+  1500 1000 1500
+  2500 1500 1500
+  3300 1900 1500
+  4600 2400 1500
+  900 2900 1500
+  2850 1700 1500
+  4000 300 200
+  700 3700 1500
+  800 3300 1500
+  600 100 1500
+
+  """
+
+test "two Fabs are written on their antigen, and a free ion is gathered" with scenarios {
+  with_tool(() => {
+    _ = write_recording("bridge.mtj", bridge)
+    expect run_command("clean bridge.mtj -o out") == CommandResult {
+      stdout: """
+        bridge.mtj (restart 0): kept 1 frame, step 0
+        kept 4 molecules (8 atoms, 4 bonds); removed 1 of water
+
+        """,
+    }
+
+    expect run_command("dump out") == CommandResult {
+      stdout: """
+        restart 0
+        atom fab1 CA
+        atom fab1 CA
+        atom fab1 CA
+        atom fab2 CA
+        atom fab2 CA
+        atom fab2 CA
+        atom antigen CA
+        atom NA NA
+        bond 0 1
+        bond 1 2
+        bond 3 4
+        bond 4 5
+        frame 0 box 5000 4000 3000
+        500 500 1500
+        1500 1000 1500
+        2500 1500 1500
+        3300 1900 1500
+        4600 2400 1500
+        5900 2900 1500
+        2850 1700 1500
+        -1000 300 200
+
+        """,
+    }
+  })
+}
