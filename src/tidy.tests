@@ -1,5 +1,7 @@
+import random { Rng }
 import ./frame { BoxLength }
 import ./samples { lowest_connected, topology_of }
+import ./scenes { Scene }
 
 fn bonded(atom_count: Size, pairs: [(u8, u8)]) -> Topology {
   topology_of(List.filled(atom_count, "ab"), pairs)
@@ -86,5 +88,54 @@ test "any frames that a file can hold are tidied or refused, without a panic" (
   for (length, places) in frames {
     tidied = tidier.tidy_line(length, places) catch _ { return }
     for atom, place in places { expect (Int(tidied[atom]) - place) % length == 0 }
+  }
+}
+
+// Makes the molecules whole, and gathers them with no regard for which of them touch.
+fn Tidier.only_gather(edit self, take frame: Frame) -> Frame {
+  for i, edit axis in frame.axes {
+    follow_bonds(edit axis, @molecules)
+    moves = @gatherers[i].next_moves(find_spans(axis, @molecules), axis.box_length)
+    move_molecules(edit axis, @molecules, moves)
+  }
+
+  frame
+}
+
+test "molecules that touch are written touching, and the rest are just gathered" (seed: u64) {
+  var rng = random.new(seed)
+  for _ in 0..10 {
+    scene = Scene.draw(edit rng)
+    var tidier = Tidier.new(scene.topology), plain = Tidier.new(scene.topology)
+    for _ in 0..3 {
+      frame = scene.draw_frame(edit rng)
+      expect tidier.tidy(frame) == scene.with_touches_kept(plain.only_gather(frame))
+    }
+  }
+}
+
+// Moves each molecule by less than half a box.
+fn wander(scene: Scene, take frame: Frame, edit rng: Rng) -> Frame {
+  for edit axis in frame.axes {
+    limit = (axis.box_length - 1) / 2
+    steps = scene.molecule_of.map(_ => rng.between(-limit, limit))
+    for atom, edit coordinate in axis.coordinates {
+      coordinate = i32(coordinate + steps[scene.molecule_of[atom]])
+    }
+  }
+
+  frame
+}
+
+test "molecules that may drift start out touching, and then just follow their paths" (seed: u64) {
+  var rng = random.new(seed)
+  for _ in 0..10 {
+    scene = Scene.draw(edit rng)
+    var tidier = Tidier.new(scene.topology, :drift), plain = Tidier.new(scene.topology)
+    var truth = scene.with_touches_kept(plain.only_gather(scene.draw_frame(edit rng)))
+    for _ in 0..3 {
+      expect tidier.tidy(scenes.scattered(truth, edit rng)) == truth
+      truth = wander(scene, truth, edit rng)
+    }
   }
 }
