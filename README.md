@@ -37,6 +37,14 @@ Build it with `stet build`, which writes tmp/main. Then:
   outside. So a free molecule that leaves on one side comes back on the other. With `--drift`, they're
   gathered only in the first frame, and then none jumps. A path can only be followed if the molecule
   moves less than half a box between frames.
+- **It writes molecules that touch as touching.** Two kept molecules, of any size, touch if an atom of
+  one is at most 500 pm, in a straight line, from an atom of any image of the other. Those that touch,
+  directly or through others, are a complex. Its largest molecule is gathered as above, and the others
+  are placed so that all of its touches are there. With `--drift`, this applies to the first frame, and
+  each path starts from there.
+- **A complex whose touches go right around the box,** as in a membrane, can't keep them all. Its
+  molecules are just gathered, so some that touch are written apart, and nothing is refused. Ions and
+  lipids count too, so if they're what closes the loop, leave them out with `--select`.
 
 The output is written completely or not at all, and can't be one of the inputs. The exit code is 1 if
 the input is refused, and 2 for a wrong command line or a file that can't be read or written.
@@ -59,5 +67,6 @@ Proved, for every input:
 Checked on every run: no molecule is cut by the selection, and no bond that's written reaches more
 than halfway across the box.
 
-Only tested: finding molecules, telling which are water or selected, keeping them together, reading
-and writing the format, noticing damage, saving all or nothing, and the code that connects these parts.
+Only tested: finding molecules, telling which are water or selected, keeping them together, finding
+which touch and writing them touching, reading and writing the format, noticing damage, saving all or
+nothing, and the code that connects these parts.

@@ -4,6 +4,9 @@
 // jumping. The others are gathered around it. Taking each one's nearest image to the anchor would
 // tear a long complex, such as two antibodies on opposite sides of an antigen. So the box is cut at
 // the widest gap between the large molecules, which is where the solvent is.
+//
+// One axis can't show which molecules touch, so those that do come with ties, which have the last
+// word.
 import ./frame { BoxLength }
 import ./periodic { boxes_toward }
 
@@ -15,6 +18,9 @@ const max_size_ratio = 10
 pub data Span { low: Int, high: Int }
 
 fn Span.middle(self) -> Int { (@low + @high).ceil_div(2) }
+
+// A molecule has to be moved by `boxes` more box lengths than its leader, which has no tie itself.
+pub data AxisTie { molecule: u32, leader: u32, boxes: Int }
 
 // With `drift`, the molecules are only gathered in the first frame, and then each follows its own
 // path.
@@ -33,12 +39,20 @@ pub fn Gatherer.new(sizes: [Int], mode: Mode = :together) -> Gatherer {
   Gatherer { mode, anchor, large }
 }
 
+// Whether the next frame's molecules will just follow their paths, so that ties play no part.
+pub fn Gatherer.is_following_paths(self) -> Bool { @mode == :drift and @previous is not none }
+
 // Returns how many box lengths to move each molecule by. Call it for each frame in turn.
-pub fn Gatherer.next_moves(edit self, spans: [Span], box_length: BoxLength) -> List<Int> {
-  moves = if @mode == :drift and @previous is not none {
+pub fn Gatherer.next_moves(
+  edit self,
+  spans: [Span],
+  box_length: BoxLength,
+  ties: [AxisTie] = [],
+) -> List<Int> {
+  moves = if @is_following_paths() {
     List.filled_by(spans.size, molecule => @move_along_path(molecule, spans[molecule], box_length))
   } else {
-    @moves_to_gather(spans, box_length)
+    @moves_to_gather(spans, box_length, ties)
   }
 
   middles = List.filled_by(spans.size, i => spans[i].middle() + moves[i] * box_length)
@@ -57,11 +71,19 @@ fn Gatherer.move_along_path(self, molecule: Size, span: Span, box_length: BoxLen
   boxes_toward(span.middle(), expected, box_length)
 }
 
-fn Gatherer.moves_to_gather(self, spans: [Span], box_length: BoxLength) -> List<Int> {
+fn Gatherer.moves_to_gather(
+  self,
+  spans: [Span],
+  box_length: BoxLength,
+  ties: [AxisTie],
+) -> List<Int> {
   anchor = spans[@anchor]
   cluster = cluster_span(anchor, @large.map(molecule => spans[molecule]), box_length)
   target = cluster.middle() + @move_along_path(@anchor, anchor, box_length) * box_length
-  spans.map(span => boxes_toward(span.middle(), target, box_length))
+  var moves = spans.map(span => boxes_toward(span.middle(), target, box_length))
+  for tie in ties { moves[tie.molecule] = moves[tie.leader] + tie.boxes }
+
+  moves
 }
 
 // Returns where a point goes when the box is resized. For a molecule that has drifted many boxes

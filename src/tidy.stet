@@ -1,6 +1,7 @@
 // Makes the molecules of each frame whole, and keeps them together from frame to frame.
+import ./complexes
 import ./frame { Axis, Frame }
-import ./gathering { Gatherer, Mode, Span }
+import ./gathering { AxisTie, Gatherer, Mode, Span }
 import ./molecules { Molecules }
 import ./periodic { is_same_scene }
 import ./topology { Bond, Topology }
@@ -36,9 +37,18 @@ pub fn Tidier.tidy(edit self, take frame: Frame) -> Frame {
     every axis in result.axes { is_whole(axis, @bonds) }
   }
 
+  for edit axis in frame.axes { follow_bonds(edit axis, @molecules) }
+
+  ties = if @gatherers[0].is_following_paths() {
+    []
+  } else {
+    complexes.find_ties(frame, @molecules)
+  }
+
   for i, edit axis in frame.axes {
-    follow_bonds(edit axis, @molecules)
-    moves = @gatherers[i].next_moves(find_spans(axis, @molecules), axis.box_length)
+    axis_ties =
+      ties.map(tie => AxisTie { molecule: tie.molecule, leader: tie.leader, boxes: tie.boxes[i] })
+    moves = @gatherers[i].next_moves(find_spans(axis, @molecules), axis.box_length, axis_ties)
     move_molecules(edit axis, @molecules, moves)
     check_whole(axis, @bonds)
   }
