@@ -49,8 +49,10 @@ Build it with `stet build`, which writes tmp/main. Then:
 The output is written completely or not at all, and can't be one of the inputs. The exit code is 1 if
 the input is refused, and 2 for a wrong command line or a file that can't be read or written.
 
-It holds one frame's positions at a time. Three runs of a million atoms, 5.5 GB in all and already in
-the disk cache, took about 2 seconds and 200 MB.
+It holds one frame's positions at a time, and at real densities its time grows about in step with the
+atoms kept. Keeping 24,000 atoms from three runs of a million, 5.5 GB in all and already in the disk
+cache, took about 5 seconds and 200 MB. Keeping a million atoms, all in small molecules that touch,
+took about 3 seconds for one frame, and 330 MB.
 
 ## What's proved, and what isn't
 
