@@ -25,14 +25,19 @@ None.
 - Group names are case-sensitive. Water can't be selected. `clean` refuses a `--select` that matches
   nothing else, and a recording that has nothing but water.
 - An atom with no bonds, such as an ion or a water model's extra site, is a molecule of its own.
-- A molecule's middle is halfway between its two ends, on each axis. Of two images that are equally
-  near, the lower is taken. Of two molecules that are equally large, the first counts as the largest.
+- A molecule's middle is halfway between its two ends, on each axis, rounded up to a whole picometer.
+  It's in the box if it's at least 0 and below the box's length.
+- Of two images that are equally near, the lower is taken. Of two molecules that are equally large,
+  the first counts as the largest.
 - Only molecules with at least a tenth of the largest one's atoms decide where the gap in the box
-  is. If they leave no gap on an axis, each molecule goes nearest to the largest one's middle.
+  is. Of two gaps that are equally wide, the first going up from the largest molecule is left on the
+  outside. Each molecule's middle goes nearest to the middle of what's inside, which is rounded up
+  too. If they leave no gap on an axis, it goes nearest to the largest one's middle.
 - It takes two molecules to touch. One that's near its own image doesn't make its complex go around
   the box, but one that touches two images of another does.
 - A complex that goes around the box on just one axis has its touches ignored on all three.
-- When the box is resized, a molecule's earlier place is scaled with it before the two are compared.
+- When the box is resized, a molecule's earlier place is scaled with it, and rounded down to a whole
+  picometer, before the two are compared.
 - A file is damaged if a checksum fails or its steps don't rise. `clean` ignores damage to the positions
   of a replaced frame, and to anything after one. Other damage stops it, with the frame's byte offset,
   where the file can be truncated.

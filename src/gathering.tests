@@ -1,3 +1,5 @@
+import random
+
 // Places one frame's molecules, given as their two ends, and returns where their low ends go.
 fn Gatherer.place(edit self, box_length: BoxLength, ends: [(Int, Int)]) -> List<Int> {
   moves = @next_moves(ends.map(((low, high)) => Span { low, high }), box_length)
@@ -72,4 +74,92 @@ test "a chain of molecules that fits in the box is put back together" (
   var gatherer = Gatherer.new(molecules.map(molecule => if molecule.2 { 10 } else { 1 }))
   lows = gatherer.place(box_length, ends)
   expect lows.map(each => each - lows[0]) == true_lows
+}
+
+test "a middle that falls between two picometers is rounded up" {
+  var at_top = Gatherer.new([2]), at_bottom = Gatherer.new([2])
+  expect at_top.place(100, [(99, 100)]) == [-1]
+  expect at_bottom.place(100, [(-1, 0)]) == [-1]
+}
+
+test "of two equally wide gaps, the first above the anchor is left on the outside" {
+  var gatherer = Gatherer.new([9, 5])
+  expect gatherer.place(100, [(10, 30), (65, 75)]) == [10, -35]
+  expect gatherer.place(100, [(10, 30), (64, 75)]) == [10, 64]
+}
+
+test "an earlier place that's scaled with the box is rounded down" {
+  // 51 becomes 51.51, and 102 is 51 above 51, which is more than half of the box.
+  var gatherer = Gatherer.new([1])
+  expect gatherer.place(100, [(51, 51)]) == [51]
+  expect gatherer.place(101, [(102, 102)]) == [1]
+}
+
+// The rest of this file is a slow model, written from README.md and NOTES.md.
+
+fn model_middle(low: Int, high: Int) -> Int { low + (high - low + 1) / 2 }
+
+// Returns the image of `point` that's nearest to `target`, or the lower of two.
+fn model_nearest(point: Int, target: Int, box_length: Int) -> Int {
+  below = target - (target - point).floor_mod(box_length)
+  if target - below <= below + box_length - target { below } else { below + box_length }
+}
+
+// Returns the middle of what's between the widest gap and its next image down. It walks up from the
+// anchor, a picometer at a time.
+fn model_center(box_length: Int, anchor: (Int, Int), large: [(Int, Int)]) -> Int {
+  var center = model_middle(anchor.0, anchor.1), widest = 0, width = 0
+  for at in anchor.0..anchor.0 + box_length {
+    is_covered = large.any(((low, high)) => (at - low).floor_mod(box_length) < high - low)
+    is_met = large.any(((low, _)) => (at - low).floor_mod(box_length) == 0)
+    width = if is_covered { 0 } else if is_met { 1 } else { width + 1 }
+    if width > widest {
+      widest = width
+      center = model_middle(at + 1 - box_length, at + 1 - width)
+    }
+  }
+
+  center
+}
+
+// The boxes are tiny, so that gaps are often equal, and images often equally near.
+test "every molecule goes where a slow model puts it" (seed: u64, mode: Mode) {
+  var rng = random.new(seed)
+  for _ in 0..20 {
+    sizes = List.filled_by(rng.between(1, 5), _ => [1, 2, 3, 20, 21, 30][rng.below(6)])
+    most = sizes.sorted()[sizes.size - 1]
+    anchor = sizes.find(most) else panic("it's one of them")
+    var gatherer = Gatherer.new(sizes, mode), earlier = List<Int>(), earlier_length = 0
+    for _ in 0..4 {
+      length = BoxLength(rng.between(1, 24))
+      ends = sizes.map(_ => {
+        low = rng.between(-50, 50)
+        (low, low + rng.below(6))
+      })
+
+      middles = ends.map(((low, high)) => model_middle(low, high))
+      targets = earlier.map(middle => (middle * length).floor_div(earlier_length))
+      wanted = if mode == :drift and not earlier.is_empty() {
+        List.filled_by(sizes.size, i => model_nearest(middles[i], targets[i], length))
+      } else {
+        placed = if earlier.is_empty() {
+          middles[anchor].floor_mod(length)
+        } else {
+          model_nearest(middles[anchor], targets[anchor], length)
+        }
+
+        var large = List<(Int, Int)>()
+        for i, size in sizes {
+          if 10 * size >= most { large.push(ends[i]) }
+        }
+
+        center = model_center(length, ends[anchor], large) + placed - middles[anchor]
+        middles.map(middle => model_nearest(middle, center, length))
+      }
+
+      expect gatherer.place(length, ends)
+        == List.filled_by(sizes.size, i => ends[i].0 + wanted[i] - middles[i])
+      (earlier, earlier_length) = (wanted, length)
+    }
+  }
 }
