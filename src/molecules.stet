@@ -1,6 +1,30 @@
 // Finds the molecules of a topology. A molecule is a set of atoms that bonds connect, whatever
 // their groups are, so chains that share a disulfide bond are one molecule, and so is a lone ion.
-import ./topology { Topology }
+import ./topology { Bond, Topology }
+
+part proofs/molecules
+
+spec fn are_bonded(bonds: [Bond], one: Int, other: Int) -> Bool {
+  any bond in bonds {
+    (bond.first == one and bond.second == other) or (bond.first == other and bond.second == one)
+  }
+}
+
+// Some atoms, each of which is bonded to the next.
+spec data Chain { atoms: List<Int> }
+
+spec fn Chain.joins(self, bonds: [Bond], one: Int, other: Int) -> Bool {
+  @atoms.size > 0
+    and @atoms[0] == one
+    and @atoms[@atoms.size - 1] == other
+    and every i in 1..@atoms.size { are_bonded(bonds, @atoms[i - 1], @atoms[i]) }
+}
+
+// Whether two atoms are in the same molecule.
+pub spec fn are_connected(bonds: [Bond], one: Int, other: Int) -> Bool {
+  opaque
+  any chain: Chain { chain.joins(bonds, one, other) }
+}
 
 // A bond, followed from an atom that has been reached to one that hasn't.
 pub data Link { from: u32, to: u32 }
@@ -16,6 +40,23 @@ pub data Molecules {
 
 pub fn Molecules.count(self) -> Size { @first_atoms.size }
 
+// Whether every atom is in a molecule, and every molecule has its first atom.
+pub spec fn Molecules.is_numbered(self) -> Bool {
+  (every molecule in @molecule_of { molecule < @first_atoms.size })
+    and every molecule, first in @first_atoms {
+      first < @molecule_of.size and @molecule_of[first] == molecule
+    }
+}
+
+// Whether atoms share a molecule exactly when the topology's bonds connect them.
+pub spec fn Molecules.are_those_of(self, topology: Topology) -> Bool {
+  @molecule_of.size == topology.atoms.size and every one, molecule in @molecule_of {
+    every other, its_molecule in @molecule_of {
+      (molecule == its_molecule) == are_connected(topology.bonds, one, other)
+    }
+  }
+}
+
 // Returns the number of atoms in each molecule.
 pub fn Molecules.sizes(self) -> List<Int> {
   var sizes = List.filled(@count(), 0)
@@ -24,31 +65,79 @@ pub fn Molecules.sizes(self) -> List<Int> {
 }
 
 pub fn find(topology: Topology) -> Molecules {
+  claim result.is_numbered()
+  claim result.are_those_of(topology)
+  claim every bond in topology.bonds {
+    result.molecule_of[bond.first] == result.molecule_of[bond.second]
+  }
+
   atom_count = topology.atoms.size
   neighbors = find_neighbors(topology)
   var molecule_of = List.filled(atom_count, u32(0)), is_reached = List.filled(atom_count, false)
   var first_atoms = List<u32>(), links = List<Link>(), waiting = List<u32>()
   for first in 0..atom_count {
+    invariant waiting.is_empty() and every atom in 0..first { is_reached[atom] }
+    invariant are_rooted(topology, is_reached, molecule_of, first_atoms)
+    invariant are_explored(neighbors, is_reached, molecule_of, waiting, -1)
+
     if is_reached[first] { continue }
+    molecule = u32(first_atoms.size)
+    first_atoms.push(u32(first))
     is_reached[first] = true
+    molecule_of[first] = molecule
     waiting.push(u32(first))
+    proof connects_to_itself(topology.bonds, first)
     while waiting.pop() is some(atom) {
-      molecule_of[atom] = u32(first_atoms.size)
-      for neighbor in neighbors[atom] {
+      invariant every earlier in 0..=first { is_reached[earlier] }
+      invariant every next in waiting {
+        next < atom_count and is_reached[next] and molecule_of[next] == molecule
+      }
+
+      invariant are_rooted(topology, is_reached, molecule_of, first_atoms)
+      invariant are_explored(neighbors, is_reached, molecule_of, waiting, -1)
+
+      for at, neighbor in neighbors[atom] {
+        invariant every earlier in 0..=first { is_reached[earlier] }
+        invariant is_reached[atom] and molecule_of[atom] == molecule
+        invariant every next in waiting {
+          next < atom_count and is_reached[next] and molecule_of[next] == molecule
+        }
+
+        invariant are_rooted(topology, is_reached, molecule_of, first_atoms)
+        invariant are_explored(neighbors, is_reached, molecule_of, waiting, atom)
+        invariant every i in 0..at {
+          is_reached[neighbors[atom][i]] and molecule_of[neighbors[atom][i]] == molecule
+        }
+
+        prove neighbors[atom].has(neighbor) and neighbors[neighbor].has(atom)
         if is_reached[neighbor] { continue }
+        proof connects_by_bond(topology.bonds, first, atom, neighbor)
         is_reached[neighbor] = true
+        molecule_of[neighbor] = molecule
         links.push(Link { from: atom, to: neighbor })
         waiting.push(neighbor)
       }
     }
-
-    first_atoms.push(u32(first))
   }
 
-  Molecules { molecule_of, first_atoms, links }
+  found = Molecules { molecule_of, first_atoms, links }
+  prove every bond in topology.bonds { neighbors[bond.first].has(bond.second) }
+  proof are_exact(found, topology)
+  found
 }
 
 fn find_neighbors(topology: Topology) -> List<List<u32>> {
+  claim result.size == topology.atoms.size
+  claim every bond in topology.bonds {
+    result[bond.first].has(bond.second) and result[bond.second].has(bond.first)
+  }
+
+  claim every atom, near in result {
+    every other in near {
+      other < result.size and are_bonded(topology.bonds, atom, other)
+    }
+  }
+
   var neighbors = List.filled(topology.atoms.size, List<u32>())
   for bond in topology.bonds {
     neighbors[bond.first].push(bond.second)
