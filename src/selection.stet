@@ -1,5 +1,5 @@
 // Chooses the molecules to keep. A molecule is kept or removed as a whole.
-import ./molecules
+import ./molecules { are_connected }
 import ./refusal { Refusal }
 import ./topology { Subset, Topology }
 
@@ -22,20 +22,83 @@ table fate(is_all_water: Bool, has_selected_atom: Bool) -> Fate {
   false | false => :unselected
 }
 
+// Whether every atom of this one's molecule is in a group that stands for water.
+spec fn Request.is_water(self, topology: Topology, atom: Int) -> Bool {
+  every other, mate in topology.atoms {
+    if are_connected(topology.bonds, atom, other) {
+      usual_water.has(mate.group) or @other_water.has(mate.group)
+    }
+  }
+}
+
+// Whether some atom of this one's molecule is in a selected group, or no groups were named.
+spec fn Request.is_selected(self, topology: Topology, atom: Int) -> Bool {
+  @groups.is_empty() or any other, mate in topology.atoms {
+    are_connected(topology.bonds, atom, other) and @groups.has(mate.group)
+  }
+}
+
+// No water is kept, and every other molecule that was selected is.
+pub spec fn Request.is_met_by(self, topology: Topology, kept: Subset) -> Bool {
+  kept.is_part_of(topology) and every atom in 0..topology.atoms.size {
+    kept.originals.has(u32(atom))
+      == (@is_selected(topology, atom) and not @is_water(topology, atom))
+  }
+}
+
+// Whether there's something but water, and each group that was named has some of it.
+spec fn Request.can_be_met(self, topology: Topology) -> Bool {
+  (any atom in 0..topology.atoms.size { not @is_water(topology, atom) })
+    and every group in @groups {
+      any at, atom in topology.atoms { atom.group == group and not @is_water(topology, at) }
+    }
+}
+
 pub fn select(topology: Topology, request: Request) -> Selection {
+  claim succeeds == request.can_be_met(topology)
+  claim if succeeds { request.is_met_by(topology, result.subset) }
+
   found = molecules.find(topology)
   water = Set.of(usual_water + request.other_water)
   selected = Set.of(request.groups)
   var is_all_water = List.filled(found.count(), true)
   var has_selected_atom = List.filled(found.count(), selected.is_empty())
   for at, atom in topology.atoms {
+    invariant every molecule, is_water in is_all_water {
+      is_water == every done in 0..at {
+        if found.molecule_of[done] == molecule { water.has(topology.atoms[done].group) }
+      }
+    }
+
+    invariant every molecule, is_selected in has_selected_atom {
+      is_selected
+        == (selected.is_empty() or any done in 0..at {
+          found.molecule_of[done] == molecule and selected.has(topology.atoms[done].group)
+        })
+    }
+
     molecule = found.molecule_of[at]
     if not water.has(atom.group) { is_all_water[molecule] = false }
     if selected.has(atom.group) { has_selected_atom[molecule] = true }
   }
 
+  prove every atom, molecule in found.molecule_of {
+    is_all_water[molecule] == request.is_water(topology, atom)
+  }
+
+  prove every atom, molecule in found.molecule_of {
+    has_selected_atom[molecule] == request.is_selected(topology, atom)
+  }
+
   fates = List.filled_by(found.count(), i => fate(is_all_water[i], has_selected_atom[i]))
   subset = topology.subset(found.molecule_of.map(molecule => fates[molecule] == :kept))
+  prove request.is_met_by(topology, subset)
+  prove every i, original in subset.originals {
+    topology.atoms[original] == subset.topology.atoms[i]
+      and not request.is_water(topology, original)
+  } by {
+    prove subset.originals.has(original)
+  }
 
   // A misspelled group would otherwise give a recording that quietly lacks a molecule.
   for group in request.groups {
@@ -48,5 +111,6 @@ pub fn select(topology: Topology, request: Request) -> Selection {
     fail Refusal { message: "there's nothing but water to keep" }
   }
 
+  prove not request.is_water(topology, subset.originals[0])
   Selection { subset, fates }
 }

@@ -27,6 +27,13 @@ test "water that's bonded to something else stays with it" {
   expect select(topology_of(["SOL", "ZN", "SOL"], [(0, 1)]), Request {}).subset.originals == [0, 1]
 }
 
+// The claims take these names from the code, so they're checked here against README.md's.
+test "the usual names for water are removed, and no others" {
+  names = "SOL WAT HOH H2O TIP3 TIP4 TIP5 SPC SPCE OPC water".words().list()
+  expect select(topology_of(names + ["sol", "Water"], []), Request {}).subset.originals == [11, 12]
+  expect usual_water.size == names.size
+}
+
 test "another name for water adds to the usual ones" {
   topology = topology_of(["W", "HOH", "ab"], [])
   expect select(topology, Request { other_water: ["W"] }).subset.originals == [2]

@@ -22,24 +22,26 @@ spec fn is_same_bond(bond: Bond, original: Bond, originals: [u32]) -> Bool {
   originals.get(bond.first) == original.first and originals.get(bond.second) == original.second
 }
 
+// Whether it has these atoms of `whole`, each once, in the same order and with the same names. It
+// has every bond of those atoms and no other, and each joins the same two atoms as before.
+pub spec fn Subset.is_part_of(self, whole: Topology) -> Bool {
+  kept_bonds = whole.bonds.filter(bond => @originals.has(bond.first) or @originals.has(bond.second))
+  (every i in 1..@originals.size { @originals[i - 1] < @originals[i] })
+    and @topology.atoms.size == @originals.size
+    and (every i, original in @originals { whole.atoms.get(original) == @topology.atoms[i] })
+    and @topology.bonds.size == kept_bonds.size
+    and every i, bond in @topology.bonds { is_same_bond(bond, kept_bonds[i], @originals) }
+}
+
 pub fn Topology.subset(self, is_kept: [Bool]) -> Subset {
   require is_kept.size == @atoms.size
 
   // No molecule is cut in two.
   require @bonds.all(bond => is_kept[bond.first] == is_kept[bond.second])
+  proved require every bond in @bonds { is_kept[bond.first] == is_kept[bond.second] }
 
-  // It has exactly the atoms that are kept, each once, in the same order and with the same names.
   claim every atom in 0..@atoms.size { result.originals.has(u32(atom)) == is_kept[atom] }
-  claim every i in 1..result.originals.size { result.originals[i - 1] < result.originals[i] }
-  claim result.topology.atoms.size == result.originals.size
-  claim every i, original in result.originals { @atoms.get(original) == result.topology.atoms[i] }
-
-  // It has every bond of those atoms and no other, and each joins the same two atoms as before.
-  spec kept_bonds = @bonds.filter(bond => is_kept[bond.first] or is_kept[bond.second])
-  claim result.topology.bonds.size == kept_bonds.size
-  claim every i, bond in result.topology.bonds {
-    is_same_bond(bond, kept_bonds[i], result.originals)
-  }
+  claim result.is_part_of(self)
 
   var atoms = List<Atom>(), originals = List<u32>(), new_number = List<u32>()
   for at, atom in @atoms {
