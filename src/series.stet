@@ -10,12 +10,18 @@ pub type Series { pub readonly topology: Topology, pub readonly recordings: List
   claim every i in 1..@recordings.size { @recordings[i - 1].restart < @recordings[i].restart }
 
 pub fn Series.new(take first: Recording, take topology: Topology) -> Series {
+  claim result.topology == old topology and result.recordings == [old first]
+
   Series { topology, recordings: [first] }
 }
 
 pub fn Series.add(edit self, take next: Recording, topology: Topology) {
   claim @topology == old @topology
   claim @recordings.size == (old @recordings).size + if succeeds { 1 } else { 0 }
+
+  // The runs that it holds are the old ones, and the new one if that's accepted.
+  claim if fails { @recordings == old @recordings }
+  claim if succeeds { is_permutation(@recordings, old @recordings + [old next]) }
 
   // It's refused if its atoms or bonds differ, or if its restart number is taken, and only then.
   claim fails
