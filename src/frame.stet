@@ -7,3 +7,7 @@ pub type BoxLength = Int where 1 <= it <= i32.max_value()
 pub data Axis { box_length: BoxLength, coordinates: List<i32> }
 
 pub data Frame { step: Step, axes: [Axis; 3] }
+
+pub spec fn Frame.has_atoms(self, count: Int) -> Bool {
+  every i in 0..3 { @axes[i].coordinates.size == count }
+}
