@@ -108,6 +108,41 @@ pub proof fn reads_back(frame: Frame, atom_count: u32, wanted: [u32]) {
   }
 }
 
+// If any one byte of a good summary is changed, it's refused.
+pub proof fn damaged_summary_is_refused(bytes: [u8], at: Size, byte: u8) {
+  require bytes.size == summary_size, decode_summary(bytes) succeeds
+  require at < bytes.size, byte != bytes[at]
+  claim decode_summary(bytes.with_item_at(at, byte)) fails _
+
+  damaged = bytes.with_item_at(at, byte)
+  if at < 39 {
+    crc.crc32_shows_change(0, bytes[..39], at, byte)
+    prove damaged[..39] == bytes[..39].with_item_at(at, byte)
+    prove damaged.load_le32(39) == bytes.load_le32(39)
+  } else {
+    prove damaged[..39] == bytes[..39]
+    prove damaged.load_le32(39) != bytes.load_le32(39)
+  }
+}
+
+// So are good positions with any one byte changed, even one of an atom that isn't wanted.
+pub proof fn damaged_positions_are_refused(
+  summary: Summary,
+  positions: [u8],
+  atom_count: u32,
+  wanted: [u32],
+  at: Size,
+  byte: u8,
+) {
+  require positions.size == summary.positions_size(atom_count)
+  require every atom in wanted { atom < atom_count }
+  require crc.crc32_of(0, positions) == summary.positions_checksum
+  require at < positions.size, byte != positions[at]
+  claim decode(summary, positions.with_item_at(at, byte), atom_count, wanted) fails _
+
+  crc.crc32_shows_change(0, positions, at, byte)
+}
+
 pub fn encode(frame: Frame) -> List<u8> {
   claim result.size >= summary_size
   claim every atom_count: u32 {
