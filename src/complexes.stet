@@ -3,7 +3,7 @@
 // first of those that are equally large.
 import ./frame { Frame }
 import ./molecules { Molecules }
-import ./touches { Touch }
+import ./touches { Listener, Touch }
 
 // To keep its touches, a molecule has to be moved by `boxes` more box lengths than its leader is.
 pub data Tie { molecule: u32, leader: u32, boxes: [Int; 3] }
@@ -14,7 +14,7 @@ pub fn find_ties(frame: Frame, molecules: Molecules) -> List<Tie> {
   if molecules.count() == 1 { return [] }  // This saves a search that can't find anything.
 
   var forest = Forest.new(molecules.sizes())
-  touches.each_touch(frame, molecules.molecule_of, touch => forest.add(touch))
+  touches.report_touches(frame, molecules.molecule_of, edit forest)
 
   var ties = List<Tie>()
   for molecule in 0..molecules.count() {
@@ -32,6 +32,16 @@ type Forest {
 
   // For a leader, whether its complex's touches go right around the box.
   goes_around: List<Bool>,
+  touches: ProofOnly<List<Touch>> = proof_only([]),
+}
+
+Forest is Listener {
+  spec fn heard(self) -> [Touch] { @touches }
+
+  fn hear(edit self, touch: Touch) {
+    @add(touch)
+    @touches = proof_only(@touches + [touch])
+  }
 }
 
 // A molecule is moved by `boxes` more than its parent. A root is its own parent.

@@ -2,10 +2,17 @@ import random
 import ./frame { Axis }
 import ./scenes { Scene }
 
+type Collector { found: List<Touch> = [] }
+
+Collector is Listener {
+  spec fn heard(self) -> [Touch] { @found }
+  fn hear(edit self, touch: Touch) { @found.push(touch) }
+}
+
 fn all_touches(frame: Frame, molecule_of: [u32]) -> List<Touch> {
-  var found = List<Touch>()
-  each_touch(frame, molecule_of, touch => found.push(touch))
-  found
+  var collector = Collector {}
+  report_touches(frame, molecule_of, edit collector)
+  collector.found
 }
 
 // Returns the moves that make an atom at the origin touch one at `place`, in a cubic box.
