@@ -3,26 +3,140 @@
 // first of those that are equally large.
 import ./frame { Frame }
 import ./molecules { Molecules }
-import ./touches { Listener, Touch }
+import ./touches { Listener, Pair, Touch }
+
+part proofs/complexes
 
 // To keep its touches, a molecule has to be moved by `boxes` more box lengths than its leader is.
 pub data Tie { molecule: u32, leader: u32, boxes: [Int; 3] }
 
+// A move, in box lengths, for each of some of the molecules.
+pub spec data Placement { moves: List<Move?> }
+pub spec data Move { x: Int, y: Int, z: Int }
+
+pub spec fn Placement.has(self, molecule: Int) -> Bool { @moves.get(molecule) is some(some(_)) }
+
+pub spec fn Placement.boxes(self, molecule: Int, i: Int) -> Int {
+  some(some(move)) = @moves.get(molecule) else return 0
+  if i == 0 { move.x } else if i == 1 { move.y } else { move.z }
+}
+
+// Whether it has neither molecule, or else has both and moves `other` by `boxes` more than `one`.
+pub spec fn Placement.keeps(self, one: Int, other: Int, boxes: [Int]) -> Bool {
+  @has(one) == @has(other)
+    and if @has(one) {
+      every i in 0..3 { boxes.get(i) == @boxes(other, i) - @boxes(one, i) }
+    }
+}
+
+pub spec fn Placement.keeps_touches(self, frame: Frame, molecule_of: [u32]) -> Bool {
+  every pair: Pair {
+    if pair.touches(frame, molecule_of) {
+      @keeps(molecule_of[pair.one], molecule_of[pair.other], pair.boxes)
+    }
+  }
+}
+
+// A molecule's complex goes right around the box if there's no way to place it with all its
+// touches.
+pub spec fn goes_around(frame: Frame, molecule_of: [u32], molecule: Int) -> Bool {
+  opaque
+  not any placement: Placement {
+    placement.has(molecule) and placement.keeps_touches(frame, molecule_of)
+  }
+}
+
+// Whether some moves along axis `i`, one for each molecule, keep to the ties.
+pub spec fn keep_ties(moves: [Int], ties: [Tie], i: Int) -> Bool {
+  0 <= i < 3 and every tie in ties {
+    max(tie.molecule, tie.leader) < moves.size
+      and moves[tie.molecule] == moves[tie.leader] + tie.boxes[i]
+  }
+}
+
+// Whether they keep every touch, but for those of a complex that goes around the box.
+pub spec fn keep_touches(moves: [Int], frame: Frame, molecule_of: [u32], i: Int) -> Bool {
+  opaque
+  0 <= i < 3 and every pair: Pair {
+    if pair.touches(frame, molecule_of)
+        and not goes_around(frame, molecule_of, molecule_of[pair.one]) {
+      moves.get(molecule_of[pair.one]) is some(one)
+        and moves.get(molecule_of[pair.other]) == one + pair.boxes[i]
+    }
+  }
+}
+
 // Returns a tie for each molecule of a complex but its leader. A complex whose touches go right
 // around the box gets none, since no moves can keep them all. The molecules have to be whole.
 pub fn find_ties(frame: Frame, molecules: Molecules) -> List<Tie> {
+  proved require molecules.is_numbered()
+
+  // The ties can all be kept at once, and leave the largest molecule free.
+  claim every j in 0..result.size {
+    every i in 0..j { result[i].molecule < result[j].molecule }
+  }
+
+  claim every tie in result {
+    every other in result { other.molecule != tie.leader }
+  }
+
+  claim every tie in result { not molecules.is_largest(tie.molecule) }
+
+  claim every i in 0..3 {
+    every moves: List<Int> {
+      if moves.size == molecules.count() and keep_ties(moves, result, i) {
+        keep_touches(moves, frame, molecules.molecule_of, i)
+      }
+    }
+  }
+
   if molecules.count() == 1 { return [] }  // This saves a search that can't find anything.
 
-  var forest = Forest.new(molecules.sizes())
-  touches.report_touches(frame, molecules.molecule_of, edit forest)
+  var joiner = Joiner { forest: Forest.new(molecules.sizes()) }
+  touches.report_touches(frame, molecules.molecule_of, edit joiner)
+  proof heard_touches_suffice(joiner, frame, molecules.molecule_of)
+  var forest = take joiner.forest
+  spec joined = forest
+  prove every molecule, size in forest.sizes { size == molecules.size_of(molecule) }
 
   var ties = List<Tie>()
   for molecule in 0..molecules.count() {
+    invariant forest.is_shortened(joined)
+    invariant joined.has_ties(ties, molecule)
+
     tie = forest.tie_to_leader(u32(molecule))
     if tie.leader != molecule and not forest.goes_around[tie.leader] { ties.push(tie) }
   }
 
+  prove every i in 0..3 {
+    every moves: List<Int> {
+      if moves.size == molecules.count() and keep_ties(moves, ties, i) {
+        keep_touches(moves, frame, molecules.molecule_of, i)
+      }
+    }
+  } by {
+    ties_keep_touches(joined, ties, frame, molecules.molecule_of, moves, i)
+  }
+
   ties
+}
+
+// Adds each touch that it hears to a forest.
+type Joiner { forest: Forest, touches: ProofOnly<List<Touch>> = proof_only([]) }
+  claim every touch in @touches { @forest.are_joined(touch.one, touch.other) }
+  claim every placement: Placement {
+    if every touch in @touches { placement.keeps(touch.one, touch.other, touch.boxes) } {
+      @forest.allows(placement)
+    }
+  }
+
+Joiner is Listener {
+  spec fn heard(self) -> [Touch] { @touches }
+
+  fn hear(edit self, touch: Touch) {
+    @forest.add(touch)
+    @touches = proof_only(@touches + [touch])
+  }
 }
 
 // A union-find forest, with a tree for each complex so far and its leader at the root.
@@ -32,17 +146,11 @@ type Forest {
 
   // For a leader, whether its complex's touches go right around the box.
   goes_around: List<Bool>,
-  touches: ProofOnly<List<Touch>> = proof_only([]),
-}
 
-Forest is Listener {
-  spec fn heard(self) -> [Touch] { @touches }
-
-  fn hear(edit self, touch: Touch) {
-    @add(touch)
-    @touches = proof_only(@touches + [touch])
-  }
+  // The root of each molecule's tree.
+  leaders: ProofOnly<List<Int>>,
 }
+  claim @is_valid()
 
 // A molecule is moved by `boxes` more than its parent. A root is its own parent.
 data Node { parent: u32, boxes: [Int; 3] = [0; 3] }
@@ -51,14 +159,26 @@ fn plus(a: [Int; 3], b: [Int; 3]) -> [Int; 3] { [a[0] + b[0], a[1] + b[1], a[2] 
 fn minus(a: [Int; 3], b: [Int; 3]) -> [Int; 3] { [a[0] - b[0], a[1] - b[1], a[2] - b[2]] }
 
 fn Forest.new(take sizes: List<Int>) -> Forest {
+  claim result.sizes == old sizes and every placement: Placement { result.allows(placement) }
+
   nodes = List.filled_by(sizes.size, molecule => Node { parent: u32(molecule) })
-  Forest { nodes, goes_around: List.filled(sizes.size, false), sizes }
+  spec leaders = range_list(0, sizes.size)
+  Forest { nodes, goes_around: List.filled(sizes.size, false), sizes, leaders: proof_only(leaders) }
 }
 
 // It halves the path as it climbs, so that a long chain of molecules stays quick.
 fn Forest.tie_to_leader(edit self, molecule: u32) -> Tie {
+  require molecule < @nodes.size
+  claim @is_shortened(old self) and (old self).has_tie(result) and result.molecule == molecule
+
   var at = molecule, boxes = [0; 3]
   while @nodes[at].parent != at {
+    invariant @is_valid() and @is_shortened(old self)
+    invariant @are_joined(at, molecule)
+    invariant every placement: Placement {
+      if (old self).allows(placement) { placement.keeps(at, molecule, boxes) }
+    }
+
     above = @nodes[@nodes[at].parent]
     shortcut = Node { parent: above.parent, boxes: plus(@nodes[at].boxes, above.boxes) }
     @nodes[at] = shortcut
@@ -70,6 +190,8 @@ fn Forest.tie_to_leader(edit self, molecule: u32) -> Tie {
 }
 
 fn Forest.add(edit self, touch: Touch) {
+  claim @has_joined(old self, touch.one, touch.other, touch.boxes)
+
   one = @tie_to_leader(touch.one)
   other = @tie_to_leader(touch.other)
 
@@ -89,6 +211,11 @@ fn Forest.outranks(self, one: u32, other: u32) -> Bool {
 }
 
 fn Forest.attach(edit self, root: u32, parent: u32, boxes: [Int; 3]) {
+  proved require @leaders.get(root) == root and @leaders.get(parent) == parent
+  proved require @outranks(parent, root)
+  claim @has_joined(old self, parent, root, boxes)
+
   @nodes[root] = Node { parent, boxes }
+  @leaders = proof_only(@leaders.map(leader => if leader == root { Int(parent) } else { leader }))
   if @goes_around[root] { @goes_around[parent] = true }
 }

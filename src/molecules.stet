@@ -57,8 +57,21 @@ pub spec fn Molecules.are_those_of(self, topology: Topology) -> Bool {
   }
 }
 
+pub spec fn Molecules.size_of(self, molecule: Int) -> Int {
+  @molecule_of.count(each => each == molecule)
+}
+
+// Whether no molecule has more atoms than this one, and no earlier one has as many.
+pub spec fn Molecules.is_largest(self, molecule: Int) -> Bool {
+  0 <= molecule < @count()
+    and (every other in 0..@count() { @size_of(other) <= @size_of(molecule) })
+    and every earlier in 0..molecule { @size_of(earlier) < @size_of(molecule) }
+}
+
 // Returns the number of atoms in each molecule.
 pub fn Molecules.sizes(self) -> List<Int> {
+  claim result.size == @count() and every molecule, size in result { size == @size_of(molecule) }
+
   var sizes = List.filled(@count(), 0)
   for molecule in @molecule_of { sizes[molecule] += 1 }
   sizes

@@ -10,6 +10,7 @@ import ./topology { Bond, Topology }
 pub data StillBroken { bond: Bond }
 
 pub type Tidier { bonds: List<Bond>, molecules: Molecules, gatherers: [Gatherer; 3] }
+  claim @molecules.is_numbered()
 
 pub fn Tidier.new(topology: Topology, mode: Mode = :together) -> Tidier {
   found = molecules.find(topology)

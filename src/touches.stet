@@ -35,6 +35,13 @@ pub spec fn is_within_reach(x: Int, y: Int, z: Int) -> Bool {
   x * x + y * y + z * z <= 500 * 500
 }
 
+pub proof fn touching_is_mutual(pair: Pair, frame: Frame, molecule_of: [u32]) {
+  require pair.touches(frame, molecule_of)
+
+  spec boxes = [-pair.boxes[0], -pair.boxes[1], -pair.boxes[2]]
+  claim Pair { one: pair.other, other: pair.one, boxes }.touches(frame, molecule_of)
+}
+
 pub spec fn Touch.joins(self, pair: Pair, molecule_of: [u32]) -> Bool {
   molecule_of.get(pair.one) == @one and molecule_of.get(pair.other) == @other
 }
