@@ -8,7 +8,7 @@
 // One axis can't show which molecules touch, so those that do come with ties, which have the last
 // word.
 import ./frame { BoxLength }
-import ./periodic { boxes_toward }
+import ./periodic { boxes_toward, is_nearest }
 
 // Ions and other small molecules are scattered through the solvent, and would hide its gap. So a
 // molecule only counts as large if the anchor has at most this many times its atoms.
@@ -16,6 +16,8 @@ const max_size_ratio = 10
 
 // How far a molecule reaches along the axis.
 pub data Span { low: Int, high: Int }
+
+pub spec fn halfway(low: Int, high: Int) -> Int { (low + high).ceil_div(2) }
 
 fn Span.middle(self) -> Int { (@low + @high).ceil_div(2) }
 
@@ -26,13 +28,48 @@ pub data AxisTie { molecule: u32, leader: u32, boxes: Int }
 // path.
 pub type Mode = together | drift
 
-pub type Gatherer { mode: Mode, anchor: Size, large: List<Size>, previous: Placed? = none }
+pub type Gatherer {
+  pub readonly mode: Mode,
+  pub readonly anchor: Size,
+  large: List<Size>,
+  pub readonly previous: Placed? = none,
+}
 
 // Where each molecule's middle was put in a frame.
-type Placed { middles: List<Int>, box_length: BoxLength }
+pub data Placed { middles: List<Int>, box_length: BoxLength }
+
+// Whether a middle is within half a box of where it was, once that's scaled with the box.
+pub spec fn is_no_jump(was: Int, old_length: BoxLength, middle: Int, length: BoxLength) -> Bool {
+  opaque
+  is_nearest(middle, (was * length).floor_div(old_length), length)
+}
+
+// Whether a molecule with this middle hasn't jumped, or in the first frame, is in the box.
+pub spec fn is_on_path(previous: Placed?, molecule: Int, middle: Int, length: BoxLength) -> Bool {
+  some(placed) = previous else return 0 <= middle < length
+  placed.middles.get(molecule) is some(was) and is_no_jump(was, placed.box_length, middle, length)
+}
+
+// Whether no molecule has two ties, and no leader has one.
+pub spec fn are_compatible(ties: [AxisTie]) -> Bool {
+  (every j in 0..ties.size {
+    every i in 0..j { ties[i].molecule != ties[j].molecule }
+  })
+    and every tie in ties {
+      every other in ties { other.molecule != tie.leader }
+    }
+}
+
+pub spec fn AxisTie.is_kept_by(self, moves: [Int]) -> Bool {
+  max(@molecule, @leader) < moves.size and moves[@molecule] == moves[@leader] + @boxes
+}
 
 // `sizes` has the number of atoms in each molecule.
 pub fn Gatherer.new(sizes: [Int], mode: Mode = :together) -> Gatherer {
+  claim result.mode == mode and result.previous is none and result.anchor < sizes.size
+  claim every size in sizes { size <= sizes[result.anchor] }
+  claim every earlier in 0..result.anchor { sizes[earlier] < sizes[result.anchor] }
+
   anchor = sizes.find_max_by(size => size) else panic("an empty selection is refused")
   molecules = List.filled_by(sizes.size, molecule => Size(molecule))
   large = molecules.filter(molecule => sizes[molecule] * max_size_ratio >= sizes[anchor])
@@ -49,6 +86,25 @@ pub fn Gatherer.next_moves(
   box_length: BoxLength,
   ties: [AxisTie] = [],
 ) -> List<Int> {
+  proved require every span in spans { span.low <= span.high }
+  proved require are_compatible(ties) and every tie in ties { tie.molecule != @anchor }
+  claim result.size == spans.size and @mode == old @mode and @anchor == old @anchor
+  claim @previous is some(placed)
+    and placed.box_length == box_length
+    and placed.middles.size == spans.size
+    and every molecule, span in spans {
+      placed.middles[molecule] == halfway(span.low, span.high) + result[molecule] * box_length
+    }
+
+  claim every molecule, span in spans {
+    if molecule == @anchor or (old self).is_following_paths() {
+      middle = halfway(span.low, span.high) + result[molecule] * box_length
+      is_on_path(old @previous, molecule, middle, box_length)
+    }
+  }
+
+  claim (old self).is_following_paths() or every tie in ties { tie.is_kept_by(result) }
+
   moves = if @is_following_paths() {
     List.filled_by(spans.size, molecule => @move_along_path(molecule, spans[molecule], box_length))
   } else {
@@ -62,6 +118,13 @@ pub fn Gatherer.next_moves(
 
 // Returns the move that puts a molecule nearest to where it last was, or at first in the box.
 fn Gatherer.move_along_path(self, molecule: Size, span: Span, box_length: BoxLength) -> Int {
+  claim is_on_path(
+    @previous,
+    molecule,
+    halfway(span.low, span.high) + result * box_length,
+    box_length,
+  )
+
   expected = if @previous is some(previous) {
     stretched(previous.middles[molecule], previous.box_length, box_length)
   } else {
@@ -77,11 +140,25 @@ fn Gatherer.moves_to_gather(
   box_length: BoxLength,
   ties: [AxisTie],
 ) -> List<Int> {
+  proved require every span in spans { span.low <= span.high }
+  proved require are_compatible(ties) and every tie in ties { tie.molecule != @anchor }
+  claim result.size == spans.size and every tie in ties { tie.is_kept_by(result) }
+
+  // The others are gathered around the anchor, and never pull it off its path.
+  claim @anchor < spans.size
+    and result[@anchor] == @move_along_path(@anchor, spans[@anchor], box_length)
+
   anchor = spans[@anchor]
   cluster = cluster_span(anchor, @large.map(molecule => spans[molecule]), box_length)
   target = cluster.middle() + @move_along_path(@anchor, anchor, box_length) * box_length
   var moves = spans.map(span => boxes_toward(span.middle(), target, box_length))
-  for tie in ties { moves[tie.molecule] = moves[tie.leader] + tie.boxes }
+  for at, tie in ties {
+    invariant moves.size == spans.size
+      and moves[@anchor] == @move_along_path(@anchor, anchor, box_length)
+    invariant every done in 0..at { ties[done].is_kept_by(moves) }
+
+    moves[tie.molecule] = moves[tie.leader] + tie.boxes
+  }
 
   moves
 }
@@ -95,6 +172,9 @@ fn stretched(coordinate: Int, from: BoxLength, to: BoxLength) -> Int {
 // Returns the shortest span that holds the anchor, where it is, and an image of each of the large
 // molecules. If they leave no gap in the box, it returns the anchor's own span.
 fn cluster_span(anchor: Span, large: [Span], box_length: BoxLength) -> Span {
+  claim result == anchor
+    or (result.low <= anchor.low and anchor.high <= result.high < result.low + box_length)
+
   // These all start in the one box length that begins at the anchor's low end.
   var images = large.map(span => {
     low = anchor.low + (span.low - anchor.low).floor_mod(box_length)

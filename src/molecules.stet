@@ -80,6 +80,8 @@ pub fn Molecules.sizes(self) -> List<Int> {
 pub fn find(topology: Topology) -> Molecules {
   claim result.is_numbered()
   claim result.are_those_of(topology)
+  claim every atom, molecule in result.molecule_of { result.first_atoms[molecule] <= atom }
+  claim every i in 1..result.count() { result.first_atoms[i - 1] < result.first_atoms[i] }
   claim every bond in topology.bonds {
     result.molecule_of[bond.first] == result.molecule_of[bond.second]
   }

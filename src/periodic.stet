@@ -18,11 +18,16 @@ pub spec fn is_same_scene(one: Axis, other: Axis) -> Bool {
     }
 }
 
+// Whether no image of `coordinate` is nearer to `target`, and no lower one is as near.
+pub spec fn is_nearest(coordinate: Int, target: Int, box_length: Int) -> Bool {
+  -box_length <= 2 * (coordinate - target) < box_length
+}
+
 // Returns how many box lengths to add to `coordinate` to bring it nearest to `target`. If two
 // images are equally near, it chooses the lower, so the answer doesn't depend on which image it's
 // given.
 pub fn boxes_toward(coordinate: Int, target: Int, box_length: BoxLength) -> Int {
-  claim -box_length <= 2 * (coordinate + result * box_length - target) < box_length
+  claim is_nearest(coordinate + result * box_length, target, box_length)
 
   -(coordinate - target + box_length / 2).floor_div(box_length)
 }

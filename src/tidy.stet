@@ -1,25 +1,76 @@
 // Makes the molecules of each frame whole, and keeps them together from frame to frame.
-import ./complexes
+import ./complexes { Tie }
 import ./frame { Axis, Frame }
 import ./gathering { AxisTie, Gatherer, Mode, Span }
 import ./molecules { Molecules }
 import ./periodic { is_same_scene }
 import ./topology { Bond, Topology }
 
+part proofs/tidy
+
 // The bond is part of a ring that goes right around the box, so no moves can close it.
 pub data StillBroken { bond: Bond }
 
-pub type Tidier { bonds: List<Bond>, molecules: Molecules, gatherers: [Gatherer; 3] }
+pub type Tidier {
+  pub readonly bonds: List<Bond>,
+  pub readonly molecules: Molecules,
+  gatherers: [Gatherer; 3],
+}
   claim @molecules.is_numbered()
+  claim every i in 0..3 { @molecules.is_largest(@gatherers[i].anchor) }
 
 pub fn Tidier.new(topology: Topology, mode: Mode = :together) -> Tidier {
+  claim result.bonds == topology.bonds and result.molecules == molecules.find(topology)
+  claim result.is_after(none, mode)
+
   found = molecules.find(topology)
   gatherer = Gatherer.new(found.sizes(), mode)
   Tidier { bonds: topology.bonds, molecules: found, gatherers: [gatherer, gatherer, gatherer] }
 }
 
+// Whether it has this mode, and `last` is the last frame that it returned, if any.
+pub spec fn Tidier.is_after(self, last: Frame?, mode: Mode) -> Bool {
+  every i in 0..3 {
+    @gatherers[i].mode == mode and remembers(@gatherers[i].previous, last, i, @molecules)
+  }
+}
+
+// Halfway between a molecule's two ends.
+spec fn middle(axis: Axis, molecule_of: [u32], molecule: Int) -> Int {
+  opaque
+  own = range_list(0, molecule_of.size)
+    .filter(atom => molecule_of.get(atom) is some(its) and its == molecule)
+    .map(atom => axis.at(atom))
+  gathering.halfway(own.min() else 0, own.max() else 0)
+}
+
+// Whether a molecule hasn't jumped since the `last` frame, or if there was none, is in the box.
+spec fn keeps_to_path(last: Frame?, frame: Frame, molecule_of: [u32], molecule: Int) -> Bool {
+  every i in 0..3 {
+    now = middle(frame.axes[i], molecule_of, molecule)
+    length = frame.axes[i].box_length
+    if last is some(earlier) {
+      was = middle(earlier.axes[i], molecule_of, molecule)
+      gathering.is_no_jump(was, earlier.axes[i].box_length, now, length)
+    } else {
+      0 <= now < length
+    }
+  }
+}
+
+// Whether `frame` may be written after `last`.
+pub spec fn may_follow(last: Frame?, frame: Frame, molecules: Molecules, mode: Mode) -> Bool {
+  opaque
+  is_drifting = mode == :drift and last is not none
+  every molecule in 0..molecules.count() {
+    if is_drifting or molecules.is_largest(molecule) {
+      keeps_to_path(last, frame, molecules.molecule_of, molecule)
+    }
+  }
+}
+
 // Whether no bond reaches more than halfway across the box.
-spec fn is_whole(axis: Axis, bonds: [Bond]) -> Bool {
+pub spec fn is_whole(axis: Axis, bonds: [Bond]) -> Bool {
   every bond in bonds {
     axis.coordinates.get(bond.first) is some(first)
       and axis.coordinates.get(bond.second) is some(second)
@@ -29,6 +80,8 @@ spec fn is_whole(axis: Axis, bonds: [Bond]) -> Bool {
 
 // Call it for each frame in turn.
 pub fn Tidier.tidy(edit self, take frame: Frame) -> Frame {
+  require frame.axes.all(axis => axis.coordinates.size == @molecules.molecule_of.size)
+  claim @bonds == old @bonds and @molecules == old @molecules
   claim if succeeds { result.step == (old frame).step }
   claim if succeeds {
     every i in 0..3 { is_same_scene(result.axes[i], (old frame).axes[i]) }
@@ -36,6 +89,14 @@ pub fn Tidier.tidy(edit self, take frame: Frame) -> Frame {
 
   claim if succeeds {
     every axis in result.axes { is_whole(axis, @bonds) }
+  }
+
+  claim every last: Frame? {
+    every mode: Mode {
+      if succeeds and (old self).is_after(last, mode) {
+        may_follow(last, result, @molecules, mode) and @is_after(result, mode)
+      }
+    }
   }
 
   for edit axis in frame.axes { follow_bonds(edit axis, @molecules) }
@@ -46,15 +107,51 @@ pub fn Tidier.tidy(edit self, take frame: Frame) -> Frame {
     complexes.find_ties(frame, @molecules)
   }
 
+  spec whole = frame
   for i, edit axis in frame.axes {
-    axis_ties =
-      ties.map(tie => AxisTie { molecule: tie.molecule, leader: tie.leader, boxes: tie.boxes[i] })
-    moves = @gatherers[i].next_moves(find_spans(axis, @molecules), axis.box_length, axis_ties)
-    move_molecules(edit axis, @molecules, moves)
+    invariant every done in 0..i {
+      is_same_scene(frame.axes[done], whole.axes[done])
+        and is_whole(frame.axes[done], @bonds)
+        and has_placed(old @gatherers[done], @gatherers[done], frame.axes[done], @molecules)
+    }
+
+    invariant every later in i..3 {
+      frame.axes[later] == whole.axes[later] and @gatherers[later] == (old @gatherers)[later]
+    }
+
+    gather(edit axis, i, edit @gatherers[i], @molecules, ties)
     check_whole(axis, @bonds)
   }
 
   frame
+}
+
+// Moves whole molecules along axis number `i`.
+fn gather(edit axis: Axis, i: Int, edit gatherer: Gatherer, molecules: Molecules, ties: [Tie]) {
+  proved require molecules.is_numbered() and axis.coordinates.size == molecules.molecule_of.size
+  proved require every j in 0..ties.size {
+    every k in 0..j { ties[k].molecule < ties[j].molecule }
+  }
+
+  proved require every tie in ties {
+    every other in ties { other.molecule != tie.leader }
+  }
+
+  proved require every tie in ties { tie.molecule != gatherer.anchor }
+  claim is_same_scene(axis, old axis) and gatherer.anchor == old gatherer.anchor
+  claim if succeeds { has_placed(old gatherer, gatherer, axis, molecules) }
+
+  axis_ties =
+    ties.map(tie => AxisTie { molecule: tie.molecule, leader: tie.leader, boxes: tie.boxes[i] })
+  spans = find_spans(axis, molecules)
+  moves = gatherer.next_moves(spans, axis.box_length, axis_ties)
+  move_molecules(edit axis, molecules, moves)
+  prove every molecule, span in spans {
+    middle(axis, molecules.molecule_of, molecule)
+      == gathering.halfway(span.low, span.high) + moves[molecule] * axis.box_length
+  } by {
+    middle_moves(old axis, axis, molecules.molecule_of, moves, molecule, span)
+  }
 }
 
 // Puts each molecule's first atom in the box, and each other atom beside one that it's bonded to.
@@ -73,11 +170,22 @@ fn follow_bonds(edit axis: Axis, molecules: Molecules) {
 }
 
 fn find_spans(axis: Axis, molecules: Molecules) -> List<Span> {
+  proved require molecules.is_numbered() and axis.coordinates.size == molecules.molecule_of.size
+  claim result.size == molecules.count()
+  claim every molecule, span in result {
+    is_span(span.low, span.high, axis, molecules.molecule_of, molecule, axis.coordinates.size)
+  }
+
   var spans = molecules.first_atoms.map(atom => {
     Span { low: axis.coordinates[atom], high: axis.coordinates[atom] }
   })
 
   for atom, coordinate in axis.coordinates {
+    invariant spans.size == molecules.count()
+    invariant every molecule, each in spans {
+      is_span(each.low, each.high, axis, molecules.molecule_of, molecule, atom)
+    }
+
     edit span = spans[molecules.molecule_of[atom]]
     span = Span { low: min(span.low, coordinate), high: max(span.high, coordinate) }
   }
@@ -88,6 +196,7 @@ fn find_spans(axis: Axis, molecules: Molecules) -> List<Span> {
 // `moves` has a number of box lengths for each molecule.
 fn move_molecules(edit axis: Axis, molecules: Molecules, moves: [Int]) {
   claim is_same_scene(axis, old axis)
+  claim if succeeds { is_moved(old axis, axis, molecules.molecule_of, moves) }
 
   for atom in 0..axis.coordinates.size {
     boxes = moves[molecules.molecule_of[atom]]
