@@ -46,6 +46,18 @@ pub spec fn goes_around(frame: Frame, molecule_of: [u32], molecule: Int) -> Bool
   }
 }
 
+// That excuses nothing that could be written with all of its touches.
+pub proof fn touching_frame_does_not_go_around(frame: Frame, molecule_of: [u32], molecule: u32) {
+  require every pair: Pair {
+    if pair.touches(frame, molecule_of) { pair.boxes == [0, 0, 0] }
+  }
+
+  claim not goes_around(frame, molecule_of, molecule)
+
+  unmoved = Placement { moves: range_list(0, 1 << 32).map(_ => some(Move { x: 0, y: 0, z: 0 })) }
+  prove unmoved.has(molecule) and unmoved.keeps_touches(frame, molecule_of)
+}
+
 // Whether some moves along axis `i`, one for each molecule, keep to the ties.
 pub spec fn keep_ties(moves: [Int], ties: [Tie], i: Int) -> Bool {
   0 <= i < 3 and every tie in ties {

@@ -1,10 +1,11 @@
 // Makes the molecules of each frame whole, and keeps them together from frame to frame.
-import ./complexes { Tie }
+import ./complexes { Placement, Tie, goes_around }
 import ./frame { Axis, Frame }
 import ./gathering { AxisTie, Gatherer, Mode, Span }
 import ./molecules { Molecules }
 import ./periodic { is_same_scene }
 import ./topology { Bond, Topology }
+import ./touches { Pair }
 
 part proofs/tidy
 
@@ -58,15 +59,28 @@ spec fn keeps_to_path(last: Frame?, frame: Frame, molecule_of: [u32], molecule: 
   }
 }
 
+// Whether molecules that touch in any image do so just where they are, unless their complex goes
+// right around the box.
+spec fn is_written_touching(frame: Frame, molecule_of: [u32]) -> Bool {
+  opaque
+  every pair: Pair {
+    if pair.touches(frame, molecule_of)
+        and not goes_around(frame, molecule_of, molecule_of[pair.one]) {
+      every i in 0..3 { pair.boxes[i] == 0 }
+    }
+  }
+}
+
 // Whether `frame` may be written after `last`.
 pub spec fn may_follow(last: Frame?, frame: Frame, molecules: Molecules, mode: Mode) -> Bool {
   opaque
   is_drifting = mode == :drift and last is not none
-  every molecule in 0..molecules.count() {
-    if is_drifting or molecules.is_largest(molecule) {
-      keeps_to_path(last, frame, molecules.molecule_of, molecule)
+  (is_drifting or is_written_touching(frame, molecules.molecule_of))
+    and every molecule in 0..molecules.count() {
+      if is_drifting or molecules.is_largest(molecule) {
+        keeps_to_path(last, frame, molecules.molecule_of, molecule)
+      }
     }
-  }
 }
 
 // Whether no bond reaches more than halfway across the box.
@@ -108,11 +122,16 @@ pub fn Tidier.tidy(edit self, take frame: Frame) -> Frame {
   }
 
   spec whole = frame
+  spec is_tied = every i in 0..3 { not @gatherers[i].is_following_paths() }
   for i, edit axis in frame.axes {
     invariant every done in 0..i {
       is_same_scene(frame.axes[done], whole.axes[done])
         and is_whole(frame.axes[done], @bonds)
         and has_placed(old @gatherers[done], @gatherers[done], frame.axes[done], @molecules)
+    }
+
+    invariant every done in 0..i {
+      if is_tied { is_rebuilt(whole, done, frame.axes[done], @molecules) }
     }
 
     invariant every later in i..3 {
@@ -121,6 +140,10 @@ pub fn Tidier.tidy(edit self, take frame: Frame) -> Frame {
 
     gather(edit axis, i, edit @gatherers[i], @molecules, ties)
     check_whole(axis, @bonds)
+  }
+
+  prove if is_tied { is_written_touching(frame, @molecules.molecule_of) } by {
+    rebuilt_frame_is_touching(whole, frame, @molecules)
   }
 
   frame
@@ -140,6 +163,13 @@ fn gather(edit axis: Axis, i: Int, edit gatherer: Gatherer, molecules: Molecules
   proved require every tie in ties { tie.molecule != gatherer.anchor }
   claim is_same_scene(axis, old axis) and gatherer.anchor == old gatherer.anchor
   claim if succeeds { has_placed(old gatherer, gatherer, axis, molecules) }
+  claim if succeeds and 0 <= i < 3 and not (old gatherer).is_following_paths() {
+    any moves: List<Int> {
+      moves.size == molecules.count()
+        and is_moved(old axis, axis, molecules.molecule_of, moves)
+        and complexes.keep_ties(moves, ties, i)
+    }
+  }
 
   axis_ties =
     ties.map(tie => AxisTie { molecule: tie.molecule, leader: tie.leader, boxes: tie.boxes[i] })

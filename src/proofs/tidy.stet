@@ -90,3 +90,169 @@ spec fn has_placed(before: Gatherer, after: Gatherer, axis: Axis, molecules: Mol
       }
     }
 }
+
+// Whether `axis` is axis `i` of a frame of whole molecules, moved so as to keep their touches.
+spec fn is_rebuilt(whole: Frame, i: Int, axis: Axis, molecules: Molecules) -> Bool {
+  0 <= i < 3 and any moves: List<Int> { rebuilds(moves, whole, i, axis, molecules) }
+}
+
+spec fn rebuilds(moves: [Int], whole: Frame, i: Int, axis: Axis, molecules: Molecules) -> Bool {
+  0 <= i < 3
+    and moves.size == molecules.count()
+    and is_moved(whole.axes[i], axis, molecules.molecule_of, moves)
+    and complexes.keep_touches(moves, whole, molecules.molecule_of, i)
+}
+
+// The moves that were made along each axis.
+spec data Moves { axes: [List<Int>; 3] }
+
+spec fn Moves.of(self, molecule: Int, i: Int) -> Int {
+  require 0 <= i < 3
+
+  @axes[i].get(molecule) else 0
+}
+
+spec fn Moves.lead(self, before: Frame, after: Frame, molecules: Molecules) -> Bool {
+  molecules.is_numbered()
+    and before.has_atoms(molecules.molecule_of.size)
+    and every i in 0..3 { rebuilds(@axes[i], before, i, after.axes[i], molecules) }
+}
+
+// The same two images of a pair's atoms, after their molecules have been moved, or with a `sign` of
+// -1, before.
+spec fn Moves.carry(self, pair: Pair, molecule_of: [u32], sign: Int) -> Pair {
+  one = molecule_of.get(pair.one) else 0
+  other = molecule_of.get(pair.other) else 0
+  boxes = [
+    pair.boxes[0] + sign * (@of(one, 0) - @of(other, 0)),
+    pair.boxes[1] + sign * (@of(one, 1) - @of(other, 1)),
+    pair.boxes[2] + sign * (@of(one, 2) - @of(other, 2)),
+  ]
+  Pair { one: pair.one, other: pair.other, boxes }
+}
+
+proof fn moves_keep_gaps(
+  moves: Moves,
+  before: Frame,
+  after: Frame,
+  molecules: Molecules,
+  pair: Pair,
+) {
+  require moves.lead(before, after, molecules)
+
+  spec carried = moves.carry(pair, molecules.molecule_of, 1)
+  claim pair.touches(before, molecules.molecule_of) == carried.touches(after, molecules.molecule_of)
+
+  if 0 <= pair.one < molecules.molecule_of.size and 0 <= pair.other < molecules.molecule_of.size {
+    prove pair.gap(before, 0) == carried.gap(after, 0)
+    prove pair.gap(before, 1) == carried.gap(after, 1)
+    prove pair.gap(before, 2) == carried.gap(after, 2)
+  }
+}
+
+// Makes these moves, and then those of the placement.
+spec fn Moves.then(self, placement: Placement) -> Placement {
+  claim every molecule in 0..placement.moves.size {
+    result.has(molecule) == placement.has(molecule)
+  }
+
+  claim result.moves.size == placement.moves.size
+  claim every molecule in 0..placement.moves.size {
+    every i in 0..3 {
+      if placement.has(molecule) {
+        result.boxes(molecule, i) == @of(molecule, i) + placement.boxes(molecule, i)
+      }
+    }
+  }
+
+  Placement {
+    moves: range_list(0, placement.moves.size).map(molecule => @then_one(placement, molecule)),
+  }
+}
+
+spec fn Moves.then_one(self, placement: Placement, molecule: Int) -> complexes.Move? {
+  if not placement.has(molecule) { return none }
+  complexes.Move {
+    x: @of(molecule, 0) + placement.boxes(molecule, 0),
+    y: @of(molecule, 1) + placement.boxes(molecule, 1),
+    z: @of(molecule, 2) + placement.boxes(molecule, 2),
+  }
+}
+
+// No moves can make a complex stop going around the box.
+proof fn moves_cannot_unwind(
+  moves: Moves,
+  before: Frame,
+  after: Frame,
+  molecules: Molecules,
+  molecule: Int,
+) {
+  require moves.lead(before, after, molecules),
+    not goes_around(after, molecules.molecule_of, molecule)
+  claim not goes_around(before, molecules.molecule_of, molecule)
+
+  molecule_of = molecules.molecule_of
+  prove every placement: Placement {
+    if placement.has(molecule) and placement.keeps_touches(after, molecule_of) {
+      not goes_around(before, molecule_of, molecule)
+    }
+  } by {
+    both = moves.then(placement)
+    prove every pair: Pair {
+      if pair.touches(before, molecule_of) {
+        both.keeps(molecule_of[pair.one], molecule_of[pair.other], pair.boxes)
+      }
+    } by {
+      moves_keep_gaps(moves, before, after, molecules, pair)
+      prove placement.keeps(
+        molecule_of[pair.one],
+        molecule_of[pair.other],
+        moves.carry(pair, molecule_of, 1).boxes,
+      )
+    }
+
+    prove both.has(molecule) and both.keeps_touches(before, molecule_of)
+  }
+}
+
+proof fn moved_frame_is_touching(moves: Moves, before: Frame, after: Frame, molecules: Molecules) {
+  require moves.lead(before, after, molecules)
+  claim is_written_touching(after, molecules.molecule_of)
+
+  molecule_of = molecules.molecule_of
+  prove every pair: Pair {
+    if pair.touches(after, molecule_of)
+        and not goes_around(after, molecule_of, molecule_of[pair.one]) {
+      every i in 0..3 { pair.boxes[i] == 0 }
+    }
+  } by {
+    earlier = moves.carry(pair, molecule_of, -1)
+    prove moves.carry(earlier, molecule_of, 1) == pair
+    moves_keep_gaps(moves, before, after, molecules, earlier)
+    moves_cannot_unwind(moves, before, after, molecules, molecule_of[pair.one])
+    prove earlier.touches(before, molecule_of)
+  }
+}
+
+proof fn rebuilt_frame_is_touching(whole: Frame, frame: Frame, molecules: Molecules) {
+  require molecules.is_numbered(), whole.has_atoms(molecules.molecule_of.size)
+  require every i in 0..3 { is_rebuilt(whole, i, frame.axes[i], molecules) }
+  claim is_written_touching(frame, molecules.molecule_of)
+
+  prove is_rebuilt(whole, 0, frame.axes[0], molecules)
+  prove is_rebuilt(whole, 1, frame.axes[1], molecules)
+  prove is_rebuilt(whole, 2, frame.axes[2], molecules)
+  prove every x: List<Int> {
+    every y: List<Int> {
+      every z: List<Int> {
+        if rebuilds(x, whole, 0, frame.axes[0], molecules)
+            and rebuilds(y, whole, 1, frame.axes[1], molecules)
+            and rebuilds(z, whole, 2, frame.axes[2], molecules) {
+          is_written_touching(frame, molecules.molecule_of)
+        }
+      }
+    }
+  } by {
+    moved_frame_is_touching(Moves { axes: [x, y, z] }, whole, frame, molecules)
+  }
+}
