@@ -18,9 +18,11 @@ pub fn write(series: Series, kept: Subset, mode: Mode, add: fn([u8]) fails io.Er
   var tidier = Tidier.new(kept.topology, mode)
   counts = series.surviving_counts()
   for at, recording in series.recordings {
-    recording.each_frame(counts[at], kept.originals, frame => {
+    file = recording.open(counts[at])
+    for number in 0..counts[at] {
+      frame = recording.read_frame(file, number, kept.originals)
       add(packing.encode(tidy_or_refuse(edit tidier, frame, recording.name, kept)))
-    })
+    }
   }
 }
 

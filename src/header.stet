@@ -93,6 +93,7 @@ fn put_name(edit bytes: List<u8>, name: Name) {
 // Returns the size of a file's header, given at least the file's first `prefix_size` bytes.
 pub fn declared_size(prefix: [u8], file_size: Size) -> Size {
   claim if succeeds { prefix_size + checksum_size <= result <= file_size }
+  claim if succeeds { prefix.le64(8) == u64(result) }
 
   if not prefix.starts_with(magic) { fail Problem.wrong_format }
   size = prefix.le64(magic.size) else fail Problem.cut_short
@@ -109,6 +110,9 @@ pub fn decode(bytes: [u8]) -> Header {
   }
 
   claim if succeeds { bytes.starts_with(layout(result.restart, result.topology)) }
+  claim if succeeds {
+    bytes.le64(8) is some(size) and size == layout(result.restart, result.topology).size
+  }
 
   prove every header: Header {
     bytes.starts_with(layout(header.restart, header.topology))

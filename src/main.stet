@@ -94,9 +94,13 @@ fn dump(file: cli.File) {
   (found, topology) = scan(file)
   found.check_complete()
   every_atom = List.filled_by(topology.atoms.size, atom => u32(atom))
+  count = found.steps().size
+  input = found.open(count)
   io.with_stdout(add => {
     add(text_form.header_text(found.restart, topology))
-    found.each_frame(found.steps().size, every_atom, frame => add(text_form.frame_text(frame)))
+    for number in 0..count {
+      add(text_form.frame_text(found.read_frame(input, number, every_atom)))
+    }
   })
 }
 
