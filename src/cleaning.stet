@@ -3,28 +3,150 @@ import io
 import ./frame { Frame }
 import ./gathering { Mode }
 import ./header { Header }
+import ./molecules
 import ./packing
-import ./periodic
+import ./periodic { is_same_scene }
+import ./recording { Recording }
 import ./refusal
 import ./report
 import ./series { Series }
 import ./tidy { Tidier }
 import ./topology { Subset }
 
-pub fn write(series: Series, kept: Subset, mode: Mode, add: fn([u8]) fails io.Error) {
-  add(header.encode(Header { restart: series.latest_restart(), topology: kept.topology }))
-
-  // One tidier sees every frame, so a molecule's path carries on across each restart.
-  var tidier = Tidier.new(kept.topology, mode)
-  counts = series.surviving_counts()
-  for at, recording in series.recordings {
-    file = recording.open(counts[at])
-    for number in 0..counts[at] {
-      frame = recording.read_frame(file, number, kept.originals)
-      add(packing.encode(tidy_or_refuse(edit tidier, frame, recording.name, kept)))
+// Whether `frame` has the step and the box of one of a recording's frames, and each kept atom's own
+// coordinates from the file, moved only by whole box lengths.
+spec fn is_copy(frame: Frame, recording: Recording, number: Int, kept: Subset) -> Bool {
+  frame.step == recording.step(number) and every contents: List<u8> {
+    if io.holds(recording.path.display(), contents) {
+      any stored: Frame {
+        recording.stores(contents, number, kept.originals, stored)
+          and every i in 0..3 { is_same_scene(frame.axes[i], stored.axes[i]) }
+      }
     }
   }
 }
+
+spec fn has_put(step: Int) -> Bool {
+  any put_frame(frame, _) returned _ { frame.step == step }
+}
+
+// The claims see only what goes through `put_header` and `put_frame`, so don't call `add` here.
+pub fn write(series: Series, kept: Subset, mode: Mode, add: fn([u8]) fails io.Error) {
+  claim never uses files except [files.read, add]
+
+  // There's one header, which comes first. It has the highest restart number, and the kept atoms.
+  claim if succeeds { put_header.calls.size == 1 }
+  claim before put_frame(_, _) { put_header returned _ }
+  claim before put_header(start, _) {
+    start.topology == kept.topology and start.restart == series.latest_restart()
+  }
+
+  // Each frame that's written is a surviving one, with every molecule whole.
+  claim before put_frame(frame, _) {
+    any run, recording in series.recordings {
+      any number in 0..recording.frame_count() {
+        series.survives(run, number) and is_copy(frame, recording, number, kept)
+      }
+    }
+  }
+
+  claim before put_frame(frame, _) {
+    frame.has_atoms(kept.topology.atoms.size)
+      and every axis in frame.axes { tidy.is_whole(axis, kept.topology.bonds) }
+  }
+
+  // Time goes forward, touches are kept, and no path jumps, even at a restart.
+  claim before put_frame(frame, _) {
+    found = molecules.find(kept.topology)
+    (not put_frame called and tidy.may_follow(none, frame, found, mode))
+      or (last put_frame(earlier, _) returned _
+        and earlier.step < frame.step
+        and tidy.may_follow(earlier, frame, found, mode))
+  }
+
+  // No surviving frame is left out, even one that's hidden by damage.
+  claim if succeeds {
+    every run, recording in series.recordings {
+      every number in 0..recording.frame_count() {
+        if series.survives(run, number) { has_put(recording.step(number)) }
+      }
+    }
+  }
+
+  claim if succeeds {
+    every run, recording in series.recordings {
+      count = recording.frame_count()
+      recording.is_complete() or (count > 0 and not series.survives(run, count - 1))
+    }
+  }
+
+  put_header(Header { restart: series.latest_restart(), topology: kept.topology }, add)
+
+  // One tidier sees every frame, so a molecule's path carries on across each restart.
+  var tidier = Tidier.new(kept.topology, mode)
+  spec found = tidier.molecules
+  spec var latest: Frame? = none
+  counts = series.surviving_counts()
+  for run, recording in series.recordings {
+    invariant tidier.molecules == found and tidier.bonds == kept.topology.bonds
+    invariant tidier.is_after(latest, mode) and is_last_put(latest)
+    invariant if latest is some(earlier) { comes_before(earlier.step, series, run) }
+    invariant every done in 0..run {
+      counts[done] < series.recordings[done].frame_count() or series.recordings[done].is_complete()
+    }
+
+    invariant every done in 0..run {
+      every number in 0..counts[done] { has_put(series.recordings[done].step(number)) }
+    }
+
+    file = recording.open(counts[run])
+    for number in 0..counts[run] {
+      invariant tidier.molecules == found and tidier.bonds == kept.topology.bonds
+      invariant tidier.is_after(latest, mode) and is_last_put(latest)
+      invariant if latest is some(earlier) {
+        if number == 0 {
+          comes_before(earlier.step, series, run)
+        } else {
+          earlier.step == recording.step(number - 1)
+        }
+      }
+
+      invariant every done in 0..run {
+        every its in 0..counts[done] { has_put(series.recordings[done].step(its)) }
+      }
+
+      invariant every done in 0..number { has_put(recording.step(done)) }
+
+      stored = recording.read_frame(file, number, kept.originals)
+      frame = tidy_or_refuse(edit tidier, stored, recording.name, kept)
+      prove series.survives(run, number)
+      prove is_copy(frame, recording, number, kept)
+      prove tidy.may_follow(latest, frame, found, mode)
+      put_frame(frame, add)
+      spec latest = some(frame)
+    }
+  }
+}
+
+spec fn is_last_put(latest: Frame?) -> Bool {
+  if latest is some(frame) {
+    last put_frame(put, _) returned _ and put == frame
+  } else {
+    not put_frame called
+  }
+}
+
+// Whether a step is below that of every frame, from this run on.
+spec fn comes_before(step: Int, series: Series, run: Int) -> Bool {
+  every later, recording in series.recordings {
+    if later >= run {
+      every number in 0..recording.frame_count() { step < recording.step(number) }
+    }
+  }
+}
+
+fn put_header(start: Header, add: fn([u8]) fails io.Error) { add(header.encode(start)) }
+fn put_frame(frame: Frame, add: fn([u8]) fails io.Error) { add(packing.encode(frame)) }
 
 fn tidy_or_refuse(edit tidier: Tidier, take frame: Frame, file_name: Str, kept: Subset) -> Frame {
   step = frame.step

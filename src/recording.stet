@@ -163,7 +163,11 @@ pub fn Recording.check_complete(self) {
   if @damage is some(damage) { fail damage }
 }
 
-pub fn Recording.steps(self) -> List<Step> { @frames.map(frame => frame.summary.step) }
+pub fn Recording.steps(self) -> List<Step> {
+  claim result.size == @frame_count() and every number, step in result { step == @step(number) }
+
+  @frames.map(frame => frame.summary.step)
+}
 
 // Opens the file again, to read its first `count` frames.
 pub fn Recording.open(self, count: Size) -> io.File {

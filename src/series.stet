@@ -46,8 +46,25 @@ pub fn Series.add(edit self, take next: Recording, topology: Topology) {
 
 pub fn Series.latest_restart(self) -> u32 { @recordings[@recordings.size - 1].restart }
 
+// Whether a run has this frame, and no later restart has one at its step or an earlier one.
+pub spec fn Series.survives(self, run: Int, number: Int) -> Bool {
+  0 <= run < @recordings.size
+    and 0 <= number < @recordings[run].frame_count()
+    and every later in run + 1..@recordings.size {
+      every its in 0..@recordings[later].frame_count() {
+        @recordings[run].step(number) < @recordings[later].step(its)
+      }
+    }
+}
+
 // Returns how many frames to keep from the start of each recording.
 pub fn Series.surviving_counts(self) -> List<Size> {
+  claim result.size == @recordings.size
+  claim every run, count in result { count <= @recordings[run].frame_count() }
+  claim every run, count in result {
+    every number in 0..@recordings[run].frame_count() { @survives(run, number) == (number < count) }
+  }
+
   // allow(slow-guard): it looks at each frame's step once, which is nothing beside reading the frame.
   restarts.surviving_counts(@recordings.map(each => restarts.Steps(each.steps())))
 }
