@@ -40,6 +40,10 @@ CleanOptions is cli.Cli {
 
 PackOptions is cli.Cli { out as "-o --out FILE" }
 
+// Nothing changes a file but the two saves, which have their own claims.
+claim never uses files except [files.read, io.save_with]
+claim never uses io.save_with except [clean, pack]
+
 // A file's name may have control characters in it, which these two escape.
 fn print(line: Str) { Console.line(system.unquoted_line(line)) }
 fn log(message: Str) { Log.line("trajclean: {system.unquoted_line(message)}") }
@@ -59,10 +63,32 @@ fn scan(file: cli.File) -> (Recording, Topology) {
   (found, topology)
 }
 
+// Whether the series has a recording for each of these files and no other, and each file holds the
+// series's atoms and bonds, and then that recording's frames.
+spec fn is_series_of(joined: Series, runs: [cli.File]) -> Bool {
+  joined.recordings.size == runs.size
+    and (every file in runs {
+      any found in joined.recordings { found.path == file.path() }
+    })
+    and (every found in joined.recordings {
+      any file in runs { found.path == file.path() }
+    })
+    and every found in joined.recordings {
+      every contents: List<u8> {
+        if io.holds(found.path.display(), contents) { found.describes(contents, joined.topology) }
+      }
+    }
+}
+
 fn join(runs: Runs) -> Series {
+  claim never uses files except [files.read]
+  claim if succeeds { is_series_of(result, runs) }
+
   (first, topology) = scan(runs[0])
   var joined = Series.new(first, topology)
-  for file in runs[1..] {
+  for at, file in runs[1..] {
+    invariant is_series_of(joined, runs[..=at])
+
     (next, its_topology) = scan(file)
     joined.add(next, its_topology)
   }
@@ -71,6 +97,24 @@ fn join(runs: Runs) -> Series {
 }
 
 fn clean(runs: Runs, options: CleanOptions) {
+  // `cleaning.write` says what's written. It's given the runs and the molecules that were asked
+  // for.
+  claim before cleaning.write(joined, kept, mode, _) {
+    request = selection.Request { groups: options.select, other_water: options.water }
+    is_series_of(joined, runs)
+      and request.is_met_by(joined.topology, kept)
+      and (mode == :drift) == options.drift
+  }
+
+  claim if succeeds { cleaning.write returned _ and cleaning.write never failed }
+  claim cleaning.write.calls.size <= 1
+
+  // It saves only the output, and only once it has seen that no input is that file.
+  claim before io.save_with(path, _, _) {
+    path == options.out.path()
+      and every file in runs { io.is_same_file(file.path(), path) returned false }
+  }
+
   output = options.out.path()
   for file in runs { refuse_to_overwrite(file, output) }
   joined = join(runs)
@@ -105,6 +149,10 @@ fn dump(file: cli.File) {
 }
 
 fn pack(text: cli.File, output: Path) {
+  claim before io.save_with(path, _, _) {
+    path == output and io.is_same_file(text.path(), path) returned false
+  }
+
   refuse_to_overwrite(text, output)
   var packer = text_form.Packer.new(), line_number = 0
   io.save_with(output, add => {
