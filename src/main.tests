@@ -1,8 +1,10 @@
 // These tests run the real main on a simulated machine.
+import random { Rng }
 import server/scenarios {
   CommandResult, check_all_or_nothing, check_concurrent, read_file, read_file_bytes, run_command,
   start_command, write_file,
 }
+import ./samples { lowest_connected, topology_of }
 
 fn with_tool(scene: fn()) { scenarios.run(main, autostart: false, scene) }
 
@@ -337,6 +339,19 @@ test "a molecule that can't be made whole is refused" with scenarios {
   })
 }
 
+test "a molecule that would have to leave 32 bits is refused" with scenarios {
+  with_tool(() => {
+    frames = [2_100_000_000, 500_000_000].map(
+      x => "frame {2_100_000_000 - x} box 2147483647 9 9\n{x} 0 0\n"
+    )
+    _ = write_recording("run", "restart 0\natom ab N\n" + frames.join(""))
+    expect run_command("clean run -o out") == refused(
+      "run: step 1600000000: an atom would move to a coordinate that doesn't fit in 32 bits"
+    )
+    expect read_file_bytes("out") is none
+  })
+}
+
 // An antibody of two atoms and an antigen of one, with a frame for each step and three x values.
 fn complex_text(restart: Int, frames: [(Int, Int, Int, Int)]) -> Text {
   var text = "restart {restart}\natom ab N\natom ab C\natom antigen C\nbond 0 1\n"
@@ -601,5 +616,81 @@ test "two Fabs are written on their antigen, and a free ion is gathered" with sc
 
         """,
     }
+  })
+}
+
+// The text of a recording's start, with just these atoms and their bonds.
+fn start_text(restart: Int, whole: Topology, atoms: [Int]) -> Text {
+  var text = "restart {restart}\n"
+  for atom in atoms {
+    text.add("atom {whole.atoms[atom].group} {whole.atoms[atom].name}\n")
+  }
+
+  for bond in whole.bonds {
+    if atoms.find(bond.first) is some(first) and atoms.find(bond.second) is some(second) {
+      text.add("bond {first} {second}\n")
+    }
+  }
+
+  text
+}
+
+// Returns a frame's text with each atom thrown into some image, and then as it should be written.
+// The atoms are truly near the middle of the box, so that's where they all belong.
+fn draw_frame(edit rng: Rng, step: Int, atom_count: Int, kept: [Int]) -> (Text, Text) {
+  box = List.filled_by(3, _ => rng.between(9000, 11_000))
+  var stored = "frame {step} box {box[0]} {box[1]} {box[2]}\n"
+  var cleaned = copy stored
+  for atom in 0..atom_count {
+    place = box.map(_ => rng.between(4500, 5500))
+    image = List.filled_by(3, i => place[i] + rng.between(-2, 2) * box[i])
+    stored.add("{image[0]} {image[1]} {image[2]}\n")
+    if kept.has(atom) { cleaned.add("{place[0]} {place[1]} {place[2]}\n") }
+  }
+
+  (stored, cleaned)
+}
+
+// The proofs stop short of the command line and the saved file, so this goes from one to the other.
+test "any runs are cleaned as a simple model says" (seed: u64, only_ab: Bool, drifts: Bool)
+    with scenarios {
+  var rng = random.new(seed)
+  groups = List.filled_by(rng.between(1, 8), _ => ["SOL", "W", "NA", "ab"][rng.below(4)]) + ["ab"]
+  pairs = List.filled_by(rng.below(6), _ => (u8(rng.below(99)), u8(rng.below(99))))
+  whole = topology_of(groups, pairs)
+  lowest = lowest_connected(whole)
+  atoms = List.filled_by(groups.size, atom => Int(atom))
+  kept = atoms.filter(atom => {
+    mates = atoms.filter(other => lowest[other] == lowest[atom]).map(other => groups[other])
+    mates.has("ab") or (mates.has("NA") and not only_ab)
+  })
+
+  with_tool(() => {
+    var names = List<Text>(), history = List<(Int, Text)>(), restart = 0
+    for _ in 0..rng.between(1, 4) {
+      restart += rng.between(1, 2)
+      var text = start_text(restart, whole, atoms), step = rng.below(6)
+      for _ in 0..rng.below(4) {
+        (stored, cleaned) = draw_frame(edit rng, step, atoms.size, kept)
+        text.add(stored)
+        history.retain(earlier => earlier.0 < step)
+        history.push((step, cleaned))
+        step += rng.between(1, 2)
+      }
+
+      _ = write_recording("run{restart}", text)
+      names.insert(rng.below(names.size + 1), "run{restart}")
+    }
+
+    inputs = names.map(name => read_file_bytes(name))
+    var command = "clean {names.join(" ")} -o out --water W"
+    if only_ab { command.add(" --select ab") }
+    if drifts { command.add(" --drift") }
+    expect run_command(command).exit_code == 0
+    expect run_command("dump out") == CommandResult {
+      stdout: start_text(restart, whole, kept) + history.map(frame => frame.1).join(""),
+    }
+
+    expect names.map(name => read_file_bytes(name)) == inputs
   })
 }
