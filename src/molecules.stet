@@ -26,6 +26,12 @@ pub spec fn are_connected(bonds: [Bond], one: Int, other: Int) -> Bool {
   any chain: Chain { chain.joins(bonds, one, other) }
 }
 
+pub proof fn connects_to_itself(bonds: [Bond], atom: Int) {
+  claim are_connected(bonds, atom, atom)
+
+  prove Chain { atoms: [atom] }.joins(bonds, atom, atom)
+}
+
 // A bond, followed from an atom that has been reached to one that hasn't.
 pub data Link { from: u32, to: u32 }
 

@@ -3,6 +3,8 @@ import ./molecules { are_connected }
 import ./refusal { Refusal }
 import ./topology { Subset, Topology }
 
+part proofs/selection
+
 const usual_water: List<Text> = [
   "SOL", "WAT", "HOH", "H2O", "TIP3", "TIP4", "TIP5", "SPC", "SPCE", "OPC", "water",
 ]
@@ -24,6 +26,7 @@ table fate(is_all_water: Bool, has_selected_atom: Bool) -> Fate {
 
 // Whether every atom of this one's molecule is in a group that stands for water.
 spec fn Request.is_water(self, topology: Topology, atom: Int) -> Bool {
+  opaque
   every other, mate in topology.atoms {
     if are_connected(topology.bonds, atom, other) {
       usual_water.has(mate.group) or @other_water.has(mate.group)
@@ -33,6 +36,7 @@ spec fn Request.is_water(self, topology: Topology, atom: Int) -> Bool {
 
 // Whether some atom of this one's molecule is in a selected group, or no groups were named.
 spec fn Request.is_selected(self, topology: Topology, atom: Int) -> Bool {
+  opaque
   @groups.is_empty() or any other, mate in topology.atoms {
     are_connected(topology.bonds, atom, other) and @groups.has(mate.group)
   }
@@ -48,6 +52,7 @@ pub spec fn Request.is_met_by(self, topology: Topology, kept: Subset) -> Bool {
 
 // Whether there's something but water, and each group that was named has some of it.
 spec fn Request.can_be_met(self, topology: Topology) -> Bool {
+  opaque
   (any atom in 0..topology.atoms.size { not @is_water(topology, atom) })
     and every group in @groups {
       any at, atom in topology.atoms { atom.group == group and not @is_water(topology, at) }
@@ -92,13 +97,7 @@ pub fn select(topology: Topology, request: Request) -> Selection {
 
   fates = List.filled_by(found.count(), i => fate(is_all_water[i], has_selected_atom[i]))
   subset = topology.subset(found.molecule_of.map(molecule => fates[molecule] == :kept))
-  prove request.is_met_by(topology, subset)
-  prove every i, original in subset.originals {
-    topology.atoms[original] == subset.topology.atoms[i]
-      and not request.is_water(topology, original)
-  } by {
-    prove subset.originals.has(original)
-  }
+  proof refusals_are_right(topology, request, subset)
 
   // A misspelled group would otherwise give a recording that quietly lacks a molecule.
   for group in request.groups {
@@ -111,6 +110,5 @@ pub fn select(topology: Topology, request: Request) -> Selection {
     fail Refusal { message: "there's nothing but water to keep" }
   }
 
-  prove not request.is_water(topology, subset.originals[0])
   Selection { subset, fates }
 }

@@ -37,12 +37,6 @@ spec fn are_explored(
   }
 }
 
-proof fn connects_to_itself(bonds: [Bond], atom: Int) {
-  claim are_connected(bonds, atom, atom)
-
-  prove Chain { atoms: [atom] }.joins(bonds, atom, atom)
-}
-
 proof fn connects_by_bond(bonds: [Bond], first: Int, atom: Int, next: Int) {
   require are_connected(bonds, first, atom), are_bonded(bonds, atom, next)
   claim are_connected(bonds, first, next)

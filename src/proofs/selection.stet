@@ -1,0 +1,60 @@
+// Why the subset shows whether a request can be met.
+part of selection
+
+proof fn kept_atom_is_listed(topology: Topology, request: Request, kept: Subset, at: Int) {
+  require request.is_met_by(topology, kept), 0 <= at < topology.atoms.size
+  require request.groups.is_empty() or request.groups.has(topology.atoms[at].group)
+  require not request.is_water(topology, at)
+  claim any atom in kept.topology.atoms { atom == topology.atoms[at] }
+
+  molecules.connects_to_itself(topology.bonds, at)
+  prove request.is_selected(topology, at) and kept.originals.has(u32(at))
+}
+
+proof fn group_is_listed(topology: Topology, request: Request, kept: Subset, group: Text) {
+  require request.is_met_by(topology, kept), request.groups.has(group)
+  claim (any atom in kept.topology.atoms { atom.group == group })
+    == any at, atom in topology.atoms { atom.group == group and not request.is_water(topology, at) }
+
+  prove every at, atom in topology.atoms {
+    if atom.group == group and not request.is_water(topology, at) {
+      any its in kept.topology.atoms { its.group == group }
+    }
+  } by {
+    kept_atom_is_listed(topology, request, kept, at)
+  }
+
+  prove every i, atom in kept.topology.atoms {
+    topology.atoms.get(kept.originals[i]) == atom
+      and not request.is_water(topology, kept.originals[i])
+  } by {
+    prove kept.originals.has(kept.originals[i])
+  }
+}
+
+proof fn refusals_are_right(topology: Topology, request: Request, kept: Subset) {
+  require request.is_met_by(topology, kept)
+  claim request.can_be_met(topology)
+    == (kept.originals.size > 0 and every group in request.groups {
+      any atom in kept.topology.atoms { atom.group == group }
+    })
+
+  prove every group in request.groups {
+    (any atom in kept.topology.atoms { atom.group == group }) == any at, atom in topology.atoms {
+      atom.group == group and not request.is_water(topology, at)
+    }
+  } by {
+    group_is_listed(topology, request, kept, group)
+  }
+
+  if kept.originals.size > 0 {
+    prove kept.originals.has(kept.originals[0])
+      and not request.is_water(topology, kept.originals[0])
+  } else if request.groups.is_empty() {
+    prove every at in 0..topology.atoms.size { request.is_water(topology, at) } by {
+      kept_atom_is_listed(topology, request, kept, at)
+    }
+  } else {
+    group_is_listed(topology, request, kept, request.groups[0])
+  }
+}
