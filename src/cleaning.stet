@@ -84,13 +84,13 @@ pub fn write(series: Series, kept: Subset, mode: Mode, add: fn([u8]) fails io.Er
 
   // One tidier sees every frame, so a molecule's path carries on across each restart.
   var tidier = Tidier.new(kept.topology, mode)
-  spec found = tidier.molecules
   spec var latest: Frame? = none
   counts = series.surviving_counts()
   for run, recording in series.recordings {
-    invariant tidier.molecules == found and tidier.bonds == kept.topology.bonds
     invariant tidier.is_after(latest, mode) and is_last_put(latest)
     invariant if latest is some(earlier) { comes_before(earlier.step, series, run) }
+
+    // The earlier runs had no damage that mattered, and all that survives of them is written.
     invariant every done in 0..run {
       counts[done] < series.recordings[done].frame_count() or series.recordings[done].is_complete()
     }
@@ -101,7 +101,6 @@ pub fn write(series: Series, kept: Subset, mode: Mode, add: fn([u8]) fails io.Er
 
     file = recording.open(counts[run])
     for number in 0..counts[run] {
-      invariant tidier.molecules == found and tidier.bonds == kept.topology.bonds
       invariant tidier.is_after(latest, mode) and is_last_put(latest)
       invariant if latest is some(earlier) {
         if number == 0 {
@@ -111,6 +110,7 @@ pub fn write(series: Series, kept: Subset, mode: Mode, add: fn([u8]) fails io.Er
         }
       }
 
+      // What has been written stays written.
       invariant every done in 0..run {
         every its in 0..counts[done] { has_put(series.recordings[done].step(its)) }
       }
@@ -121,7 +121,6 @@ pub fn write(series: Series, kept: Subset, mode: Mode, add: fn([u8]) fails io.Er
       frame = tidy_or_refuse(edit tidier, stored, recording.name, kept)
       prove series.survives(run, number)
       prove is_copy(frame, recording, number, kept)
-      prove tidy.may_follow(latest, frame, found, mode)
       put_frame(frame, add)
       spec latest = some(frame)
     }

@@ -109,7 +109,6 @@ pub fn find_ties(frame: Frame, molecules: Molecules) -> List<Tie> {
   proof heard_touches_suffice(joiner, frame, molecules.molecule_of)
   var forest = take joiner.forest
   spec joined = forest
-  prove every molecule, size in forest.sizes { size == molecules.size_of(molecule) }
 
   var ties = List<Tie>()
   for molecule in 0..molecules.count() {

@@ -152,10 +152,9 @@ fn Gatherer.moves_to_gather(
   cluster = cluster_span(anchor, @large.map(molecule => spans[molecule]), box_length)
   target = cluster.middle() + @move_along_path(@anchor, anchor, box_length) * box_length
   var moves = spans.map(span => boxes_toward(span.middle(), target, box_length))
-  for at, tie in ties {
+  for tie in ties {
     invariant moves.size == spans.size
       and moves[@anchor] == @move_along_path(@anchor, anchor, box_length)
-    invariant every done in 0..at { ties[done].is_kept_by(moves) }
 
     moves[tie.molecule] = moves[tie.leader] + tie.boxes
   }

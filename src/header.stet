@@ -137,7 +137,6 @@ fn decode_body(body: [u8]) -> Header {
   restart = read_word(edit input)
   atom_count = read_word(edit input)
   bond_count = read_word(edit input)
-  prove body == counts_bytes(restart, atom_count, bond_count) + input.rest
   prove every header: Header {
     if body == body_bytes(header.restart, header.topology) {
       restart == header.restart

@@ -114,15 +114,7 @@ pub proof fn damaged_summary_is_refused(bytes: [u8], at: Size, byte: u8) {
   require at < bytes.size, byte != bytes[at]
   claim decode_summary(bytes.with_item_at(at, byte)) fails _
 
-  damaged = bytes.with_item_at(at, byte)
-  if at < 39 {
-    crc.crc32_shows_change(0, bytes[..39], at, byte)
-    prove damaged[..39] == bytes[..39].with_item_at(at, byte)
-    prove damaged.load_le32(39) == bytes.load_le32(39)
-  } else {
-    prove damaged[..39] == bytes[..39]
-    prove damaged.load_le32(39) != bytes.load_le32(39)
-  }
+  if at < 39 { crc.crc32_shows_change(0, bytes[..39], at, byte) }
 }
 
 // So are good positions with any one byte changed, even one of an atom that isn't wanted.
@@ -140,6 +132,7 @@ pub proof fn damaged_positions_are_refused(
   require at < positions.size, byte != positions[at]
   claim decode(summary, positions.with_item_at(at, byte), atom_count, wanted) fails _
 
+  // A CRC-32 never misses a change to one byte.
   crc.crc32_shows_change(0, positions, at, byte)
 }
 
@@ -166,7 +159,6 @@ pub fn encode(frame: Frame) -> List<u8> {
 
   var bytes = encode_summary(summary)
   bytes.extend(positions)
-  prove summary.is_stored_as(bytes[..summary_size]) and bytes[summary_size..] == positions
   prove every atom_count: u32 {
     if frame.has_atoms(atom_count) { summary.packs(positions, atom_count, frame) }
   }
@@ -271,7 +263,6 @@ fn unpack_axis(axis: AxisSummary, packed: [u8], wanted: [u32]) -> Axis {
   var coordinates = List<i32>()
   for at, atom in wanted {
     invariant coordinates.size == at
-    invariant every i in 0..at { coordinates[i] == axis.coordinate(packed, wanted[i]) }
 
     distance = low_bits.peek_at(packed, Int(atom) * axis.width) & mask
     prove distance == low_bits.number_at(packed, Int(atom) * axis.width, axis.width) by {

@@ -106,12 +106,6 @@ pub fn scan(path: Path, name: Str) -> (Recording, Topology) {
   bytes = read_bytes(file, 0, size)
   start = header.decode(bytes) catch e { fail refusal.of_file(name, e.message) }
 
-  prove every contents: List<u8> {
-    if io.holds(path.display(), contents) {
-      bytes.le64(8) == prefix.le64(8) and bytes == header.layout(start.restart, start.topology)
-    }
-  }
-
   atom_count = u32(start.topology.atoms.size)
   var recording = Recording { path, name, restart: start.restart, atom_count }
   recording.find_frames(file, size, file_size)

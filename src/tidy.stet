@@ -130,12 +130,9 @@ pub fn Tidier.tidy(edit self, take frame: Frame) -> Frame {
         and has_placed(old @gatherers[done], @gatherers[done], frame.axes[done], @molecules)
     }
 
+    // Each axis so far has been moved so as to keep the touches.
     invariant every done in 0..i {
       if is_tied { is_rebuilt(whole, done, frame.axes[done], @molecules) }
-    }
-
-    invariant every later in i..3 {
-      frame.axes[later] == whole.axes[later] and @gatherers[later] == (old @gatherers)[later]
     }
 
     gather(edit axis, i, edit @gatherers[i], @molecules, ties)
@@ -211,7 +208,6 @@ fn find_spans(axis: Axis, molecules: Molecules) -> List<Span> {
   })
 
   for atom, coordinate in axis.coordinates {
-    invariant spans.size == molecules.count()
     invariant every molecule, each in spans {
       is_span(each.low, each.high, axis, molecules.molecule_of, molecule, atom)
     }

@@ -103,7 +103,7 @@ fn Grid.new(frame: Frame, molecule_of: [u32]) -> Grid {
   }
 
   spec unsorted = cells
-  for cell, edit points in cells { points.sort_by(point => point.molecule) }
+  for _, edit points in cells { points.sort_by(point => point.molecule) }
 
   prove every cell, points in cells {
     unsorted.get(cell) is some(before) and is_permutation(points, before)
@@ -159,7 +159,6 @@ pub fn report_touches<L: Listener>(frame: Frame, molecule_of: [u32], edit listen
 
     spec before = listener.heard()
     for neighbor in 0..27 {
-      invariant every touch in listener.heard() { touch.is_real(frame, molecule_of) }
       invariant before.is_prefix_of(listener.heard())
       invariant grid.is_searched(points, cell, neighbor, listener.heard())
 
@@ -198,7 +197,6 @@ fn Grid.compare<L: Listener>(self, points: [Point], cell: [Int; 3], edit listene
   prove cell_in_box == @wrapped(cell) and image == @image_of(cell)
   others = @cells.get(cell_in_box) else return
   for done, one in points {
-    invariant (old listener).heard().is_prefix_of(listener.heard())
     invariant every i in (old listener).heard().size..listener.heard().size {
       @has_touch(points, cell, listener.heard()[i])
     }
@@ -210,17 +208,11 @@ fn Grid.compare<L: Listener>(self, points: [Point], cell: [Int; 3], edit listene
     spec before = listener.heard()
     for at, other in others {
       invariant before.is_prefix_of(listener.heard())
-      invariant every i in (old listener).heard().size..listener.heard().size {
-        @has_touch(points, cell, listener.heard()[i])
-      }
-
       invariant every i in 0..at { @is_heard(one, others[i], image, listener.heard()) }
 
       if other.molecule >= one.molecule { break }
       if @touch_between(one, other, image) is some(touch) { listener.hear(touch) }
     }
-
-    prove every other in others { @is_heard(one, other, image, listener.heard()) }
   }
 }
 

@@ -108,12 +108,6 @@ proof fn heard_touches_suffice(joiner: Joiner, frame: Frame, molecule_of: [u32])
   } by {
     touches.touching_is_mutual(pair, frame, molecule_of)
   }
-
-  prove every placement: Placement {
-    if placement.keeps_touches(frame, molecule_of) {
-      every touch in joiner.touches { placement.keeps(touch.one, touch.other, touch.boxes) }
-    }
-  }
 }
 
 // Moves that keep to the ties agree with any placement that the forest allows.
@@ -156,6 +150,7 @@ proof fn ties_keep_touches(
       }
     }
   } by {
+    // The two molecules have the same leader, and each is where the placement puts it from there.
     moves_agree(forest, ties, moves, i, placement, molecule_of[pair.one])
     moves_agree(forest, ties, moves, i, placement, molecule_of[pair.other])
   }

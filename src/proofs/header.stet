@@ -17,21 +17,8 @@ proof fn layout_is_framed(bytes: [u8], header: Header) {
     == is_framed(bytes, body_bytes(header.restart, header.topology))
 
   body = body_bytes(header.restart, header.topology)
-  checked = "MOLTRAJ1".bytes + u64.wrap(body.size + 20).le_bytes() + body
-  whole = layout(header.restart, header.topology)
-  prove whole == checked + word_bytes(crc.crc32_of(0, checked))
-  if bytes.starts_with(whole) {
-    prove bytes[..16 + body.size] == checked
-    prove bytes[8..16] == u64.wrap(body.size + 20).le_bytes()
-    prove bytes.load_le64(8) == body.size + 20
-    prove bytes[16 + body.size..20 + body.size] == word_bytes(crc.crc32_of(0, checked))
-    prove is_framed(bytes, body)
-  }
-
   if is_framed(bytes, body) {
     prove bytes[8..16] == bytes.load_le64(8).le_bytes()
-    prove bytes[..16 + body.size] == checked
     prove bytes[16 + body.size..20 + body.size] == word_bytes(bytes.load_le32(16 + body.size))
-    prove bytes[..20 + body.size] == whole
   }
 }

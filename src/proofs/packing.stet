@@ -55,7 +55,6 @@ proof fn one_more_is_written(
   prove every atom in 0..coordinates.size {
     after.number_at(atom * width, width) == before.number_at(atom * width, width)
   } by {
-    prove atom * width + width <= coordinates.size * width
     low_bits.matching_bits_give_same_number(
       after.out,
       after.out.size,
@@ -86,7 +85,6 @@ proof fn padding_keeps_numbers(
   prove every atom in 0..coordinates.size {
     low_bits.number_at(after.out, atom * width, width) == before.number_at(atom * width, width)
   } by {
-    prove atom * width + width <= coordinates.size * width
     low_bits.written_number_reads_back(
       after.out,
       before.out,

@@ -8,7 +8,6 @@ proof fn kept_atom_is_listed(topology: Topology, request: Request, kept: Subset,
   claim any atom in kept.topology.atoms { atom == topology.atoms[at] }
 
   molecules.connects_to_itself(topology.bonds, at)
-  prove request.is_selected(topology, at) and kept.originals.has(u32(at))
 }
 
 proof fn group_is_listed(topology: Topology, request: Request, kept: Subset, group: Text) {
@@ -22,13 +21,6 @@ proof fn group_is_listed(topology: Topology, request: Request, kept: Subset, gro
     }
   } by {
     kept_atom_is_listed(topology, request, kept, at)
-  }
-
-  prove every i, atom in kept.topology.atoms {
-    topology.atoms.get(kept.originals[i]) == atom
-      and not request.is_water(topology, kept.originals[i])
-  } by {
-    prove kept.originals.has(kept.originals[i])
   }
 }
 
@@ -50,11 +42,5 @@ proof fn refusals_are_right(topology: Topology, request: Request, kept: Subset) 
   if kept.originals.size > 0 {
     prove kept.originals.has(kept.originals[0])
       and not request.is_water(topology, kept.originals[0])
-  } else if request.groups.is_empty() {
-    prove every at in 0..topology.atoms.size { request.is_water(topology, at) } by {
-      kept_atom_is_listed(topology, request, kept, at)
-    }
-  } else {
-    group_is_listed(topology, request, kept, request.groups[0])
   }
 }

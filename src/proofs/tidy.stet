@@ -34,12 +34,7 @@ proof fn span_gives_middle(low: Int, high: Int, axis: Axis, molecule_of: [u32], 
   atoms = range_list(0, molecule_of.size)
     .filter(atom => molecule_of.get(atom) is some(its) and its == molecule)
   own = atoms.map(atom => axis.at(atom))
-  prove every atom, its in molecule_of {
-    if its == molecule { atoms.has(atom) and own.has(axis.at(atom)) }
-  }
-
   prove every each in own { low <= each <= high }
-  prove own.min() == low and own.max() == high
 }
 
 proof fn middle_moves(
@@ -56,10 +51,6 @@ proof fn middle_moves(
 
   spec shift = moves[molecule] * before.box_length
   claim middle(after, molecule_of, molecule) == gathering.halfway(span.low, span.high) + shift
-
-  prove every atom, its in molecule_of {
-    if its == molecule { after.at(atom) == before.at(atom) + shift }
-  }
 
   span_gives_middle(span.low + shift, span.high + shift, after, molecule_of, molecule)
 }
@@ -142,12 +133,6 @@ proof fn moves_keep_gaps(
 
   spec carried = moves.carry(pair, molecules.molecule_of, 1)
   claim pair.touches(before, molecules.molecule_of) == carried.touches(after, molecules.molecule_of)
-
-  if 0 <= pair.one < molecules.molecule_of.size and 0 <= pair.other < molecules.molecule_of.size {
-    prove pair.gap(before, 0) == carried.gap(after, 0)
-    prove pair.gap(before, 1) == carried.gap(after, 1)
-    prove pair.gap(before, 2) == carried.gap(after, 2)
-  }
 }
 
 // Makes these moves, and then those of the placement.
@@ -204,14 +189,7 @@ proof fn moves_cannot_unwind(
       }
     } by {
       moves_keep_gaps(moves, before, after, molecules, pair)
-      prove placement.keeps(
-        molecule_of[pair.one],
-        molecule_of[pair.other],
-        moves.carry(pair, molecule_of, 1).boxes,
-      )
     }
-
-    prove both.has(molecule) and both.keeps_touches(before, molecule_of)
   }
 }
 
@@ -227,10 +205,8 @@ proof fn moved_frame_is_touching(moves: Moves, before: Frame, after: Frame, mole
     }
   } by {
     earlier = moves.carry(pair, molecule_of, -1)
-    prove moves.carry(earlier, molecule_of, 1) == pair
     moves_keep_gaps(moves, before, after, molecules, earlier)
     moves_cannot_unwind(moves, before, after, molecules, molecule_of[pair.one])
-    prove earlier.touches(before, molecule_of)
   }
 }
 
@@ -239,9 +215,6 @@ proof fn rebuilt_frame_is_touching(whole: Frame, frame: Frame, molecules: Molecu
   require every i in 0..3 { is_rebuilt(whole, i, frame.axes[i], molecules) }
   claim is_written_touching(frame, molecules.molecule_of)
 
-  prove is_rebuilt(whole, 0, frame.axes[0], molecules)
-  prove is_rebuilt(whole, 1, frame.axes[1], molecules)
-  prove is_rebuilt(whole, 2, frame.axes[2], molecules)
   prove every x: List<Int> {
     every y: List<Int> {
       every z: List<Int> {

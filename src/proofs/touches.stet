@@ -223,7 +223,6 @@ proof fn found_touch_is_real(
   } by {
     pair = Pair { one: a, other: b, boxes: touch.boxes }
     gaps_agree(grid, frame, molecule_of, one, other, image, pair)
-    prove touch.is_made_by(pair, molecule_of)
   }
 }
 
@@ -232,8 +231,6 @@ proof fn found_touch_is_real(
 proof fn reach_limits_each_gap(x: Int, y: Int, z: Int) {
   require is_within_reach(x, y, z)
   claim x.abs() <= 500 and y.abs() <= 500 and z.abs() <= 500
-
-  prove x * x <= 250000 and y * y <= 250000 and z * z <= 250000
 }
 
 proof fn quotients_are_near(one: Int, other: Int, divisor: Int) {
@@ -251,10 +248,7 @@ proof fn image_is_in_near_cell(one: Int, other: Int, image: Int, length: BoxLeng
   claim -1 <= cell - cell_number(one, length) <= 1
   claim cell.floor_mod(count) == cell_number(other, length) and cell.floor_div(count) == image
 
-  prove -1 <= image <= 1
   prove 0 <= cell_number(other, length) < count
-  prove cell == cell_number(other + image * length, length) by { cases image }
-  prove (other + image * length - one).abs() * count <= length
   quotients_are_near(one * count, (other + image * length) * count, length)
 }
 
@@ -315,8 +309,6 @@ proof fn near_pair_is_heard(
   number = 9 * (cell[0] - home[0] + 1) + 3 * (cell[1] - home[1] + 1) + cell[2] - home[2] + 1
   prove 0 <= number < 27 and is_neighbor(home, cell, number)
   prove grid.wrapped(cell) == home_cell(frame, pair.other) and grid.image_of(cell) == image
-  prove is_filed(grid.cells, frame, molecule_of, pair.one)
-    and is_filed(grid.cells, frame, molecule_of, pair.other)
   points = grid.cells[home]
   others = grid.cells[home_cell(frame, pair.other)]
   prove grid.is_compared(points, cell, heard)
@@ -361,14 +353,6 @@ proof fn far_pair_is_heard(
   near = Pair {
     ..pair,
     boxes: [pair.nearer_on(frame, 0), pair.nearer_on(frame, 1), pair.nearer_on(frame, 2)],
-  }
-
-  prove every i in 0..3 {
-    near.gap(frame, i) == pair.gap(frame, i) % frame.axes[i].box_length
-  }
-
-  prove every i in 0..3 {
-    near.gap(frame, i).abs() <= min(pair.gap(frame, i).abs(), frame.axes[i].box_length)
   }
 
   shorter_gaps_are_within_reach(
