@@ -44,7 +44,12 @@ pub fn Series.add(edit self, take next: Recording, topology: Topology) {
   @recordings.insert(at, next)
 }
 
-pub fn Series.latest_restart(self) -> u32 { @recordings[@recordings.size - 1].restart }
+pub fn Series.latest_restart(self) -> u32 {
+  claim any found in @recordings { found.restart == result }
+  claim every found in @recordings { found.restart <= result }
+
+  @recordings[@recordings.size - 1].restart
+}
 
 // Whether a run has this frame, and no later restart has one at its step or an earlier one.
 pub spec fn Series.survives(self, run: Int, number: Int) -> Bool {
