@@ -29,6 +29,8 @@ None.
   It's in the box if it's at least 0 and below the box's length.
 - Of two images that are equally near, the lower is taken. Of two molecules that are equally large,
   the first counts as the largest.
+- A bond of exactly half the box could reach either way. Only one way is tried, so a ring that has
+  such a bond may be refused as going around the box.
 - Only molecules with at least a tenth of the largest one's atoms decide where the gap in the box
   is. Of two gaps that are equally wide, the first going up from the largest molecule is left on the
   outside. Each molecule's middle goes nearest to the middle of what's inside, which is rounded up

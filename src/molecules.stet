@@ -4,7 +4,7 @@ import ./topology { Bond, Topology }
 
 part proofs/molecules
 
-spec fn are_bonded(bonds: [Bond], one: Int, other: Int) -> Bool {
+pub spec fn are_bonded(bonds: [Bond], one: Int, other: Int) -> Bool {
   any bond in bonds {
     (bond.first == one and bond.second == other) or (bond.first == other and bond.second == one)
   }
@@ -63,6 +63,26 @@ pub spec fn Molecules.are_those_of(self, topology: Topology) -> Bool {
   }
 }
 
+// Whether the first `count` links lead to this atom, or it needs none.
+pub spec fn is_linked(first_atoms: [u32], links: [Link], count: Int, atom: Int) -> Bool {
+  (any first in first_atoms { first == atom })
+    or any i, link in links { i < count and link.to == atom }
+}
+
+// Whether each link is a bond from an atom that the earlier ones lead to.
+pub spec fn follow_from(first_atoms: [u32], links: [Link], bonds: [Bond]) -> Bool {
+  every i, link in links {
+    are_bonded(bonds, link.from, link.to) and is_linked(first_atoms, links, i, link.from)
+  }
+}
+
+// Whether no bond leaves its molecule, and the links follow the bonds to every atom.
+pub spec fn Molecules.follow(self, bonds: [Bond]) -> Bool {
+  no_bond_leaves(@molecule_of, bonds)
+    and follow_from(@first_atoms, @links, bonds)
+    and every atom in 0..@molecule_of.size { is_linked(@first_atoms, @links, @links.size, atom) }
+}
+
 pub spec fn Molecules.size_of(self, molecule: Int) -> Int {
   @molecule_of.count(each => each == molecule)
 }
@@ -88,9 +108,7 @@ pub fn find(topology: Topology) -> Molecules {
   claim result.are_those_of(topology)
   claim every atom, molecule in result.molecule_of { result.first_atoms[molecule] <= atom }
   claim every i in 1..result.count() { result.first_atoms[i - 1] < result.first_atoms[i] }
-  claim every bond in topology.bonds {
-    result.molecule_of[bond.first] == result.molecule_of[bond.second]
-  }
+  claim result.follow(topology.bonds)
 
   atom_count = topology.atoms.size
   neighbors = find_neighbors(topology)
@@ -100,9 +118,11 @@ pub fn find(topology: Topology) -> Molecules {
     invariant waiting.is_empty() and every atom in 0..first { is_reached[atom] }
     invariant are_rooted(topology, is_reached, molecule_of, first_atoms)
     invariant are_explored(neighbors, is_reached, molecule_of, waiting, -1)
+    invariant are_linked(topology, is_reached, first_atoms, links)
 
     if is_reached[first] { continue }
     molecule = u32(first_atoms.size)
+    proof first_atom_is_linked(topology, is_reached, first_atoms, links, u32(first))
     first_atoms.push(u32(first))
     is_reached[first] = true
     molecule_of[first] = molecule
@@ -116,6 +136,7 @@ pub fn find(topology: Topology) -> Molecules {
 
       invariant are_rooted(topology, is_reached, molecule_of, first_atoms)
       invariant are_explored(neighbors, is_reached, molecule_of, waiting, -1)
+      invariant are_linked(topology, is_reached, first_atoms, links)
 
       for at, neighbor in neighbors[atom] {
         invariant every earlier in 0..=first { is_reached[earlier] }
@@ -126,6 +147,7 @@ pub fn find(topology: Topology) -> Molecules {
 
         invariant are_rooted(topology, is_reached, molecule_of, first_atoms)
         invariant are_explored(neighbors, is_reached, molecule_of, waiting, atom)
+        invariant are_linked(topology, is_reached, first_atoms, links)
         invariant every i in 0..at {
           is_reached[neighbors[atom][i]] and molecule_of[neighbors[atom][i]] == molecule
         }
@@ -133,6 +155,7 @@ pub fn find(topology: Topology) -> Molecules {
         prove neighbors[atom].has(neighbor) and neighbors[neighbor].has(atom)
         if is_reached[neighbor] { continue }
         proof connects_by_bond(topology.bonds, first, atom, neighbor)
+        proof neighbor_is_linked(topology, is_reached, first_atoms, links, atom, neighbor)
         is_reached[neighbor] = true
         molecule_of[neighbor] = molecule
         links.push(Link { from: atom, to: neighbor })

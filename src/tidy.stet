@@ -1,6 +1,6 @@
 // Makes the molecules of each frame whole, and keeps them together from frame to frame.
 import ./complexes { Placement, Tie, goes_around }
-import ./frame { Axis, Frame }
+import ./frame { Axis, BoxLength, Frame }
 import ./gathering { AxisTie, Gatherer, Mode, Span }
 import ./molecules { Molecules }
 import ./periodic { is_same_scene }
@@ -17,7 +17,7 @@ pub type Tidier {
   pub readonly molecules: Molecules,
   gatherers: [Gatherer; 3],
 }
-  claim @molecules.is_numbered()
+  claim @molecules.is_numbered() and @molecules.follow(@bonds)
   claim every i in 0..3 { @molecules.is_largest(@gatherers[i].anchor) }
 
 pub fn Tidier.new(topology: Topology, mode: Mode = :together) -> Tidier {
@@ -92,6 +92,18 @@ pub spec fn is_whole(axis: Axis, bonds: [Bond]) -> Bool {
   }
 }
 
+// Whether whole box lengths can move the atoms so that each bond reaches less than halfway across.
+spec fn can_be_made_whole(axis: Axis, bonds: [Bond]) -> Bool {
+  opaque
+  any truth: Axis { is_same_scene(truth, axis) and has_short_bonds(truth, bonds) }
+}
+
+spec fn has_short_bonds(axis: Axis, bonds: [Bond]) -> Bool {
+  every bond in bonds {
+    2 * (axis.at(bond.first) - axis.at(bond.second)).abs() < axis.box_length
+  }
+}
+
 // Call it for each frame in turn.
 pub fn Tidier.tidy(edit self, take frame: Frame) -> Frame {
   require frame.axes.all(axis => axis.coordinates.size == @molecules.molecule_of.size)
@@ -105,6 +117,10 @@ pub fn Tidier.tidy(edit self, take frame: Frame) -> Frame {
     every axis in result.axes { is_whole(axis, @bonds) }
   }
 
+  claim if every i in 0..3 { can_be_made_whole((old frame).axes[i], @bonds) } {
+    never fails StillBroken
+  }
+
   claim every last: Frame? {
     every mode: Mode {
       if succeeds and (old self).is_after(last, mode) {
@@ -114,6 +130,9 @@ pub fn Tidier.tidy(edit self, take frame: Frame) -> Frame {
   }
 
   for edit axis in frame.axes { follow_bonds(edit axis, @molecules) }
+  prove every i in 0..3 {
+    if can_be_made_whole((old frame).axes[i], @bonds) { is_whole(frame.axes[i], @bonds) }
+  }
 
   ties = if @gatherers[0].is_following_paths() {
     []
@@ -136,6 +155,7 @@ pub fn Tidier.tidy(edit self, take frame: Frame) -> Frame {
     }
 
     gather(edit axis, i, edit @gatherers[i], @molecules, ties)
+    prove if is_whole(whole.axes[i], @bonds) { is_whole(axis, @bonds) }
     check_whole(axis, @bonds)
   }
 
@@ -159,6 +179,10 @@ fn gather(edit axis: Axis, i: Int, edit gatherer: Gatherer, molecules: Molecules
 
   proved require every tie in ties { tie.molecule != gatherer.anchor }
   claim is_same_scene(axis, old axis) and gatherer.anchor == old gatherer.anchor
+  claim every bonds: List<Bond> {
+    if succeeds and molecules.follow(bonds) and is_whole(old axis, bonds) { is_whole(axis, bonds) }
+  }
+
   claim if succeeds { has_placed(old gatherer, gatherer, axis, molecules) }
   claim if succeeds and 0 <= i < 3 and not (old gatherer).is_following_paths() {
     any moves: List<Int> {
@@ -183,16 +207,45 @@ fn gather(edit axis: Axis, i: Int, edit gatherer: Gatherer, molecules: Molecules
 
 // Puts each molecule's first atom in the box, and each other atom beside one that it's bonded to.
 fn follow_bonds(edit axis: Axis, molecules: Molecules) {
+  proved require molecules.is_numbered() and axis.coordinates.size == molecules.molecule_of.size
   claim is_same_scene(axis, old axis)
+  claim every bonds: List<Bond> {
+    if succeeds and molecules.follow(bonds) and can_be_made_whole(old axis, bonds) {
+      is_whole(axis, bonds)
+    }
+  }
 
   length = axis.box_length
   for atom in molecules.first_atoms {
     axis.coordinates[atom] = periodic.nearest_image(axis.coordinates[atom], length / 2, length)
   }
 
-  for link in molecules.links {
+  for at, link in molecules.links {
+    invariant is_same_scene(axis, old axis)
+    invariant every bonds: List<Bond> {
+      every truth: Axis {
+        if is_truth(truth, old axis, molecules, bonds) { has_shape(axis, truth, molecules, at) }
+      }
+    }
+
+    spec before = axis
     beside = axis.coordinates[link.from]
     axis.coordinates[link.to] = periodic.nearest_image(axis.coordinates[link.to], beside, length)
+    prove every bonds: List<Bond> {
+      every truth: Axis {
+        if is_truth(truth, old axis, molecules, bonds) { has_shape(axis, truth, molecules, at + 1) }
+      }
+    } by {
+      link_keeps_shape(old axis, before, axis, truth, molecules, bonds, at)
+    }
+  }
+
+  prove every bonds: List<Bond> {
+    every truth: Axis {
+      if is_truth(truth, old axis, molecules, bonds) { is_whole(axis, bonds) }
+    }
+  } by {
+    true_shape_is_whole(old axis, axis, truth, molecules, bonds)
   }
 }
 

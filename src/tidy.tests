@@ -1,5 +1,4 @@
 import random { Rng }
-import ./frame { BoxLength }
 import ./samples { lowest_connected, topology_of }
 import ./scenes { Scene }
 
@@ -32,6 +31,12 @@ test "a ring is closed, unless it goes right around the box" {
   var tidier = Tidier.new(bonded(3, [(0, 1), (1, 2), (2, 0)]))
   expect shape(tidier.tidy_line(100, [95, 5, 15])) == [0, 10, 20]
   expect tidier.tidy_line(100, [0, 33, 66]) fails StillBroken { bond: Bond { first: 1, second: 2 } }
+}
+
+test "a ring with a bond of exactly half the box may count as going around it" {
+  var tidier = Tidier.new(bonded(3, [(0, 1), (1, 2), (2, 0)]))
+  expect shape(tidier.tidy_line(100, [0, 50, 75])) == [0, -50, -25]
+  expect tidier.tidy_line(100, [0, 50, 25]) fails StillBroken { .. }
 }
 
 test "a molecule that's too long for 32 bits is refused" {

@@ -37,6 +37,48 @@ spec fn are_explored(
   }
 }
 
+// Whether the links so far lead to each atom that has been reached.
+spec fn are_linked(
+  topology: Topology,
+  is_reached: [Bool],
+  first_atoms: [u32],
+  links: [Link],
+) -> Bool {
+  opaque
+  follow_from(first_atoms, links, topology.bonds) and every atom, is_it in is_reached {
+    if is_it { is_linked(first_atoms, links, links.size, atom) }
+  }
+}
+
+proof fn first_atom_is_linked(
+  topology: Topology,
+  is_reached: [Bool],
+  first_atoms: [u32],
+  links: [Link],
+  first: u32,
+) {
+  require are_linked(topology, is_reached, first_atoms, links), first < is_reached.size
+  claim are_linked(topology, is_reached.with_item_at(first, true), first_atoms + [first], links)
+}
+
+proof fn neighbor_is_linked(
+  topology: Topology,
+  is_reached: [Bool],
+  first_atoms: [u32],
+  links: [Link],
+  from: u32,
+  to: u32,
+) {
+  require are_linked(topology, is_reached, first_atoms, links), are_bonded(topology.bonds, from, to)
+  require max(from, to) < is_reached.size, is_reached[from]
+  claim are_linked(
+    topology,
+    is_reached.with_item_at(to, true),
+    first_atoms,
+    links + [Link { from, to }],
+  )
+}
+
 proof fn connects_by_bond(bonds: [Bond], first: Int, atom: Int, next: Int) {
   require are_connected(bonds, first, atom), are_bonded(bonds, atom, next)
   claim are_connected(bonds, first, next)

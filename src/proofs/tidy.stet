@@ -1,6 +1,88 @@
 // Why what the gatherers and the ties ask for is true of the frame that's returned.
 part of tidy
 
+// Whether `truth` shows how the molecules on an axis can be made whole.
+spec fn is_truth(truth: Axis, axis: Axis, found: Molecules, bonds: [Bond]) -> Bool {
+  found.is_numbered()
+    and found.follow(bonds)
+    and axis.coordinates.size == found.molecule_of.size
+    and is_same_scene(truth, axis)
+    and has_short_bonds(truth, bonds)
+}
+
+// How far an atom is from its molecule's first one.
+spec fn offset(axis: Axis, found: Molecules, atom: Int) -> Int {
+  first = found.first_atoms.get(found.molecule_of.get(atom) else 0) else 0
+  axis.at(atom) - axis.at(first)
+}
+
+// Whether each atom that the first `count` links lead to has its true place in its molecule.
+spec fn has_shape(axis: Axis, truth: Axis, found: Molecules, count: Int) -> Bool {
+  opaque
+  every atom in 0..found.molecule_of.size {
+    if molecules.is_linked(found.first_atoms, found.links, count, atom) {
+      offset(axis, found, atom) == offset(truth, found, atom)
+    }
+  }
+}
+
+// Only one image can be less than half a box away.
+proof fn short_bond_is_found(from: Int, to: Int, true_from: Int, true_to: Int, length: BoxLength) {
+  require periodic.is_image(from, true_from, length), periodic.is_image(to, true_to, length)
+  require 2 * (to - from).abs() <= length, 2 * (true_to - true_from).abs() < length
+  claim to - from == true_to - true_from
+}
+
+proof fn link_keeps_shape(
+  given: Axis,
+  before: Axis,
+  after: Axis,
+  truth: Axis,
+  found: Molecules,
+  bonds: [Bond],
+  at: Int,
+) {
+  require is_truth(truth, given, found, bonds), has_shape(before, truth, found, at)
+  require is_same_scene(before, given), is_same_scene(after, given), 0 <= at < found.links.size
+  require every atom in 0..found.molecule_of.size {
+    atom == found.links[at].to or after.at(atom) == before.at(atom)
+  }
+
+  require 2 * (after.at(found.links[at].to) - before.at(found.links[at].from)).abs()
+    <= given.box_length
+  claim has_shape(after, truth, found, at + 1)
+
+  link = found.links[at]
+  prove molecules.are_bonded(bonds, link.from, link.to)
+  prove max(link.from, link.to) < found.molecule_of.size
+    and found.molecule_of[link.from] == found.molecule_of[link.to]
+  short_bond_is_found(
+    before.at(link.from),
+    after.at(link.to),
+    truth.at(link.from),
+    truth.at(link.to),
+    given.box_length,
+  )
+  prove offset(before, found, link.from) == offset(truth, found, link.from)
+  prove every first in found.first_atoms { after.at(first) == before.at(first) }
+}
+
+proof fn true_shape_is_whole(
+  given: Axis,
+  axis: Axis,
+  truth: Axis,
+  found: Molecules,
+  bonds: [Bond],
+) {
+  require is_truth(truth, given, found, bonds), is_same_scene(axis, given)
+  require has_shape(axis, truth, found, found.links.size)
+  claim is_whole(axis, bonds)
+
+  prove every atom in 0..found.molecule_of.size {
+    offset(axis, found, atom) == offset(truth, found, atom)
+  }
+}
+
 // Whether each atom is moved by its molecule's number of box lengths.
 spec fn is_moved(before: Axis, after: Axis, molecule_of: [u32], moves: [Int]) -> Bool {
   after.box_length == before.box_length and every atom, coordinate in before.coordinates {
