@@ -88,6 +88,8 @@ pub fn write(series: Series, kept: Subset, mode: Mode, add: fn([u8]) fails io.Er
   counts = series.surviving_counts()
   for run, recording in series.recordings {
     invariant tidier.is_after(latest, mode) and is_last_put(latest)
+
+    // A frame only survives if all of the later runs' frames come after it.
     invariant if latest is some(earlier) { comes_before(earlier.step, series, run) }
 
     // The earlier runs had no damage that mattered, and all that survives of them is written.

@@ -148,13 +148,18 @@ pub fn find(topology: Topology) -> Molecules {
         invariant are_rooted(topology, is_reached, molecule_of, first_atoms)
         invariant are_explored(neighbors, is_reached, molecule_of, waiting, atom)
         invariant are_linked(topology, is_reached, first_atoms, links)
+
+        // The neighbors so far have joined the molecule.
         invariant every i in 0..at {
           is_reached[neighbors[atom][i]] and molecule_of[neighbors[atom][i]] == molecule
         }
 
+        // A bond goes both ways, so a neighbor that has been reached is in this molecule.
         prove neighbors[atom].has(neighbor) and neighbors[neighbor].has(atom)
         if is_reached[neighbor] { continue }
         proof connects_by_bond(topology.bonds, first, atom, neighbor)
+
+        // The new link starts from an atom that the earlier ones lead to.
         proof neighbor_is_linked(topology, is_reached, first_atoms, links, atom, neighbor)
         is_reached[neighbor] = true
         molecule_of[neighbor] = molecule
@@ -165,7 +170,6 @@ pub fn find(topology: Topology) -> Molecules {
   }
 
   found = Molecules { molecule_of, first_atoms, links }
-  prove every bond in topology.bonds { neighbors[bond.first].has(bond.second) }
   proof are_exact(found, topology)
   found
 }

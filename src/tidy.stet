@@ -130,6 +130,8 @@ pub fn Tidier.tidy(edit self, take frame: Frame) -> Frame {
   }
 
   for edit axis in frame.axes { follow_bonds(edit axis, @molecules) }
+
+  // Following the bonds is all that it takes.
   prove every i in 0..3 {
     if can_be_made_whole((old frame).axes[i], @bonds) { is_whole(frame.axes[i], @bonds) }
   }
@@ -155,6 +157,8 @@ pub fn Tidier.tidy(edit self, take frame: Frame) -> Frame {
     }
 
     gather(edit axis, i, edit @gatherers[i], @molecules, ties)
+
+    // Both ends of a bond have had the same move.
     prove if is_whole(whole.axes[i], @bonds) { is_whole(axis, @bonds) }
     check_whole(axis, @bonds)
   }
@@ -221,7 +225,6 @@ fn follow_bonds(edit axis: Axis, molecules: Molecules) {
   }
 
   for at, link in molecules.links {
-    invariant is_same_scene(axis, old axis)
     invariant every bonds: List<Bond> {
       every truth: Axis {
         if is_truth(truth, old axis, molecules, bonds) { has_shape(axis, truth, molecules, at) }

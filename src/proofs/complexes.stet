@@ -150,8 +150,10 @@ proof fn ties_keep_touches(
       }
     }
   } by {
-    // The two molecules have the same leader, and each is where the placement puts it from there.
+    // The two have the same leader, and this one is where the placement puts it from there.
     moves_agree(forest, ties, moves, i, placement, molecule_of[pair.one])
+
+    // The same goes for the other one.
     moves_agree(forest, ties, moves, i, placement, molecule_of[pair.other])
   }
 }

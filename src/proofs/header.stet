@@ -17,8 +17,5 @@ proof fn layout_is_framed(bytes: [u8], header: Header) {
     == is_framed(bytes, body_bytes(header.restart, header.topology))
 
   body = body_bytes(header.restart, header.topology)
-  if is_framed(bytes, body) {
-    prove bytes[8..16] == bytes.load_le64(8).le_bytes()
-    prove bytes[16 + body.size..20 + body.size] == word_bytes(bytes.load_le32(16 + body.size))
-  }
+  if is_framed(bytes, body) { prove bytes[8..16] == bytes.load_le64(8).le_bytes() }
 }

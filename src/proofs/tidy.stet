@@ -54,8 +54,6 @@ proof fn link_keeps_shape(
 
   link = found.links[at]
   prove molecules.are_bonded(bonds, link.from, link.to)
-  prove max(link.from, link.to) < found.molecule_of.size
-    and found.molecule_of[link.from] == found.molecule_of[link.to]
   short_bond_is_found(
     before.at(link.from),
     after.at(link.to),
@@ -77,10 +75,6 @@ proof fn true_shape_is_whole(
   require is_truth(truth, given, found, bonds), is_same_scene(axis, given)
   require has_shape(axis, truth, found, found.links.size)
   claim is_whole(axis, bonds)
-
-  prove every atom in 0..found.molecule_of.size {
-    offset(axis, found, atom) == offset(truth, found, atom)
-  }
 }
 
 // Whether each atom is moved by its molecule's number of box lengths.
