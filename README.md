@@ -56,19 +56,45 @@ took about 3 seconds for one frame, and 330 MB.
 
 ## What's proved, and what isn't
 
-Proved, for every input:
-- Making molecules whole and gathering them moves each atom only by whole box lengths, and leaves the
-  frame's step, box and number of atoms alone.
-- Given which atoms to keep, the new lists have exactly those atoms, in order, and exactly their
-  bonds. Each bond joins the same two atoms as before.
-- Given the runs' steps in the order of their restarts, a frame is dropped exactly when a later
-  restart has a frame at or before its step. The steps that are left always rise.
-- A recording is refused a place among the runs exactly when its atoms or bonds differ from theirs, or
-  its restart number is taken. The runs are always held in the order of their restarts.
+These are proved of every `clean` that succeeds, as long as nothing else changes its inputs meanwhile:
+- **The runs.** They're just the files that you named, in the order of their restarts. Each has the
+  same atoms and bonds, and its own restart number. The output has the highest.
+- **The molecules.** Two atoms are in one molecule exactly when bonds connect them. No water is
+  written, and every other selected molecule is, with its atoms in order. Exactly their bonds are
+  kept, and each joins the same two atoms as before.
+- **The frames.** One header comes first. Then comes every whole frame that no later restart
+  replaces, once each and in the order of their steps, and no other. Each has its step, its box and
+  each kept atom's own coordinates from its file, moved only by whole box lengths. Its checksums there
+  were right.
+- **The paths.** The largest molecule's middle starts in the box, and is then always within half a box
+  of where it was, once that's scaled with the box. With `--drift`, no molecule jumps. Both hold across
+  restarts.
+- **The touches.** Molecules that touch in any image are written touching, unless no placing of their
+  complex could keep all of its touches. With `--drift`, that's for the first frame.
 
-Checked on every run: no molecule is cut by the selection, and no bond that's written reaches more
-than halfway across the box.
+These are proved for every input:
+- A header, or any choice of a frame's atoms, reads back as it was written. A frame with any one byte
+  changed is refused when it's decoded.
+- A run is refused a place among the others exactly when its atoms or bonds differ, or its restart
+  number is taken. A selection is refused exactly when there's nothing but water, or a group that it
+  names is in no molecule but water.
+- A frame isn't refused for a broken molecule if whole box lengths can bring every bond under half the
+  box.
+- The only way that the tool changes a file is by saving the output of `clean` or `pack`, and it
+  doesn't start to until it has seen that no input is that file.
 
-Only tested: finding molecules, telling which are water or selected, keeping them together, finding
-which touch and writing them touching, reading and writing the format, noticing damage, saving all or
-nothing, and the code that connects these parts.
+Checked on every run: no bond that's written reaches more than halfway across the box.
+
+The proofs about the output stop at two one-line functions in src/cleaning.stet, which encode the
+header or a frame and hand it over to be saved. They rely on Stet's library for files, checksums and
+bits. They don't rule out a panic.
+
+Only tested:
+- Parsing the command line, that the saved file has just those bytes, and that it's saved completely
+  or not at all.
+- That the layout in the claims is FORMAT.md's, and that the names for water are those above.
+- Where the gap in the box is left, and so which image is written of each free molecule or complex
+  but the largest. That includes the molecules of a complex that goes around the box.
+- That a good file is accepted, that no coordinate is wrongly called too large, and what happens if a
+  file changes as it's read.
+- `info`, `dump`, `pack`'s reading of text, and all messages and exit codes.
