@@ -308,6 +308,19 @@ test "info lists the groups that can be selected" with scenarios {
   })
 }
 
+test "info doesn't pass a recording whose positions are damaged" with scenarios {
+  with_tool(() => {
+    var bytes = write_recording("run", sample)
+    listing = run_command("info run").stdout
+    bytes[bytes.size - 1] ^= 1
+    write_file("run", bytes)
+    expect run_command("info run") == CommandResult {
+      ..refused("run: the frame at byte {second_frame_at}: its positions are damaged"),
+      stdout: listing,
+    }
+  })
+}
+
 const ring = """
   restart 0
   atom SOL O
