@@ -91,14 +91,17 @@ test "a last frame that's cut short anywhere is left out, with a warning" with s
   })
 }
 
+const reading_commands: List<Text> = ["info run", "dump run", "clean run -o out"]
+
 test "damage to any byte is refused, and isn't mistaken for a short file" with scenarios {
   with_tool(() => {
+    command = each(reading_commands)
     bytes = write_recording("run", sample)
     for at in 0..bytes.size {
       var damaged = copy bytes
       damaged[at] ^= 0x10
       write_file("run", damaged)
-      result = run_command("dump run")
+      result = run_command(command)
       expect result.exit_code == 1
       if at >= first_frame_at {
         frame_at = if at < second_frame_at { first_frame_at } else { second_frame_at }
