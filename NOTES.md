@@ -43,4 +43,4 @@ None.
 - A file is damaged if a checksum fails or its steps don't rise. `clean` ignores damage to the positions
   of a replaced frame, and to anything after one. Other damage stops it, with the frame's byte offset,
   where the file can be truncated.
-- `info` doesn't read the positions, so it doesn't notice damage to them. `dump` and `clean` do.
+- `info` and `dump` refuse the same files. Damaged positions are only found once they've begun to print.

@@ -3,6 +3,7 @@ import cli
 import io
 import system
 import ./cleaning
+import ./frame { Frame }
 import ./gathering
 import ./recording { Recording }
 import ./refusal { Refusal }
@@ -15,7 +16,7 @@ import ./topology { Topology }
 // Joins restarted molecular recordings, removes the water and makes the molecules whole.
 type Command =
   | clean(runs: Runs, CleanOptions)    // join the runs, and write one clean recording
-  | info(file: cli.File)               // list the groups and frames of a recording
+  | info(file: cli.File)               // list a recording's groups and frames, and check it
   | dump(file: cli.File)               // print a recording as text
   | pack(text: cli.File, PackOptions)  // make a recording from its text form
 
@@ -132,20 +133,26 @@ fn info(file: cli.File) {
   (found, topology) = scan(file)
   found.check_complete()
   for line in report.contents(found, topology) { print(line) }
+
+  // Checking the positions means reading the whole file, so the listing doesn't wait for it.
+  each_frame(found, topology, _ => {})
 }
 
 fn dump(file: cli.File) {
   (found, topology) = scan(file)
   found.check_complete()
+  io.with_stdout(add => {
+    add(text_form.header_text(found.restart, topology))
+    each_frame(found, topology, frame => add(text_form.frame_text(frame)))
+  })
+}
+
+// Reads every frame, with all of its atoms, and fails at the first that's damaged.
+fn each_frame<E>(found: Recording, topology: Topology, handle: fn(Frame) fails E) {
   every_atom = List.filled_by(topology.atoms.size, atom => u32(atom))
   count = found.steps().size
   input = found.open(count)
-  io.with_stdout(add => {
-    add(text_form.header_text(found.restart, topology))
-    for number in 0..count {
-      add(text_form.frame_text(found.read_frame(input, number, every_atom)))
-    }
-  })
+  for number in 0..count { handle(found.read_frame(input, number, every_atom)) }
 }
 
 fn pack(text: cli.File, output: Path) {
