@@ -55,3 +55,10 @@ expect_exit 1 "$PROGRAM" clean run0.mtj -o link.mtj
 # A recording is read twice, so a pipe is refused, and doesn't hang.
 mkfifo pipe
 expect_exit 2 "$PROGRAM" clean pipe -o out.mtj
+
+# Standard output is one more file that may not be writable.
+to_full_disk() { "$@" > /dev/full; }
+expect_exit 2 to_full_disk "$PROGRAM" dump run0.mtj
+expect_exit 2 to_full_disk "$PROGRAM" info run0.mtj
+expect_exit 2 to_full_disk "$PROGRAM" clean run0.mtj -o saved.mtj
+"$PROGRAM" info saved.mtj > info
