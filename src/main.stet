@@ -175,6 +175,9 @@ fn pack(text: cli.File, output: Path) {
 }
 
 fn run(command: Command) {
+  // Other ways to print can lose their output without failing.
+  claim never uses Console except [io.with_stdout]
+
   match command {
     :clean(runs, options) => clean(runs, options)
     :info(file) => info(file)
