@@ -44,3 +44,5 @@ None.
   of a replaced frame, and to anything after one. Other damage stops it, with the frame's byte offset,
   where the file can be truncated.
 - `info` and `dump` refuse the same files. Damaged positions are only found once they've begun to print.
+- `clean` prints its report after it has saved the output. If the report can't be written, it exits
+  with 2, and the output stays.

@@ -46,7 +46,7 @@ claim never uses files except [files.read, io.save_with]
 claim never uses io.save_with except [clean, pack]
 
 // A file's name may have control characters in it, which these two escape.
-fn print(line: Str) { Console.line(system.unquoted_line(line)) }
+fn print(line: Str) { io.with_stdout(add => add("{system.unquoted_line(line)}\n")) }
 fn log(message: Str) { Log.line("trajclean: {system.unquoted_line(message)}") }
 
 fn refuse_to_overwrite(input: cli.File, output: Path) {

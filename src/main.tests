@@ -179,6 +179,14 @@ test "the later restart wins, in whatever order the runs are named" with scenari
   })
 }
 
+test "a line break in a file's name can't add a line to the report" with scenarios {
+  with_tool(() => {
+    write_file("a\nb", write_recording("a", run_text(0, [])))
+    expect run_command("clean 'a\nb' -o out").stdout.lines()[0]
+      == `a\x0ab (restart 0): kept no frames`
+  })
+}
+
 test "runs that don't belong together aren't joined" with scenarios {
   with_tool(() => {
     write_overlapping_runs()
