@@ -129,6 +129,14 @@ test "something that isn't a recording is refused" with scenarios {
   })
 }
 
+test "a folder that's given in place of a file is called a folder" with scenarios {
+  with_tool(() => {
+    write_file("runs/notes.txt", "")
+    expect run_command(each("info runs", "dump runs", "clean runs -o out", "pack runs -o out"))
+      == CommandResult { exit_code: 2, stderr: "trajclean: runs: it's a folder\n" }
+  })
+}
+
 test "a reader that goes away ends the tool with 141" with scenarios {
   with_tool(() => {
     _ = write_recording("run", sample)
