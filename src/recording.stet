@@ -98,7 +98,10 @@ pub fn scan(path: Path, name: Str) -> (Recording, Topology) {
   }
 
   file = io.open(path)
-  if file.stat().kind != :file { fail file.error(:not_file) }
+  kind = file.stat().kind
+  if kind != :file {
+    fail file.error(if kind == :folder { :is_folder } else { :not_file })
+  }
 
   file_size = file.size()
   prefix = read_bytes(file, 0, min(file_size, header.prefix_size))
