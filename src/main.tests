@@ -384,6 +384,15 @@ test "a molecule that would have to leave 32 bits is refused" with scenarios {
   })
 }
 
+test "a molecule on the edge of the longest box isn't refused" with scenarios {
+  with_tool(() => {
+    start = "restart 0\natom ab N\natom ab C\nbond 0 1\nframe 0 box 2147483647 9 9\n"
+    _ = write_recording("run", start + "2147483600 0 0\n103 0 0\n")
+    expect run_command("clean run -o out").stderr == ""
+    expect run_command("dump out").stdout == start + "-47 0 0\n103 0 0\n"
+  })
+}
+
 // An antibody of two atoms and an antigen of one, with a frame for each step and three x values.
 fn complex_text(restart: Int, frames: [(Int, Int, Int, Int)]) -> Text {
   var text = "restart {restart}\natom ab N\natom ab C\natom antigen C\nbond 0 1\n"
