@@ -96,6 +96,32 @@ test "any frames that a file can hold are tidied or refused, without a panic" (
   }
 }
 
+// The chain is drawn where it belongs, with its middle in the box, and is then wrapped into it.
+test "a molecule is refused as too large only if it doesn't fit where it belongs" (seed: u64) {
+  var rng = random.new(seed)
+  for _ in 0..50 {
+    length = BoxLength(rng.between(1 << 28, i32.max_value()))
+    longest_bond = (length - 1) / 2
+    var chain: List<Int> = [0], pairs = List<(u8, u8)>()
+    for atom in 1..rng.between(2, 16) {
+      chain.push(chain[atom - 1] + rng.between(-longest_bond / 4, longest_bond))
+      pairs.push((u8(atom - 1), u8(atom)))
+    }
+
+    if rng.chance(0.5) { chain.reverse() }
+    ends = chain.sorted()
+    shift = rng.below(length) - (ends[0] + ends[ends.size - 1]).ceil_div(2)
+    truth = chain.filter_map(place => i32.of(place + shift))
+    wrapped = chain.map(place => i32((place + shift).floor_mod(length)))
+    var tidier = Tidier.new(bonded(chain.size, pairs))
+    if truth.size == chain.size {
+      expect tidier.tidy_line(length, wrapped) == truth
+    } else {
+      expect tidier.tidy_line(length, wrapped) fails periodic.OutOfRange {}
+    }
+  }
+}
+
 // Makes the molecules whole, and gathers them with no regard for which of them touch.
 fn Tidier.only_gather(edit self, take frame: Frame) -> Frame {
   for i, edit axis in frame.axes {
