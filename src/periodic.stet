@@ -32,16 +32,16 @@ pub fn boxes_toward(coordinate: Int, target: Int, box_length: BoxLength) -> Int 
   -(coordinate - target + box_length / 2).floor_div(box_length)
 }
 
-pub fn moved(coordinate: i32, boxes: Int, box_length: BoxLength) -> i32 {
+pub fn moved(coordinate: Int, boxes: Int, box_length: BoxLength) -> i32 {
   claim if succeeds { result == coordinate + boxes * box_length }
   claim if succeeds { is_image(result, coordinate, box_length) }
 
   i32.of(coordinate + boxes * box_length) else fail OutOfRange {}
 }
 
-pub fn nearest_image(coordinate: i32, target: Int, box_length: BoxLength) -> i32 {
-  claim if succeeds { is_image(result, coordinate, box_length) }
-  claim if succeeds { 2 * (result - target).abs() <= box_length }
+pub fn nearest_image(coordinate: Int, target: Int, box_length: BoxLength) -> Int {
+  claim is_image(result, coordinate, box_length)
+  claim 2 * (result - target).abs() <= box_length
 
-  moved(coordinate, boxes_toward(coordinate, target, box_length), box_length)
+  coordinate + boxes_toward(coordinate, target, box_length) * box_length
 }

@@ -10,5 +10,6 @@ test "a tie goes to the lower image, whichever is given" {
 }
 
 test "an image that doesn't fit in 32 bits is refused" {
-  expect nearest_image(0, i32.max_value(), 1 << 30) fails OutOfRange {}
+  expect moved(0, 2, 1 << 30) fails OutOfRange {}
+  expect moved(1 << 31, -1, 1 << 30) == 1 << 30
 }

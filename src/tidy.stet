@@ -129,7 +129,7 @@ pub fn Tidier.tidy(edit self, take frame: Frame) -> Frame {
     }
   }
 
-  for edit axis in frame.axes { follow_bonds(edit axis, @molecules) }
+  for edit axis in frame.axes { make_whole(edit axis, @molecules) }
 
   // Following the bonds is all that it takes.
   prove every i in 0..3 {
@@ -209,8 +209,9 @@ fn gather(edit axis: Axis, i: Int, edit gatherer: Gatherer, molecules: Molecules
   }
 }
 
-// Puts each molecule's first atom in the box, and each other atom beside one that it's bonded to.
-fn follow_bonds(edit axis: Axis, molecules: Molecules) {
+// Leaves each molecule in the lowest image that 32 bits can hold, which has the most room above it.
+// So it only fails for one that fits in no image. Gathering then chooses the image that's written.
+fn make_whole(edit axis: Axis, molecules: Molecules) {
   proved require molecules.is_numbered() and axis.coordinates.size == molecules.molecule_of.size
   claim is_same_scene(axis, old axis)
   claim every bonds: List<Bond> {
@@ -220,27 +221,13 @@ fn follow_bonds(edit axis: Axis, molecules: Molecules) {
   }
 
   length = axis.box_length
-  for atom in molecules.first_atoms {
-    axis.coordinates[atom] = periodic.nearest_image(axis.coordinates[atom], length / 2, length)
-  }
+  places = follow_bonds(axis, molecules)
+  var lows = molecules.first_atoms.map(atom => places[atom])
+  for atom, molecule in molecules.molecule_of { lows[molecule] = min(lows[molecule], places[atom]) }
 
-  for at, link in molecules.links {
-    invariant every bonds: List<Bond> {
-      every truth: Axis {
-        if is_truth(truth, old axis, molecules, bonds) { has_shape(axis, truth, molecules, at) }
-      }
-    }
-
-    spec before = axis
-    beside = axis.coordinates[link.from]
-    axis.coordinates[link.to] = periodic.nearest_image(axis.coordinates[link.to], beside, length)
-    prove every bonds: List<Bond> {
-      every truth: Axis {
-        if is_truth(truth, old axis, molecules, bonds) { has_shape(axis, truth, molecules, at + 1) }
-      }
-    } by {
-      link_keeps_shape(old axis, before, axis, truth, molecules, bonds, at)
-    }
+  moves = lows.map(low => (i32.min_value() - low).ceil_div(length))
+  for atom, molecule in molecules.molecule_of {
+    axis.coordinates[atom] = periodic.moved(places[atom], moves[molecule], length)
   }
 
   prove every bonds: List<Bond> {
@@ -248,8 +235,43 @@ fn follow_bonds(edit axis: Axis, molecules: Molecules) {
       if is_truth(truth, old axis, molecules, bonds) { is_whole(axis, bonds) }
     }
   } by {
-    true_shape_is_whole(old axis, axis, truth, molecules, bonds)
+    true_shape_is_whole(old axis, places, moves, axis, truth, molecules, bonds)
   }
+}
+
+// Returns a place for each atom, beside one that it's bonded to. It may not fit in 32 bits.
+fn follow_bonds(axis: Axis, molecules: Molecules) -> List<Int> {
+  proved require molecules.is_numbered() and axis.coordinates.size == molecules.molecule_of.size
+  claim are_images(result, axis)
+  claim every bonds: List<Bond> {
+    every truth: Axis {
+      if is_truth(truth, axis, molecules, bonds) {
+        has_shape(result, truth, molecules, molecules.links.size)
+      }
+    }
+  }
+
+  var places = axis.coordinates.map(coordinate => Int(coordinate))
+  for at, link in molecules.links {
+    invariant are_images(places, axis)
+    invariant every bonds: List<Bond> {
+      every truth: Axis {
+        if is_truth(truth, axis, molecules, bonds) { has_shape(places, truth, molecules, at) }
+      }
+    }
+
+    spec before = places
+    places[link.to] = periodic.nearest_image(places[link.to], places[link.from], axis.box_length)
+    prove every bonds: List<Bond> {
+      every truth: Axis {
+        if is_truth(truth, axis, molecules, bonds) { has_shape(places, truth, molecules, at + 1) }
+      }
+    } by {
+      link_keeps_shape(axis, before, places, truth, molecules, bonds, at)
+    }
+  }
+
+  places
 }
 
 fn find_spans(axis: Axis, molecules: Molecules) -> List<Span> {

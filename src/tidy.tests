@@ -125,7 +125,7 @@ test "a molecule is refused as too large only if it doesn't fit where it belongs
 // Makes the molecules whole, and gathers them with no regard for which of them touch.
 fn Tidier.only_gather(edit self, take frame: Frame) -> Frame {
   for i, edit axis in frame.axes {
-    follow_bonds(edit axis, @molecules)
+    make_whole(edit axis, @molecules)
     moves = @gatherers[i].next_moves(find_spans(axis, @molecules), axis.box_length)
     move_molecules(edit axis, @molecules, moves)
   }

@@ -10,18 +10,23 @@ spec fn is_truth(truth: Axis, axis: Axis, found: Molecules, bonds: [Bond]) -> Bo
     and has_short_bonds(truth, bonds)
 }
 
-// How far an atom is from its molecule's first one.
-spec fn offset(axis: Axis, found: Molecules, atom: Int) -> Int {
-  first = found.first_atoms.get(found.molecule_of.get(atom) else 0) else 0
-  axis.at(atom) - axis.at(first)
+// Whether there's a place for each atom, which is whole box lengths from where it is.
+spec fn are_images(places: [Int], axis: Axis) -> Bool {
+  places.size == axis.coordinates.size
+    and every atom, place in places { periodic.is_image(place, axis.at(atom), axis.box_length) }
+}
+
+// How far an atom's place is from its true one.
+spec fn shift(places: [Int], truth: Axis, atom: Int) -> Int {
+  (places.get(atom) else 0) - truth.at(atom)
 }
 
 // Whether each atom that the first `count` links lead to has its true place in its molecule.
-spec fn has_shape(axis: Axis, truth: Axis, found: Molecules, count: Int) -> Bool {
+spec fn has_shape(places: [Int], truth: Axis, found: Molecules, count: Int) -> Bool {
   opaque
-  every atom in 0..found.molecule_of.size {
+  every atom, molecule in found.molecule_of {
     if molecules.is_linked(found.first_atoms, found.links, count, atom) {
-      offset(axis, found, atom) == offset(truth, found, atom)
+      shift(places, truth, atom) == shift(places, truth, found.first_atoms.get(molecule) else 0)
     }
   }
 }
@@ -35,45 +40,47 @@ proof fn short_bond_is_found(from: Int, to: Int, true_from: Int, true_to: Int, l
 
 proof fn link_keeps_shape(
   given: Axis,
-  before: Axis,
-  after: Axis,
+  before: [Int],
+  after: [Int],
   truth: Axis,
   found: Molecules,
   bonds: [Bond],
   at: Int,
 ) {
   require is_truth(truth, given, found, bonds), has_shape(before, truth, found, at)
-  require is_same_scene(before, given), is_same_scene(after, given), 0 <= at < found.links.size
-  require every atom in 0..found.molecule_of.size {
-    atom == found.links[at].to or after.at(atom) == before.at(atom)
-  }
-
-  require 2 * (after.at(found.links[at].to) - before.at(found.links[at].from)).abs()
-    <= given.box_length
+  require are_images(before, given), are_images(after, given), 0 <= at < found.links.size
+  require every atom, place in after { atom == found.links[at].to or place == before[atom] }
+  require 2 * (after[found.links[at].to] - before[found.links[at].from]).abs() <= given.box_length
   claim has_shape(after, truth, found, at + 1)
 
   link = found.links[at]
   prove molecules.are_bonded(bonds, link.from, link.to)
   short_bond_is_found(
-    before.at(link.from),
-    after.at(link.to),
+    before[link.from],
+    after[link.to],
     truth.at(link.from),
     truth.at(link.to),
     given.box_length,
   )
-  prove offset(before, found, link.from) == offset(truth, found, link.from)
-  prove every first in found.first_atoms { after.at(first) == before.at(first) }
+  prove shift(after, truth, link.to) == shift(before, truth, link.from)
+  prove every first in found.first_atoms { after[first] == before[first] }
 }
 
 proof fn true_shape_is_whole(
   given: Axis,
+  places: [Int],
+  moves: [Int],
   axis: Axis,
   truth: Axis,
   found: Molecules,
   bonds: [Bond],
 ) {
   require is_truth(truth, given, found, bonds), is_same_scene(axis, given)
-  require has_shape(axis, truth, found, found.links.size)
+  require has_shape(places, truth, found, found.links.size)
+  require every atom, molecule in found.molecule_of {
+    axis.at(atom) == (places.get(atom) else 0) + (moves.get(molecule) else 0) * given.box_length
+  }
+
   claim is_whole(axis, bonds)
 }
 
