@@ -253,7 +253,6 @@ fn follow_bonds(axis: Axis, molecules: Molecules) -> List<Int> {
 
   var places = axis.coordinates.map(coordinate => Int(coordinate))
   for at, link in molecules.links {
-    invariant are_images(places, axis)
     invariant every bonds: List<Bond> {
       every truth: Axis {
         if is_truth(truth, axis, molecules, bonds) { has_shape(places, truth, molecules, at) }

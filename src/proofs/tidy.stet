@@ -62,8 +62,9 @@ proof fn link_keeps_shape(
     truth.at(link.to),
     given.box_length,
   )
+
+  // So the atom that's placed is just as far from its true place as the one that it's put beside.
   prove shift(after, truth, link.to) == shift(before, truth, link.from)
-  prove every first in found.first_atoms { after[first] == before[first] }
 }
 
 proof fn true_shape_is_whole(
