@@ -1,7 +1,23 @@
 # Notes
 
 ## Open questions
-None.
+1. **Should one ion be able to part an antigen from its antibody?** An ion that's within 500 pm of two
+   images of the antibody makes the whole complex go around the box. Its touches are then all
+   ignored, so a bound antigen may be written a box length away, and `clean` doesn't say so. That
+   follows rule 8, and `--select` avoids it, but ions are kept by default. It could instead warn, or
+   give up the touches of the smallest molecules first.
+2. **Should `-o` replace a recording that isn't an input?** It does, as it does any file. So
+   `clean -o run*.mtj`, with the output's name forgotten, replaces the first run for good. It could
+   instead refuse a file that exists, unless it's given `--force`.
+3. **Should a `--water` group that matches no atom be refused,** as such a `--select` is? It's
+   accepted, so that one command suits any water model. A misspelling then leaves the water in, and
+   only the report's count shows it.
+4. **Should a bond of exactly half the box be refused, or tried both ways?** Only one way is tried, so
+   a ring with such a bond may be refused as going around the box when it needn't. It takes a box of
+   just two bond lengths.
+5. **Should a frame of impossible density be refused?** It's cleaned, but the time grows with the
+   square of the atoms that are within 500 pm of each other: 20 seconds a frame for 40,000 ions at one
+   point. Positions that are all zero, or in the wrong unit, would look like a hang.
 
 ## Rules that must always hold
 1. An atom is only ever moved by whole box lengths.
@@ -29,8 +45,7 @@ None.
   It's in the box if it's at least 0 and below the box's length.
 - Of two images that are equally near, the lower is taken. Of two molecules that are equally large,
   the first counts as the largest.
-- A bond of exactly half the box could reach either way. Only one way is tried, so a ring that has
-  such a bond may be refused as going around the box.
+- A frame is refused if an atom, where it belongs, has a coordinate that doesn't fit in 32 bits.
 - Only molecules with at least a tenth of the largest one's atoms decide where the gap in the box
   is. Of two gaps that are equally wide, the first going up from the largest molecule is left on the
   outside. Each molecule's middle goes nearest to the middle of what's inside, which is rounded up
@@ -46,3 +61,5 @@ None.
 - `info` and `dump` refuse the same files. Damaged positions are only found once they've begun to print.
 - `clean` prints its report after it has saved the output. If the report can't be written, it exits
   with 2, and the output stays.
+- If `clean` or `pack` is killed or interrupted, it leaves a hidden, unfinished file beside the output.
+  The next save of that output removes it.
