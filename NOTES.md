@@ -10,8 +10,7 @@
    `clean -o run*.mtj`, with the output's name forgotten, replaces the first run for good. It could
    instead refuse a file that exists, unless it's given `--force`.
 3. **Should a `--water` group that matches no atom be refused,** as such a `--select` is? It's
-   accepted, so that one command suits any water model. A misspelling then leaves the water in, and
-   only the report's count shows it.
+   accepted. A misspelling then leaves the water in, and only the report's count shows it.
 4. **Should a bond of exactly half the box be refused, or tried both ways?** Only one way is tried, so
    a ring with such a bond may be refused as going around the box when it needn't. It takes a box of
    just two bond lengths.
