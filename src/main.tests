@@ -217,6 +217,19 @@ test "clean doesn't overwrite an input" with scenarios {
   })
 }
 
+fn refused_to_replace(name: Str) -> CommandResult {
+  refused("{name}: it already exists, and is only replaced with --force")
+}
+
+test "a run that's taken for the output's forgotten name isn't replaced" with scenarios {
+  with_tool(() => {
+    write_overlapping_runs()
+    before = read_file_bytes("a")
+    expect run_command("clean -o a b c") == refused_to_replace("a")
+    expect read_file_bytes("a") == before
+  })
+}
+
 test "damaged positions stop clean, unless their frame is replaced" with scenarios {
   with_tool(() => {
     var bytes = write_recording("a", sample)
