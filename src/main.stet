@@ -27,10 +27,12 @@ data CleanOptions {
   select: List<Text>,  // keep just the molecules with an atom in GROUP
   water: List<Text>,   // treat GROUP as water too, like SOL, WAT and HOH
   drift: Bool,         // let the molecules drift apart after the first frame, so that none jumps
+  force: Bool,         // replace the output if it already exists
 }
 
 data PackOptions {
   out: cli.File,  // the recording to write
+  force: Bool,    // replace the output if it already exists
 }
 
 Command is cli.Cli
@@ -48,6 +50,13 @@ claim never uses io.save_with except [clean, pack]
 // A file's name may have control characters in it, which these two escape.
 fn print(line: Str) { io.with_stdout(add => add("{system.unquoted_line(line)}\n")) }
 fn log(message: Str) { Log.line("trajclean: {system.unquoted_line(message)}") }
+
+// Whether it has looked at this path, and found neither a regular file nor a link to one.
+spec fn has_seen_no_file(path: Path) -> Bool {
+  any io.stat(seen) returned found {
+    seen == path and not (found is some(stat) and stat.kind == :file)
+  }
+}
 
 fn refuse_to_overwrite(input: cli.File, output: Path) {
   if io.is_same_file(input.path(), output) {
@@ -116,6 +125,10 @@ fn clean(runs: Runs, options: CleanOptions) {
       and every file in runs { io.is_same_file(file.path(), path) returned false }
   }
 
+  // Without --force, it neither reads nor saves until it has seen that no file would be replaced.
+  claim before join(_) { options.force or has_seen_no_file(options.out.path()) }
+  claim before io.save_with(path, _, _) { options.force or has_seen_no_file(path) }
+
   output = options.out.path()
   for file in runs { refuse_to_overwrite(file, output) }
   joined = join(runs)
@@ -155,11 +168,14 @@ fn each_frame<E>(found: Recording, topology: Topology, handle: fn(Frame) fails E
   for number in 0..count { handle(found.read_frame(input, number, every_atom)) }
 }
 
-fn pack(text: cli.File, output: Path) {
+fn pack(text: cli.File, options: PackOptions) {
   claim before io.save_with(path, _, _) {
-    path == output and io.is_same_file(text.path(), path) returned false
+    path == options.out.path()
+      and io.is_same_file(text.path(), path) returned false
+      and (options.force or has_seen_no_file(path))
   }
 
+  output = options.out.path()
   refuse_to_overwrite(text, output)
   var packer = text_form.Packer.new(), line_number = 0
   io.save_with(output, add => {
@@ -182,7 +198,7 @@ fn run(command: Command) {
     :clean(runs, options) => clean(runs, options)
     :info(file) => info(file)
     :dump(file) => dump(file)
-    :pack(text, options) => pack(text, options.out.path())
+    :pack(text, options) => pack(text, options)
   }
 }
 

@@ -1,4 +1,5 @@
 // These tests run the real main on a simulated machine.
+import file_details
 import random { Rng }
 import server/scenarios {
   CommandResult, check_all_or_nothing, check_concurrent, read_file, read_file_bytes, run_command,
@@ -227,6 +228,59 @@ test "a run that's taken for the output's forgotten name isn't replaced" with sc
     before = read_file_bytes("a")
     expect run_command("clean -o a b c") == refused_to_replace("a")
     expect read_file_bytes("a") == before
+  })
+}
+
+// Each command that saves a file, with its input.
+const saving_commands: List<(Text, Text)> = [("clean", "run"), ("pack", "recording.txt")]
+
+// Returns each way to name a file: plainly, by another path, or through one link or two.
+fn each_name_for(file: Str) -> Text {
+  write_file("folder/notes", "")
+  file_details.make_symlink(system.any_path(file), "link")
+  file_details.make_symlink("link", "second_link")
+  each(file, "./{file}", "folder/../{file}", "link", "second_link")
+}
+
+test "a file is only replaced with --force, however it's named" with scenarios {
+  with_tool(() => {
+    (command, input) = each(saving_commands)
+    recording = write_recording("run", run_text(0, [0]))
+    contents = each("", "some notes")
+    write_file("old", contents)
+    output = each_name_for("old")
+    expect run_command("{command} {input} -o {output}") == refused_to_replace(output)
+    expect read_file("old") == contents
+
+    // That comes before any input is opened.
+    expect run_command("{command} missing -o {output}") == refused_to_replace(output)
+
+    expect run_command("{command} {input} -o {output} --force").exit_code == 0
+    expect read_file_bytes("old") == recording
+  })
+}
+
+test "an input is never replaced, however it's named" with scenarios {
+  with_tool(() => {
+    (command, input) = each(saving_commands)
+    _ = write_recording("run", sample)
+    before = read_file_bytes(input)
+    expect run_command("{command} {input} -o {each_name_for(input)} {each("", "--force")}")
+      == refused("{input}: it's an input, so it can't be the output")
+    expect read_file_bytes(input) == before
+  })
+}
+
+test "--force makes no difference if the output isn't a file" with scenarios {
+  with_tool(() => {
+    (command, input) = each(saving_commands)
+    start = "{command} {input} {each("", "--force")}"
+    recording = write_recording("run", run_text(0, [0]))
+    expect run_command("{start} -o {each_name_for("new")}").exit_code == 0
+    expect read_file_bytes("new") == recording
+    expect run_command("{start} -o /dev/null").exit_code == 0
+    expect run_command("{start} -o folder")
+      == CommandResult { exit_code: 2, stderr: "trajclean: folder: it's a folder\n" }
   })
 }
 
