@@ -6,15 +6,12 @@
    ignored, so a bound antigen may be written a box length away, and `clean` doesn't say so. That
    follows rule 8, and `--select` avoids it, but ions are kept by default. It could instead warn, or
    give up the touches of the smallest molecules first.
-2. **Should `-o` replace a recording that isn't an input?** It does, as it does any file. So
-   `clean -o run*.mtj`, with the output's name forgotten, replaces the first run for good. It could
-   instead refuse a file that exists, unless it's given `--force`.
-3. **Should a `--water` group that matches no atom be refused,** as such a `--select` is? It's
+2. **Should a `--water` group that matches no atom be refused,** as such a `--select` is? It's
    accepted. A misspelling then leaves the water in, and only the report's count shows it.
-4. **Should a bond of exactly half the box be refused, or tried both ways?** Only one way is tried, so
+3. **Should a bond of exactly half the box be refused, or tried both ways?** Only one way is tried, so
    a ring with such a bond may be refused as going around the box when it needn't. It takes a box of
    just two bond lengths.
-5. **Should a frame of impossible density be refused?** It's cleaned, but the time grows with the
+4. **Should a frame of impossible density be refused?** It's cleaned, but the time grows with the
    square of the atoms that are within 500 pm of each other: 20 seconds a frame for 40,000 ions at one
    point. Positions that are all zero, or in the wrong unit, would look like a hang.
 
@@ -25,10 +22,12 @@
 4. Files with different atom lists are never joined.
 5. No water is written, and every other molecule that was selected is.
 6. Every molecule that's written is whole, and the molecules are kept together from frame to frame.
-7. The input files are never changed, and a damaged frame is never passed off as a good one.
+7. The input files are never changed, even with `--force`, and a damaged frame is never passed off as
+   a good one.
 8. Molecules that touch in a frame are written touching, unless their complex goes right around the
    box or `--drift` is following their paths.
 9. The largest molecule starts in the box and never jumps.
+10. Without `--force`, no file that was there when the command began is replaced.
 
 ## Other rules
 - All of an earlier run's frames from a restart's first step on are dropped, even those past the
@@ -60,5 +59,7 @@
 - `info` and `dump` refuse the same files. Damaged positions are only found once they've begun to print.
 - `clean` prints its report after it has saved the output. If the report can't be written, it exits
   with 2, and the output stays.
+- `clean` and `pack` look for an existing output once, as they begin. A file that appears there while
+  they work is replaced, even without `--force`.
 - If `clean` or `pack` is killed or interrupted, it leaves a hidden, unfinished file beside the output.
   The next save of that output removes it.

@@ -47,8 +47,10 @@ did:
   molecules are just gathered, so some that touch are written apart, and nothing is refused. Ions and
   lipids count too, so if they're what closes the loop, leave them out with `--select`.
 
-The output is written completely or not at all, and can't be one of the inputs. The exit code is 1 if
-the input is refused, and 2 for a wrong command line or a file that can't be read or written.
+The output is written completely or not at all. If it's a file that already exists, or a link to one,
+`clean` and `pack` refuse to start unless they're given `--force`. Even then, it can't be one of the
+inputs. The exit code is 1 if the input or the output is refused, and 2 for a wrong command line or a
+file that can't be read or written.
 
 It holds one frame's positions at a time, and at real densities its time grows about in step with the
 atoms kept. Keeping 24,000 atoms from three runs of a million, 5.5 GB in all and already in the disk
@@ -82,7 +84,8 @@ These are proved for every input:
 - A frame isn't refused for a broken molecule if whole box lengths can bring every bond under half the
   box.
 - The only way that the tool changes a file is by saving the output of `clean` or `pack`, and it
-  doesn't start to until it has seen that no input is that file.
+  doesn't start to until it has seen that no input is that file. Without `--force`, it has also seen
+  that the output isn't an existing file, or a link to one.
 
 Checked on every run: no bond that's written reaches more than halfway across the box.
 
@@ -96,6 +99,6 @@ Only tested:
 - That the layout in the claims is FORMAT.md's, and that the names for water are those above.
 - Where the gap in the box is left, and so which image is written of each free molecule or complex
   but the largest. That includes the molecules of a complex that goes around the box.
-- That a good file is accepted, that no coordinate is wrongly called too large, and what happens if a
+- That a good file or a new output is accepted, that no coordinate is wrongly called too large, and what happens if a
   file changes as it's read.
 - `info`, `dump`, `pack`'s reading of text, and all messages and exit codes.

@@ -58,9 +58,16 @@ spec fn has_seen_no_file(path: Path) -> Bool {
   }
 }
 
-fn refuse_to_overwrite(input: cli.File, output: Path) {
+fn refuse_input_as_output(input: cli.File, output: Path) {
   if io.is_same_file(input.path(), output) {
     fail refusal.of_file(input.text(), "it's an input, so it can't be the output")
+  }
+}
+
+// Anything but a regular file is left to the save, which accepts /dev/null and refuses a folder.
+fn refuse_existing_output(output: cli.File) {
+  if io.stat(output.path()) is some(stat) and stat.kind == :file {
+    fail refusal.of_file(output.text(), "it already exists, and is only replaced with --force")
   }
 }
 
@@ -130,7 +137,8 @@ fn clean(runs: Runs, options: CleanOptions) {
   claim before io.save_with(path, _, _) { options.force or has_seen_no_file(path) }
 
   output = options.out.path()
-  for file in runs { refuse_to_overwrite(file, output) }
+  for file in runs { refuse_input_as_output(file, output) }
+  if not options.force { refuse_existing_output(options.out) }
   joined = join(runs)
   request = selection.Request { groups: options.select, other_water: options.water }
   chosen = selection.select(joined.topology, request)
@@ -176,7 +184,8 @@ fn pack(text: cli.File, options: PackOptions) {
   }
 
   output = options.out.path()
-  refuse_to_overwrite(text, output)
+  refuse_input_as_output(text, output)
+  if not options.force { refuse_existing_output(options.out) }
   var packer = text_form.Packer.new(), line_number = 0
   io.save_with(output, add => {
     io.reader(text.path()).each_line(line => {

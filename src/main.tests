@@ -16,7 +16,7 @@ fn refused(message: Str) -> CommandResult {
 // Packs the text into a file with this name, and returns the file's bytes.
 fn write_recording(name: Str, text: Str) -> List<u8> {
   write_file("recording.txt", text)
-  expect run_command("pack recording.txt -o {name}") == CommandResult {}
+  expect run_command("pack recording.txt -o {name} --force") == CommandResult {}
   read_file_bytes(name) else panic("pack succeeded")
 }
 
@@ -290,12 +290,12 @@ test "damaged positions stop clean, unless their frame is replaced" with scenari
     bytes[bytes.size - 1] ^= 1
     write_file("a", bytes)
     write_file("out", "as it was")
-    expect run_command("clean a -o out")
+    expect run_command("clean a -o out --force")
       == refused("a: the frame at byte {second_frame_at}: its positions are damaged")
     expect read_file("out") == "as it was"
 
     _ = write_recording("b", sample.replace("restart 2", "restart 3"))
-    expect run_command("clean a b -o out").exit_code == 0
+    expect run_command("clean a b -o out --force").exit_code == 0
   })
 }
 
@@ -321,14 +321,15 @@ test "whatever fails, the output is the old one or the new one" with scenarios {
   with_tool(() => {
     write_overlapping_runs()
     _ = write_recording("out", sample)
-    check_all_or_nothing("clean a b -o out", reads: ["dump out"])
+    check_all_or_nothing("clean a b -o out --force", reads: ["dump out"])
   })
 }
 
 test "two commands at once act as if one ran after the other" with scenarios {
   with_tool(() => {
     write_overlapping_runs()
-    check_concurrent("clean a b -o out", each("clean a -o out", "dump out"), reads: ["dump out"])
+    other = each("clean a -o out --force", "dump out")
+    check_concurrent("clean a b -o out --force", other, reads: ["dump out"])
   })
 }
 
@@ -366,7 +367,7 @@ test "clean writes just the selected molecules" with scenarios {
       50 51 52
 
       """
-    expect run_command("clean run -o out -s ab -s antigne")
+    expect run_command("clean run -o other -s ab -s antigne")
       == refused("no molecule but water has an atom in the group antigne")
   })
 }
@@ -485,7 +486,7 @@ test "a molecule that leaves is brought back, unless it may drift" with scenario
     _ = write_recording("a", complex_text(0, [(0, 40, 50, 70), (1, 40, 50, 10)]))
     expect run_command("clean a -o out").exit_code == 0
     expect run_command("dump out").stdout == complex_text(0, [(0, 40, 50, 70), (1, 40, 50, 10)])
-    expect run_command("clean a -o out --drift").exit_code == 0
+    expect run_command("clean a -o out --drift --force").exit_code == 0
     expect run_command("dump out").stdout == complex_text(0, [(0, 40, 50, 70), (1, 40, 50, 110)])
   })
 }

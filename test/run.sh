@@ -48,9 +48,18 @@ expect_exit() {
   [ $code = "$expected" ] || { echo "$*: expected exit code $expected, but got $code"; exit 1; }
 }
 
-# An input can't be overwritten through a link either.
+# A link doesn't let an input be replaced, or any other file without --force.
+cp run0.mtj original.mtj
 ln -s run0.mtj link.mtj
-expect_exit 1 "$PROGRAM" clean run0.mtj -o link.mtj
+ln run0.mtj hard.mtj
+for link in link.mtj hard.mtj; do
+  expect_exit 1 "$PROGRAM" clean run0.mtj -o $link
+  expect_exit 1 "$PROGRAM" clean run0.mtj -o $link --force
+  expect_exit 1 "$PROGRAM" clean run1.mtj -o $link
+  cmp $link original.mtj
+done
+
+"$PROGRAM" clean run0.mtj -o /dev/null
 
 # A recording is read twice, so a pipe is refused, and doesn't hang.
 mkfifo pipe
