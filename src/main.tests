@@ -728,6 +728,58 @@ test "two Fabs are written on their antigen, and a free ion is gathered" with sc
   })
 }
 
+// An antibody of 11 atoms, an antigen of 2 and two ions. Each frame gives the antigen and the ions.
+fn salty_text(restart: Int, has_water: Bool, frames: [(Int, Str)]) -> Text {
+  var text = "restart {restart}\n" + "atom antibody CA\n".repeat(11) + "atom antigen CA\n".repeat(2)
+  text.add("atom CAL CAL\natom NA NA\n")
+  if has_water { text.add("atom PW W\n") }
+  for atom in 0..10 { text.add("bond {atom} {atom + 1}\n") }
+  text.add("bond 11 12\n")
+  for (step, others) in frames {
+    text.add("frame {step} box 4000 4000 4000\n")
+    for x in 400..=3600 by 400 { text.add("{x} 1000 2000\n") }
+    text.add("3600 1500 2000\n3600 2000 2000\n{others.replace(", ", "\n")}\n")
+    if has_water { text.add("2000 3000 3500\n") }
+  }
+
+  text
+}
+
+// The antigen is bound to the antibody's last atom. At step 100, the sodium touches two images of
+// the antibody. At step 200 it touches the antibody's first atom and the antigen. At step 300, the
+// antigen itself touches two images of the antibody.
+fn write_salty_runs() {
+  first = [
+    (0, "3900 2200 2000, 500 2500 2000, 800 2700 2000, 2000 2500 500"),
+    (100, "3900 2200 2000, 500 2500 2000, 800 2700 2000, 100 1000 2000"),
+    (200, "3900 2200 2000, 400 1800 2000, 700 2000 2000, 400 1400 2000"),
+  ]
+  second = [(300, "3900 2200 2000, 400 1400 2000, 600 1750 2000, 2000 2500 500")]
+  _ = write_recording("run0.mtj", salty_text(0, true, first))
+  _ = write_recording("run1.mtj", salty_text(1, true, second))
+}
+
+test "an ion that closes a loop around the box doesn't part a complex" with scenarios {
+  with_tool(() => {
+    write_salty_runs()
+    result = run_command("clean run0.mtj run1.mtj -o clean.mtj --water PW")
+    expect result.exit_code == 0
+    expect result.stdout == """
+      run0.mtj (restart 0): kept 3 frames, steps 0 to 200
+      run1.mtj (restart 1): kept 1 frame, step 300
+      kept 4 molecules (15 atoms, 11 bonds); removed 1 of water
+
+      """
+    cleaned = [
+      (0, "3900 2200 2000, 4500 2500 2000, 4800 2700 2000, 2000 2500 500"),
+      (100, "3900 2200 2000, 4500 2500 2000, 4800 2700 2000, 100 1000 2000"),
+      (200, "3900 2200 2000, 4400 1800 2000, 4700 2000 2000, 400 1400 2000"),
+      (300, "-100 2200 2000, 400 1400 2000, 600 1750 2000, 2000 2500 500"),
+    ]
+    expect run_command("dump clean.mtj") == CommandResult { stdout: salty_text(1, false, cleaned) }
+  })
+}
+
 // The text of a recording's start, with just these atoms and their bonds.
 fn start_text(restart: Int, whole: Topology, atoms: [Int]) -> Text {
   var text = "restart {restart}\n"
