@@ -29,33 +29,83 @@ pub spec fn Placement.keeps(self, one: Int, other: Int, boxes: [Int]) -> Bool {
     }
 }
 
-pub spec fn Placement.keeps_touches(self, frame: Frame, molecule_of: [u32]) -> Bool {
+// Which molecules' touches with each other are counted.
+pub spec type Among = any_size | large
+
+pub spec fn Among.counts(self, pair: Pair, frame: Frame, molecules: Molecules) -> Bool {
+  pair.touches(frame, molecules.molecule_of)
+    and if self == :large {
+      molecules.is_large(molecules.molecule_of[pair.one])
+        and molecules.is_large(molecules.molecule_of[pair.other])
+    }
+}
+
+pub spec fn Placement.keeps_touches(
+  self,
+  frame: Frame,
+  molecules: Molecules,
+  among: Among,
+) -> Bool {
   every pair: Pair {
-    if pair.touches(frame, molecule_of) {
-      @keeps(molecule_of[pair.one], molecule_of[pair.other], pair.boxes)
+    if among.counts(pair, frame, molecules) {
+      @keeps(molecules.molecule_of[pair.one], molecules.molecule_of[pair.other], pair.boxes)
     }
   }
 }
 
 // A molecule's complex goes right around the box if there's no way to place it with all its
 // touches.
-pub spec fn goes_around(frame: Frame, molecule_of: [u32], molecule: Int) -> Bool {
+pub spec fn goes_around(frame: Frame, molecules: Molecules, among: Among, molecule: Int) -> Bool {
   opaque
   not any placement: Placement {
-    placement.has(molecule) and placement.keeps_touches(frame, molecule_of)
+    placement.has(molecule) and placement.keeps_touches(frame, molecules, among)
   }
 }
 
 // That excuses nothing that could be written with all of its touches.
-pub proof fn touching_frame_does_not_go_around(frame: Frame, molecule_of: [u32], molecule: u32) {
+pub proof fn touching_frame_does_not_go_around(
+  frame: Frame,
+  molecules: Molecules,
+  among: Among,
+  molecule: u32,
+) {
   require every pair: Pair {
-    if pair.touches(frame, molecule_of) { pair.boxes == [0, 0, 0] }
+    if among.counts(pair, frame, molecules) { pair.boxes == [0, 0, 0] }
   }
 
-  claim not goes_around(frame, molecule_of, molecule)
+  claim not goes_around(frame, molecules, among, molecule)
 
   unmoved = Placement { moves: range_list(0, 1 << 32).map(_ => some(Move { x: 0, y: 0, z: 0 })) }
-  prove unmoved.has(molecule) and unmoved.keeps_touches(frame, molecule_of)
+  prove unmoved.has(molecule) and unmoved.keeps_touches(frame, molecules, among)
+}
+
+// Whether it's a touch of a small molecule with a large one, which is the largest that it touches,
+// or the first of equals, and it touches no other image of that one.
+pub spec fn is_with_host(pair: Pair, frame: Frame, molecules: Molecules) -> Bool {
+  opaque
+  molecule_of = molecules.molecule_of
+  if not pair.touches(frame, molecule_of) { return false }
+  small = molecule_of[pair.one]
+  host = molecule_of[pair.other]
+  not molecules.is_large(small) and molecules.is_large(host) and every rival: Pair {
+    if rival.touches(frame, molecule_of) and molecule_of[rival.one] == small {
+      other = molecule_of[rival.other]
+      if other == host {
+        every i in 0..3 { rival.boxes[i] == pair.boxes[i] }
+      } else {
+        molecules.size_of(other) < molecules.size_of(host)
+          or (molecules.size_of(other) == molecules.size_of(host) and host < other)
+      }
+    }
+  }
+}
+
+// Whether it's a touch that has to be there in the frame that's written.
+pub spec fn must_keep(pair: Pair, frame: Frame, molecules: Molecules) -> Bool {
+  is_with_host(pair, frame, molecules) or any among: Among {
+    among.counts(pair, frame, molecules)
+      and not goes_around(frame, molecules, among, molecules.molecule_of[pair.one])
+  }
 }
 
 // Whether some moves along axis `i`, one for each molecule, keep to the ties.
@@ -66,14 +116,13 @@ pub spec fn keep_ties(moves: [Int], ties: [Tie], i: Int) -> Bool {
   }
 }
 
-// Whether they keep every touch, but for those of a complex that goes around the box.
-pub spec fn keep_touches(moves: [Int], frame: Frame, molecule_of: [u32], i: Int) -> Bool {
+// Whether they keep every touch that has to be kept.
+pub spec fn keep_touches(moves: [Int], frame: Frame, molecules: Molecules, i: Int) -> Bool {
   opaque
   0 <= i < 3 and every pair: Pair {
-    if pair.touches(frame, molecule_of)
-        and not goes_around(frame, molecule_of, molecule_of[pair.one]) {
-      moves.get(molecule_of[pair.one]) is some(one)
-        and moves.get(molecule_of[pair.other]) == one + pair.boxes[i]
+    if pair.touches(frame, molecules.molecule_of) and must_keep(pair, frame, molecules) {
+      moves.get(molecules.molecule_of[pair.one]) is some(one)
+        and moves.get(molecules.molecule_of[pair.other]) == one + pair.boxes[i]
     }
   }
 }
@@ -97,7 +146,7 @@ pub fn find_ties(frame: Frame, molecules: Molecules) -> List<Tie> {
   claim every i in 0..3 {
     every moves: List<Int> {
       if moves.size == molecules.count() and keep_ties(moves, result, i) {
-        keep_touches(moves, frame, molecules.molecule_of, i)
+        keep_touches(moves, frame, molecules, i)
       }
     }
   }
@@ -106,7 +155,7 @@ pub fn find_ties(frame: Frame, molecules: Molecules) -> List<Tie> {
 
   var joiner = Joiner { forest: Forest.new(molecules.sizes()) }
   touches.report_touches(frame, molecules.molecule_of, edit joiner)
-  proof heard_touches_suffice(joiner, frame, molecules.molecule_of)
+  proof heard_touches_suffice(joiner, frame, molecules)
   var forest = take joiner.forest
   spec joined = forest
 
@@ -122,11 +171,11 @@ pub fn find_ties(frame: Frame, molecules: Molecules) -> List<Tie> {
   prove every i in 0..3 {
     every moves: List<Int> {
       if moves.size == molecules.count() and keep_ties(moves, ties, i) {
-        keep_touches(moves, frame, molecules.molecule_of, i)
+        keep_touches(moves, frame, molecules, i)
       }
     }
   } by {
-    ties_keep_touches(joined, ties, frame, molecules.molecule_of, moves, i)
+    ties_keep_touches(joined, ties, frame, molecules, moves, i)
   }
 
   ties

@@ -94,6 +94,12 @@ pub spec fn Molecules.is_largest(self, molecule: Int) -> Bool {
     and every earlier in 0..molecule { @size_of(earlier) < @size_of(molecule) }
 }
 
+// Whether it has at least a tenth of the largest molecule's atoms. Any other molecule is small.
+pub spec fn Molecules.is_large(self, molecule: Int) -> Bool {
+  opaque
+  every other in 0..@count() { @size_of(other) <= 10 * @size_of(molecule) }
+}
+
 // Returns the number of atoms in each molecule.
 pub fn Molecules.sizes(self) -> List<Int> {
   claim result.size == @count() and every molecule, size in result { size == @size_of(molecule) }

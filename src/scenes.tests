@@ -9,11 +9,19 @@ import ./topology { Topology }
 pub data Scene { topology: Topology, molecule_of: List<Int> }
 
 // Each atom begins a molecule, or is bonded to an earlier atom, so the molecules are interleaved.
+// In half of the scenes, one molecule then grows so that those of one atom, or two, may be small.
 pub fn Scene.draw(edit rng: Rng) -> Scene {
-  atom_count = rng.between(2, 14)
-  var pairs = List<(u8, u8)>()
+  var atom_count = rng.between(2, 14), pairs = List<(u8, u8)>()
   for atom in 1..atom_count {
     if rng.chance(0.6) { pairs.push((u8(rng.below(atom)), u8(atom))) }
+  }
+
+  if rng.chance(0.5) {
+    stem = rng.below(atom_count)
+    for _ in 0..rng.between(8, 20) {
+      pairs.push((u8(stem), u8(atom_count)))
+      atom_count += 1
+    }
   }
 
   topology = topology_of(List.filled(atom_count, "ab"), pairs)
@@ -95,16 +103,31 @@ pub fn Scene.near_pairs(self, frame: Frame) -> List<NearPair> {
   pairs
 }
 
-// Takes a frame of whole molecules. Each complex is rebuilt around its largest molecule, if that
-// keeps all of its touches, and all else is left where it is.
-pub fn Scene.with_touches_kept(self, take frame: Frame) -> Frame {
-  pairs = @near_pairs(frame)
-  largest_first = @molecule_of.sorted_by(molecule => {
-    (-@molecule_of.count(each => each == molecule), molecule)
-  })
+fn Scene.size_of(self, molecule: Int) -> Int { @molecule_of.count(each => each == molecule) }
 
-  var done = Set<Int>()
-  for largest in largest_first {
+fn Scene.largest_first(self) -> List<Int> {
+  Set.of(@molecule_of).keys().sorted_by(molecule => (-@size_of(molecule), molecule))
+}
+
+fn Scene.is_large(self, molecule: Int) -> Bool {
+  10 * @size_of(molecule) >= @size_of(@largest_first()[0])
+}
+
+fn Scene.move(self, edit frame: Frame, molecule: Int, boxes: [Int; 3]) {
+  for i, edit axis in frame.axes {
+    for atom, edit coordinate in axis.coordinates {
+      if @molecule_of[atom] == molecule {
+        coordinate = i32(coordinate + boxes[i] * axis.box_length)
+      }
+    }
+  }
+}
+
+// Rebuilds each complex that these pairs make around its largest molecule, if that keeps all of its
+// touches. Returns the molecules of the other complexes, which are left where they are.
+fn Scene.rebuild(self, edit frame: Frame, pairs: [NearPair]) -> Set<Int> {
+  var done = Set<Int>(), around = Set<Int>()
+  for largest in @largest_first() {
     if done.has(largest) { continue }
     var moves = Map.of_pairs([(largest, [0, 0, 0])]), keeps_every_touch = true, known = 0
     while known < moves.size {
@@ -119,13 +142,35 @@ pub fn Scene.with_touches_kept(self, take frame: Frame) -> Frame {
     }
 
     done.extend(moves.keys())
-    if not keeps_every_touch { continue }
-    for atom, molecule in @molecule_of {
-      boxes = moves.get(molecule) else continue
-      for i, edit axis in frame.axes {
-        axis.coordinates[atom] = i32(axis.coordinates[atom] + boxes[i] * axis.box_length)
-      }
+    if keeps_every_touch {
+      for molecule, boxes in moves { @move(edit frame, molecule, boxes) }
+    } else {
+      around.extend(moves.keys())
     }
+  }
+
+  around
+}
+
+// Takes a frame of whole molecules that have just been gathered, and moves those that touch as
+// README.md says.
+pub fn Scene.with_touches_kept(self, take frame: Frame) -> Frame {
+  pairs = @near_pairs(frame)
+  around = @rebuild(edit frame, pairs)
+  large = @largest_first().filter(molecule => around.has(molecule) and @is_large(molecule))
+  _ = @rebuild(
+    edit frame,
+    pairs.filter(pair => large.has(@molecule_of[pair.one]) and large.has(@molecule_of[pair.other])),
+  )
+
+  remaining = @near_pairs(frame)
+  for small in around {
+    if @is_large(small) { continue }
+    own = remaining.filter(pair => @molecule_of[pair.other] == small)
+    host = large.first_where(molecule => own.any(pair => @molecule_of[pair.one] == molecule))
+      else continue
+    images = own.filter(pair => @molecule_of[pair.one] == host).map(pair => pair.boxes)
+    if Set.of(images).size == 1 { @move(edit frame, small, images[0]) }
   }
 
   frame

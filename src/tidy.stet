@@ -1,5 +1,5 @@
 // Makes the molecules of each frame whole, and keeps them together from frame to frame.
-import ./complexes { Placement, Tie, goes_around }
+import ./complexes { Among, Placement, Tie, goes_around, is_with_host, must_keep }
 import ./frame { Axis, BoxLength, Frame }
 import ./gathering { AxisTie, Gatherer, Mode, Span }
 import ./molecules { Molecules }
@@ -59,13 +59,12 @@ spec fn keeps_to_path(last: Frame?, frame: Frame, molecule_of: [u32], molecule: 
   }
 }
 
-// Whether molecules that touch in any image do so just where they are, unless their complex goes
-// right around the box.
-spec fn is_written_touching(frame: Frame, molecule_of: [u32]) -> Bool {
+// Whether each touch that has to be kept is between the molecules just where they are, and not
+// between other images of them.
+spec fn is_written_touching(frame: Frame, molecules: Molecules) -> Bool {
   opaque
   every pair: Pair {
-    if pair.touches(frame, molecule_of)
-        and not goes_around(frame, molecule_of, molecule_of[pair.one]) {
+    if must_keep(pair, frame, molecules) {
       every i in 0..3 { pair.boxes[i] == 0 }
     }
   }
@@ -75,7 +74,7 @@ spec fn is_written_touching(frame: Frame, molecule_of: [u32]) -> Bool {
 pub spec fn may_follow(last: Frame?, frame: Frame, molecules: Molecules, mode: Mode) -> Bool {
   opaque
   is_drifting = mode == :drift and last is not none
-  (is_drifting or is_written_touching(frame, molecules.molecule_of))
+  (is_drifting or is_written_touching(frame, molecules))
     and every molecule in 0..molecules.count() {
       if is_drifting or molecules.is_largest(molecule) {
         keeps_to_path(last, frame, molecules.molecule_of, molecule)
@@ -163,7 +162,7 @@ pub fn Tidier.tidy(edit self, take frame: Frame) -> Frame {
     check_whole(axis, @bonds)
   }
 
-  prove if is_tied { is_written_touching(frame, @molecules.molecule_of) } by {
+  prove if is_tied { is_written_touching(frame, @molecules) } by {
     rebuilt_frame_is_touching(whole, frame, @molecules)
   }
 

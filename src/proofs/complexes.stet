@@ -80,18 +80,21 @@ spec fn Forest.has_ties(self, ties: [Tie], count: Int) -> Bool {
     }
 }
 
-spec fn Forest.is_of(self, frame: Frame, molecule_of: [u32]) -> Bool {
+spec fn Forest.is_of(self, frame: Frame, molecules: Molecules) -> Bool {
+  molecule_of = molecules.molecule_of
   (every pair: Pair {
     if pair.touches(frame, molecule_of) {
       @are_joined(molecule_of[pair.one], molecule_of[pair.other])
     }
   })
     and every placement: Placement {
-      if placement.keeps_touches(frame, molecule_of) { @allows(placement) }
+      if placement.keeps_touches(frame, molecules, :any_size) { @allows(placement) }
     }
 }
 
-proof fn heard_touches_suffice(joiner: Joiner, frame: Frame, molecule_of: [u32]) {
+proof fn heard_touches_suffice(joiner: Joiner, frame: Frame, molecules: Molecules) {
+  spec molecule_of = molecules.molecule_of
+
   require every touch in joiner.touches { touch.is_real(frame, molecule_of) }
   require every pair: Pair {
     if pair.touches(frame, molecule_of) and molecule_of[pair.other] < molecule_of[pair.one] {
@@ -99,7 +102,7 @@ proof fn heard_touches_suffice(joiner: Joiner, frame: Frame, molecule_of: [u32])
     }
   }
 
-  claim joiner.forest.is_of(frame, molecule_of)
+  claim joiner.forest.is_of(frame, molecules)
 
   prove every pair: Pair {
     if pair.touches(frame, molecule_of) {
@@ -132,19 +135,20 @@ proof fn ties_keep_touches(
   forest: Forest,
   ties: [Tie],
   frame: Frame,
-  molecule_of: [u32],
+  molecules: Molecules,
   moves: [Int],
   i: Int,
 ) {
-  require forest.is_of(frame, molecule_of), forest.has_ties(ties, forest.leaders.size)
+  require forest.is_of(frame, molecules), forest.has_ties(ties, forest.leaders.size)
   require moves.size == forest.leaders.size, keep_ties(moves, ties, i)
-  claim keep_touches(moves, frame, molecule_of, i)
+  claim keep_touches(moves, frame, molecules, i)
 
+  molecule_of = molecules.molecule_of
   prove every pair: Pair {
     every placement: Placement {
       if pair.touches(frame, molecule_of)
           and placement.has(molecule_of[pair.one])
-          and placement.keeps_touches(frame, molecule_of) {
+          and placement.keeps_touches(frame, molecules, :any_size) {
         moves.get(molecule_of[pair.one]) is some(one)
           and moves.get(molecule_of[pair.other]) == one + pair.boxes[i]
       }

@@ -175,7 +175,7 @@ spec fn rebuilds(moves: [Int], whole: Frame, i: Int, axis: Axis, molecules: Mole
   0 <= i < 3
     and moves.size == molecules.count()
     and is_moved(whole.axes[i], axis, molecules.molecule_of, moves)
-    and complexes.keep_touches(moves, whole, molecules.molecule_of, i)
+    and complexes.keep_touches(moves, whole, molecules, i)
 }
 
 // The moves that were made along each axis.
@@ -254,21 +254,21 @@ proof fn moves_cannot_unwind(
   before: Frame,
   after: Frame,
   molecules: Molecules,
+  among: Among,
   molecule: Int,
 ) {
-  require moves.lead(before, after, molecules),
-    not goes_around(after, molecules.molecule_of, molecule)
-  claim not goes_around(before, molecules.molecule_of, molecule)
+  require moves.lead(before, after, molecules), not goes_around(after, molecules, among, molecule)
+  claim not goes_around(before, molecules, among, molecule)
 
   molecule_of = molecules.molecule_of
   prove every placement: Placement {
-    if placement.has(molecule) and placement.keeps_touches(after, molecule_of) {
-      not goes_around(before, molecule_of, molecule)
+    if placement.has(molecule) and placement.keeps_touches(after, molecules, among) {
+      not goes_around(before, molecules, among, molecule)
     }
   } by {
     both = moves.then(placement)
     prove every pair: Pair {
-      if pair.touches(before, molecule_of) {
+      if among.counts(pair, before, molecules) {
         both.keeps(molecule_of[pair.one], molecule_of[pair.other], pair.boxes)
       }
     } by {
@@ -277,27 +277,62 @@ proof fn moves_cannot_unwind(
   }
 }
 
+// Nor can they give a small molecule a host.
+proof fn moves_keep_hosts(
+  moves: Moves,
+  before: Frame,
+  after: Frame,
+  molecules: Molecules,
+  pair: Pair,
+) {
+  require moves.lead(before, after, molecules), is_with_host(pair, after, molecules)
+
+  spec earlier = moves.carry(pair, molecules.molecule_of, -1)
+  claim is_with_host(earlier, before, molecules)
+
+  molecule_of = molecules.molecule_of
+  moves_keep_gaps(moves, before, after, molecules, earlier)
+  prove every rival: Pair {
+    if rival.touches(before, molecule_of) {
+      moves.carry(rival, molecule_of, 1).touches(after, molecule_of)
+    }
+  } by {
+    moves_keep_gaps(moves, before, after, molecules, rival)
+  }
+}
+
 proof fn moved_frame_is_touching(moves: Moves, before: Frame, after: Frame, molecules: Molecules) {
   require moves.lead(before, after, molecules)
-  claim is_written_touching(after, molecules.molecule_of)
+  claim is_written_touching(after, molecules)
 
   molecule_of = molecules.molecule_of
   prove every pair: Pair {
-    if pair.touches(after, molecule_of)
-        and not goes_around(after, molecule_of, molecule_of[pair.one]) {
+    if must_keep(pair, after, molecules) {
       every i in 0..3 { pair.boxes[i] == 0 }
     }
   } by {
     earlier = moves.carry(pair, molecule_of, -1)
     moves_keep_gaps(moves, before, after, molecules, earlier)
-    moves_cannot_unwind(moves, before, after, molecules, molecule_of[pair.one])
+    if is_with_host(pair, after, molecules) {
+      moves_keep_hosts(moves, before, after, molecules, pair)
+    }
+
+    prove every among: Among {
+      if not goes_around(after, molecules, among, molecule_of[pair.one]) {
+        not goes_around(before, molecules, among, molecule_of[pair.one])
+      }
+    } by {
+      moves_cannot_unwind(moves, before, after, molecules, among, molecule_of[pair.one])
+    }
+
+    prove must_keep(earlier, before, molecules)
   }
 }
 
 proof fn rebuilt_frame_is_touching(whole: Frame, frame: Frame, molecules: Molecules) {
   require molecules.is_numbered(), whole.has_atoms(molecules.molecule_of.size)
   require every i in 0..3 { is_rebuilt(whole, i, frame.axes[i], molecules) }
-  claim is_written_touching(frame, molecules.molecule_of)
+  claim is_written_touching(frame, molecules)
 
   prove every x: List<Int> {
     every y: List<Int> {
@@ -305,7 +340,7 @@ proof fn rebuilt_frame_is_touching(whole: Frame, frame: Frame, molecules: Molecu
         if rebuilds(x, whole, 0, frame.axes[0], molecules)
             and rebuilds(y, whole, 1, frame.axes[1], molecules)
             and rebuilds(z, whole, 2, frame.axes[2], molecules) {
-          is_written_touching(frame, molecules.molecule_of)
+          is_written_touching(frame, molecules)
         }
       }
     }
