@@ -1,17 +1,12 @@
 # Notes
 
 ## Open questions
-1. **Should one ion be able to part an antigen from its antibody?** An ion that's within 500 pm of two
-   images of the antibody makes the whole complex go around the box. Its touches are then all
-   ignored, so a bound antigen may be written a box length away, and `clean` doesn't say so. That
-   follows rule 8, and `--select` avoids it, but ions are kept by default. It could instead warn, or
-   give up the touches of the smallest molecules first.
-2. **Should a `--water` group that matches no atom be refused,** as such a `--select` is? It's
+1. **Should a `--water` group that matches no atom be refused,** as such a `--select` is? It's
    accepted. A misspelling then leaves the water in, and only the report's count shows it.
-3. **Should a bond of exactly half the box be refused, or tried both ways?** Only one way is tried, so
+2. **Should a bond of exactly half the box be refused, or tried both ways?** Only one way is tried, so
    a ring with such a bond may be refused as going around the box when it needn't. It takes a box of
    just two bond lengths.
-4. **Should a frame of impossible density be refused?** It's cleaned, but the time grows with the
+3. **Should a frame of impossible density be refused?** It's cleaned, but the time grows with the
    square of the atoms that are within 500 pm of each other: 20 seconds a frame for 40,000 ions at one
    point. Positions that are all zero, or in the wrong unit, would look like a hang.
 
@@ -28,6 +23,8 @@
    box or `--drift` is following their paths.
 9. The largest molecule starts in the box and never jumps.
 10. Without `--force`, no file that was there when the command began is replaced.
+11. Large molecules that touch are written touching, whatever the small ones do, unless the large ones
+    alone go around the box or `--drift` is following their paths.
 
 ## Other rules
 - All of an earlier run's frames from a restart's first step on are dropped, even those past the
@@ -50,7 +47,7 @@
   too. If they leave no gap on an axis, it goes nearest to the largest one's middle.
 - It takes two molecules to touch. One that's near its own image doesn't make its complex go around
   the box, but one that touches two images of another does.
-- A complex that goes around the box on just one axis has its touches ignored on all three.
+- A complex that goes around the box on just one axis gives up the same touches on all three.
 - When the box is resized, a molecule's earlier place is scaled with it, and rounded down to a whole
   picometer, before the two are compared.
 - A file is damaged if a checksum fails or its steps don't rise. `clean` ignores damage to the positions

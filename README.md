@@ -43,9 +43,13 @@ did:
   directly or through others, are a complex. Its largest molecule is gathered as above, and the others
   are placed so that all of its touches are there. With `--drift`, this applies to the first frame, and
   each path starts from there.
-- **A complex whose touches go right around the box,** as in a membrane, can't keep them all. Its
-  molecules are just gathered, so some that touch are written apart, and nothing is refused. Ions and
-  lipids count too, so if they're what closes the loop, leave them out with `--select`.
+- **A complex whose touches go right around the box** can't keep them all, as in a membrane, or when an
+  ion touches two images of an antibody. Nothing is refused, and its small molecules give way. A
+  molecule is small if it has fewer than a tenth of the largest kept molecule's atoms.
+  - Its large molecules form complexes again, by their touches with each other alone, and each is
+    written as above. If one still goes around the box, its molecules are just gathered.
+  - Each of its small molecules is written touching the largest of the large molecules that it touches.
+    If it touches none, or more than one image of that one, it's just gathered.
 
 The output is written completely or not at all. If it's a file that already exists, or a link to one,
 `clean` and `pack` refuse to start unless they're given `--force`. Even then, it can't be one of the

@@ -1,8 +1,12 @@
 // Finds the complexes in a frame, and how their molecules fit together. A complex is a set of
 // molecules that touch, directly or through others. Its *leader* is its largest molecule, or the
 // first of those that are equally large.
+//
+// If a complex goes right around the box, no moves can keep all of its touches, so those of its
+// small molecules give way. Each of them becomes a *guest*, which joins nothing together, and just
+// follows its *host*: the largest of the large molecules that it touches.
 import ./frame { Frame }
-import ./molecules { Molecules }
+import ./molecules { Molecules, counts_as_large }
 import ./touches { Listener, Pair, Touch }
 
 part proofs/complexes
@@ -127,8 +131,7 @@ pub spec fn keep_touches(moves: [Int], frame: Frame, molecules: Molecules, i: In
   }
 }
 
-// Returns a tie for each molecule of a complex but its leader. A complex whose touches go right
-// around the box gets none, since no moves can keep them all. The molecules have to be whole.
+// Returns a tie for each molecule that isn't just to be gathered. The molecules have to be whole.
 pub fn find_ties(frame: Frame, molecules: Molecules) -> List<Tie> {
   proved require molecules.is_numbered()
 
@@ -153,49 +156,89 @@ pub fn find_ties(frame: Frame, molecules: Molecules) -> List<Tie> {
 
   if molecules.count() == 1 { return [] }  // This saves a search that can't find anything.
 
-  var joiner = Joiner { forest: Forest.new(molecules.sizes()) }
-  touches.report_touches(frame, molecules.molecule_of, edit joiner)
-  proof heard_touches_suffice(joiner, frame, molecules)
-  var forest = take joiner.forest
-  spec joined = forest
+  var joiner = join(frame, molecules, List.filled(molecules.count(), false))
+  if joiner.forest.goes_around.has(true) {
+    joiner = join(frame, molecules, find_guests(joiner.forest))
+  }
 
   var ties = List<Tie>()
   for molecule in 0..molecules.count() {
-    invariant forest.is_shortened(joined)
-    invariant joined.has_ties(ties, molecule)
-
-    tie = forest.tie_to_leader(u32(molecule))
-    if tie.leader != molecule and not forest.goes_around[tie.leader] { ties.push(tie) }
-  }
-
-  prove every i in 0..3 {
-    every moves: List<Int> {
-      if moves.size == molecules.count() and keep_ties(moves, ties, i) {
-        keep_touches(moves, frame, molecules, i)
-      }
-    }
-  } by {
-    ties_keep_touches(joined, ties, frame, molecules, moves, i)
+    tie = joiner.tie_of(u32(molecule))
+    if tie.leader != molecule { ties.push(tie) }
   }
 
   ties
 }
 
-// Adds each touch that it hears to a forest.
-type Joiner { forest: Forest, touches: ProofOnly<List<Touch>> = proof_only([]) }
-  claim every touch in @touches { @forest.are_joined(touch.one, touch.other) }
-  claim every placement: Placement {
-    if every touch in @touches { placement.keeps(touch.one, touch.other, touch.boxes) } {
-      @forest.allows(placement)
-    }
+fn join(frame: Frame, molecules: Molecules, take is_guest: List<Bool>) -> Joiner {
+  var joiner = Joiner { forest: Forest.new(molecules.sizes()), is_guest }
+  touches.report_touches(frame, molecules.molecule_of, edit joiner)
+  joiner
+}
+
+// Marks the small molecules of each complex that goes around the box.
+fn find_guests(take forest: Forest) -> List<Bool> {
+  largest_size = forest.sizes.max() else panic("a complex has molecules")
+  var is_guest = List<Bool>()
+  for molecule in 0..forest.sizes.size {
+    leader = forest.tie_to_leader(u32(molecule)).leader
+    is_guest.push(
+      forest.goes_around[leader] and not counts_as_large(forest.sizes[molecule], largest_size)
+    )
   }
+
+  is_guest
+}
+
+// Finds each guest's host, and adds the touches between the other molecules to a forest.
+type Joiner {
+  forest: Forest,
+  is_guest: List<Bool>,
+  hosts: Map<u32, Host> = Map(),
+  touches: ProofOnly<List<Touch>> = proof_only([]),
+}
+
+// The guest has to be moved by `boxes` more than its host, which is none if it touches two images.
+data Host { molecule: u32, boxes: [Int; 3]? }
 
 Joiner is Listener {
   spec fn heard(self) -> [Touch] { @touches }
 
   fn hear(edit self, touch: Touch) {
-    @forest.add(touch)
+    Touch { one, other, boxes } = touch
+    match (@is_guest[one], @is_guest[other]) {
+      (false, false) => @forest.add(touch)
+      (false, true) => offer_host(edit @hosts, other, one, boxes, @forest)
+      (true, false) => offer_host(edit @hosts, one, other, minus([0; 3], boxes), @forest)
+      (true, true) => {}
+    }
+
     @touches = proof_only(@touches + [touch])
+  }
+}
+
+fn offer_host(
+  edit hosts: Map<u32, Host>,
+  guest: u32,
+  molecule: u32,
+  boxes: [Int; 3],
+  forest: Forest,
+) {
+  edit host = hosts.get_or_insert(guest, Host { molecule, boxes })
+  if forest.outranks(molecule, host.molecule) {
+    host = Host { molecule, boxes }
+  } else if molecule == host.molecule and host.boxes != boxes {
+    host.boxes = none
+  }
+}
+
+// A molecule that's just to be gathered is its own leader.
+fn Joiner.tie_of(edit self, molecule: u32) -> Tie {
+  if @hosts.get(molecule) is some(Host { molecule: host, boxes: some(boxes) }) {
+    tie = @forest.tie_of(host)
+    Tie { molecule, leader: tie.leader, boxes: plus(tie.boxes, boxes) }
+  } else {
+    @forest.tie_of(molecule)
   }
 }
 
@@ -247,6 +290,12 @@ fn Forest.tie_to_leader(edit self, molecule: u32) -> Tie {
   }
 
   Tie { molecule, leader: at, boxes }
+}
+
+// If its complex goes around the box, a molecule is its own leader.
+fn Forest.tie_of(edit self, molecule: u32) -> Tie {
+  tie = @tie_to_leader(molecule)
+  if @goes_around[tie.leader] { Tie { molecule, leader: molecule, boxes: [0; 3] } } else { tie }
 }
 
 fn Forest.add(edit self, touch: Touch) {

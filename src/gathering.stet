@@ -8,11 +8,8 @@
 // One axis can't show which molecules touch, so those that do come with ties, which have the last
 // word.
 import ./frame { BoxLength }
+import ./molecules { counts_as_large }
 import ./periodic { boxes_toward, is_nearest }
-
-// Ions and other small molecules are scattered through the solvent, and would hide its gap. So a
-// molecule only counts as large if the anchor has at most this many times its atoms.
-const max_size_ratio = 10
 
 // How far a molecule reaches along the axis.
 pub data Span { low: Int, high: Int }
@@ -71,8 +68,10 @@ pub fn Gatherer.new(sizes: [Int], mode: Mode = :together) -> Gatherer {
   claim every earlier in 0..result.anchor { sizes[earlier] < sizes[result.anchor] }
 
   anchor = sizes.find_max_by(size => size) else panic("an empty selection is refused")
-  molecules = List.filled_by(sizes.size, molecule => Size(molecule))
-  large = molecules.filter(molecule => sizes[molecule] * max_size_ratio >= sizes[anchor])
+
+  // Ions and other small molecules are scattered through the solvent, and would hide its gap.
+  numbers = List.filled_by(sizes.size, molecule => Size(molecule))
+  large = numbers.filter(molecule => counts_as_large(sizes[molecule], sizes[anchor]))
   Gatherer { mode, anchor, large }
 }
 

@@ -100,6 +100,8 @@ pub spec fn Molecules.is_large(self, molecule: Int) -> Bool {
   every other in 0..@count() { @size_of(other) <= 10 * @size_of(molecule) }
 }
 
+pub fn counts_as_large(size: Int, largest_size: Int) -> Bool { size * 10 >= largest_size }
+
 // Returns the number of atoms in each molecule.
 pub fn Molecules.sizes(self) -> List<Int> {
   claim result.size == @count() and every molecule, size in result { size == @size_of(molecule) }
