@@ -77,7 +77,10 @@ These are proved of every `clean` that succeeds, as long as nothing else changes
   of where it was, once that's scaled with the box. With `--drift`, no molecule jumps. Both hold across
   restarts.
 - **The touches.** Molecules that touch in any image are written touching, unless no placing of their
-  complex could keep all of its touches. With `--drift`, that's for the first frame.
+  complex could keep all of its touches. Even then, large molecules that touch are, unless no placing
+  could keep just the touches between the large ones. So is a small molecule with the largest of the
+  large ones that it touches, unless it touches two images of that one. With `--drift`, all this is for
+  the first frame.
 
 These are proved for every input:
 - A header, or any choice of a frame's atoms, reads back as it was written. A frame with any one byte
@@ -102,7 +105,8 @@ Only tested:
   or not at all.
 - That the layout in the claims is FORMAT.md's, and that the names for water are those above.
 - Where the gap in the box is left, and so which image is written of each free molecule or complex
-  but the largest. That includes the molecules of a complex that goes around the box.
+  but the largest. That includes the molecules that are just gathered when a complex goes around the
+  box.
 - That a good file or a new output is accepted, that no coordinate is wrongly called too large, and what happens if a
   file changes as it's read.
 - `info`, `dump`, `pack`'s reading of text, and all messages and exit codes.

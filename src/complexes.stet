@@ -157,20 +157,43 @@ pub fn find_ties(frame: Frame, molecules: Molecules) -> List<Tie> {
   if molecules.count() == 1 { return [] }  // This saves a search that can't find anything.
 
   var joiner = join(frame, molecules, List.filled(molecules.count(), false))
+  spec first = joiner
   if joiner.forest.goes_around.has(true) {
     joiner = join(frame, molecules, find_guests(joiner.forest))
   }
 
+  spec last = joiner
+  prove last.follows(first, frame, molecules)
+
   var ties = List<Tie>()
   for molecule in 0..molecules.count() {
+    invariant joiner.is_shortened(last) and last.has_ties(ties, molecule)
+
     tie = joiner.tie_of(u32(molecule))
     if tie.leader != molecule { ties.push(tie) }
+  }
+
+  prove every tie in ties { last.place(tie.leader).leader == tie.leader } by {
+    leader_is_free(last, tie.molecule, tie.leader)
+  }
+
+  prove every i in 0..3 {
+    every moves: List<Int> {
+      if moves.size == molecules.count() and keep_ties(moves, ties, i) {
+        keep_touches(moves, frame, molecules, i)
+      }
+    }
+  } by {
+    ties_keep_touches(first, last, ties, frame, molecules, moves, i)
   }
 
   ties
 }
 
 fn join(frame: Frame, molecules: Molecules, take is_guest: List<Bool>) -> Joiner {
+  proved require molecules.is_numbered() and is_guest.size == molecules.count()
+  claim result.has_heard(frame, molecules) and result.is_guest == old is_guest
+
   var joiner = Joiner { forest: Forest.new(molecules.sizes()), is_guest }
   touches.report_touches(frame, molecules.molecule_of, edit joiner)
   joiner
@@ -178,9 +201,18 @@ fn join(frame: Frame, molecules: Molecules, take is_guest: List<Bool>) -> Joiner
 
 // Marks the small molecules of each complex that goes around the box.
 fn find_guests(take forest: Forest) -> List<Bool> {
+  claim result.size == (old forest).sizes.size
+  claim every molecule, is_guest in result {
+    sizes = (old forest).sizes
+    is_guest
+      == ((old forest).is_around(molecule) and any size in sizes { size > 10 * sizes[molecule] })
+  }
+
   largest_size = forest.sizes.max() else panic("a complex has molecules")
   var is_guest = List<Bool>()
   for molecule in 0..forest.sizes.size {
+    invariant forest.is_shortened(old forest)
+
     leader = forest.tie_to_leader(u32(molecule)).leader
     is_guest.push(
       forest.goes_around[leader] and not counts_as_large(forest.sizes[molecule], largest_size)
@@ -197,6 +229,34 @@ type Joiner {
   hosts: Map<u32, Host> = Map(),
   touches: ProofOnly<List<Touch>> = proof_only([]),
 }
+  claim @is_guest.size == @forest.sizes.size
+
+  // The forest has just the touches between members, which are the molecules that aren't guests.
+  claim every touch in @touches {
+    if @is_between_members(touch) { @forest.keeps(touch.one, touch.other, touch.boxes) }
+  }
+  claim every placement: Placement {
+    if every touch in @touches {
+      if @is_between_members(touch) { placement.keeps(touch.one, touch.other, touch.boxes) }
+    } {
+      @forest.allows(placement)
+    }
+  }
+  claim every molecule in 0..@is_guest.size {
+    if @is_member(molecule) {
+      @is_member(@forest.leader(molecule))
+    } else {
+      @forest.leader(molecule) == molecule
+    }
+  }
+
+  // A guest's host is the best of the members that it has touched.
+  claim every touch in @touches {
+    @has_considered(touch.one, touch.other) and @has_considered(touch.other, touch.one)
+  }
+  claim every guest, host in @hosts {
+    not @is_member(guest) and @is_member(host.molecule) and host.is_shown_by(guest, @touches)
+  }
 
 // The guest has to be moved by `boxes` more than its host, which is none if it touches two images.
 data Host { molecule: u32, boxes: [Int; 3]? }
@@ -234,6 +294,10 @@ fn offer_host(
 
 // A molecule that's just to be gathered is its own leader.
 fn Joiner.tie_of(edit self, molecule: u32) -> Tie {
+  claim @is_shortened(old self)
+    and result.molecule == molecule
+    and result.is_at((old self).place(molecule))
+
   if @hosts.get(molecule) is some(Host { molecule: host, boxes: some(boxes) }) {
     tie = @forest.tie_of(host)
     Tie { molecule, leader: tie.leader, boxes: plus(tie.boxes, boxes) }
@@ -250,8 +314,8 @@ type Forest {
   // For a leader, whether its complex's touches go right around the box.
   goes_around: List<Bool>,
 
-  // The root of each molecule's tree.
-  leaders: ProofOnly<List<Int>>,
+  // Each molecule's place in its tree.
+  places: ProofOnly<List<Place>>,
 }
   claim @is_valid()
 
@@ -263,24 +327,22 @@ fn minus(a: [Int; 3], b: [Int; 3]) -> [Int; 3] { [a[0] - b[0], a[1] - b[1], a[2]
 
 fn Forest.new(take sizes: List<Int>) -> Forest {
   claim result.sizes == old sizes and every placement: Placement { result.allows(placement) }
+  claim every molecule in 0..result.sizes.size { result.leader(molecule) == molecule }
 
   nodes = List.filled_by(sizes.size, molecule => Node { parent: u32(molecule) })
-  spec leaders = range_list(0, sizes.size)
-  Forest { nodes, goes_around: List.filled(sizes.size, false), sizes, leaders: proof_only(leaders) }
+  spec places = range_list(0, sizes.size).map(molecule => Place.alone(molecule))
+  Forest { nodes, goes_around: List.filled(sizes.size, false), sizes, places: proof_only(places) }
 }
 
 // It halves the path as it climbs, so that a long chain of molecules stays quick.
 fn Forest.tie_to_leader(edit self, molecule: u32) -> Tie {
   require molecule < @nodes.size
-  claim @is_shortened(old self) and (old self).has_tie(result) and result.molecule == molecule
+  claim @is_shortened(old self) and result.is_at(@places[molecule]) and result.molecule == molecule
 
   var at = molecule, boxes = [0; 3]
   while @nodes[at].parent != at {
     invariant @is_valid() and @is_shortened(old self)
-    invariant @are_joined(at, molecule)
-    invariant every placement: Placement {
-      if (old self).allows(placement) { placement.keeps(at, molecule, boxes) }
-    }
+    invariant at < @nodes.size and @places[molecule].is_at(@places[at], boxes)
 
     above = @nodes[@nodes[at].parent]
     shortcut = Node { parent: above.parent, boxes: plus(@nodes[at].boxes, above.boxes) }
@@ -320,11 +382,13 @@ fn Forest.outranks(self, one: u32, other: u32) -> Bool {
 }
 
 fn Forest.attach(edit self, root: u32, parent: u32, boxes: [Int; 3]) {
-  proved require @leaders.get(root) == root and @leaders.get(parent) == parent
+  proved require @leader(root) == root and @leader(parent) == parent
   proved require @outranks(parent, root)
   claim @has_joined(old self, parent, root, boxes)
 
   @nodes[root] = Node { parent, boxes }
-  @leaders = proof_only(@leaders.map(leader => if leader == root { Int(parent) } else { leader }))
+  @places = proof_only(
+    @places.map(place => if place.leader == root { place.plus(parent, boxes) } else { place })
+  )
   if @goes_around[root] { @goes_around[parent] = true }
 }

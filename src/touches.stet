@@ -50,6 +50,16 @@ pub spec fn Touch.is_made_by(self, pair: Pair, molecule_of: [u32]) -> Bool {
   @joins(pair, molecule_of) and every i in 0..3 { @boxes[i] == pair.boxes[i] }
 }
 
+// Whether they have this pair's touch, or show that its molecules touch in two different images.
+pub spec fn Pair.is_shown_by(self, touches: [Touch], molecule_of: [u32]) -> Bool {
+  any touch in touches {
+    touch.is_made_by(self, molecule_of)
+      or (touch.joins(self, molecule_of) and any second in touches {
+        second.joins(self, molecule_of) and second.boxes != touch.boxes
+      })
+  }
+}
+
 pub spec fn Touch.is_real(self, frame: Frame, molecule_of: [u32]) -> Bool {
   opaque
   any pair: Pair {
@@ -135,10 +145,10 @@ pub fn report_touches<L: Listener>(frame: Frame, molecule_of: [u32], edit listen
   proved require listener.heard().is_empty()
   claim every touch in listener.heard() { touch.is_real(frame, molecule_of) }
 
-  // No touch is missed. In a box that's shorter than a touch, a nearer image may stand for it.
+  // No touch is missed. In a box that's shorter than a touch, two nearer images may stand for it.
   claim every pair: Pair {
     if pair.touches(frame, molecule_of) and molecule_of[pair.other] < molecule_of[pair.one] {
-      any touch in listener.heard() { touch.joins(pair, molecule_of) }
+      pair.is_shown_by(listener.heard(), molecule_of)
     }
   }
 

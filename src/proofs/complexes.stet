@@ -1,17 +1,39 @@
-// Why the forest's ties keep every touch that can be kept. Each tree holds the molecules that have
-// been heard to touch, and rules out no placement that keeps those touches.
+// Why the ties keep every touch that has to be kept. A tree that doesn't go around the box keeps
+// all of the touches that it has heard, and one that does has no placement that keeps them.
 part of complexes
 
+// ## The forest
+
+// A molecule's leader, and how much more than that it's moved.
+spec data Place { leader: Int, boxes: [Int; 3] }
+
+spec fn Place.alone(molecule: Int) -> Place { Place { leader: molecule, boxes: [0, 0, 0] } }
+
+spec fn Place.plus(self, leader: Int, boxes: [Int; 3]) -> Place {
+  Place { leader, boxes: [@boxes[0] + boxes[0], @boxes[1] + boxes[1], @boxes[2] + boxes[2]] }
+}
+
+// Whether it has the same leader as `one`, and is moved by `boxes` more.
+spec fn Place.is_at(self, one: Place, boxes: [Int]) -> Bool {
+  @leader == one.leader and every i in 0..3 { boxes.get(i) == @boxes[i] - one.boxes[i] }
+}
+
+spec fn Tie.is_at(self, place: Place) -> Bool {
+  @leader == place.leader and every i in 0..3 { @boxes[i] == place.boxes[i] }
+}
+
 spec fn Forest.is_valid(self) -> Bool {
-  @nodes.size == @sizes.size == @goes_around.size == @leaders.size
+  @nodes.size == @sizes.size == @goes_around.size == @places.size
     and (every molecule, node in @nodes {
       node.parent < @nodes.size
-        and @leaders[node.parent] == @leaders[molecule]
-        and (node.parent == molecule) == (@leaders[molecule] == molecule)
+        and @places[molecule].is_at(@places[node.parent], node.boxes)
+        and (node.parent == molecule) == (@places[molecule].leader == molecule)
         and @ranks_with(node.parent, molecule)
     })
-    and every molecule, leader in @leaders {
-      0 <= leader < @nodes.size and @leaders[leader] == leader and @ranks_with(leader, molecule)
+    and every molecule, place in @places {
+      0 <= place.leader < @nodes.size
+        and @places[place.leader] == Place.alone(place.leader)
+        and @ranks_with(place.leader, molecule)
     }
 }
 
@@ -22,12 +44,22 @@ spec fn Forest.ranks_with(self, one: Int, other: Int) -> Bool {
     and (size > its_size or (size == its_size and one <= other))
 }
 
-spec fn Forest.are_joined(self, one: Int, other: Int) -> Bool {
-  0 <= one < @leaders.size and 0 <= other < @leaders.size and @leaders[one] == @leaders[other]
+spec fn Forest.leader(self, molecule: Int) -> Int { @places.get(molecule)?.leader else -1 }
+
+spec fn Forest.is_around(self, molecule: Int) -> Bool {
+  @goes_around.get(@leader(molecule)) == true
+}
+
+// Whether the two are in one tree, which goes around the box or moves `other` by `boxes` more.
+spec fn Forest.keeps(self, one: Int, other: Int, boxes: [Int]) -> Bool {
+  0 <= one < @places.size
+    and 0 <= other < @places.size
+    and @leader(one) == @leader(other)
+    and (@is_around(one) or @places[other].is_at(@places[one], boxes))
 }
 
 spec fn Forest.allows(self, placement: Placement) -> Bool {
-  (every molecule, node in @nodes { placement.keeps(node.parent, molecule, node.boxes) })
+  (every molecule, place in @places { placement.keeps(place.leader, molecule, place.boxes) })
     and every molecule, is_around in @goes_around {
       if is_around { not placement.has(molecule) }
     }
@@ -35,129 +67,333 @@ spec fn Forest.allows(self, placement: Placement) -> Bool {
 
 // Whether it's the forest `before`, with perhaps some shorter paths.
 spec fn Forest.is_shortened(self, before: Forest) -> Bool {
-  @sizes == before.sizes
-    and @leaders == before.leaders
-    and @goes_around == before.goes_around
-    and every placement: Placement {
-      if before.allows(placement) { @allows(placement) }
-    }
+  @sizes == before.sizes and @places == before.places and @goes_around == before.goes_around
 }
 
 // Whether it's the forest `before`, with one more touch.
 spec fn Forest.has_joined(self, before: Forest, one: Int, other: Int, boxes: [Int; 3]) -> Bool {
   @sizes == before.sizes
-    and @are_joined(one, other)
-    and (every a in 0..@sizes.size {
-      every b in 0..@sizes.size {
-        if before.are_joined(a, b) { @are_joined(a, b) }
+    and @keeps(one, other, boxes)
+    and (every touch: Touch {
+      if before.keeps(touch.one, touch.other, touch.boxes) {
+        @keeps(touch.one, touch.other, touch.boxes)
       }
+    })
+    and (every molecule in 0..@sizes.size {
+      was = before.leader(molecule)
+      @leader(molecule) == was
+        or (was == before.leader(one) and @leader(molecule) == before.leader(other))
+        or (was == before.leader(other) and @leader(molecule) == before.leader(one))
     })
     and every placement: Placement {
       if before.allows(placement) and placement.keeps(one, other, boxes) { @allows(placement) }
     }
 }
 
-spec fn Forest.has_tie(self, tie: Tie) -> Bool {
-  @leaders.get(tie.molecule) == tie.leader and every placement: Placement {
-    if @allows(placement) { placement.keeps(tie.leader, tie.molecule, tie.boxes) }
+// Where a molecule is tied, which is nowhere if its tree goes around the box.
+spec fn Forest.tied_place(self, molecule: Int) -> Place {
+  if @is_around(molecule) {
+    Place.alone(molecule)
+  } else {
+    @places.get(molecule) else Place.alone(molecule)
   }
 }
 
-// Whether these are the ties of the first `count` molecules.
-spec fn Forest.has_ties(self, ties: [Tie], count: Int) -> Bool {
-  (every j in 0..ties.size {
-    every i in 0..j { ties[i].molecule < ties[j].molecule }
-  })
-    and (every tie in ties {
-      tie.molecule < count and tie.molecule != tie.leader and @has_tie(tie)
-    })
-    and every molecule, leader in @leaders {
-      if molecule < count and leader != molecule {
-        (any tie in ties { tie.molecule == molecule }) or every placement: Placement {
-          if @allows(placement) { not placement.has(molecule) }
+// ## The guests
+
+spec fn links(touch: Touch, a: Int, b: Int) -> Bool {
+  (touch.one == a and touch.other == b) or (touch.one == b and touch.other == a)
+}
+
+// How much more a touch moves one of its two molecules than the other.
+spec fn offset(touch: Touch, molecule: Int, i: Int) -> Int {
+  require 0 <= i < 3
+
+  if molecule == touch.other { touch.boxes[i] } else { -touch.boxes[i] }
+}
+
+spec fn Joiner.is_member(self, molecule: Int) -> Bool { @is_guest.get(molecule) == false }
+
+spec fn Joiner.is_between_members(self, touch: Touch) -> Bool {
+  @is_member(touch.one) and @is_member(touch.other)
+}
+
+// Whether the guest has a host that's at least as good as this molecule.
+spec fn Joiner.has_considered(self, guest: u32, molecule: u32) -> Bool {
+  if not @is_member(guest) and @is_member(molecule) {
+    @hosts.get(guest) is some(host) and @forest.ranks_with(host.molecule, molecule)
+  }
+}
+
+// Whether the touches show the guest on its host as `boxes` says, or if that's none, in two images.
+spec fn Host.is_shown_by(self, guest: u32, touches: [Touch]) -> Bool {
+  any touch in touches {
+    links(touch, guest, @molecule)
+      and if @boxes is some(boxes) {
+        every i in 0..3 { boxes[i] == offset(touch, guest, i) }
+      } else {
+        any second in touches {
+          links(second, guest, @molecule)
+            and any i in 0..3 { offset(second, guest, i) != offset(touch, guest, i) }
         }
+      }
+  }
+}
+
+spec fn Joiner.place(self, molecule: u32) -> Place {
+  if @hosts.get(molecule) is some(Host { molecule: host, boxes: some(boxes) }) {
+    beside = @forest.tied_place(host)
+    beside.plus(beside.leader, boxes)
+  } else {
+    @forest.tied_place(molecule)
+  }
+}
+
+// ## What a search of the frame shows
+
+spec fn Joiner.has_heard(self, frame: Frame, molecules: Molecules) -> Bool {
+  molecule_of = molecules.molecule_of
+  molecules.is_numbered()
+    and @forest.sizes.size == molecules.count()
+    and (every molecule, size in @forest.sizes { size == molecules.size_of(molecule) })
+    and (every touch in @touches { touch.is_real(frame, molecule_of) })
+    and every pair: Pair {
+      if pair.touches(frame, molecule_of) and molecule_of[pair.other] < molecule_of[pair.one] {
+        pair.is_shown_by(@touches, molecule_of)
       }
     }
 }
 
-spec fn Forest.is_of(self, frame: Frame, molecules: Molecules) -> Bool {
-  molecule_of = molecules.molecule_of
-  (every pair: Pair {
-    if pair.touches(frame, molecule_of) {
-      @are_joined(molecule_of[pair.one], molecule_of[pair.other])
-    }
-  })
-    and every placement: Placement {
-      if placement.keeps_touches(frame, molecules, :any_size) { @allows(placement) }
-    }
+spec fn Joiner.counts(self, pair: Pair, frame: Frame, molecule_of: [u32]) -> Bool {
+  pair.touches(frame, molecule_of)
+    and @is_member(molecule_of[pair.one])
+    and @is_member(molecule_of[pair.other])
 }
 
-proof fn heard_touches_suffice(joiner: Joiner, frame: Frame, molecules: Molecules) {
+proof fn members_touch_is_kept(joiner: Joiner, frame: Frame, molecules: Molecules, pair: Pair) {
   spec molecule_of = molecules.molecule_of
 
-  require every touch in joiner.touches { touch.is_real(frame, molecule_of) }
+  require joiner.has_heard(frame, molecules), joiner.counts(pair, frame, molecule_of)
+
+  claim joiner.forest.keeps(molecule_of[pair.one], molecule_of[pair.other], pair.boxes)
+
+  touches.touching_is_mutual(pair, frame, molecule_of)
+}
+
+proof fn placement_is_allowed(
+  joiner: Joiner,
+  frame: Frame,
+  molecules: Molecules,
+  placement: Placement,
+) {
+  spec molecule_of = molecules.molecule_of
+
+  require joiner.has_heard(frame, molecules)
   require every pair: Pair {
-    if pair.touches(frame, molecule_of) and molecule_of[pair.other] < molecule_of[pair.one] {
-      any touch in joiner.touches { touch.joins(pair, molecule_of) }
+    if joiner.counts(pair, frame, molecule_of) {
+      placement.keeps(molecule_of[pair.one], molecule_of[pair.other], pair.boxes)
     }
   }
 
-  claim joiner.forest.is_of(frame, molecules)
+  claim joiner.forest.allows(placement)
+}
 
-  prove every pair: Pair {
-    if pair.touches(frame, molecule_of) {
-      joiner.forest.are_joined(molecule_of[pair.one], molecule_of[pair.other])
+proof fn host_is_found(joiner: Joiner, frame: Frame, molecules: Molecules, pair: Pair) {
+  spec molecule_of = molecules.molecule_of
+
+  require joiner.has_heard(frame, molecules),
+    pair.touches(frame, molecule_of),
+    is_with_host(pair, frame, molecules)
+  require not joiner.is_member(molecule_of[pair.one]), joiner.is_member(molecule_of[pair.other])
+
+  claim joiner.hosts.get(molecule_of[pair.one]) is some(host)
+    and host.molecule == molecule_of[pair.other]
+    and host.boxes is some(boxes)
+    and every i in 0..3 { boxes[i] == -pair.boxes[i] }
+
+  guest = molecule_of[pair.one]
+  wanted = molecule_of[pair.other]
+  touches.touching_is_mutual(pair, frame, molecule_of)
+  prove any touch in joiner.touches { links(touch, guest, wanted) }
+  prove joiner.has_considered(guest, wanted)
+  host = joiner.hosts[guest]
+
+  // Any touch of the guest with the host that was found is a rival to this pair.
+  prove every touch in joiner.touches {
+    every rival: Pair {
+      if links(touch, guest, host.molecule)
+          and rival.touches(frame, molecule_of)
+          and touch.is_made_by(rival, molecule_of) {
+        host.molecule == wanted and every i in 0..3 { offset(touch, guest, i) == -pair.boxes[i] }
+      }
     }
   } by {
-    touches.touching_is_mutual(pair, frame, molecule_of)
+    touches.touching_is_mutual(rival, frame, molecule_of)
+  }
+
+  prove every touch in joiner.touches {
+    if links(touch, guest, host.molecule) {
+      host.molecule == wanted and every i in 0..3 { offset(touch, guest, i) == -pair.boxes[i] }
+    }
   }
 }
 
-// Moves that keep to the ties agree with any placement that the forest allows.
-proof fn moves_agree(
-  forest: Forest,
-  ties: [Tie],
-  moves: [Int],
-  i: Int,
-  placement: Placement,
+// ## The two searches
+
+// Whether its guests are just the small molecules that the `first` search found going around.
+spec fn Joiner.follows(self, first: Joiner, frame: Frame, molecules: Molecules) -> Bool {
+  first.has_heard(frame, molecules)
+    and @has_heard(frame, molecules)
+    and every molecule in 0..molecules.count() {
+      first.is_member(molecule)
+        and @is_guest[molecule]
+          == (first.forest.is_around(molecule) and not molecules.is_large(molecule))
+    }
+}
+
+// Places the trees that don't go around the box, and leaves the other molecules to `rest`.
+spec fn Forest.placement(self, rest: Placement) -> Placement {
+  claim every molecule, place in @places {
+    if @is_around(molecule) {
+      result.has(molecule) == rest.has(molecule)
+        and every i in 0..3 { result.boxes(molecule, i) == rest.boxes(molecule, i) }
+    } else {
+      result.has(molecule) and every i in 0..3 { result.boxes(molecule, i) == place.boxes[i] }
+    }
+  }
+
+  Placement { moves: range_list(0, @places.size).map(molecule => @move_of(molecule, rest)) }
+}
+
+spec fn Forest.move_of(self, molecule: Int, rest: Placement) -> Move? {
+  if @is_around(molecule) { return rest.moves.get(molecule) else none }
+  place = @places.get(molecule) else return none
+  Move { x: place.boxes[0], y: place.boxes[1], z: place.boxes[2] }
+}
+
+// The second search only goes around the box where the first did, and the large molecules alone do.
+proof fn large_placement_suffices(
+  first: Joiner,
+  last: Joiner,
+  frame: Frame,
+  molecules: Molecules,
+  large: Placement,
   molecule: Int,
 ) {
-  require forest.has_ties(ties, forest.leaders.size), keep_ties(moves, ties, i)
-  require forest.allows(placement),
-    placement.has(molecule),
-    0 <= molecule < moves.size == forest.leaders.size
+  require last.follows(first, frame, molecules), large.keeps_touches(frame, molecules, :large)
+  require 0 <= molecule < molecules.count(),
+    large.has(molecule) or not first.forest.is_around(molecule)
+  claim not last.forest.is_around(molecule)
 
-  spec leader = forest.leaders[molecule]
-  claim moves[molecule] - moves[leader] == placement.boxes(molecule, i) - placement.boxes(leader, i)
+  molecule_of = molecules.molecule_of
+  both = first.forest.placement(large)
+  prove every pair: Pair {
+    if last.counts(pair, frame, molecule_of) {
+      both.keeps(molecule_of[pair.one], molecule_of[pair.other], pair.boxes)
+    }
+  } by {
+    members_touch_is_kept(first, frame, molecules, pair)
+  }
+
+  placement_is_allowed(last, frame, molecules, both)
+}
+
+// The first search finds a loop only if there is one.
+proof fn loop_is_real(first: Joiner, frame: Frame, molecules: Molecules, molecule: Int) {
+  require first.has_heard(frame, molecules), first.forest.is_around(molecule)
+  claim goes_around(frame, molecules, :any_size, molecule)
+
+  prove every placement: Placement {
+    if placement.keeps_touches(frame, molecules, :any_size) { not placement.has(molecule) }
+  } by {
+    placement_is_allowed(first, frame, molecules, placement)
+  }
+}
+
+proof fn places_keep_touch(
+  first: Joiner,
+  last: Joiner,
+  frame: Frame,
+  molecules: Molecules,
+  pair: Pair,
+) {
+  spec molecule_of = molecules.molecule_of
+
+  require last.follows(first, frame, molecules), pair.touches(frame, molecule_of)
+  require must_keep(pair, frame, molecules) or not first.forest.is_around(molecule_of[pair.one])
+
+  claim last.place(molecule_of[pair.other]).is_at(last.place(molecule_of[pair.one]), pair.boxes)
+
+  one = molecule_of[pair.one]
+  members_touch_is_kept(first, frame, molecules, pair)
+  if not first.forest.is_around(one) {
+    large_placement_suffices(first, last, frame, molecules, Placement { moves: [] }, one)
+    members_touch_is_kept(last, frame, molecules, pair)
+  } else if is_with_host(pair, frame, molecules) {
+    host_is_found(last, frame, molecules, pair)
+  } else {
+    loop_is_real(first, frame, molecules, one)
+    members_touch_is_kept(last, frame, molecules, pair)
+    prove every large: Placement {
+      if large.has(one) and large.keeps_touches(frame, molecules, :large) {
+        not last.forest.is_around(one)
+      }
+    } by {
+      large_placement_suffices(first, last, frame, molecules, large, one)
+    }
+  }
+}
+
+// ## The ties
+
+spec fn Joiner.is_shortened(self, before: Joiner) -> Bool {
+  @forest.is_shortened(before.forest) and identical(@hosts, before.hosts)
+}
+
+// Whether these are the ties of the first `count` molecules.
+spec fn Joiner.has_ties(self, ties: [Tie], count: Int) -> Bool {
+  (every j in 0..ties.size {
+    every i in 0..j { ties[i].molecule < ties[j].molecule }
+  })
+    and (every tie in ties {
+      tie.molecule < count and tie.molecule != tie.leader and tie.is_at(@place(tie.molecule))
+    })
+    and every molecule: u32 {
+      if molecule < count and @place(molecule).leader != molecule {
+        any tie in ties { tie.molecule == molecule }
+      }
+    }
+}
+
+proof fn leader_is_free(joiner: Joiner, molecule: u32, leader: u32) {
+  require molecule < joiner.is_guest.size, joiner.place(molecule).leader == leader
+  claim joiner.place(leader) == Place.alone(leader)
 }
 
 proof fn ties_keep_touches(
-  forest: Forest,
+  first: Joiner,
+  last: Joiner,
   ties: [Tie],
   frame: Frame,
   molecules: Molecules,
   moves: [Int],
   i: Int,
 ) {
-  require forest.is_of(frame, molecules), forest.has_ties(ties, forest.leaders.size)
-  require moves.size == forest.leaders.size, keep_ties(moves, ties, i)
+  require last.follows(first, frame, molecules), last.has_ties(ties, molecules.count())
+  require moves.size == molecules.count(), keep_ties(moves, ties, i)
   claim keep_touches(moves, frame, molecules, i)
 
   molecule_of = molecules.molecule_of
+  prove every molecule in molecule_of {
+    place = last.place(molecule)
+    0 <= place.leader < moves.size and moves[molecule] == moves[place.leader] + place.boxes[i]
+  }
+
   prove every pair: Pair {
-    every placement: Placement {
-      if pair.touches(frame, molecule_of)
-          and placement.has(molecule_of[pair.one])
-          and placement.keeps_touches(frame, molecules, :any_size) {
-        moves.get(molecule_of[pair.one]) is some(one)
-          and moves.get(molecule_of[pair.other]) == one + pair.boxes[i]
-      }
+    if pair.touches(frame, molecule_of) and must_keep(pair, frame, molecules) {
+      moves[molecule_of[pair.other]] == moves[molecule_of[pair.one]] + pair.boxes[i]
     }
   } by {
-    // The two have the same leader, and this one is where the placement puts it from there.
-    moves_agree(forest, ties, moves, i, placement, molecule_of[pair.one])
-
-    // The same goes for the other one.
-    moves_agree(forest, ties, moves, i, placement, molecule_of[pair.other])
+    places_keep_touch(first, last, frame, molecules, pair)
   }
 }

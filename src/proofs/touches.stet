@@ -332,6 +332,29 @@ spec fn Pair.nearer_on(self, frame: Frame, i: Int) -> Int {
   @boxes[i] - @gap(frame, i) / frame.axes[i].box_length
 }
 
+// If that isn't `boxes`, the move that leaves them within a box length on the other side.
+spec fn Pair.second_on(self, frame: Frame, i: Int) -> Int {
+  require 0 <= i < 3
+
+  nearer = @nearer_on(frame, i)
+  if nearer < @boxes[i] { nearer - 1 } else if nearer > @boxes[i] { nearer + 1 } else { nearer }
+}
+
+spec fn Pair.is_nearer_on(self, far: Pair, frame: Frame, i: Int) -> Bool {
+  require 0 <= i < 3
+
+  @gap(frame, i).abs() <= min(far.gap(frame, i).abs(), frame.axes[i].box_length)
+}
+
+proof fn images_are_nearer(frame: Frame, pair: Pair, i: Int) {
+  require 0 <= i < 3
+
+  spec length = frame.axes[i].box_length
+  spec gap = pair.gap(frame, i)
+  claim (gap + (pair.nearer_on(frame, i) - pair.boxes[i]) * length).abs() <= min(gap.abs(), length)
+  claim (gap + (pair.second_on(frame, i) - pair.boxes[i]) * length).abs() <= min(gap.abs(), length)
+}
+
 proof fn shorter_gaps_are_within_reach(x: Int, y: Int, z: Int, a: Int, b: Int, c: Int) {
   require is_within_reach(x, y, z), a.abs() <= x.abs(), b.abs() <= y.abs(), c.abs() <= z.abs()
   claim is_within_reach(a, b, c)
@@ -339,21 +362,19 @@ proof fn shorter_gaps_are_within_reach(x: Int, y: Int, z: Int, a: Int, b: Int, c
   prove a * a <= x * x and b * b <= y * y and c * c <= z * z
 }
 
-proof fn far_pair_is_heard(
+proof fn nearer_pair_is_heard(
   grid: Grid,
   frame: Frame,
   molecule_of: [u32],
   heard: [Touch],
   pair: Pair,
+  near: Pair,
 ) {
   require grid.is_of(frame, molecule_of), grid.is_all_searched(heard)
   require pair.touches(frame, molecule_of), molecule_of[pair.other] < molecule_of[pair.one]
-  claim any touch in heard { touch.joins(pair, molecule_of) }
-
-  near = Pair {
-    ..pair,
-    boxes: [pair.nearer_on(frame, 0), pair.nearer_on(frame, 1), pair.nearer_on(frame, 2)],
-  }
+  require near.one == pair.one, near.other == pair.other
+  require every i in 0..3 { near.is_nearer_on(pair, frame, i) }
+  claim any touch in heard { touch.is_made_by(near, molecule_of) }
 
   shorter_gaps_are_within_reach(
     pair.gap(frame, 0),
@@ -366,11 +387,42 @@ proof fn far_pair_is_heard(
   near_pair_is_heard(grid, frame, molecule_of, heard, near)
 }
 
+proof fn far_pair_is_heard(
+  grid: Grid,
+  frame: Frame,
+  molecule_of: [u32],
+  heard: [Touch],
+  pair: Pair,
+) {
+  require grid.is_of(frame, molecule_of), grid.is_all_searched(heard)
+  require pair.touches(frame, molecule_of), molecule_of[pair.other] < molecule_of[pair.one]
+  claim pair.is_shown_by(heard, molecule_of)
+
+  near = Pair {
+    ..pair,
+    boxes: [pair.nearer_on(frame, 0), pair.nearer_on(frame, 1), pair.nearer_on(frame, 2)],
+  }
+
+  second = Pair {
+    ..pair,
+    boxes: [pair.second_on(frame, 0), pair.second_on(frame, 1), pair.second_on(frame, 2)],
+  }
+
+  prove every i in 0..3 {
+    near.is_nearer_on(pair, frame, i) and second.is_nearer_on(pair, frame, i)
+  } by {
+    images_are_nearer(frame, pair, i)
+  }
+
+  nearer_pair_is_heard(grid, frame, molecule_of, heard, pair, near)
+  nearer_pair_is_heard(grid, frame, molecule_of, heard, pair, second)
+}
+
 proof fn none_is_missed(grid: Grid, frame: Frame, molecule_of: [u32], heard: [Touch]) {
   require grid.is_of(frame, molecule_of), grid.is_all_searched(heard)
   claim every pair: Pair {
     if pair.touches(frame, molecule_of) and molecule_of[pair.other] < molecule_of[pair.one] {
-      any touch in heard { touch.joins(pair, molecule_of) }
+      pair.is_shown_by(heard, molecule_of)
     }
   } by {
     far_pair_is_heard(grid, frame, molecule_of, heard, pair)
