@@ -780,6 +780,26 @@ test "an ion that closes a loop around the box doesn't part a complex" with scen
   })
 }
 
+fn warning_of(frames: Str, first_step: Int) -> Text {
+  "trajclean: warning: touches go around the box in {frames}, first at step {first_step}\n"
+}
+
+test "clean says how often touches went around the box" with scenarios {
+  with_tool(() => {
+    write_salty_runs()
+    (arguments, warning) = each(
+      ("run0.mtj run1.mtj", warning_of("3 frames", 100)),
+      ("run0.mtj", warning_of("2 frames", 100)),
+      ("run1.mtj", warning_of("1 frame", 300)),
+      ("run0.mtj run1.mtj -s antibody -s antigen", warning_of("1 frame", 300)),
+      ("run1.mtj --drift", warning_of("1 frame", 300)),
+      ("run0.mtj run1.mtj --drift", ""),
+    )
+    result = run_command("clean {arguments} -o clean.mtj --water PW")
+    expect result.exit_code == 0 and result.stderr == warning
+  })
+}
+
 // The text of a recording's start, with just these atoms and their bonds.
 fn start_text(restart: Int, whole: Topology, atoms: [Int]) -> Text {
   var text = "restart {restart}\n"
