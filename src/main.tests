@@ -6,6 +6,8 @@ import server/scenarios {
   start_command, write_file,
 }
 import ./samples { lowest_connected, topology_of }
+import ./scenes { Scene }
+import ./tidy { Tidier }
 
 fn with_tool(scene: fn()) { scenarios.run(main, autostart: false, scene) }
 
@@ -797,6 +799,40 @@ test "clean says how often touches went around the box" with scenarios {
     )
     result = run_command("clean {arguments} -o clean.mtj --water PW")
     expect result.exit_code == 0 and result.stderr == warning
+  })
+}
+
+// Whether it should warn is judged just from the frames that are written.
+test "clean warns of exactly the frames in which it gave up a touch" (seed: u64, drifts: Bool)
+    with scenarios {
+  var rng = random.new(seed)
+  scene = Scene.draw(edit rng)
+  var tidier = Tidier.new(scene.topology, if drifts { :drift } else { :together })
+  var texts = [0, 1].map(restart => text_form.header_text(u32(restart), scene.topology))
+  var written = copy texts[1], parted = List<Int>()
+  restart_step = rng.below(4)
+  for step in 0..4 {
+    // The first run goes on to the end, but the second replaces it from `restart_step`.
+    frames = texts.map(_ => Frame { ..scene.draw_frame(edit rng), step })
+    texts[0].add(text_form.frame_text(frames[0]))
+    if step >= restart_step { texts[1].add(text_form.frame_text(frames[1])) }
+
+    frame = tidier.tidy(frames[if step < restart_step { 0 } else { 1 }])
+    written.add(text_form.frame_text(frame))
+    is_parted = scene.near_pairs(frame).any(pair => pair.boxes != [0, 0, 0])
+    if is_parted and (step == 0 or not drifts) { parted.push(step) }
+  }
+
+  with_tool(() => {
+    for restart, text in texts { _ = write_recording("run{restart}", text) }
+    result = run_command("clean run0 run1 -o out {if drifts { "--drift" } else { "" }}")
+    expect run_command("dump out").stdout == written
+    expect result.exit_code == 0
+    expect result.stderr == match parted {
+      [] => ""
+      [only] => warning_of("1 frame", only)
+      [first, ..] => warning_of("{parted.size} frames", first)
+    }
   })
 }
 
