@@ -25,6 +25,7 @@
 10. Without `--force`, no file that was there when the command began is replaced.
 11. Large molecules that touch are written touching, whatever the small ones do, unless the large ones
     alone go around the box or `--drift` is following their paths.
+12. Whenever `clean` gives up a touch because a complex goes around the box, it warns.
 
 ## Other rules
 - All of an earlier run's frames from a restart's first step on are dropped, even those past the
@@ -55,7 +56,8 @@
   where the file can be truncated.
 - `info` and `dump` refuse the same files. Damaged positions are only found once they've begun to print.
 - `clean` prints its report after it has saved the output. If the report can't be written, it exits
-  with 2, and the output stays.
+  with 2, and the output stays. The warning about touches comes between the two, so it's given even then.
+- That warning's count of frames has commas, as in "1,200 frames", like the counts in the report.
 - `clean` and `pack` look for an existing output once, as they begin. A file that appears there while
   they work is replaced, even without `--force`.
 - If `clean` or `pack` is killed or interrupted, it leaves a hidden, unfinished file beside the output.

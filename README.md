@@ -51,6 +51,11 @@ did:
   - Each of its small molecules is written touching the largest of the large molecules that it touches.
     If it touches none, or more than one image of that one, it's just gathered.
 
+  If that happens in any frame that's written, or with `--drift` in the first, `clean` warns on standard
+  error, and still exits with 0:
+
+      trajclean: warning: touches go around the box in 3 frames, first at step 100
+
 The output is written completely or not at all. If it's a file that already exists, or a link to one,
 `clean` and `pack` refuse to start unless they're given `--force`. Even then, it can't be one of the
 inputs. The exit code is 1 if the input or the output is refused, and 2 for a wrong command line or a

@@ -1,6 +1,6 @@
 // Turns a series of runs into the bytes of one clean recording, a frame at a time.
 import io
-import ./frame { Frame }
+import ./frame { Frame, Step }
 import ./gathering { Mode }
 import ./header { Header }
 import ./molecules
@@ -30,8 +30,10 @@ spec fn has_put(step: Int) -> Bool {
   any put_frame(frame, _) returned _ { frame.step == step }
 }
 
+// Returns the steps of the frames in which it gave up a touch.
+//
 // The claims see only what goes through `put_header` and `put_frame`, so don't call `add` here.
-pub fn write(series: Series, kept: Subset, mode: Mode, add: fn([u8]) fails io.Error) {
+pub fn write(series: Series, kept: Subset, mode: Mode, add: fn([u8]) fails io.Error) -> List<Step> {
   claim never uses files except [files.read, add]
 
   // There's one header, which comes first. It has the highest restart number, and the kept atoms.
@@ -127,6 +129,8 @@ pub fn write(series: Series, kept: Subset, mode: Mode, add: fn([u8]) fails io.Er
       spec latest = some(frame)
     }
   }
+
+  tidier.parted_steps
 }
 
 spec fn is_last_put(latest: Frame?) -> Bool {

@@ -14,6 +14,10 @@ part proofs/complexes
 // To keep its touches, a molecule has to be moved by `boxes` more box lengths than its leader is.
 pub data Tie { molecule: u32, leader: u32, boxes: [Int; 3] }
 
+// A tie for each molecule that isn't just to be gathered, and whether any complex goes around the
+// box.
+pub data Fit { ties: List<Tie> = [], is_any_around: Bool = false }
+
 // A move, in box lengths, for each of some of the molecules.
 pub spec data Placement { moves: List<Move?> }
 pub spec data Move { x: Int, y: Int, z: Int }
@@ -131,36 +135,35 @@ pub spec fn keep_touches(moves: [Int], frame: Frame, molecules: Molecules, i: In
   }
 }
 
-// Returns a tie for each molecule that isn't just to be gathered. The molecules have to be whole.
-pub fn find_ties(frame: Frame, molecules: Molecules) -> List<Tie> {
+// The molecules have to be whole.
+pub fn find_ties(frame: Frame, molecules: Molecules) -> Fit {
   proved require molecules.is_numbered()
 
   // The ties can all be kept at once, and leave the largest molecule free.
-  claim every j in 0..result.size {
-    every i in 0..j { result[i].molecule < result[j].molecule }
+  claim every j in 0..result.ties.size {
+    every i in 0..j { result.ties[i].molecule < result.ties[j].molecule }
   }
 
-  claim every tie in result {
-    every other in result { other.molecule != tie.leader }
+  claim every tie in result.ties {
+    every other in result.ties { other.molecule != tie.leader }
   }
 
-  claim every tie in result { not molecules.is_largest(tie.molecule) }
+  claim every tie in result.ties { not molecules.is_largest(tie.molecule) }
 
   claim every i in 0..3 {
     every moves: List<Int> {
-      if moves.size == molecules.count() and keep_ties(moves, result, i) {
+      if moves.size == molecules.count() and keep_ties(moves, result.ties, i) {
         keep_touches(moves, frame, molecules, i)
       }
     }
   }
 
-  if molecules.count() == 1 { return [] }  // This saves a search that can't find anything.
+  if molecules.count() == 1 { return Fit {} }  // This saves a search that can't find anything.
 
   var joiner = join(frame, molecules, List.filled(molecules.count(), false))
   spec first = joiner
-  if joiner.forest.goes_around.has(true) {
-    joiner = join(frame, molecules, find_guests(joiner.forest))
-  }
+  is_any_around = joiner.forest.goes_around.has(true)
+  if is_any_around { joiner = join(frame, molecules, find_guests(joiner.forest)) }
 
   spec last = joiner
   prove last.follows(first, frame, molecules)
@@ -187,7 +190,7 @@ pub fn find_ties(frame: Frame, molecules: Molecules) -> List<Tie> {
     ties_keep_touches(first, last, ties, frame, molecules, moves, i)
   }
 
-  ties
+  Fit { ties, is_any_around }
 }
 
 fn join(frame: Frame, molecules: Molecules, take is_guest: List<Bool>) -> Joiner {

@@ -6,7 +6,7 @@ fn ties_on_line(box_length: BoxLength, xs: [i32], bonds: [(u8, u8)]) -> List<(u3
   wide = Axis { box_length: 5000, coordinates: xs.map(_ => i32(0)) }
   frame = Frame { step: 0, axes: [Axis { box_length, coordinates: xs }, wide, wide] }
   found = molecules.find(topology_of(List.filled(xs.size, "ab"), bonds))
-  find_ties(frame, found).map(tie => (tie.molecule, tie.leader, tie.boxes[0]))
+  find_ties(frame, found).ties.map(tie => (tie.molecule, tie.leader, tie.boxes[0]))
 }
 
 test "the largest molecule leads, or the first of equals" {

@@ -3,7 +3,7 @@ import cli
 import io
 import system
 import ./cleaning
-import ./frame { Frame }
+import ./frame { Frame, Step }
 import ./gathering
 import ./recording { Recording }
 import ./refusal { Refusal }
@@ -143,7 +143,13 @@ fn clean(runs: Runs, options: CleanOptions) {
   request = selection.Request { groups: options.select, other_water: options.water }
   chosen = selection.select(joined.topology, request)
   mode: gathering.Mode = if options.drift { :drift } else { :together }
-  io.save_with(output, add => cleaning.write(joined, chosen.subset, mode, add))
+  var parted_steps = List<Step>()
+  io.save_with(output, add => {
+    parted_steps = cleaning.write(joined, chosen.subset, mode, add)
+  })
+
+  // The output stays even if the report can't be printed, so the warning goes first.
+  if not parted_steps.is_empty() { log(report.parted_touches(parted_steps)) }
 
   counts = joined.surviving_counts()
   for at, found in joined.recordings { print(report.kept_frames(found, counts[at])) }

@@ -549,7 +549,7 @@ const bound_frames = """
 
   """
 
-fn expect_bound_cleaned(options: Str, frames: Str) {
+fn expect_bound_cleaned(options: Str, stderr: Str, frames: Str) {
   _ = write_recording("bound.mtj", bound_header + bound_frames)
   expect run_command("clean bound.mtj {options}") == CommandResult {
     stdout: """
@@ -557,6 +557,7 @@ fn expect_bound_cleaned(options: Str, frames: Str) {
       kept 2 molecules (6 atoms, 4 bonds); removed 0 of water
 
       """,
+    stderr,
   }
 
   expect run_command("dump out") == CommandResult { stdout: bound_header + frames }
@@ -564,47 +565,44 @@ fn expect_bound_cleaned(options: Str, frames: Str) {
 
 test "a bound antigen is written where it's bound" with scenarios {
   with_tool(() => {
-    expect_bound_cleaned(
-      "-o out",
-      """
-        frame 0 box 4000 4000 4000
-        500 500 2000
-        1500 1000 2000
-        2500 1500 2000
-        3500 2000 2000
-        3900 2200 2000
-        4500 2500 2000
-        frame 100 box 4000 4000 4000
-        1400 2200 2000
-        2400 2700 2000
-        3400 3200 2000
-        4400 3700 2000
-        4800 3900 2000
-        5400 4200 2000
-        frame 200 box 4000 4000 4000
-        2300 2200 2000
-        3300 2700 2000
-        4300 3200 2000
-        5300 3700 2000
-        5600 4100 2000
-        6300 4200 2000
-        frame 300 box 4000 4000 4000
-        3200 2200 2000
-        4200 2700 2000
-        5200 3200 2000
-        6200 3700 2000
-        2500 4100 2001
-        3200 4200 2000
-        frame 400 box 4000 4000 4000
-        3200 3700 2000
-        4200 3700 2000
-        5200 3700 2000
-        6200 3700 2000
-        2650 3700 2000
-        2800 3700 2000
+    expect_bound_cleaned("-o out", warning_of("1 frame", 400), """
+      frame 0 box 4000 4000 4000
+      500 500 2000
+      1500 1000 2000
+      2500 1500 2000
+      3500 2000 2000
+      3900 2200 2000
+      4500 2500 2000
+      frame 100 box 4000 4000 4000
+      1400 2200 2000
+      2400 2700 2000
+      3400 3200 2000
+      4400 3700 2000
+      4800 3900 2000
+      5400 4200 2000
+      frame 200 box 4000 4000 4000
+      2300 2200 2000
+      3300 2700 2000
+      4300 3200 2000
+      5300 3700 2000
+      5600 4100 2000
+      6300 4200 2000
+      frame 300 box 4000 4000 4000
+      3200 2200 2000
+      4200 2700 2000
+      5200 3200 2000
+      6200 3700 2000
+      2500 4100 2001
+      3200 4200 2000
+      frame 400 box 4000 4000 4000
+      3200 3700 2000
+      4200 3700 2000
+      5200 3700 2000
+      6200 3700 2000
+      2650 3700 2000
+      2800 3700 2000
 
-        """,
-    )
+      """)
   })
 }
 
@@ -612,6 +610,7 @@ test "a bound antigen that may drift starts where it's bound" with scenarios {
   with_tool(() => {
     expect_bound_cleaned(
       "-o out --drift",
+      "",
       """
         frame 0 box 4000 4000 4000
         500 500 2000
@@ -799,6 +798,27 @@ test "clean says how often touches went around the box" with scenarios {
     )
     result = run_command("clean {arguments} -o clean.mtj --water PW")
     expect result.exit_code == 0 and result.stderr == warning
+  })
+}
+
+test "clean doesn't warn of an output that it never saved" with scenarios {
+  with_tool(() => {
+    write_salty_runs()
+    var bytes = read_file_bytes("run1.mtj") else panic("it was just packed")
+    bytes[bytes.size - 1] ^= 1
+    write_file("run1.mtj", bytes)
+    result = run_command("clean run0.mtj run1.mtj -o clean.mtj")
+    expect result.exit_code == 1 and not result.stderr.contains("warning")
+  })
+}
+
+test "clean still warns if nobody reads its report" with scenarios {
+  with_tool(() => {
+    write_salty_runs()
+    process = start_command("clean run1.mtj -o clean.mtj")
+    process.close_output()
+    expect process.wait_for_exit(1m) == 141
+    expect process.stderr() == warning_of("1 frame", 300)
   })
 }
 

@@ -38,6 +38,12 @@ pub fn kept_molecules(selection: Selection) -> Text {
   line
 }
 
+pub fn parted_touches(steps: [Step]) -> Text {
+  require steps.size > 0
+
+  "warning: touches go around the box in {steps.size.with_noun("frame")}, first at step {steps[0]}"
+}
+
 // Names the atoms by the numbers that they have in the input.
 pub fn broken_bond(bond: Bond, originals: [u32]) -> Text {
   atoms = "atoms {originals[bond.first]} and {originals[bond.second]}"

@@ -1,6 +1,6 @@
 // Makes the molecules of each frame whole, and keeps them together from frame to frame.
-import ./complexes { Among, Placement, Tie, goes_around, is_with_host, must_keep }
-import ./frame { Axis, BoxLength, Frame }
+import ./complexes { Among, Fit, Placement, Tie, goes_around, is_with_host, must_keep }
+import ./frame { Axis, BoxLength, Frame, Step }
 import ./gathering { AxisTie, Gatherer, Mode, Span }
 import ./molecules { Molecules }
 import ./periodic { is_same_scene }
@@ -16,6 +16,9 @@ pub type Tidier {
   pub readonly bonds: List<Bond>,
   pub readonly molecules: Molecules,
   gatherers: [Gatherer; 3],
+
+  // The frames so far in which a touch was given up, because a complex went around the box.
+  pub readonly parted_steps: List<Step> = [],
 }
   claim @molecules.is_numbered() and @molecules.follow(@bonds)
   claim every i in 0..3 { @molecules.is_largest(@gatherers[i].anchor) }
@@ -135,8 +138,8 @@ pub fn Tidier.tidy(edit self, take frame: Frame) -> Frame {
     if can_be_made_whole((old frame).axes[i], @bonds) { is_whole(frame.axes[i], @bonds) }
   }
 
-  ties = if @gatherers[0].is_following_paths() {
-    []
+  fit = if @gatherers[0].is_following_paths() {
+    Fit {}
   } else {
     complexes.find_ties(frame, @molecules)
   }
@@ -155,7 +158,7 @@ pub fn Tidier.tidy(edit self, take frame: Frame) -> Frame {
       if is_tied { is_rebuilt(whole, done, frame.axes[done], @molecules) }
     }
 
-    gather(edit axis, i, edit @gatherers[i], @molecules, ties)
+    gather(edit axis, i, edit @gatherers[i], @molecules, fit.ties)
 
     // Both ends of a bond have had the same move.
     prove if is_whole(whole.axes[i], @bonds) { is_whole(axis, @bonds) }
@@ -166,6 +169,7 @@ pub fn Tidier.tidy(edit self, take frame: Frame) -> Frame {
     rebuilt_frame_is_touching(whole, frame, @molecules)
   }
 
+  if fit.is_any_around { @parted_steps.push(frame.step) }
   frame
 }
 
