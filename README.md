@@ -86,6 +86,8 @@ These are proved of every `clean` that succeeds, as long as nothing else changes
   could keep just the touches between the large ones. So is a small molecule with the largest of the
   large ones that it touches, unless it touches two images of that one. With `--drift`, all this is for
   the first frame.
+- **The warning.** If a frame is written with two molecules apart that touch in some image, `clean` warns
+  before its report, and counts exactly those frames. With `--drift`, only the first frame counts.
 
 These are proved for every input:
 - A header, or any choice of a frame's atoms, reads back as it was written. A frame with any one byte

@@ -3,7 +3,7 @@ import io
 import ./frame { Frame, Step }
 import ./gathering { Mode }
 import ./header { Header }
-import ./molecules
+import ./molecules { Molecules }
 import ./packing
 import ./periodic { is_same_scene }
 import ./recording { Recording }
@@ -28,6 +28,17 @@ spec fn is_copy(frame: Frame, recording: Recording, number: Int, kept: Subset) -
 
 spec fn has_put(step: Int) -> Bool {
   any put_frame(frame, _) returned _ { frame.step == step }
+}
+
+// Whether these are the steps of just the frames so far that give up a touch, once each and in
+// order.
+spec fn are_parted(steps: [Step], found: Molecules, mode: Mode) -> Bool {
+  (every i in 1..steps.size { steps[i - 1] < steps[i] })
+    and (every step in steps { has_put(step) })
+    and every put_frame(frame, _) returned _ {
+      is_first = every put_frame(other, _) returned _ { frame.step <= other.step }
+      steps.has(frame.step) == tidy.gives_up_touch(is_first, frame, found, mode)
+    }
 }
 
 // Returns the steps of the frames in which it gave up a touch.
@@ -66,6 +77,8 @@ pub fn write(series: Series, kept: Subset, mode: Mode, add: fn([u8]) fails io.Er
         and tidy.may_follow(earlier, frame, found, mode))
   }
 
+  claim if succeeds { are_parted(result, molecules.find(kept.topology), mode) }
+
   // No surviving frame is left out, even one that's hidden by damage.
   claim if succeeds {
     every run, recording in series.recordings {
@@ -90,6 +103,7 @@ pub fn write(series: Series, kept: Subset, mode: Mode, add: fn([u8]) fails io.Er
   counts = series.surviving_counts()
   for run, recording in series.recordings {
     invariant tidier.is_after(latest, mode) and is_last_put(latest)
+    invariant are_parted(tidier.parted_steps, tidier.molecules, mode)
 
     // A frame only survives if all of the later runs' frames come after it.
     invariant if latest is some(earlier) { comes_before(earlier.step, series, run) }
@@ -106,6 +120,7 @@ pub fn write(series: Series, kept: Subset, mode: Mode, add: fn([u8]) fails io.Er
     file = recording.open(counts[run])
     for number in 0..counts[run] {
       invariant tidier.is_after(latest, mode) and is_last_put(latest)
+      invariant are_parted(tidier.parted_steps, tidier.molecules, mode)
       invariant if latest is some(earlier) {
         if number == 0 {
           comes_before(earlier.step, series, run)
@@ -122,10 +137,22 @@ pub fn write(series: Series, kept: Subset, mode: Mode, add: fn([u8]) fails io.Er
       invariant every done in 0..number { has_put(recording.step(done)) }
 
       stored = recording.read_frame(file, number, kept.originals)
+      spec noted = tidier.parted_steps
       frame = tidy_or_refuse(edit tidier, stored, recording.name, kept)
       prove series.survives(run, number)
       prove is_copy(frame, recording, number, kept)
+      prove every put_frame(earlier, _) returned _ { earlier.step < frame.step }
+      prove every step in noted { step < frame.step }
+      spec is_noted = tidy.gives_up_touch(latest is none, frame, tidier.molecules, mode)
+      prove tidier.parted_steps == if is_noted { noted + [frame.step] } else { noted }
+      prove tidier.parted_steps.has(frame.step) == is_noted
+      prove every put_frame(earlier, _) returned _ {
+        tidier.parted_steps.has(earlier.step) == noted.has(earlier.step)
+      }
+
       put_frame(frame, add)
+      prove has_put(frame.step)
+      prove every step in noted { has_put(step) }
       spec latest = some(frame)
     }
   }
@@ -135,7 +162,8 @@ pub fn write(series: Series, kept: Subset, mode: Mode, add: fn([u8]) fails io.Er
 
 spec fn is_last_put(latest: Frame?) -> Bool {
   if latest is some(frame) {
-    last put_frame(put, _) returned _ and put == frame
+    (last put_frame(put, _) returned _ and put == frame)
+      and every put_frame(earlier, _) returned _ { earlier.step <= frame.step }
   } else {
     not put_frame called
   }

@@ -70,6 +70,10 @@ pub spec fn goes_around(frame: Frame, molecules: Molecules, among: Among, molecu
   }
 }
 
+pub spec fn any_goes_around(frame: Frame, molecules: Molecules) -> Bool {
+  any molecule in molecules.molecule_of { goes_around(frame, molecules, :any_size, molecule) }
+}
+
 // That excuses nothing that could be written with all of its touches.
 pub proof fn touching_frame_does_not_go_around(
   frame: Frame,
@@ -158,11 +162,18 @@ pub fn find_ties(frame: Frame, molecules: Molecules) -> Fit {
     }
   }
 
-  if molecules.count() == 1 { return Fit {} }  // This saves a search that can't find anything.
+  claim result.is_any_around == any_goes_around(frame, molecules)
+
+  // This saves a search that can't find anything.
+  if molecules.count() == 1 {
+    proof touching_frame_does_not_go_around(frame, molecules, :any_size, 0)
+    return Fit {}
+  }
 
   var joiner = join(frame, molecules, List.filled(molecules.count(), false))
   spec first = joiner
   is_any_around = joiner.forest.goes_around.has(true)
+  proof every_loop_is_found(first, frame, molecules)
   if is_any_around { joiner = join(frame, molecules, find_guests(joiner.forest)) }
 
   spec last = joiner

@@ -113,6 +113,13 @@ fn join(runs: Runs) -> Series {
   joined
 }
 
+// Whether the output has been written, and the user has been told of any touch that was given up.
+spec fn has_warned_if_parted() -> Bool {
+  any cleaning.write(_, _, _, _) returned steps {
+    steps.is_empty() or any log(message) returned _ { message == report.parted_touches(steps) }
+  }
+}
+
 fn clean(runs: Runs, options: CleanOptions) {
   // `cleaning.write` says what's written. It's given the runs and the molecules that were asked
   // for.
@@ -125,6 +132,9 @@ fn clean(runs: Runs, options: CleanOptions) {
 
   claim if succeeds { cleaning.write returned _ and cleaning.write never failed }
   claim cleaning.write.calls.size <= 1
+
+  claim if succeeds { has_warned_if_parted() }
+  claim before print(_) { has_warned_if_parted() }
 
   // It saves only the output, and only once it has seen that no input is that file.
   claim before io.save_with(path, _, _) {

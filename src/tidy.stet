@@ -1,5 +1,7 @@
 // Makes the molecules of each frame whole, and keeps them together from frame to frame.
-import ./complexes { Among, Fit, Placement, Tie, goes_around, is_with_host, must_keep }
+import ./complexes {
+  Among, Fit, Placement, Tie, any_goes_around, goes_around, is_with_host, must_keep,
+}
 import ./frame { Axis, BoxLength, Frame, Step }
 import ./gathering { AxisTie, Gatherer, Mode, Span }
 import ./molecules { Molecules }
@@ -25,7 +27,7 @@ pub type Tidier {
 
 pub fn Tidier.new(topology: Topology, mode: Mode = :together) -> Tidier {
   claim result.bonds == topology.bonds and result.molecules == molecules.find(topology)
-  claim result.is_after(none, mode)
+  claim result.is_after(none, mode) and result.parted_steps.is_empty()
 
   found = molecules.find(topology)
   gatherer = Gatherer.new(found.sizes(), mode)
@@ -71,6 +73,17 @@ spec fn is_written_touching(frame: Frame, molecules: Molecules) -> Bool {
       every i in 0..3 { pair.boxes[i] == 0 }
     }
   }
+}
+
+// Whether two molecules touch in some image, but not where they are.
+spec fn is_parted(frame: Frame, molecule_of: [u32]) -> Bool {
+  opaque
+  any pair: Pair { pair.touches(frame, molecule_of) and pair.boxes != [0, 0, 0] }
+}
+
+// Whether a touch has been given up in this frame. Following the paths doesn't count as that.
+pub spec fn gives_up_touch(is_first: Bool, frame: Frame, molecules: Molecules, mode: Mode) -> Bool {
+  (is_first or mode != :drift) and is_parted(frame, molecules.molecule_of)
 }
 
 // Whether `frame` may be written after `last`.
@@ -131,6 +144,16 @@ pub fn Tidier.tidy(edit self, take frame: Frame) -> Frame {
     }
   }
 
+  claim every last: Frame? {
+    every mode: Mode {
+      if succeeds and (old self).is_after(last, mode) {
+        is_noted = gives_up_touch(last is none, result, @molecules, mode)
+        @parted_steps
+          == if is_noted { old @parted_steps + [result.step] } else { old @parted_steps }
+      }
+    }
+  }
+
   for edit axis in frame.axes { make_whole(edit axis, @molecules) }
 
   // Following the bonds is all that it takes.
@@ -165,7 +188,7 @@ pub fn Tidier.tidy(edit self, take frame: Frame) -> Frame {
     check_whole(axis, @bonds)
   }
 
-  prove if is_tied { is_written_touching(frame, @molecules) } by {
+  prove if is_tied { is_rebuilt_well(whole, frame, @molecules) } by {
     rebuilt_frame_is_touching(whole, frame, @molecules)
   }
 

@@ -300,13 +300,37 @@ proof fn large_placement_suffices(
 
 // The first search finds a loop only if there is one.
 proof fn loop_is_real(first: Joiner, frame: Frame, molecules: Molecules, molecule: Int) {
-  require first.has_heard(frame, molecules), first.forest.is_around(molecule)
+  require first.has_heard(frame, molecules)
+  require first.forest.is_around(molecule) or first.forest.goes_around.get(molecule) == true
   claim goes_around(frame, molecules, :any_size, molecule)
 
   prove every placement: Placement {
     if placement.keeps_touches(frame, molecules, :any_size) { not placement.has(molecule) }
   } by {
     placement_is_allowed(first, frame, molecules, placement)
+  }
+}
+
+proof fn every_loop_is_found(first: Joiner, frame: Frame, molecules: Molecules) {
+  require first.has_heard(frame, molecules)
+  require every molecule in 0..molecules.count() { first.is_member(molecule) }
+  claim first.forest.goes_around.has(true) == any_goes_around(frame, molecules)
+
+  molecule_of = molecules.molecule_of
+  if first.forest.goes_around.find(true) is some(molecule) {
+    loop_is_real(first, frame, molecules, molecule)
+    prove molecule_of[molecules.first_atoms[molecule]] == molecule
+  } else {
+    placed = first.forest.placement(Placement { moves: [] })
+    prove every pair: Pair {
+      if pair.touches(frame, molecule_of) {
+        placed.keeps(molecule_of[pair.one], molecule_of[pair.other], pair.boxes)
+      }
+    } by {
+      members_touch_is_kept(first, frame, molecules, pair)
+    }
+
+    prove placed.keeps_touches(frame, molecules, :any_size)
   }
 }
 

@@ -329,10 +329,43 @@ proof fn moved_frame_is_touching(moves: Moves, before: Frame, after: Frame, mole
   }
 }
 
+// So a touch is given up exactly when a complex goes around the box.
+proof fn only_loops_are_parted(moves: Moves, before: Frame, after: Frame, molecules: Molecules) {
+  require moves.lead(before, after, molecules)
+  claim is_parted(after, molecules.molecule_of) == any_goes_around(before, molecules)
+
+  molecule_of = molecules.molecule_of
+  if any_goes_around(before, molecules) {
+    prove every molecule in molecule_of {
+      if not is_parted(after, molecule_of) {
+        not goes_around(before, molecules, :any_size, molecule)
+      }
+    } by {
+      complexes.touching_frame_does_not_go_around(after, molecules, :any_size, molecule)
+      moves_cannot_unwind(moves, before, after, molecules, :any_size, molecule)
+    }
+  } else {
+    prove every pair: Pair {
+      if pair.touches(after, molecule_of) { pair.boxes == [0, 0, 0] }
+    } by {
+      earlier = moves.carry(pair, molecule_of, -1)
+      moves_keep_gaps(moves, before, after, molecules, earlier)
+      prove Among.any_size.counts(earlier, before, molecules)
+      prove must_keep(earlier, before, molecules)
+      prove every i in 0..3 { pair.boxes[i] == 0 }
+    }
+  }
+}
+
+spec fn is_rebuilt_well(whole: Frame, frame: Frame, molecules: Molecules) -> Bool {
+  is_written_touching(frame, molecules)
+    and is_parted(frame, molecules.molecule_of) == any_goes_around(whole, molecules)
+}
+
 proof fn rebuilt_frame_is_touching(whole: Frame, frame: Frame, molecules: Molecules) {
   require molecules.is_numbered(), whole.has_atoms(molecules.molecule_of.size)
   require every i in 0..3 { is_rebuilt(whole, i, frame.axes[i], molecules) }
-  claim is_written_touching(frame, molecules)
+  claim is_rebuilt_well(whole, frame, molecules)
 
   prove every x: List<Int> {
     every y: List<Int> {
@@ -340,11 +373,13 @@ proof fn rebuilt_frame_is_touching(whole: Frame, frame: Frame, molecules: Molecu
         if rebuilds(x, whole, 0, frame.axes[0], molecules)
             and rebuilds(y, whole, 1, frame.axes[1], molecules)
             and rebuilds(z, whole, 2, frame.axes[2], molecules) {
-          is_written_touching(frame, molecules)
+          is_rebuilt_well(whole, frame, molecules)
         }
       }
     }
   } by {
-    moved_frame_is_touching(Moves { axes: [x, y, z] }, whole, frame, molecules)
+    moves = Moves { axes: [x, y, z] }
+    moved_frame_is_touching(moves, whole, frame, molecules)
+    only_loops_are_parted(moves, whole, frame, molecules)
   }
 }
