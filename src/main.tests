@@ -374,6 +374,16 @@ test "clean writes just the selected molecules" with scenarios {
   })
 }
 
+test "a --water group that no atom has is refused, and nothing is written" with scenarios {
+  with_tool(() => {
+    write_salty_runs()
+    group = each("PWW", "pw", "WAT")
+    expect run_command("clean run0.mtj -o wet.mtj {each("", "--water PW")} --water {group}")
+      == refused("no atom is in the --water group {group}")
+    expect read_file_bytes("wet.mtj") is none
+  })
+}
+
 test "runs that differ only in their water still aren't joined" with scenarios {
   with_tool(() => {
     _ = write_recording("a", mixture)
