@@ -50,13 +50,21 @@ pub spec fn Request.is_met_by(self, topology: Topology, kept: Subset) -> Bool {
   }
 }
 
-// Whether there's something but water, and each group that was named has some of it.
+// Whether there's something but water, each selected group has some of it, and each group that was
+// named as water has an atom.
 spec fn Request.can_be_met(self, topology: Topology) -> Bool {
   opaque
   (any atom in 0..topology.atoms.size { not @is_water(topology, atom) })
-    and every group in @groups {
+    and (every group in @groups {
       any at, atom in topology.atoms { atom.group == group and not @is_water(topology, at) }
-    }
+    })
+    and @has_its_water(topology)
+}
+
+spec fn Request.has_its_water(self, topology: Topology) -> Bool {
+  every group in @other_water {
+    any atom in topology.atoms { atom.group == group }
+  }
 }
 
 pub fn select(topology: Topology, request: Request) -> Selection {

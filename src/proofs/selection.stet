@@ -27,9 +27,11 @@ proof fn group_is_listed(topology: Topology, request: Request, kept: Subset, gro
 proof fn refusals_are_right(topology: Topology, request: Request, kept: Subset) {
   require request.is_met_by(topology, kept)
   claim request.can_be_met(topology)
-    == (kept.originals.size > 0 and every group in request.groups {
-      any atom in kept.topology.atoms { atom.group == group }
-    })
+    == (kept.originals.size > 0
+      and request.has_its_water(topology)
+      and every group in request.groups {
+        any atom in kept.topology.atoms { atom.group == group }
+      })
 
   prove every group in request.groups {
     (any atom in kept.topology.atoms { atom.group == group }) == any at, atom in topology.atoms {
