@@ -1,12 +1,10 @@
 # Notes
 
 ## Open questions
-1. **Should a `--water` group that matches no atom be refused,** as such a `--select` is? It's
-   accepted. A misspelling then leaves the water in, and only the report's count shows it.
-2. **Should a bond of exactly half the box be refused, or tried both ways?** Only one way is tried, so
+1. **Should a bond of exactly half the box be refused, or tried both ways?** Only one way is tried, so
    a ring with such a bond may be refused as going around the box when it needn't. It takes a box of
    just two bond lengths.
-3. **Should a frame of impossible density be refused?** It's cleaned, but the time grows with the
+2. **Should a frame of impossible density be refused?** It's cleaned, but the time grows with the
    square of the atoms that are within 500 pm of each other: 20 seconds a frame for 40,000 ions at one
    point. Positions that are all zero, or in the wrong unit, would look like a hang.
 

@@ -31,7 +31,8 @@ did:
 - **It selects whole molecules.** A molecule is a set of atoms that bonds connect. It's water if each
   of its atoms is in the group SOL, WAT, HOH, H2O, TIP3, TIP4, TIP5, SPC, SPCE, OPC or water, or one
   that you add with `--water GROUP`. Everything else is kept, or with `--select GROUP`, just the
-  molecules that have an atom in that group. Both options can be repeated.
+  molecules that have an atom in that group. Both options can be repeated, and a group that no atom has
+  is refused.
 - **It makes each molecule whole,** and refuses one whose bonds go right around the box.
 - **It keeps them together.** The largest molecule starts in the box and never jumps, so it may
   wander out. The others are gathered around it in each frame, with the box's widest gap left on the
@@ -93,8 +94,8 @@ These are proved for every input:
 - A header, or any choice of a frame's atoms, reads back as it was written. A frame with any one byte
   changed is refused when it's decoded.
 - A run is refused a place among the others exactly when its atoms or bonds differ, or its restart
-  number is taken. A selection is refused exactly when there's nothing but water, or a group that it
-  names is in no molecule but water.
+  number is taken. A selection is refused exactly when there's nothing but water, a `--select` group is
+  in no molecule but water, or no atom is in a `--water` group.
 - A frame isn't refused for a broken molecule if whole box lengths can bring every bond under half the
   box.
 - The only way that the tool changes a file is by saving the output of `clean` or `pack`, and it

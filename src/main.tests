@@ -930,9 +930,15 @@ test "any runs are cleaned as a simple model says" (seed: u64, only_ab: Bool, dr
     }
 
     inputs = names.map(name => read_file_bytes(name))
-    var command = "clean {names.join(" ")} -o out --water W"
+    var command = "clean {names.join(" ")} -o out"
     if only_ab { command.add(" --select ab") }
     if drifts { command.add(" --drift") }
+    if groups.has("W") {
+      command.add(" --water W")
+    } else {
+      expect run_command("{command} --water W") == refused("no atom is in the --water group W")
+    }
+
     expect run_command(command).exit_code == 0
     expect run_command("dump out") == CommandResult {
       stdout: start_text(restart, whole, kept) + history.map(frame => frame.1).join(""),

@@ -71,6 +71,13 @@ pub fn select(topology: Topology, request: Request) -> Selection {
   claim succeeds == request.can_be_met(topology)
   claim if succeeds { request.is_met_by(topology, result.subset) }
 
+  // A misspelled group would otherwise give a recording that quietly keeps its water.
+  for group in request.other_water {
+    if not topology.atoms.any(atom => atom.group == group) {
+      fail Refusal { message: "no atom is in the --water group {group}" }
+    }
+  }
+
   found = molecules.find(topology)
   water = Set.of(usual_water + request.other_water)
   selected = Set.of(request.groups)

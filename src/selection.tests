@@ -39,6 +39,14 @@ test "another name for water adds to the usual ones" {
   expect select(topology, Request { other_water: ["W"] }).subset.originals == [2]
 }
 
+test "a name for water needs an atom, but not one that's removed" {
+  topology = topology_of(["W", "ZN"], [(0, 1)])
+  expect select(topology, Request { other_water: ["W"] }).subset.originals == [0, 1]
+  expect select(topology, Request { other_water: ["W", "SOL"] }) fails Refusal {
+    message: "no atom is in the --water group SOL",
+  }
+}
+
 test "a selection that finds nothing is refused" {
   group = each("lihgt", "SOL")
   expect select(solvated(), Request { groups: ["heavy", group] }) fails Refusal {
