@@ -1,12 +1,10 @@
 # Notes
 
 ## Open questions
-1. **Should a bond of exactly half the box be refused, or tried both ways?** Only one way is tried, so
-   a ring with such a bond may be refused as going around the box when it needn't. It takes a box of
-   just two bond lengths.
-2. **Should a frame of impossible density be refused?** It's cleaned, but the time grows with the
-   square of the atoms that are within 500 pm of each other: 20 seconds a frame for 40,000 ions at one
-   point. Positions that are all zero, or in the wrong unit, would look like a hang.
+1. **Should a killed save's hidden file be refused as an input?** The next save of that output removes
+   it, even if it's that command's input, as in `clean .out.mtj.*.saving~ -o out.mtj`, which then fails.
+   It holds only what can be made again from the runs, so it isn't protected as rule 7 asks. Renaming
+   it first is safe.
 
 ## Rules that must always hold
 1. An atom is only ever moved by whole box lengths.

@@ -65,7 +65,13 @@ file that can't be read or written.
 It holds one frame's positions at a time, and at real densities its time grows about in step with the
 atoms kept. Keeping 24,000 atoms from three runs of a million, 5.5 GB in all and already in the disk
 cache, took about 5 seconds and 200 MB. Keeping a million atoms, all in small molecules that touch,
-took about 3 seconds for one frame, and 330 MB.
+took about 3 seconds for one frame, and 330 MB. A frame in which a complex goes around the box takes up
+to twice as long.
+
+There are two limits:
+- A ring with a bond of exactly half the box may be refused as going around it, when it needn't be.
+- Atoms that are piled at one point are cleaned slowly, since the time grows with the square of the
+  atoms that are within 500 pm of each other. 40,000 ions at one point take about 20 seconds a frame.
 
 ## What's proved, and what isn't
 
