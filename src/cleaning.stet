@@ -77,6 +77,7 @@ pub fn write(series: Series, kept: Subset, mode: Mode, add: fn([u8]) fails io.Er
         and tidy.may_follow(earlier, frame, found, mode))
   }
 
+  // It returns what the user has to be warned of.
   claim if succeeds { are_parted(result, molecules.find(kept.topology), mode) }
 
   // No surviving frame is left out, even one that's hidden by damage.
@@ -103,16 +104,16 @@ pub fn write(series: Series, kept: Subset, mode: Mode, add: fn([u8]) fails io.Er
   counts = series.surviving_counts()
   for run, recording in series.recordings {
     invariant tidier.is_after(latest, mode) and is_last_put(latest)
-    invariant are_parted(tidier.parted_steps, tidier.molecules, mode)
 
     // A frame only survives if all of the later runs' frames come after it.
     invariant if latest is some(earlier) { comes_before(earlier.step, series, run) }
 
-    // The earlier runs had no damage that mattered, and all that survives of them is written.
+    // The earlier runs had no damage that mattered.
     invariant every done in 0..run {
       counts[done] < series.recordings[done].frame_count() or series.recordings[done].is_complete()
     }
 
+    // All that survives of them is written.
     invariant every done in 0..run {
       every number in 0..counts[done] { has_put(series.recordings[done].step(number)) }
     }
@@ -141,18 +142,14 @@ pub fn write(series: Series, kept: Subset, mode: Mode, add: fn([u8]) fails io.Er
       frame = tidy_or_refuse(edit tidier, stored, recording.name, kept)
       prove series.survives(run, number)
       prove is_copy(frame, recording, number, kept)
+
+      // This step is new, so noting it changes nothing about the earlier frames.
       prove every put_frame(earlier, _) returned _ { earlier.step < frame.step }
       prove every step in noted { step < frame.step }
       spec is_noted = tidy.gives_up_touch(latest is none, frame, tidier.molecules, mode)
       prove tidier.parted_steps == if is_noted { noted + [frame.step] } else { noted }
-      prove tidier.parted_steps.has(frame.step) == is_noted
-      prove every put_frame(earlier, _) returned _ {
-        tidier.parted_steps.has(earlier.step) == noted.has(earlier.step)
-      }
 
       put_frame(frame, add)
-      prove has_put(frame.step)
-      prove every step in noted { has_put(step) }
       spec latest = some(frame)
     }
   }

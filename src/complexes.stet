@@ -225,8 +225,6 @@ fn find_guests(take forest: Forest) -> List<Bool> {
   largest_size = forest.sizes.max() else panic("a complex has molecules")
   var is_guest = List<Bool>()
   for molecule in 0..forest.sizes.size {
-    invariant forest.is_shortened(old forest)
-
     leader = forest.tie_to_leader(u32(molecule)).leader
     is_guest.push(
       forest.goes_around[leader] and not counts_as_large(forest.sizes[molecule], largest_size)
@@ -355,7 +353,6 @@ fn Forest.tie_to_leader(edit self, molecule: u32) -> Tie {
 
   var at = molecule, boxes = [0; 3]
   while @nodes[at].parent != at {
-    invariant @is_valid() and @is_shortened(old self)
     invariant at < @nodes.size and @places[molecule].is_at(@places[at], boxes)
 
     above = @nodes[@nodes[at].parent]

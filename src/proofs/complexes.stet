@@ -215,7 +215,6 @@ proof fn host_is_found(joiner: Joiner, frame: Frame, molecules: Molecules, pair:
   wanted = molecule_of[pair.other]
   touches.touching_is_mutual(pair, frame, molecule_of)
   prove any touch in joiner.touches { links(touch, guest, wanted) }
-  prove joiner.has_considered(guest, wanted)
   host = joiner.hosts[guest]
 
   // Any touch of the guest with the host that was found is a rival to this pair.
@@ -229,12 +228,6 @@ proof fn host_is_found(joiner: Joiner, frame: Frame, molecules: Molecules, pair:
     }
   } by {
     touches.touching_is_mutual(rival, frame, molecule_of)
-  }
-
-  prove every touch in joiner.touches {
-    if links(touch, guest, host.molecule) {
-      host.molecule == wanted and every i in 0..3 { offset(touch, guest, i) == -pair.boxes[i] }
-    }
   }
 }
 
@@ -304,6 +297,7 @@ proof fn loop_is_real(first: Joiner, frame: Frame, molecules: Molecules, molecul
   require first.forest.is_around(molecule) or first.forest.goes_around.get(molecule) == true
   claim goes_around(frame, molecules, :any_size, molecule)
 
+  // The forest allows any placement that keeps the touches, and none that it allows has a loop.
   prove every placement: Placement {
     if placement.keeps_touches(frame, molecules, :any_size) { not placement.has(molecule) }
   } by {
@@ -319,7 +313,6 @@ proof fn every_loop_is_found(first: Joiner, frame: Frame, molecules: Molecules) 
   molecule_of = molecules.molecule_of
   if first.forest.goes_around.find(true) is some(molecule) {
     loop_is_real(first, frame, molecules, molecule)
-    prove molecule_of[molecules.first_atoms[molecule]] == molecule
   } else {
     placed = first.forest.placement(Placement { moves: [] })
     prove every pair: Pair {
@@ -329,8 +322,6 @@ proof fn every_loop_is_found(first: Joiner, frame: Frame, molecules: Molecules) 
     } by {
       members_touch_is_kept(first, frame, molecules, pair)
     }
-
-    prove placed.keeps_touches(frame, molecules, :any_size)
   }
 }
 

@@ -292,12 +292,12 @@ proof fn moves_keep_hosts(
 
   molecule_of = molecules.molecule_of
   moves_keep_gaps(moves, before, after, molecules, earlier)
+
+  // Each rival that it had before is still one afterward.
   prove every rival: Pair {
     if rival.touches(before, molecule_of) {
       moves.carry(rival, molecule_of, 1).touches(after, molecule_of)
     }
-  } by {
-    moves_keep_gaps(moves, before, after, molecules, rival)
   }
 }
 
@@ -350,9 +350,7 @@ proof fn only_loops_are_parted(moves: Moves, before: Frame, after: Frame, molecu
     } by {
       earlier = moves.carry(pair, molecule_of, -1)
       moves_keep_gaps(moves, before, after, molecules, earlier)
-      prove Among.any_size.counts(earlier, before, molecules)
       prove must_keep(earlier, before, molecules)
-      prove every i in 0..3 { pair.boxes[i] == 0 }
     }
   }
 }
