@@ -52,7 +52,8 @@
   where the file can be truncated.
 - `info` and `dump` refuse the same files. Damaged positions are only found once they've begun to print.
 - `clean` prints its report after it has saved the output. If the report can't be written, it exits
-  with 2, and the output stays. The warning about touches comes between the two, so it's given even then.
+  with 2, and the output stays. The warning about touches comes between the two, so it's given even
+  then.
 - That warning's count of frames has commas, as in "1,200 frames", like the counts in the report.
 - `clean` and `pack` look for an existing output once, as they begin. A file that appears there while
   they work is replaced, even without `--force`.

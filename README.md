@@ -93,8 +93,9 @@ These are proved of every `clean` that succeeds, as long as nothing else changes
   could keep just the touches between the large ones. So is a small molecule with the largest of the
   large ones that it touches, unless it touches two images of that one. With `--drift`, all this is for
   the first frame.
-- **The warning.** If a frame is written with two molecules apart that touch in some image, `clean` warns
-  before its report, and counts exactly those frames. With `--drift`, only the first frame counts.
+- **The warning.** If a frame is written with two molecules apart that touch in some image, `clean`
+  warns before its report. The warning is made from the steps of exactly those frames. With `--drift`,
+  only the first frame counts.
 
 These are proved for every input:
 - A header, or any choice of a frame's atoms, reads back as it was written. A frame with any one byte
@@ -121,6 +122,7 @@ Only tested:
 - Where the gap in the box is left, and so which image is written of each free molecule or complex
   but the largest. That includes the molecules that are just gathered when a complex goes around the
   box.
-- That a good file or a new output is accepted, that no coordinate is wrongly called too large, and what happens if a
-  file changes as it's read.
+- That a good file or a new output is accepted, that no coordinate is wrongly called too large, and
+  what happens if a file changes as it's read.
+- That there's no warning when no touch was given up.
 - `info`, `dump`, `pack`'s reading of text, and all messages and exit codes.
