@@ -1,27 +1,30 @@
 # Notes
 
 ## Open questions
-1. **Should a killed save's hidden file be refused as an input?** The next save of that output removes
-   it, even if it's that command's input, as in `clean .out.mtj.*.saving~ -o out.mtj`, which then fails.
-   It holds only what can be made again from the runs, so it isn't protected as rule 7 asks. Renaming
-   it first is safe.
+None.
 
 ## Rules that must always hold
 1. An atom is only ever moved by whole box lengths.
 2. Every retained bond joins the same two atoms as before, and no molecule is cut in two.
-3. Where runs overlap, the later restart replaces the earlier frames, and time only goes forward.
+3. Where runs overlap, the later restart replaces the earlier frames, and time only goes forward. A
+   replaced frame never comes back, even if its replacement is out of range.
 4. Files with different atom lists are never joined.
 5. No water is written, and every other molecule that was selected is.
 6. Every molecule that's written is whole, and the molecules are kept together from frame to frame.
 7. The input files are never changed, even with `--force`, and a damaged frame is never passed off as
-   a good one.
+   a good one. A killed save's hidden file, which the next save would remove, is refused as an input.
 8. Molecules that touch in a frame are written touching, unless their complex goes right around the
    box or `--drift` is following their paths.
-9. The largest molecule starts in the box and never jumps.
+9. The largest molecule is in the box in the first written frame. From there it never jumps between
+   one frame of the joined runs and the next, whether or not they're written.
 10. Without `--force`, no file that was there when the command began is replaced.
 11. Large molecules that touch are written touching, whatever the small ones do, unless the large ones
     alone go around the box or `--drift` is following their paths.
-12. Whenever `clean` gives up a touch because a complex goes around the box, it warns.
+12. Whenever `clean` gives up a touch in a written frame because a complex goes around the box, it
+    warns.
+13. Exactly the frames that `--from`, `--to` and `--every` choose are written, once each and in order.
+14. Thinning changes no coordinate: each frame that's written with `--every` is exactly the frame
+    that's written without it.
 
 ## Other rules
 - All of an earlier run's frames from a restart's first step on are dropped, even those past the
@@ -37,7 +40,9 @@
   It's in the box if it's at least 0 and below the box's length.
 - Of two images that are equally near, the lower is taken. Of two molecules that are equally large,
   the first counts as the largest.
-- A frame is refused if an atom, where it belongs, has a coordinate that doesn't fit in 32 bits.
+- A frame is refused if an atom, where it belongs, has a coordinate that doesn't fit in 32 bits. In a
+  thinned-out frame, only the molecules whose paths are followed belong anywhere: the largest, or with
+  `--drift` all of them.
 - Only molecules with at least a tenth of the largest one's atoms decide where the gap in the box
   is. Of two gaps that are equally wide, the first going up from the largest molecule is left on the
   outside. Each molecule's middle goes nearest to the middle of what's inside, which is rounded up
@@ -47,14 +52,17 @@
 - A complex that goes around the box on just one axis gives up the same touches on all three.
 - When the box is resized, a molecule's earlier place is scaled with it, and rounded down to a whole
   picometer, before the two are compared.
-- A file is damaged if a checksum fails or its steps don't rise. `clean` ignores damage to the positions
-  of a replaced frame, and to anything after one. Other damage stops it, with the frame's byte offset,
-  where the file can be truncated.
+- A file is damaged if a checksum fails or its steps don't rise. `clean` ignores damaged positions
+  before the first written frame, after the last and in a replaced frame. It ignores any damage that
+  follows, in the same file, a replaced frame or one at or past `--to`. Other damage stops it, with the
+  frame's byte offset, where the file can be truncated. So a damaged summary stops it even before
+  `--from`, and is reported in place of "no frame", since it may hide the frames that were asked for.
+- A last frame that's cut short isn't damage, and gets its warning even if it's out of range.
 - `info` and `dump` refuse the same files. Damaged positions are only found once they've begun to print.
 - `clean` prints its report after it has saved the output. If the report can't be written, it exits
-  with 2, and the output stays. The warning about touches comes between the two, so it's given even
-  then.
-- That warning's count of frames has commas, as in "1,200 frames", like the counts in the report.
+  with 2, and the output stays. The warnings about touches and about `--every` come between the two, so
+  they're given even then.
+- The warnings' counts have commas, as in "1,200 frames", like the counts in the report.
 - `clean` and `pack` look for an existing output once, as they begin. A file that appears there while
   they work is replaced, even without `--force`.
 - If `clean` or `pack` is killed or interrupted, it leaves a hidden, unfinished file beside the output.
