@@ -59,8 +59,10 @@ did:
 
 The output is written completely or not at all. If it's a file that already exists, or a link to one,
 `clean` and `pack` refuse to start unless they're given `--force`. Even then, it can't be one of the
-inputs. The exit code is 1 if the input or the output is refused, and 2 for a wrong command line or a
-file that can't be read or written.
+inputs. They also refuse an input whose name, once links are followed, ends in `.saving~`. That's a
+killed save's hidden file, which the next save would remove, so rename it first. The exit code is 1 if
+the input or the output is refused, and 2 for a wrong command line or a file that can't be read or
+written.
 
 It holds one frame's positions at a time, and at real densities its time grows about in step with the
 atoms kept. Keeping 24,000 atoms from three runs of a million, 5.5 GB in all and already in the disk

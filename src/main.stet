@@ -58,6 +58,25 @@ spec fn has_seen_no_file(path: Path) -> Bool {
   }
 }
 
+// Whether it has followed this path's links, and found no file that a save would take for a
+// leftover.
+spec fn has_seen_no_leftover(path: Path) -> Bool {
+  (any io.real_path(seen) returned real { seen == path and not real.ends_with(".saving~") })
+    or io.real_path(path) failed io.Error { reason: :missing | :not_folder, .. }
+}
+
+// A killed save leaves a hidden file, which the next save of the same output removes.
+fn refuse_leftover(input: cli.File) {
+  // A pipe has no real path, and a missing file is reported when it's opened.
+  real = io.real_path(input.path()) catch io.Error { reason: :missing | :not_folder, .. } { return }
+  if real.ends_with(".saving~") {
+    fail refusal.of_file(
+      input.text(),
+      "a save may remove a file whose name ends in .saving~, so rename it first",
+    )
+  }
+}
+
 fn refuse_input_as_output(input: cli.File, output: Path) {
   if io.is_same_file(input.path(), output) {
     fail refusal.of_file(input.text(), "it's an input, so it can't be the output")
@@ -142,11 +161,17 @@ fn clean(runs: Runs, options: CleanOptions) {
       and every file in runs { io.is_same_file(file.path(), path) returned false }
   }
 
+  // Nor could the save remove an input as a leftover.
+  claim before io.save_with(_, _, _) {
+    every file in runs { has_seen_no_leftover(file.path()) }
+  }
+
   // Without --force, it neither reads nor saves until it has seen that no file would be replaced.
   claim before join(_) { options.force or has_seen_no_file(options.out.path()) }
   claim before io.save_with(path, _, _) { options.force or has_seen_no_file(path) }
 
   output = options.out.path()
+  for file in runs { refuse_leftover(file) }
   for file in runs { refuse_input_as_output(file, output) }
   if not options.force { refuse_existing_output(options.out) }
   joined = join(runs)
@@ -196,10 +221,12 @@ fn pack(text: cli.File, options: PackOptions) {
   claim before io.save_with(path, _, _) {
     path == options.out.path()
       and io.is_same_file(text.path(), path) returned false
+      and has_seen_no_leftover(text.path())
       and (options.force or has_seen_no_file(path))
   }
 
   output = options.out.path()
+  refuse_leftover(text)
   refuse_input_as_output(text, output)
   if not options.force { refuse_existing_output(options.out) }
   var packer = text_form.Packer.new(), line_number = 0

@@ -256,6 +256,7 @@ test "a file is only replaced with --force, however it's named" with scenarios {
 
     // That comes before any input is opened.
     expect run_command("{command} missing -o {output}") == refused_to_replace(output)
+    expect run_command("{command} run/missing -o {output}") == refused_to_replace(output)
 
     expect run_command("{command} {input} -o {output} --force").exit_code == 0
     expect read_file_bytes("old") == recording
@@ -270,6 +271,33 @@ test "an input is never replaced, however it's named" with scenarios {
     expect run_command("{command} {input} -o {each_name_for(input)} {each("", "--force")}")
       == refused("{input}: it's an input, so it can't be the output")
     expect read_file_bytes(input) == before
+  })
+}
+
+test "a killed save's hidden file is refused as an input, however it's named" with scenarios {
+  with_tool(() => {
+    (command, input) = each(saving_commands)
+    _ = write_recording("run", sample)
+    contents = read_file_bytes(input) else panic("it was just written")
+    hidden = ".out.8d49833d188a78d0.saving~"
+    write_file(hidden, contents)
+    name = each_name_for(hidden)
+    expect run_command("{command} {name} -o {each("out", "other", "run", "out --force")}")
+      == refused("{name}: a save may remove a file whose name ends in .saving~, so rename it first")
+    expect read_file_bytes(hidden) == contents and read_file_bytes("out") is none
+  })
+}
+
+test "a name only counts as a hidden file's if it ends like one, past any link" with scenarios {
+  with_tool(() => {
+    bytes = write_recording("run", sample)
+    write_file("hidden.saving~", bytes)
+    write_file("folder.saving~/run.saving~.mtj", bytes)
+    file_details.make_symlink("run", "link.saving~")
+    expect run_command(
+      "clean {each("folder.saving~/run.saving~.mtj", "link.saving~")} -o out"
+    ).exit_code == 0
+    expect run_command("dump hidden.saving~") == CommandResult { stdout: sample }
   })
 }
 

@@ -61,6 +61,20 @@ done
 
 "$PROGRAM" clean run0.mtj -o /dev/null
 
+# The next save of its output would remove a killed save's hidden file.
+hidden=.rescued.mtj.8d49833d188a78d0.saving~
+cp run0.mtj $hidden
+ln -s $hidden to_hidden.mtj
+for input in $hidden to_hidden.mtj; do
+  expect_exit 1 "$PROGRAM" clean run1.mtj $input -o rescued.mtj
+  expect_exit 1 "$PROGRAM" pack $input -o rescued.mtj
+  cmp $hidden original.mtj
+done
+
+# A pipe has no name to look at, and pack still reads one.
+cat "$examples/run0.txt" | "$PROGRAM" pack /dev/stdin -o piped.mtj
+cmp piped.mtj original.mtj
+
 # A recording is read twice, so a pipe is refused, and doesn't hang.
 mkfifo pipe
 expect_exit 2 "$PROGRAM" clean pipe -o out.mtj
