@@ -10,6 +10,7 @@ import ./recording { Recording }
 import ./refusal
 import ./report
 import ./series { Series }
+import ./stretch { Choice }
 import ./tidy { Tidier }
 import ./topology { Subset }
 
@@ -30,6 +31,10 @@ spec fn has_put(step: Int) -> Bool {
   any put_frame(frame, _) returned _ { frame.step == step }
 }
 
+spec fn has_put_if_chosen(step: Int, choice: Choice) -> Bool {
+  has_put(step) or every chosen in choice.steps { chosen != step }
+}
+
 // Whether these are the steps of just the frames so far that give up a touch, once each and in
 // order.
 spec fn are_parted(steps: [Step], found: Molecules, mode: Mode) -> Bool {
@@ -44,7 +49,13 @@ spec fn are_parted(steps: [Step], found: Molecules, mode: Mode) -> Bool {
 // Returns the steps of the frames in which it gave up a touch.
 //
 // The claims see only what goes through `put_header` and `put_frame`, so don't call `add` here.
-pub fn write(series: Series, kept: Subset, mode: Mode, add: fn([u8]) fails io.Error) -> List<Step> {
+pub fn write(
+  series: Series,
+  kept: Subset,
+  choice: Choice,
+  mode: Mode,
+  add: fn([u8]) fails io.Error,
+) -> List<Step> {
   claim never uses files except [files.read, add]
 
   // There's one header, which comes first. It has the highest restart number, and the kept atoms.
@@ -54,7 +65,8 @@ pub fn write(series: Series, kept: Subset, mode: Mode, add: fn([u8]) fails io.Er
     start.topology == kept.topology and start.restart == series.latest_restart()
   }
 
-  // Each frame that's written is a surviving one, with every molecule whole.
+  // Each frame that's written is a chosen one that survives, with every molecule whole.
+  claim before put_frame(frame, _) { choice.steps.has(frame.step) }
   claim before put_frame(frame, _) {
     any run, recording in series.recordings {
       any number in 0..recording.frame_count() {
@@ -80,11 +92,11 @@ pub fn write(series: Series, kept: Subset, mode: Mode, add: fn([u8]) fails io.Er
   // It returns what the user has to be warned of.
   claim if succeeds { are_parted(result, molecules.find(kept.topology), mode) }
 
-  // No surviving frame is left out, even one that's hidden by damage.
+  // No chosen frame is left out, even one that's hidden by damage.
   claim if succeeds {
     every run, recording in series.recordings {
       every number in 0..recording.frame_count() {
-        if series.survives(run, number) { has_put(recording.step(number)) }
+        if series.survives(run, number) { has_put_if_chosen(recording.step(number), choice) }
       }
     }
   }
@@ -115,10 +127,14 @@ pub fn write(series: Series, kept: Subset, mode: Mode, add: fn([u8]) fails io.Er
 
     // All that survives of them is written.
     invariant every done in 0..run {
-      every number in 0..counts[done] { has_put(series.recordings[done].step(number)) }
+      every number in 0..counts[done] {
+        has_put_if_chosen(series.recordings[done].step(number), choice)
+      }
     }
 
-    file = recording.open(counts[run])
+    recording.check_none_hidden(counts[run])
+    steps = recording.steps()
+    file = recording.open()
     for number in 0..counts[run] {
       invariant tidier.is_after(latest, mode) and is_last_put(latest)
       invariant are_parted(tidier.parted_steps, tidier.molecules, mode)
@@ -126,17 +142,20 @@ pub fn write(series: Series, kept: Subset, mode: Mode, add: fn([u8]) fails io.Er
         if number == 0 {
           comes_before(earlier.step, series, run)
         } else {
-          earlier.step == recording.step(number - 1)
+          earlier.step <= recording.step(number - 1)
         }
       }
 
       // What has been written stays written.
       invariant every done in 0..run {
-        every its in 0..counts[done] { has_put(series.recordings[done].step(its)) }
+        every its in 0..counts[done] {
+          has_put_if_chosen(series.recordings[done].step(its), choice)
+        }
       }
 
-      invariant every done in 0..number { has_put(recording.step(done)) }
+      invariant every done in 0..number { has_put_if_chosen(recording.step(done), choice) }
 
+      if not choice.writes(steps[number]) { continue }
       stored = recording.read_frame(file, number, kept.originals)
       spec noted = tidier.parted_steps
       frame = tidy_or_refuse(edit tidier, stored, recording.name, kept)

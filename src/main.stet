@@ -10,6 +10,7 @@ import ./refusal { Refusal }
 import ./report
 import ./selection
 import ./series { Series }
+import ./stretch { Choice, Stretch }
 import ./text_form
 import ./topology { Topology }
 
@@ -27,7 +28,8 @@ data CleanOptions {
   select: List<Text>,  // keep just the molecules with an atom in GROUP
   water: List<Text>,   // treat GROUP as water too, like SOL, WAT and HOH
   drift: Bool,         // let the molecules drift apart after the first frame, so that none jumps
-  force: Bool,         // replace the output if it already exists
+  stretch: Stretch,
+  force: Bool,  // replace the output if it already exists
 }
 
 data PackOptions {
@@ -134,15 +136,28 @@ fn join(runs: Runs) -> Series {
 
 // Whether the output has been written, and the user has been told of any touch that was given up.
 spec fn has_warned_if_parted() -> Bool {
-  any cleaning.write(_, _, _, _) returned steps {
+  any cleaning.write(_, _, _, _, _) returned steps {
     steps.is_empty() or any log(message) returned _ { message == report.parted_touches(steps) }
   }
+}
+
+fn choose_frames(joined: Series, wanted: Stretch) -> Choice {
+  steps = joined.steps()
+  choice = wanted.choose(steps)
+  if wanted.is_given() and choice.steps.is_empty() {
+    // Damage may hide the frames that were asked for, so it's the first thing to report.
+    counts = joined.surviving_counts()
+    for at, found in joined.recordings { found.check_none_hidden(counts[at]) }
+    fail Refusal { message: report.none_chosen(steps) }
+  }
+
+  choice
 }
 
 fn clean(runs: Runs, options: CleanOptions) {
   // `cleaning.write` says what's written. It's given the runs and the molecules that were asked
   // for.
-  claim before cleaning.write(joined, kept, mode, _) {
+  claim before cleaning.write(joined, kept, _, mode, _) {
     request = selection.Request { groups: options.select, other_water: options.water }
     is_series_of(joined, runs)
       and request.is_met_by(joined.topology, kept)
@@ -177,17 +192,18 @@ fn clean(runs: Runs, options: CleanOptions) {
   joined = join(runs)
   request = selection.Request { groups: options.select, other_water: options.water }
   chosen = selection.select(joined.topology, request)
+  choice = choose_frames(joined, options.stretch)
   mode: gathering.Mode = if options.drift { :drift } else { :together }
   var parted_steps = List<Step>()
   io.save_with(output, add => {
-    parted_steps = cleaning.write(joined, chosen.subset, mode, add)
+    parted_steps = cleaning.write(joined, chosen.subset, choice, mode, add)
   })
 
   // The output stays even if the report can't be printed, so the warning goes first.
   if not parted_steps.is_empty() { log(report.parted_touches(parted_steps)) }
 
   counts = joined.surviving_counts()
-  for at, found in joined.recordings { print(report.kept_frames(found, counts[at])) }
+  for at, found in joined.recordings { print(report.kept_frames(found, counts[at], choice)) }
   print(report.kept_molecules(chosen))
 }
 
@@ -213,7 +229,7 @@ fn dump(file: cli.File) {
 fn each_frame<E>(found: Recording, topology: Topology, handle: fn(Frame) fails E) {
   every_atom = List.filled_by(topology.atoms.size, atom => u32(atom))
   count = found.steps().size
-  input = found.open(count)
+  input = found.open()
   for number in 0..count { handle(found.read_frame(input, number, every_atom)) }
 }
 

@@ -833,6 +833,9 @@ test "clean says how often touches went around the box" with scenarios {
       ("run0.mtj run1.mtj -s antibody -s antigen", warning_of("1 frame", 300)),
       ("run1.mtj --drift", warning_of("1 frame", 300)),
       ("run0.mtj run1.mtj --drift", ""),
+      ("run0.mtj run1.mtj --from 200", warning_of("2 frames", 200)),
+      ("run0.mtj run1.mtj --from 100 --drift", warning_of("1 frame", 100)),
+      ("run0.mtj run1.mtj --to 99", ""),
     )
     result = run_command("clean {arguments} -o clean.mtj --water PW")
     expect result.exit_code == 0 and result.stderr == warning
@@ -891,6 +894,121 @@ test "clean warns of exactly the frames in which it gave up a touch" (seed: u64,
       [only] => warning_of("1 frame", only)
       [first, ..] => warning_of("{parted.size} frames", first)
     }
+  })
+}
+
+// An antibody of three atoms, with its antigen, moves 900 pm along x in each 100 steps, and an ion
+// moves along y too. Each restart is a little higher on z.
+fn moving_text(restart: Int, steps: [Int]) -> Text {
+  var text = "restart {restart}\n{moving_atoms}atom SOL OW\nbond 0 1\nbond 1 2\n"
+  for step in steps {
+    z = 2000 + 100 * restart
+    text.add("frame {step} box 4000 4000 4000\n")
+    for (x, y) in [(3100, 2000), (3500, 2000), (3900, 2000), (3900, 2400)] {
+      text.add("{(x + 9 * step) % 4000} {y} {z}\n")
+    }
+
+    text.add("{(3500 + 9 * step) % 4000} {(1000 - 8 * step).floor_mod(4000)} {z + 1000}\n")
+    text.add("200 200 200\n")
+  }
+
+  text
+}
+
+const moving_atoms = "atom antibody CA\n".repeat(3) + "atom antigen CA\natom NA NA\n"
+const moving_header = "restart 1\n{moving_atoms}bond 0 1\nbond 1 2\n"
+
+fn write_moving_runs() {
+  _ = write_recording("run0.mtj", moving_text(0, List.filled_by(10, i => 100 * i)))
+  _ = write_recording("run1.mtj", moving_text(1, [400, 600, 700, 800]))
+}
+
+test "clean writes just a range, and the paths start at its first frame" with scenarios {
+  with_tool(() => {
+    write_moving_runs()
+    range = each("--from 300 --to 400", "--from 201 --to 599")
+    expect run_command("clean run0.mtj run1.mtj -o out {range}") == CommandResult {
+      stdout: """
+        run0.mtj (restart 0): kept 1 frame, step 300; skipped 3 frames; a later restart replaced 6 frames, steps 400 to 900
+        run1.mtj (restart 1): kept 1 frame, step 400; skipped 3 frames
+        kept 3 molecules (5 atoms, 2 bonds); removed 1 of water
+
+        """,
+    }
+
+    expect run_command("dump out").stdout == moving_header + """
+      frame 300 box 4000 4000 4000
+      1800 2000 2000
+      2200 2000 2000
+      2600 2000 2000
+      2600 2400 2000
+      2200 2600 3000
+      frame 400 box 4000 4000 4000
+      2700 2000 2100
+      3100 2000 2100
+      3500 2000 2100
+      3500 2400 2100
+      3100 1800 3100
+
+      """
+  })
+}
+
+test "a restart that's out of range still replaces frames, and gives its number" with scenarios {
+  with_tool(() => {
+    write_overlapping_runs()
+    expect run_command("clean a b c -o out --to 10").stdout == """
+      a (restart 0): kept 2 frames, steps 0 to 10; a later restart replaced 2 frames, steps 20 to 30
+      b (restart 1): kept no frames; skipped 2 frames
+      c (restart 2): kept no frames
+      kept 1 molecule (1 atom, 0 bonds); removed 0 of water
+
+      """
+    expect run_command("dump out").stdout.starts_with("restart 2\n")
+    expect run_command("clean a b c -o other --from 25 --to 35")
+      == refused("no frame is chosen: the joined runs have 4 frames, steps 0 to 40")
+  })
+}
+
+test "a range with no frame is refused, and nothing is written" with scenarios {
+  with_tool(() => {
+    write_moving_runs()
+    range = each("--from 900", "--from 9223372036854775807", "--from 500 --to 500")
+    expect run_command("clean run0.mtj run1.mtj -o out {range}")
+      == refused("no frame is chosen: the joined runs have 8 frames, steps 0 to 800")
+    expect read_file_bytes("out") is none
+  })
+}
+
+test "runs with no frames are only refused if some frames were asked for" with scenarios {
+  with_tool(() => {
+    _ = write_recording("run", run_text(0, []))
+    expect run_command("clean run -o out {each("--from 0", "--to 9223372036854775807")}")
+      == refused("no frame is chosen: the joined runs have no frames")
+    expect run_command("clean run -o out").exit_code == 0
+  })
+}
+
+test "a step that's malformed or too large is a wrong command line" with scenarios {
+  with_tool(() => {
+    write_moving_runs()
+    option = each("--from", "--to")
+    for value in ["-1", "x", "''", "1.5", "1e3", "1,000", "1_000", "0x10", "9223372036854775808"] {
+      result = run_command("clean run0.mtj -o out {option} {value}")
+      expect result.exit_code == 2 and result.stdout == "" and result.stderr.contains(option)
+    }
+
+    expect read_file_bytes("out") is none
+  })
+}
+
+test "a range that runs backward is a wrong command line" with scenarios {
+  with_tool(() => {
+    write_moving_runs()
+    result = run_command("clean run0.mtj run1.mtj -o out --from {each(600, 201)} --to 200")
+    expect result.exit_code == 2 and result.stdout == ""
+    expect result.stderr.contains("--from is above --to")
+    expect read_file_bytes("out") is none
   })
 }
 

@@ -166,13 +166,17 @@ pub fn Recording.steps(self) -> List<Step> {
   @frames.map(frame => frame.summary.step)
 }
 
-// Opens the file again, to read its first `count` frames.
-pub fn Recording.open(self, count: Size) -> io.File {
-  claim if succeeds {
-    result.name == @path.display() and (count != @frame_count() or @is_complete())
-  }
+// Fails if damage may hide a frame that's needed, given that the first `count` aren't replaced.
+pub fn Recording.check_none_hidden(self, count: Size) {
+  claim succeeds == (count != @frame_count() or @is_complete())
 
   if count == @frames.size { @check_complete() }
+}
+
+// Opens the file again, to read its frames.
+pub fn Recording.open(self) -> io.File {
+  claim if succeeds { result.name == @path.display() }
+
   io.open(@path)
 }
 

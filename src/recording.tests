@@ -15,7 +15,7 @@ fn read_after_change(replacement: [u8]) -> Frame {
   io.save("run", start + packing.encode(frame_with(9)))
   (found, _) = scan("run", "run")
   io.save("run", replacement)
-  found.read_frame(found.open(1), 0, [0, 1])
+  found.read_frame(found.open(), 0, [0, 1])
 }
 
 test "a file that grows after it's scanned is still read" {

@@ -2,6 +2,7 @@
 import ./frame { Step }
 import ./recording { Recording }
 import ./selection { Selection }
+import ./stretch { Choice }
 import ./topology { Bond, Topology }
 
 pub fn contents(recording: Recording, topology: Topology) -> List<Text> {
@@ -17,10 +18,15 @@ pub fn contents(recording: Recording, topology: Topology) -> List<Text> {
   lines
 }
 
-// Says which of a recording's frames were kept, given that its first `count` were.
-pub fn kept_frames(recording: Recording, count: Size) -> Text {
+// Says what became of a recording's frames, given that its first `count` weren't replaced.
+pub fn kept_frames(recording: Recording, count: Size, choice: Choice) -> Text {
   steps = recording.steps()
-  var line = "{recording.name} (restart {recording.restart}): kept {frames(steps[..count])}"
+  written = steps[..count].filter(step => choice.writes(step))
+  var line = "{recording.name} (restart {recording.restart}): kept {frames(written)}"
+  if written.size < count {
+    line.add("; skipped {(count - written.size).with_noun("frame")}")
+  }
+
   if count < steps.size {
     line.add("; a later restart replaced {frames(steps[count..])}")
   }
@@ -42,6 +48,10 @@ pub fn parted_touches(steps: [Step]) -> Text {
   require steps.size > 0
 
   "warning: touches go around the box in {steps.size.with_noun("frame")}, first at step {steps[0]}"
+}
+
+pub fn none_chosen(joined_steps: [Step]) -> Text {
+  "no frame is chosen: the joined runs have {frames(joined_steps)}"
 }
 
 // Names the atoms by the numbers that they have in the input.

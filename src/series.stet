@@ -1,4 +1,5 @@
 // The recordings of one simulation, in the order of their restarts.
+import ./frame { Step }
 import ./recording { Recording }
 import ./refusal
 import ./restarts
@@ -72,4 +73,12 @@ pub fn Series.surviving_counts(self) -> List<Size> {
 
   // allow(slow-guard): it looks at each frame's step once, which is nothing beside reading the frame.
   restarts.surviving_counts(@recordings.map(each => restarts.Steps(each.steps())))
+}
+
+// Returns the steps of the frames that are left once the runs are joined.
+pub fn Series.steps(self) -> restarts.Steps {
+  counts = @surviving_counts()
+  var steps = List<Step>()
+  for run, recording in @recordings { steps.extend(recording.steps()[..counts[run]]) }
+  restarts.Steps(steps)
 }
