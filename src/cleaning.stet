@@ -104,7 +104,9 @@ pub fn write(
   claim if succeeds {
     every run, recording in series.recordings {
       count = recording.frame_count()
-      recording.is_complete() or (count > 0 and not series.survives(run, count - 1))
+      recording.is_complete()
+        or recording.reaches(choice.to)
+        or (count > 0 and not series.survives(run, count - 1))
     }
   }
 
@@ -122,7 +124,9 @@ pub fn write(
 
     // The earlier runs had no damage that mattered.
     invariant every done in 0..run {
-      counts[done] < series.recordings[done].frame_count() or series.recordings[done].is_complete()
+      counts[done] < series.recordings[done].frame_count()
+        or series.recordings[done].is_complete()
+        or series.recordings[done].reaches(choice.to)
     }
 
     // All that survives of them is written.
@@ -132,7 +136,7 @@ pub fn write(
       }
     }
 
-    recording.check_none_hidden(counts[run])
+    recording.check_none_hidden(counts[run], choice.to)
     steps = recording.steps()
     file = recording.open()
     for number in 0..counts[run] {

@@ -147,7 +147,7 @@ fn choose_frames(joined: Series, wanted: Stretch) -> Choice {
   if wanted.is_given() and choice.steps.is_empty() {
     // Damage may hide the frames that were asked for, so it's the first thing to report.
     counts = joined.surviving_counts()
-    for at, found in joined.recordings { found.check_none_hidden(counts[at]) }
+    for at, found in joined.recordings { found.check_none_hidden(counts[at], wanted.to) }
     fail Refusal { message: report.none_chosen(steps) }
   }
 

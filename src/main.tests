@@ -1012,6 +1012,68 @@ test "a range that runs backward is a wrong command line" with scenarios {
   })
 }
 
+// Returns where the frame with this number begins, in the recording of `moving_text`.
+fn moving_frame_at(restart: Int, steps: [Int], number: Int) -> Int {
+  write_recording("start", moving_text(restart, steps[..number])).size
+}
+
+fn flip_bit(name: Str, at: Int) {
+  var bytes = read_file_bytes(name) else panic("it was just packed")
+  bytes[at] ^= 1
+  write_file(name, bytes)
+}
+
+// Writes a run of five frames, and damages the one at step 200, this many bytes into it. Returns
+// how that frame's refusal begins.
+fn write_damaged_run(offset: Int) -> Text {
+  steps = [0, 100, 200, 300, 400]
+  _ = write_recording("run", moving_text(0, steps))
+  at = moving_frame_at(0, steps, 2)
+  flip_bit("run", at + offset)
+  "run: the frame at byte {at}"
+}
+
+test "damaged positions only matter from the first written frame to the last" with scenarios {
+  with_tool(() => {
+    frame = write_damaged_run(43)
+    expect run_command("clean run -o out {each("--from 200", "--to 200", "--from 1 --to 399")}")
+      == refused("{frame}: its positions are damaged")
+    expect run_command("clean run -o out {each("--from 201", "--to 199")}").exit_code == 0
+  })
+}
+
+test "--to rescues the frames before a damaged summary, if one of them reaches it" with scenarios {
+  with_tool(() => {
+    frame = write_damaged_run(0)
+    expect run_command("clean run -o out --to 100").stdout.lines()[0]
+      == "run (restart 0): kept 2 frames, steps 0 to 100"
+    expect run_command("clean run -o out --to 99 --force").stdout.lines()[0]
+      == "run (restart 0): kept 1 frame, step 0; skipped 1 frame"
+    expect run_command("clean run -o other --from 50 --to 60")
+      == refused("no frame is chosen: the joined runs have 2 frames, steps 0 to 100")
+
+    // The damage may hide a frame at any step from 101 on.
+    expect run_command("clean run -o other {each("--to 101", "--from 0", "--from 300")}")
+      == refused("{frame}: its summary is damaged")
+  })
+}
+
+test "a frame past --to only excuses the damage in its own file" with scenarios {
+  with_tool(() => {
+    frame = write_damaged_run(0)
+    _ = write_recording("later", moving_text(1, [500, 600]))
+    expect run_command("clean run later -o out {each("--to 500", "--from 500")}")
+      == refused("{frame}: its summary is damaged")
+    expect run_command("clean run later -o out --to 100").exit_code == 0
+
+    // Nothing says where this restart begins, so it may replace any frame.
+    at = moving_frame_at(1, [500, 600], 0)
+    flip_bit("later", at)
+    expect run_command("clean run later -o other --to 100")
+      == refused("later: the frame at byte {at}: its summary is damaged")
+  })
+}
+
 // The text of a recording's start, with just these atoms and their bonds.
 fn start_text(restart: Int, whole: Topology, atoms: [Int]) -> Text {
   var text = "restart {restart}\n"

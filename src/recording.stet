@@ -166,10 +166,17 @@ pub fn Recording.steps(self) -> List<Step> {
   @frames.map(frame => frame.summary.step)
 }
 
-// Fails if damage may hide a frame that's needed, given that the first `count` aren't replaced.
-pub fn Recording.check_none_hidden(self, count: Size) {
-  claim succeeds == (count != @frame_count() or @is_complete())
+// Whether one of the frames that were found is at this step or past it.
+pub spec fn Recording.reaches(self, step: Step?) -> Bool {
+  step is some(wanted) and any number in 0..@frame_count() { @step(number) >= wanted }
+}
 
+// Fails if damage may hide a frame that's needed, given that the first `count` aren't replaced, and
+// that nothing is needed past the step `to`.
+pub fn Recording.check_none_hidden(self, count: Size, to: Step?) {
+  claim succeeds == (count != @frame_count() or @reaches(to) or @is_complete())
+
+  if to is some(end) and @frames.last() is some(last) and last.summary.step >= end { return }
   if count == @frames.size { @check_complete() }
 }
 

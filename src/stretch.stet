@@ -22,16 +22,17 @@ pub spec fn Stretch.chooses(self, steps: [Step], step: Int) -> Bool {
   (any its in steps { its == step }) and @is_in_range(step)
 }
 
-// The frames to write.
-pub data Choice { steps: Steps }
+// The frames to write. Any that damage has hidden past the step `to` wouldn't have been among them.
+pub data Choice { steps: Steps, to: Step? }
 
 pub fn Stretch.choose(self, steps: Steps) -> Choice {
   claim every step: Step { result.steps.has(step) == @chooses(steps, step) }
+  claim result.to == @to
 
   start = if @from is some(from) { steps.partition_point(step => step < from) } else { 0 }
   rest = steps[start..]
   count = if @to is some(to) { rest.partition_point(step => step <= to) } else { rest.size }
-  Choice { steps: Steps(copy rest[..count]) }
+  Choice { steps: Steps(copy rest[..count]), to: @to }
 }
 
 pub fn Choice.writes(self, step: Step) -> Bool {
