@@ -83,10 +83,14 @@ pub fn write(
   // Time goes forward, touches are kept, and no path jumps, even at a restart.
   claim before put_frame(frame, _) {
     found = molecules.find(kept.topology)
-    (not put_frame called and tidy.may_follow(none, frame, found, mode))
+    (not put_frame called and tidy.keeps_paths(none, frame, found, mode))
       or (last put_frame(earlier, _) returned _
         and earlier.step < frame.step
-        and tidy.may_follow(earlier, frame, found, mode))
+        and tidy.keeps_paths(earlier, frame, found, mode))
+  }
+
+  claim before put_frame(frame, _) {
+    tidy.keeps_touches(not put_frame called, frame, molecules.find(kept.topology), mode)
   }
 
   // It returns what the user has to be warned of.

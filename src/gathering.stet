@@ -78,12 +78,14 @@ pub fn Gatherer.new(sizes: [Int], mode: Mode = :together) -> Gatherer {
 // Whether the next frame's molecules will just follow their paths, so that ties play no part.
 pub fn Gatherer.is_following_paths(self) -> Bool { @mode == :drift and @previous is not none }
 
-// Returns how many box lengths to move each molecule by. Call it for each frame in turn.
+// Returns how many box lengths to move each molecule by. Call it for each frame in turn. In a frame
+// that isn't written, it only moves the molecules whose paths it has to follow.
 pub fn Gatherer.next_moves(
   edit self,
   spans: [Span],
   box_length: BoxLength,
   ties: [AxisTie] = [],
+  is_written: Bool = true,
 ) -> List<Int> {
   proved require every span in spans { span.low <= span.high }
   proved require are_compatible(ties) and every tie in ties { tie.molecule != @anchor }
@@ -102,12 +104,18 @@ pub fn Gatherer.next_moves(
     }
   }
 
-  claim (old self).is_following_paths() or every tie in ties { tie.is_kept_by(result) }
+  claim if is_written and not (old self).is_following_paths() {
+    every tie in ties { tie.is_kept_by(result) }
+  }
 
   moves = if @is_following_paths() {
     List.filled_by(spans.size, molecule => @move_along_path(molecule, spans[molecule], box_length))
-  } else {
+  } else if is_written {
     @moves_to_gather(spans, box_length, ties)
+  } else {
+    var anchor_only = List.filled(spans.size, 0)
+    anchor_only[@anchor] = @move_along_path(@anchor, spans[@anchor], box_length)
+    anchor_only
   }
 
   middles = List.filled_by(spans.size, i => spans[i].middle() + moves[i] * box_length)

@@ -86,16 +86,21 @@ pub spec fn gives_up_touch(is_first: Bool, frame: Frame, molecules: Molecules, m
   (is_first or mode != :drift) and is_parted(frame, molecules.molecule_of)
 }
 
-// Whether `frame` may be written after `last`.
-pub spec fn may_follow(last: Frame?, frame: Frame, molecules: Molecules, mode: Mode) -> Bool {
+// Whether a frame has the touches that it needs to be written.
+pub spec fn keeps_touches(is_first: Bool, frame: Frame, molecules: Molecules, mode: Mode) -> Bool {
+  opaque
+  (mode == :drift and not is_first) or is_written_touching(frame, molecules)
+}
+
+// Whether each path that's followed leads from `last` to `frame` without a jump.
+pub spec fn keeps_paths(last: Frame?, frame: Frame, molecules: Molecules, mode: Mode) -> Bool {
   opaque
   is_drifting = mode == :drift and last is not none
-  (is_drifting or is_written_touching(frame, molecules))
-    and every molecule in 0..molecules.count() {
-      if is_drifting or molecules.is_largest(molecule) {
-        keeps_to_path(last, frame, molecules.molecule_of, molecule)
-      }
+  every molecule in 0..molecules.count() {
+    if is_drifting or molecules.is_largest(molecule) {
+      keeps_to_path(last, frame, molecules.molecule_of, molecule)
     }
+  }
 }
 
 // Whether no bond reaches more than halfway across the box.
@@ -119,8 +124,9 @@ spec fn has_short_bonds(axis: Axis, bonds: [Bond]) -> Bool {
   }
 }
 
-// Call it for each frame in turn.
-pub fn Tidier.tidy(edit self, take frame: Frame) -> Frame {
+// Call it for each frame in turn. One that isn't written is only needed for the paths, so it's
+// spared the search for touches, which is most of the work.
+pub fn Tidier.tidy(edit self, take frame: Frame, is_written: Bool = true) -> Frame {
   require frame.axes.all(axis => axis.coordinates.size == @molecules.molecule_of.size)
   claim @bonds == old @bonds and @molecules == old @molecules
   claim if succeeds { result.step == (old frame).step }
@@ -139,7 +145,9 @@ pub fn Tidier.tidy(edit self, take frame: Frame) -> Frame {
   claim every last: Frame? {
     every mode: Mode {
       if succeeds and (old self).is_after(last, mode) {
-        may_follow(last, result, @molecules, mode) and @is_after(result, mode)
+        keeps_paths(last, result, @molecules, mode)
+          and @is_after(result, mode)
+          and if is_written { keeps_touches(last is none, result, @molecules, mode) }
       }
     }
   }
@@ -147,7 +155,7 @@ pub fn Tidier.tidy(edit self, take frame: Frame) -> Frame {
   claim every last: Frame? {
     every mode: Mode {
       if succeeds and (old self).is_after(last, mode) {
-        is_noted = gives_up_touch(last is none, result, @molecules, mode)
+        is_noted = is_written and gives_up_touch(last is none, result, @molecules, mode)
         @parted_steps
           == if is_noted { old @parted_steps + [result.step] } else { old @parted_steps }
       }
@@ -161,14 +169,14 @@ pub fn Tidier.tidy(edit self, take frame: Frame) -> Frame {
     if can_be_made_whole((old frame).axes[i], @bonds) { is_whole(frame.axes[i], @bonds) }
   }
 
-  fit = if @gatherers[0].is_following_paths() {
+  fit = if @gatherers[0].is_following_paths() or not is_written {
     Fit {}
   } else {
     complexes.find_ties(frame, @molecules)
   }
 
   spec whole = frame
-  spec is_tied = every i in 0..3 { not @gatherers[i].is_following_paths() }
+  spec is_tied = is_written and every i in 0..3 { not @gatherers[i].is_following_paths() }
   for i, edit axis in frame.axes {
     invariant every done in 0..i {
       is_same_scene(frame.axes[done], whole.axes[done])
@@ -181,7 +189,7 @@ pub fn Tidier.tidy(edit self, take frame: Frame) -> Frame {
       if is_tied { is_rebuilt(whole, done, frame.axes[done], @molecules) }
     }
 
-    gather(edit axis, i, edit @gatherers[i], @molecules, fit.ties)
+    gather(edit axis, i, edit @gatherers[i], @molecules, fit.ties, is_written)
 
     // Both ends of a bond have had the same move.
     prove if is_whole(whole.axes[i], @bonds) { is_whole(axis, @bonds) }
@@ -197,7 +205,14 @@ pub fn Tidier.tidy(edit self, take frame: Frame) -> Frame {
 }
 
 // Moves whole molecules along axis number `i`.
-fn gather(edit axis: Axis, i: Int, edit gatherer: Gatherer, molecules: Molecules, ties: [Tie]) {
+fn gather(
+  edit axis: Axis,
+  i: Int,
+  edit gatherer: Gatherer,
+  molecules: Molecules,
+  ties: [Tie],
+  is_written: Bool,
+) {
   proved require molecules.is_numbered() and axis.coordinates.size == molecules.molecule_of.size
   proved require every j in 0..ties.size {
     every k in 0..j { ties[k].molecule < ties[j].molecule }
@@ -214,7 +229,7 @@ fn gather(edit axis: Axis, i: Int, edit gatherer: Gatherer, molecules: Molecules
   }
 
   claim if succeeds { has_placed(old gatherer, gatherer, axis, molecules) }
-  claim if succeeds and 0 <= i < 3 and not (old gatherer).is_following_paths() {
+  claim if succeeds and is_written and 0 <= i < 3 and not (old gatherer).is_following_paths() {
     any moves: List<Int> {
       moves.size == molecules.count()
         and is_moved(old axis, axis, molecules.molecule_of, moves)
@@ -225,7 +240,7 @@ fn gather(edit axis: Axis, i: Int, edit gatherer: Gatherer, molecules: Molecules
   axis_ties =
     ties.map(tie => AxisTie { molecule: tie.molecule, leader: tie.leader, boxes: tie.boxes[i] })
   spans = find_spans(axis, molecules)
-  moves = gatherer.next_moves(spans, axis.box_length, axis_ties)
+  moves = gatherer.next_moves(spans, axis.box_length, axis_ties, is_written)
   move_molecules(edit axis, molecules, moves)
   prove every molecule, span in spans {
     middle(axis, molecules.molecule_of, molecule)

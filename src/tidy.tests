@@ -7,9 +7,14 @@ fn bonded(atom_count: Size, pairs: [(u8, u8)]) -> Topology {
 }
 
 // Tidies a frame whose three axes are alike, and returns the coordinates on one of them.
-fn Tidier.tidy_line(edit self, box_length: BoxLength, coordinates: [i32]) -> List<i32> {
+fn Tidier.tidy_line(
+  edit self,
+  box_length: BoxLength,
+  coordinates: [i32],
+  is_written: Bool = true,
+) -> List<i32> {
   axis = Axis { box_length, coordinates }
-  [x, y, z] = @tidy(Frame { step: 0, axes: [axis, axis, axis] }).axes
+  [x, y, z] = @tidy(Frame { step: 0, axes: [axis, axis, axis] }, is_written).axes
   expect x == y and y == z
   x.coordinates
 }
@@ -86,12 +91,12 @@ test "the result doesn't depend on the images given, and tidying it again change
 // The sums behind a move are only guarded, so this looks for an overflow with huge and tiny boxes.
 test "any frames that a file can hold are tidied or refused, without a panic" (
   mode: Mode,
-  frames: List<(BoxLength, [i32; 4])>,
+  frames: List<(BoxLength, [i32; 4], Bool)>,
   pairs: List<(u8, u8)>,
 ) {
   var tidier = Tidier.new(bonded(4, pairs), mode)
-  for (length, places) in frames {
-    tidied = tidier.tidy_line(length, places) catch _ { return }
+  for (length, places, is_written) in frames {
+    tidied = tidier.tidy_line(length, places, is_written) catch _ { return }
     for atom, place in places { expect (Int(tidied[atom]) - place) % length == 0 }
   }
 }
@@ -168,5 +173,48 @@ test "molecules that may drift start out touching, and then just follow their pa
       expect tidier.tidy(scenes.scattered(truth, edit rng)) == truth
       truth = wander(scene, truth, edit rng)
     }
+  }
+}
+
+test "frames that aren't written change no coordinate in those that are" (seed: u64, mode: Mode) {
+  var rng = random.new(seed)
+  for _ in 0..10 {
+    scene = Scene.draw(edit rng)
+    var full = Tidier.new(scene.topology, mode), thinned = Tidier.new(scene.topology, mode)
+    var written_steps = List<Step>()
+    for step in 0..6 {
+      frame = Frame { ..scene.draw_frame(edit rng), step }
+      expected = full.tidy(frame)
+      if step == 0 or rng.chance(0.4) {
+        expect thinned.tidy(frame) == expected
+        written_steps.push(step)
+      } else {
+        _ = thinned.tidy(frame, is_written: false)
+      }
+    }
+
+    expect thinned.parted_steps == full.parted_steps.filter(step => written_steps.has(step))
+  }
+}
+
+// The free atom goes around the longest box again and again, so its path leaves 32 bits.
+test "a frame that isn't written only needs room for the paths that are followed" (mode: Mode) {
+  var tidier = Tidier.new(bonded(3, [(0, 1)]), mode)
+  length = BoxLength(i32.max_value())
+  frames = [0, 1, 2, 3, 4, 5].map(step => {
+    free = i32((1_000_000_000 + step * 900_000_000) % length)
+    Frame {
+      step,
+      axes: [Axis { box_length: length, coordinates: [1_000_000_000, 1_000_000_100, free] }; 3],
+    }
+  })
+
+  _ = tidier.tidy(frames[0])
+  _ = tidier.tidy(frames[1], is_written: false)
+  if mode == :drift {
+    expect tidier.tidy(frames[2], is_written: false) fails periodic.OutOfRange {}
+  } else {
+    for frame in frames[2..5] { _ = tidier.tidy(frame, is_written: false) }
+    expect tidier.tidy(frames[5]) == frames[5]
   }
 }
