@@ -80,13 +80,18 @@ pub fn write(
       and every axis in frame.axes { tidy.is_whole(axis, kept.topology.bonds) }
   }
 
-  // Time goes forward, touches are kept, and no path jumps, even at a restart.
-  claim before put_frame(frame, _) {
+  // No path jumps, even at a restart or in a frame that's thinned out.
+  claim before pass_on(frame, _, _) {
     found = molecules.find(kept.topology)
-    (not put_frame called and tidy.keeps_paths(none, frame, found, mode))
-      or (last put_frame(earlier, _) returned _
+    (not pass_on called and tidy.keeps_paths(none, frame, found, mode))
+      or (last pass_on(earlier, _, _) returned _
         and earlier.step < frame.step
         and tidy.keeps_paths(earlier, frame, found, mode))
+  }
+
+  // Time goes forward, and touches are kept.
+  claim before put_frame(frame, _) {
+    every put_frame(earlier, _) returned _ { earlier.step < frame.step }
   }
 
   claim before put_frame(frame, _) {
@@ -163,20 +168,22 @@ pub fn write(
 
       invariant every done in 0..number { has_put_if_chosen(recording.step(done), choice) }
 
-      if not choice.writes(steps[number]) { continue }
+      if not choice.spans(steps[number]) { continue }
+      is_written = choice.writes(steps[number])
       stored = recording.read_frame(file, number, kept.originals)
       spec noted = tidier.parted_steps
-      frame = tidy_or_refuse(edit tidier, stored, recording.name, kept)
+      frame = tidy_or_refuse(edit tidier, stored, is_written, recording.name, kept)
       prove series.survives(run, number)
       prove is_copy(frame, recording, number, kept)
 
       // This step is new, so noting it changes nothing about the earlier frames.
       prove every put_frame(earlier, _) returned _ { earlier.step < frame.step }
       prove every step in noted { step < frame.step }
-      spec is_noted = tidy.gives_up_touch(latest is none, frame, tidier.molecules, mode)
+      spec is_noted =
+        is_written and tidy.gives_up_touch(latest is none, frame, tidier.molecules, mode)
       prove tidier.parted_steps == if is_noted { noted + [frame.step] } else { noted }
 
-      put_frame(frame, add)
+      pass_on(frame, is_written, add)
       spec latest = some(frame)
     }
   }
@@ -202,12 +209,23 @@ spec fn comes_before(step: Int, series: Series, run: Int) -> Bool {
   }
 }
 
+// Every frame that the paths are followed through comes here, so that the claims can see it.
+fn pass_on(frame: Frame, is_written: Bool, add: fn([u8]) fails io.Error) {
+  if is_written { put_frame(frame, add) }
+}
+
 fn put_header(start: Header, add: fn([u8]) fails io.Error) { add(header.encode(start)) }
 fn put_frame(frame: Frame, add: fn([u8]) fails io.Error) { add(packing.encode(frame)) }
 
-fn tidy_or_refuse(edit tidier: Tidier, take frame: Frame, file_name: Str, kept: Subset) -> Frame {
+fn tidy_or_refuse(
+  edit tidier: Tidier,
+  take frame: Frame,
+  is_written: Bool,
+  file_name: Str,
+  kept: Subset,
+) -> Frame {
   step = frame.step
-  tidier.tidy(frame) catch failure {
+  tidier.tidy(frame, is_written) catch failure {
     problem = match failure {
       tidy.StillBroken(broken) => report.broken_bond(broken.bond, kept.originals)
       periodic.OutOfRange(_) => "an atom would move to a coordinate that doesn't fit in 32 bits"

@@ -836,6 +836,8 @@ test "clean says how often touches went around the box" with scenarios {
       ("run0.mtj run1.mtj --from 200", warning_of("2 frames", 200)),
       ("run0.mtj run1.mtj --from 100 --drift", warning_of("1 frame", 100)),
       ("run0.mtj run1.mtj --to 99", ""),
+      ("run0.mtj run1.mtj --every 200", warning_of("1 frame", 200)),
+      ("run0.mtj --every 300", ""),
     )
     result = run_command("clean {arguments} -o clean.mtj --water PW")
     expect result.exit_code == 0 and result.stderr == warning
@@ -954,6 +956,73 @@ test "clean writes just a range, and the paths start at its first frame" with sc
   })
 }
 
+test "clean thins a range, and follows the paths through the frames that it leaves out"
+    with scenarios {
+  with_tool(() => {
+    write_moving_runs()
+    result = run_command("clean run0.mtj run1.mtj -o thin.mtj --from 50 --to 750 --every 200")
+    expect result.exit_code == 0
+    expect result.stdout == """
+      run0.mtj (restart 0): kept 2 frames, steps 100 to 300; skipped 2 frames; a later restart replaced 6 frames, steps 400 to 900
+      run1.mtj (restart 1): kept 1 frame, step 700; skipped 3 frames
+      kept 3 molecules (5 atoms, 2 bonds); removed 1 of water
+
+      """
+    expect run_command("dump thin.mtj").stdout == moving_header + """
+      frame 100 box 4000 4000 4000
+      0 2000 2000
+      400 2000 2000
+      800 2000 2000
+      800 2400 2000
+      400 200 3000
+      frame 300 box 4000 4000 4000
+      1800 2000 2000
+      2200 2000 2000
+      2600 2000 2000
+      2600 2400 2000
+      2200 2600 3000
+      frame 700 box 4000 4000 4000
+      5400 2000 2100
+      5800 2000 2100
+      6200 2000 2100
+      6200 2400 2100
+      5800 3400 3100
+
+      """
+  })
+}
+
+test "with --drift, every path is followed through the frames that are left out" with scenarios {
+  with_tool(() => {
+    write_moving_runs()
+    options = "--from 200 --to 600 --every 400 --drift"
+    expect run_command("clean run0.mtj run1.mtj -o drift.mtj {options}") == CommandResult {
+      stdout: """
+        run0.mtj (restart 0): kept 1 frame, step 200; skipped 3 frames; a later restart replaced 6 frames, steps 400 to 900
+        run1.mtj (restart 1): kept 1 frame, step 600; skipped 3 frames
+        kept 3 molecules (5 atoms, 2 bonds); removed 1 of water
+
+        """,
+    }
+
+    expect run_command("dump drift.mtj").stdout == moving_header + """
+      frame 200 box 4000 4000 4000
+      900 2000 2000
+      1300 2000 2000
+      1700 2000 2000
+      1700 2400 2000
+      1300 3400 3000
+      frame 600 box 4000 4000 4000
+      4500 2000 2100
+      4900 2000 2100
+      5300 2000 2100
+      5300 2400 2100
+      4900 200 3100
+
+      """
+  })
+}
+
 test "a restart that's out of range still replaces frames, and gives its number" with scenarios {
   with_tool(() => {
     write_overlapping_runs()
@@ -983,8 +1052,9 @@ test "a range with no frame is refused, and nothing is written" with scenarios {
 test "runs with no frames are only refused if some frames were asked for" with scenarios {
   with_tool(() => {
     _ = write_recording("run", run_text(0, []))
-    expect run_command("clean run -o out {each("--from 0", "--to 9223372036854775807")}")
-      == refused("no frame is chosen: the joined runs have no frames")
+    expect run_command(
+      "clean run -o out {each("--from 0", "--to 9223372036854775807", "--every 1")}"
+    ) == refused("no frame is chosen: the joined runs have no frames")
     expect run_command("clean run -o out").exit_code == 0
   })
 }
@@ -992,7 +1062,7 @@ test "runs with no frames are only refused if some frames were asked for" with s
 test "a step that's malformed or too large is a wrong command line" with scenarios {
   with_tool(() => {
     write_moving_runs()
-    option = each("--from", "--to")
+    option = each("--from", "--to", "--every")
     for value in ["-1", "x", "''", "1.5", "1e3", "1,000", "1_000", "0x10", "9223372036854775808"] {
       result = run_command("clean run0.mtj -o out {option} {value}")
       expect result.exit_code == 2 and result.stdout == "" and result.stderr.contains(option)
@@ -1002,12 +1072,16 @@ test "a step that's malformed or too large is a wrong command line" with scenari
   })
 }
 
-test "a range that runs backward is a wrong command line" with scenarios {
+test "a range that runs backward, or --every 0, is a wrong command line" with scenarios {
   with_tool(() => {
     write_moving_runs()
-    result = run_command("clean run0.mtj run1.mtj -o out --from {each(600, 201)} --to 200")
-    expect result.exit_code == 2 and result.stdout == ""
-    expect result.stderr.contains("--from is above --to")
+    (options, message) = each(
+      ("--from 600 --to 200", "--from is above --to"),
+      ("--from 201 --to 200", "--from is above --to"),
+      ("--every 0", "--every must be at least 1"),
+    )
+    result = run_command("clean run0.mtj run1.mtj -o out {options}")
+    expect result.exit_code == 2 and result.stdout == "" and result.stderr.contains(message)
     expect read_file_bytes("out") is none
   })
 }
@@ -1036,9 +1110,29 @@ fn write_damaged_run(offset: Int) -> Text {
 test "damaged positions only matter from the first written frame to the last" with scenarios {
   with_tool(() => {
     frame = write_damaged_run(43)
-    expect run_command("clean run -o out {each("--from 200", "--to 200", "--from 1 --to 399")}")
-      == refused("{frame}: its positions are damaged")
-    expect run_command("clean run -o out {each("--from 201", "--to 199")}").exit_code == 0
+    for options in ["--from 200", "--to 200", "--from 1 --to 399", "--every 300"] {
+      expect run_command("clean run -o out {options}")
+        == refused("{frame}: its positions are damaged")
+    }
+
+    for options in ["--from 201", "--to 199", "--every 500", "--to 299 --every 300"] {
+      expect run_command("clean run -o out --force {options}").exit_code == 0
+    }
+  })
+}
+
+test "a broken molecule only matters from the first written frame to the last" with scenarios {
+  with_tool(() => {
+    good = [0, 10].map(step => "frame {step} box 100 200 300\n" + "0 0 0\n".repeat(4))
+    broken = "frame 5 box 100 200 300\n0 0 0\n0 0 0\n0 0 100\n0 0 200\n"
+    _ = write_recording("run", ring.replace("frame 5 box 100 200 300\n", good.join(broken)))
+    mode = each("", "--drift")
+    expect run_command("clean run -o out {mode} --every 10") == refused(
+      "run: step 5: the molecule with atoms 2 and 3 can't be made whole, since its bonds go right around the box"
+    )
+    for options in ["--from 6", "--to 4", "--every 11"] {
+      expect run_command("clean run -o out --force {mode} {options}").exit_code == 0
+    }
   })
 }
 
@@ -1053,8 +1147,9 @@ test "--to rescues the frames before a damaged summary, if one of them reaches i
       == refused("no frame is chosen: the joined runs have 2 frames, steps 0 to 100")
 
     // The damage may hide a frame at any step from 101 on.
-    expect run_command("clean run -o other {each("--to 101", "--from 0", "--from 300")}")
-      == refused("{frame}: its summary is damaged")
+    expect run_command(
+      "clean run -o other {each("--to 101", "--from 0", "--from 300", "--every 999")}"
+    ) == refused("{frame}: its summary is damaged")
   })
 }
 

@@ -18,3 +18,17 @@ test "a range may have no frame in it" {
   expect Stretch { from: 401 }.choose(run).steps == []
   expect Stretch { from: 0 }.choose([]).steps == []
 }
+
+test "thinning counts steps from the range's first frame, across any gap" {
+  expect Stretch { stride: 200 }.choose(run).steps == [0, 200, 400]
+  expect Stretch { from: 50, stride: 200 }.choose(run).steps == [100, 300]
+  expect Stretch { stride: 150 }.choose(run).steps == [0, 300]
+  expect Stretch { stride: 10 }.choose([5, 10, 15, 40, 45, 50]).steps == [5, 15, 45]
+  expect Stretch { stride: 1 }.choose([]).steps == []
+}
+
+test "steps and strides may be as large as a file allows" {
+  most = Int.max_value()
+  expect Stretch { stride: most }.choose([0, 1, most]).steps == [0, most]
+  expect Stretch { from: 1, stride: most }.choose([0, 1, most]).steps == [1]
+}
