@@ -199,8 +199,9 @@ fn clean(runs: Runs, options: CleanOptions) {
     parted_steps = cleaning.write(joined, chosen.subset, choice, mode, add)
   })
 
-  // The output stays even if the report can't be printed, so the warning goes first.
+  // The output stays even if the report can't be printed, so the warnings go first.
   if not parted_steps.is_empty() { log(report.parted_touches(parted_steps)) }
+  if options.stretch.find_gaps(choice) is some(gaps) { log(report.uneven_spacing(gaps)) }
 
   counts = joined.surviving_counts()
   for at, found in joined.recordings { print(report.kept_frames(found, counts[at], choice)) }

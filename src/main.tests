@@ -961,7 +961,7 @@ test "clean thins a range, and follows the paths through the frames that it leav
   with_tool(() => {
     write_moving_runs()
     result = run_command("clean run0.mtj run1.mtj -o thin.mtj --from 50 --to 750 --every 200")
-    expect result.exit_code == 0
+    expect result.exit_code == 0 and result.stderr == gap_warning_of("1 step", 500)
     expect result.stdout == """
       run0.mtj (restart 0): kept 2 frames, steps 100 to 300; skipped 2 frames; a later restart replaced 6 frames, steps 400 to 900
       run1.mtj (restart 1): kept 1 frame, step 700; skipped 3 frames
@@ -1020,6 +1020,30 @@ test "with --drift, every path is followed through the frames that are left out"
       4900 200 3100
 
       """
+  })
+}
+
+fn gap_warning_of(steps: Str, first_step: Int) -> Text {
+  "trajclean: warning: --every finds no frame at {steps}, first at step {first_step}\n"
+}
+
+test "--every 1 is quick, however far apart the steps are" with scenarios {
+  with_tool(() => {
+    _ = write_recording("run", run_text(0, [1000, 1001, 1_000_000_000_000_001_001]))
+    result = run_command("clean run -o out --every 1")
+    expect result.exit_code == 0
+    expect result.stderr == gap_warning_of("999,999,999,999,999,999 steps", 1002)
+  })
+}
+
+test "the warning about gaps follows the one about touches, and precedes the report"
+    with scenarios {
+  with_tool(() => {
+    write_salty_runs()
+    process = start_command("clean run0.mtj run1.mtj -o clean.mtj --every 150")
+    process.close_output()
+    expect process.wait_for_exit(1m) == 141
+    expect process.stderr() == warning_of("1 frame", 300) + gap_warning_of("1 step", 150)
   })
 }
 

@@ -2,7 +2,7 @@
 import ./frame { Step }
 import ./recording { Recording }
 import ./selection { Selection }
-import ./stretch { Choice }
+import ./stretch { Choice, Gaps }
 import ./topology { Bond, Topology }
 
 pub fn contents(recording: Recording, topology: Topology) -> List<Text> {
@@ -48,6 +48,10 @@ pub fn parted_touches(steps: [Step]) -> Text {
   require steps.size > 0
 
   "warning: touches go around the box in {steps.size.with_noun("frame")}, first at step {steps[0]}"
+}
+
+pub fn uneven_spacing(gaps: Gaps) -> Text {
+  "warning: --every finds no frame at {gaps.count.with_noun("step")}, first at step {gaps.first}"
 }
 
 pub fn none_chosen(joined_steps: [Step]) -> Text {

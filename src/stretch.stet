@@ -61,3 +61,21 @@ pub fn Choice.writes(self, step: Step) -> Bool {
 pub fn Choice.spans(self, step: Step) -> Bool {
   @steps.size > 0 and @steps[0] <= step <= @steps[@steps.size - 1]
 }
+
+// The steps that the stride asks for, between the first and last written frames, that have no
+// frame.
+pub data Gaps { count: Int, first: Step }
+
+// It counts them without visiting them, since there may be 10^18.
+pub fn Stretch.find_gaps(self, choice: Choice) -> Gaps? {
+  stride = try @stride
+  steps = choice.steps
+  for at in 1..steps.size {
+    if steps[at] - steps[at - 1] > stride {
+      strides = (steps[steps.size - 1] - steps[0]) / stride
+      return Gaps { count: strides - (steps.size - 1), first: steps[at - 1] + stride }
+    }
+  }
+
+  none
+}

@@ -32,3 +32,20 @@ test "steps and strides may be as large as a file allows" {
   expect Stretch { stride: most }.choose([0, 1, most]).steps == [0, most]
   expect Stretch { from: 1, stride: most }.choose([0, 1, most]).steps == [1]
 }
+
+fn Stretch.gaps_in(self, steps: Steps) -> Gaps? { @find_gaps(@choose(steps)) }
+
+test "a gap is a step that the stride asks for between two written frames" {
+  expect Stretch { stride: 50 }.gaps_in(run) == Gaps { count: 4, first: 50 }
+  expect Stretch { stride: 10 }.gaps_in([5, 15, 26, 45, 99]) == Gaps { count: 2, first: 25 }
+  expect Stretch { stride: 100 }.gaps_in(run) is none
+  expect Stretch { stride: 100 }.gaps_in([0, 100, 450]) is none
+  expect Stretch { stride: 1 }.gaps_in([]) is none
+  expect Stretch { from: 0 }.gaps_in([0, 1, 5]) is none
+}
+
+test "the most gaps that there can be are counted" {
+  most = Int.max_value()
+  expect Stretch { stride: 1 }.gaps_in([0, most]) == Gaps { count: most - 1, first: 1 }
+  expect Stretch { stride: most }.gaps_in([0, most]) is none
+}
