@@ -1274,3 +1274,113 @@ test "any runs are cleaned as a simple model says" (seed: u64, only_ab: Bool, dr
     expect names.map(name => read_file_bytes(name)) == inputs
   })
 }
+
+// Goes through the steps one by one, as README.md describes the options. Returns the steps that
+// are written, and those between them that `--every` asks for in vain.
+fn walk_steps(joined: [Int], from: Int?, to: Int?, stride: Int?) -> (List<Int>, List<Int>) {
+  var step = from else 0, written = List<Int>(), missing = List<Int>()
+  end = to else 99
+  while step <= end and not joined.has(step) { step += 1 }
+  while step <= end {
+    if joined.has(step) { written.push(step) } else { missing.push(step) }
+    step += stride else 1
+  }
+
+  (written, missing.filter(its => stride is not none and written.any(later => later > its)))
+}
+
+fn frames_text(steps: [Int]) -> Text {
+  match steps {
+    [] => "no frames"
+    [only] => "1 frame, step {only}"
+    [first, .., last] => "{steps.size} frames, steps {first} to {last}"
+  }
+}
+
+// A run's line in the report.
+fn report_line(restart: Int, own: [Int], surviving: [Int], written: [Int]) -> Text {
+  kept = surviving.filter(step => written.has(step))
+  skipped = surviving.filter(step => not written.has(step))
+  replaced = own.filter(step => not surviving.has(step))
+  var line = "run{restart} (restart {restart}): kept {frames_text(kept)}"
+  if not skipped.is_empty() { line.add("; skipped {skipped.size.with_noun("frame")}") }
+  if not replaced.is_empty() {
+    line.add("; a later restart replaced {frames_text(replaced)}")
+  }
+
+  line
+}
+
+// The model thins nothing: it tidies every frame from the first that's written, and then picks.
+test "any stretch of any runs is written as a simple model says" (seed: u64, mode: gathering.Mode)
+    with scenarios {
+  var rng = random.new(seed)
+  scene = Scene.draw(edit rng)
+  var texts = List<Text>(), own_steps = List<List<Int>>(), history = List<(Int, Frame)>()
+  for restart in 0..3 {
+    var text = text_form.header_text(u32(restart), scene.topology), steps = List<Int>()
+    var step = rng.below(4 + 8 * restart)
+    for _ in 0..rng.below(8) {
+      frame = Frame { ..scene.draw_frame(edit rng), step }
+      text.add(text_form.frame_text(frame))
+      history.retain(earlier => earlier.1.step < step)
+      history.push((restart, frame))
+      steps.push(step)
+      step += rng.between(1, 2)
+    }
+
+    texts.push(text)
+    own_steps.push(steps)
+  }
+
+  from: Int? = if rng.chance(0.5) { rng.below(15) } else { none }
+  to: Int? = if rng.chance(0.5) { (from else 0) + rng.below(20) } else { none }
+  stride: Int? = if rng.chance(0.7) or (from is none and to is none) {
+    rng.between(1, 5)
+  } else {
+    none
+  }
+
+  var command = "clean run0 run1 run2 -o out"
+  for (option, value) in [("--from", from), ("--to", to), ("--every", stride)] {
+    if value is some(number) { command.add(" {option} {number}") }
+  }
+
+  if mode == :drift { command.add(" --drift") }
+  joined = history.map(((_, frame)) => Int(frame.step))
+  (written, missing) = walk_steps(joined, from, to, stride)
+
+  var tidier = Tidier.new(scene.topology, mode)
+  var dumped = text_form.header_text(2, scene.topology), warnings = ""
+  for (_, frame) in history {
+    if not written.any(step => step <= frame.step) { continue }
+    tidied = tidier.tidy(frame)
+    if written.has(frame.step) { dumped.add(text_form.frame_text(tidied)) }
+  }
+
+  parted = tidier.parted_steps.filter(step => written.has(step))
+  if parted is [first, ..] {
+    warnings.add(warning_of(parted.size.with_noun("frame"), first))
+  }
+
+  if missing is [first, ..] {
+    warnings.add(gap_warning_of(missing.size.with_noun("step"), first))
+  }
+
+  with_tool(() => {
+    for restart, text in texts { _ = write_recording("run{restart}", text) }
+    result = run_command(command)
+    if written.is_empty() {
+      expect result == refused("no frame is chosen: the joined runs have {frames_text(joined)}")
+      expect read_file_bytes("out") is none
+      return
+    }
+
+    expect result.exit_code == 0 and result.stderr == warnings
+    expect run_command("dump out") == CommandResult { stdout: dumped }
+    for restart, own in own_steps {
+      surviving = history.filter(((its, _)) => its == restart).map(((_, frame)) => Int(frame.step))
+      expect result.stdout.lines()[restart] == report_line(restart, own, surviving, written)
+    }
+  })
+}
