@@ -3,7 +3,8 @@
 
 This reads and writes recordings from FORMAT.md alone, so it also checks that page. The complex is
 three long chains end to end. It crosses the edges of a box that changes size, and has to come out
-just as it was before it was wrapped. To time a longer run: large.py WATERS FRAMES_PER_RUN
+just as it was before it was wrapped, even when it's thinned so that it moves over half a box between
+the frames that are written. To time a longer run: large.py WATERS FRAMES_PER_RUN
 """
 import os
 import random
@@ -87,16 +88,37 @@ for restart in range(RUNS):
             file.write(frame(step, box, [water + struct.pack(f"<{count}H", *w) for w in wrapped]))
 
 runs = [f"run{restart}.mtj" for restart in reversed(range(RUNS))]
-started = time.monotonic()
-subprocess.run([os.environ["PROGRAM"], "clean", *runs, "-o", "clean.mtj"], check=True)
-seconds = time.monotonic() - started
-size_in, size_out = sum(map(os.path.getsize, runs)), os.path.getsize("clean.mtj")
-print(f"{size_in:,} bytes became {size_out:,} in {seconds:.2f} s")
-assert size_out < size_in
 
-with open("clean.mtj", "rb") as file:
-    expected_header = header(RUNS - 1, solute_atoms, solute_bonds)
-    assert file.read(len(expected_header)) == expected_header
-    for step, restart in source_of_step.items():
-        assert read_frame(file, count) == (step, *truth(step, restart)), f"step {step} is wrong"
-    assert file.read() == b""
+
+def expected_frames(steps):
+    """The truth, moved by the box lengths that start the largest chain's middle in the box."""
+    box, axes = truth(steps[0], source_of_step[steps[0]])
+    largest = [axis[: CHAINS[0][1]] for axis in axes]
+    moves = [-((min(axis) + max(axis) + 1) // 2 // side) for axis, side in zip(largest, box)]
+    for step in steps:
+        box, axes = truth(step, source_of_step[step])
+        yield step, box, [[x + n * side for x in axis] for axis, n, side in zip(axes, moves, box)]
+
+
+def check_clean(options, steps):
+    started = time.monotonic()
+    command = [os.environ["PROGRAM"], "clean", *runs, "-o", "clean.mtj", "--force", *options]
+    subprocess.run(command, check=True)
+    seconds = time.monotonic() - started
+    size_in, size_out = sum(map(os.path.getsize, runs)), os.path.getsize("clean.mtj")
+    print(f"{size_in:,} bytes became {size_out:,} in {seconds:.2f} s")
+    assert size_out < size_in
+
+    with open("clean.mtj", "rb") as file:
+        expected_header = header(RUNS - 1, solute_atoms, solute_bonds)
+        assert file.read(len(expected_header)) == expected_header
+        for expected in expected_frames(steps):
+            assert read_frame(file, count) == expected, f"step {expected[0]} is wrong"
+        assert file.read() == b""
+
+
+end = len(source_of_step)
+check_clean([], range(end))
+check_clean(["--every", "7"], range(0, end, 7))
+options = ["--from", "1", "--to", str(end - 2), "--every", "5", "--drift"]
+check_clean(options, range(1, end - 1, 5))
