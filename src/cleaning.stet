@@ -27,12 +27,24 @@ spec fn is_copy(frame: Frame, recording: Recording, number: Int, kept: Subset) -
   }
 }
 
+spec fn is_surviving_copy(frame: Frame, series: Series, kept: Subset) -> Bool {
+  any run, recording in series.recordings {
+    any number in 0..recording.frame_count() {
+      series.survives(run, number) and is_copy(frame, recording, number, kept)
+    }
+  }
+}
+
 spec fn has_put(step: Int) -> Bool {
   any put_frame(frame, _) returned _ { frame.step == step }
 }
 
-spec fn has_put_if_chosen(step: Int, choice: Choice) -> Bool {
-  has_put(step) or every chosen in choice.steps { chosen != step }
+// Whether the frame at this step has been written and followed, as far as it has to be.
+spec fn is_done(step: Int, choice: Choice) -> Bool {
+  (if choice.has(step) { has_put(step) })
+    and if choice.spans(step) {
+      any note_followed(frame) returned _ { frame.step == step }
+    }
 }
 
 // Whether these are the steps of just the frames so far that give up a touch, once each and in
@@ -66,25 +78,32 @@ pub fn write(
   }
 
   // Each frame that's written is a chosen one that survives, with every molecule whole.
-  claim before put_frame(frame, _) { choice.steps.has(frame.step) }
-  claim before put_frame(frame, _) {
-    any run, recording in series.recordings {
-      any number in 0..recording.frame_count() {
-        series.survives(run, number) and is_copy(frame, recording, number, kept)
-      }
-    }
-  }
-
+  claim before put_frame(frame, _) { choice.has(frame.step) }
+  claim before put_frame(frame, _) { is_surviving_copy(frame, series, kept) }
   claim before put_frame(frame, _) {
     frame.has_atoms(kept.topology.atoms.size)
       and every axis in frame.axes { tidy.is_whole(axis, kept.topology.bonds) }
   }
 
+  // The paths start at a written frame, and lead through surviving ones to each that's written.
+  claim before note_followed(frame) {
+    (put_frame called or choice.has(frame.step)) and is_surviving_copy(frame, series, kept)
+  }
+
+  claim before put_frame(frame, _) {
+    last note_followed(followed) returned _ and followed == frame
+  }
+
+  // No positions are read before the first written frame or after the last, so they can't matter.
+  claim before Recording.read_frame(recording, _, number, _) {
+    choice.spans(recording.step(number))
+  }
+
   // No path jumps, even at a restart or in a frame that's thinned out.
-  claim before pass_on(frame, _, _) {
+  claim before note_followed(frame) {
     found = molecules.find(kept.topology)
-    (not pass_on called and tidy.keeps_paths(none, frame, found, mode))
-      or (last pass_on(earlier, _, _) returned _
+    (not note_followed called and tidy.keeps_paths(none, frame, found, mode))
+      or (last note_followed(earlier) returned _
         and earlier.step < frame.step
         and tidy.keeps_paths(earlier, frame, found, mode))
   }
@@ -101,11 +120,11 @@ pub fn write(
   // It returns what the user has to be warned of.
   claim if succeeds { are_parted(result, molecules.find(kept.topology), mode) }
 
-  // No chosen frame is left out, even one that's hidden by damage.
+  // No chosen frame is left out, even one that's hidden by damage, and no path skips a frame.
   claim if succeeds {
     every run, recording in series.recordings {
       every number in 0..recording.frame_count() {
-        if series.survives(run, number) { has_put_if_chosen(recording.step(number), choice) }
+        if series.survives(run, number) { is_done(recording.step(number), choice) }
       }
     }
   }
@@ -119,14 +138,18 @@ pub fn write(
     }
   }
 
+  if choice.steps.first() is some(start) and not series.steps().has(start) {
+    panic("the frames are chosen from this series")
+  }
+
   put_header(Header { restart: series.latest_restart(), topology: kept.topology }, add)
 
-  // One tidier sees every frame, so a molecule's path carries on across each restart.
+  // One tidier sees every frame that's read, so a molecule's path carries on across each restart.
   var tidier = Tidier.new(kept.topology, mode)
   spec var latest: Frame? = none
   counts = series.surviving_counts()
   for run, recording in series.recordings {
-    invariant tidier.is_after(latest, mode) and is_last_put(latest)
+    invariant tidier.is_after(latest, mode) and is_last_followed(latest)
 
     // A frame only survives if all of the later runs' frames come after it.
     invariant if latest is some(earlier) { comes_before(earlier.step, series, run) }
@@ -138,18 +161,16 @@ pub fn write(
         or series.recordings[done].reaches(choice.to)
     }
 
-    // All that survives of them is written.
+    // All that survives of them is done.
     invariant every done in 0..run {
-      every number in 0..counts[done] {
-        has_put_if_chosen(series.recordings[done].step(number), choice)
-      }
+      every number in 0..counts[done] { is_done(series.recordings[done].step(number), choice) }
     }
 
     recording.check_none_hidden(counts[run], choice.to)
     steps = recording.steps()
     file = recording.open()
     for number in 0..counts[run] {
-      invariant tidier.is_after(latest, mode) and is_last_put(latest)
+      invariant tidier.is_after(latest, mode) and is_last_followed(latest)
       invariant are_parted(tidier.parted_steps, tidier.molecules, mode)
       invariant if latest is some(earlier) {
         if number == 0 {
@@ -159,17 +180,22 @@ pub fn write(
         }
       }
 
-      // What has been written stays written.
+      // What has been done stays done.
       invariant every done in 0..run {
-        every its in 0..counts[done] {
-          has_put_if_chosen(series.recordings[done].step(its), choice)
-        }
+        every its in 0..counts[done] { is_done(series.recordings[done].step(its), choice) }
       }
 
-      invariant every done in 0..number { has_put_if_chosen(recording.step(done), choice) }
+      invariant every done in 0..number { is_done(recording.step(done), choice) }
 
       if not choice.spans(steps[number]) { continue }
       is_written = choice.writes(steps[number])
+
+      // The first chosen frame can't be an earlier one, or it would have been written.
+      prove is_written or latest is not none by {
+        prove choice.has(choice.steps[0])
+        series.lower_step_comes_earlier(choice.steps[0], run, number)
+      }
+
       stored = recording.read_frame(file, number, kept.originals)
       spec noted = tidier.parted_steps
       frame = tidy_or_refuse(edit tidier, stored, is_written, recording.name, kept)
@@ -183,7 +209,8 @@ pub fn write(
         is_written and tidy.gives_up_touch(latest is none, frame, tidier.molecules, mode)
       prove tidier.parted_steps == if is_noted { noted + [frame.step] } else { noted }
 
-      pass_on(frame, is_written, add)
+      note_followed(frame)
+      if is_written { put_frame(frame, add) }
       spec latest = some(frame)
     }
   }
@@ -191,12 +218,13 @@ pub fn write(
   tidier.parted_steps
 }
 
-spec fn is_last_put(latest: Frame?) -> Bool {
+spec fn is_last_followed(latest: Frame?) -> Bool {
   if latest is some(frame) {
-    (last put_frame(put, _) returned _ and put == frame)
+    (last note_followed(followed) returned _ and followed == frame)
+      and (any put_frame(_, _) returned _ { true })
       and every put_frame(earlier, _) returned _ { earlier.step <= frame.step }
   } else {
-    not put_frame called
+    not note_followed called and not put_frame called
   }
 }
 
@@ -209,10 +237,8 @@ spec fn comes_before(step: Int, series: Series, run: Int) -> Bool {
   }
 }
 
-// Every frame that the paths are followed through comes here, so that the claims can see it.
-fn pass_on(frame: Frame, is_written: Bool, add: fn([u8]) fails io.Error) {
-  if is_written { put_frame(frame, add) }
-}
+// It does nothing but show the claims each frame that the paths are followed through.
+fn note_followed(_frame: Frame) {}
 
 fn put_header(start: Header, add: fn([u8]) fails io.Error) { add(header.encode(start)) }
 fn put_frame(frame: Frame, add: fn([u8]) fails io.Error) { add(packing.encode(frame)) }

@@ -11,6 +11,8 @@ import ./frame { BoxLength }
 import ./molecules { counts_as_large }
 import ./periodic { boxes_toward, is_nearest }
 
+part proofs/gathering
+
 // How far a molecule reaches along the axis.
 pub data Span { low: Int, high: Int }
 
@@ -104,17 +106,31 @@ pub fn Gatherer.next_moves(
     }
   }
 
+  // These are all that its moves depend on.
+  claim @large == old @large
+  claim every molecule, span in spans {
+    if molecule == @anchor or (old self).is_following_paths() {
+      result[molecule] == (old self).move_along_path(molecule, span, box_length)
+    }
+  }
+
+  claim @anchor < spans.size
+    and if is_written and not (old self).is_following_paths() {
+      result == moves_to_gather(spans, box_length, ties, @large, @anchor, result[@anchor])
+    }
+
   claim if is_written and not (old self).is_following_paths() {
     every tie in ties { tie.is_kept_by(result) }
   }
 
+  anchor_move = @move_along_path(@anchor, spans[@anchor], box_length)
   moves = if @is_following_paths() {
     List.filled_by(spans.size, molecule => @move_along_path(molecule, spans[molecule], box_length))
   } else if is_written {
-    @moves_to_gather(spans, box_length, ties)
+    moves_to_gather(spans, box_length, ties, @large, @anchor, anchor_move)
   } else {
     var anchor_only = List.filled(spans.size, 0)
-    anchor_only[@anchor] = @move_along_path(@anchor, spans[@anchor], box_length)
+    anchor_only[@anchor] = anchor_move
     anchor_only
   }
 
@@ -141,27 +157,27 @@ fn Gatherer.move_along_path(self, molecule: Size, span: Span, box_length: BoxLen
   boxes_toward(span.middle(), expected, box_length)
 }
 
-fn Gatherer.moves_to_gather(
-  self,
+// All that it knows of the earlier frames is the anchor's move, so thinning them can't affect it.
+fn moves_to_gather(
   spans: [Span],
   box_length: BoxLength,
   ties: [AxisTie],
+  large: [Size],
+  anchor: Size,
+  anchor_move: Int,
 ) -> List<Int> {
   proved require every span in spans { span.low <= span.high }
-  proved require are_compatible(ties) and every tie in ties { tie.molecule != @anchor }
+  proved require are_compatible(ties) and every tie in ties { tie.molecule != anchor }
   claim result.size == spans.size and every tie in ties { tie.is_kept_by(result) }
 
   // The others are gathered around the anchor, and never pull it off its path.
-  claim @anchor < spans.size
-    and result[@anchor] == @move_along_path(@anchor, spans[@anchor], box_length)
+  claim anchor < spans.size and result[anchor] == anchor_move
 
-  anchor = spans[@anchor]
-  cluster = cluster_span(anchor, @large.map(molecule => spans[molecule]), box_length)
-  target = cluster.middle() + @move_along_path(@anchor, anchor, box_length) * box_length
+  cluster = cluster_span(spans[anchor], large.map(molecule => spans[molecule]), box_length)
+  target = cluster.middle() + anchor_move * box_length
   var moves = spans.map(span => boxes_toward(span.middle(), target, box_length))
   for tie in ties {
-    invariant moves.size == spans.size
-      and moves[@anchor] == @move_along_path(@anchor, anchor, box_length)
+    invariant moves.size == spans.size and moves[anchor] == anchor_move
 
     moves[tie.molecule] = moves[tie.leader] + tie.boxes
   }

@@ -141,7 +141,17 @@ spec fn has_warned_if_parted() -> Bool {
   }
 }
 
+// Whether these are just the frames that were asked for, and there are some if any were.
+spec fn is_choice_of(choice: Choice, joined: Series, wanted: Stretch) -> Bool {
+  opaque
+  wanted.is_met_by(joined.steps(), choice) and not (wanted.is_given() and choice.steps.is_empty())
+}
+
 fn choose_frames(joined: Series, wanted: Stretch) -> Choice {
+  claim if succeeds {
+    is_choice_of(result, joined, wanted) and wanted.keeps_stride(result)
+  }
+
   steps = joined.steps()
   choice = wanted.choose(steps)
   if wanted.is_given() and choice.steps.is_empty() {
@@ -155,12 +165,13 @@ fn choose_frames(joined: Series, wanted: Stretch) -> Choice {
 }
 
 fn clean(runs: Runs, options: CleanOptions) {
-  // `cleaning.write` says what's written. It's given the runs and the molecules that were asked
-  // for.
-  claim before cleaning.write(joined, kept, _, mode, _) {
+  // `cleaning.write` says what's written. It's given the runs, the molecules and the frames that
+  // were asked for.
+  claim before cleaning.write(joined, kept, choice, mode, _) {
     request = selection.Request { groups: options.select, other_water: options.water }
     is_series_of(joined, runs)
       and request.is_met_by(joined.topology, kept)
+      and is_choice_of(choice, joined, options.stretch)
       and (mode == :drift) == options.drift
   }
 

@@ -75,10 +75,49 @@ pub fn Series.surviving_counts(self) -> List<Size> {
   restarts.surviving_counts(@recordings.map(each => restarts.Steps(each.steps())))
 }
 
-// Returns the steps of the frames that are left once the runs are joined.
+// Whether a frame at this step is left once the runs are joined.
+pub spec fn Series.has_frame_at(self, step: Int) -> Bool {
+  opaque
+  any run, recording in @recordings {
+    any number in 0..recording.frame_count() {
+      @survives(run, number) and recording.step(number) == step
+    }
+  }
+}
+
+pub proof fn Series.lower_step_comes_earlier(self, step: Int, run: Int, number: Int) {
+  require @has_frame_at(step), @survives(run, number)
+  claim @recordings[run].step(number) <= step
+    or (any its in 0..number { @recordings[run].step(its) == step })
+    or any earlier in 0..run {
+      any its in 0..@recordings[earlier].frame_count() {
+        @survives(earlier, its) and @recordings[earlier].step(its) == step
+      }
+    }
+}
+
 pub fn Series.steps(self) -> restarts.Steps {
+  claim every step in result { @has_frame_at(step) }
+  claim every run, recording in @recordings {
+    every number in 0..recording.frame_count() {
+      if @survives(run, number) {
+        any step in result { step == recording.step(number) }
+      }
+    }
+  }
+
   counts = @surviving_counts()
   var steps = List<Step>()
-  for run, recording in @recordings { steps.extend(recording.steps()[..counts[run]]) }
+  for run, recording in @recordings {
+    invariant every step in steps { @has_frame_at(step) }
+    invariant every done in 0..run {
+      every number in 0..counts[done] {
+        any step in steps { step == @recordings[done].step(number) }
+      }
+    }
+
+    steps.extend(recording.steps()[..counts[run]])
+  }
+
   restarts.Steps(steps)
 }
