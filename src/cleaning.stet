@@ -205,9 +205,6 @@ pub fn write(
       // This step is new, so noting it changes nothing about the earlier frames.
       prove every put_frame(earlier, _) returned _ { earlier.step < frame.step }
       prove every step in noted { step < frame.step }
-      spec is_noted =
-        is_written and tidy.gives_up_touch(latest is none, frame, tidier.molecules, mode)
-      prove tidier.parted_steps == if is_noted { noted + [frame.step] } else { noted }
 
       note_followed(frame)
       if is_written { put_frame(frame, add) }

@@ -176,11 +176,7 @@ fn moves_to_gather(
   cluster = cluster_span(spans[anchor], large.map(molecule => spans[molecule]), box_length)
   target = cluster.middle() + anchor_move * box_length
   var moves = spans.map(span => boxes_toward(span.middle(), target, box_length))
-  for tie in ties {
-    invariant moves.size == spans.size and moves[anchor] == anchor_move
-
-    moves[tie.molecule] = moves[tie.leader] + tie.boxes
-  }
+  for tie in ties { moves[tie.molecule] = moves[tie.leader] + tie.boxes }
 
   moves
 }

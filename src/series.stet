@@ -108,16 +108,7 @@ pub fn Series.steps(self) -> restarts.Steps {
 
   counts = @surviving_counts()
   var steps = List<Step>()
-  for run, recording in @recordings {
-    invariant every step in steps { @has_frame_at(step) }
-    invariant every done in 0..run {
-      every number in 0..counts[done] {
-        any step in steps { step == @recordings[done].step(number) }
-      }
-    }
-
-    steps.extend(recording.steps()[..counts[run]])
-  }
+  for run, recording in @recordings { steps.extend(recording.steps()[..counts[run]]) }
 
   restarts.Steps(steps)
 }

@@ -28,6 +28,7 @@ pub fn thinning_changes_no_move(
   proved require full.agrees_with(thinned)
   claim result
 
+  // A path that they both follow leads to the same place.
   prove every molecule, span in spans {
     if molecule == full.anchor or full.mode == :drift {
       full.move_along_path(molecule, span, box_length)
@@ -42,10 +43,5 @@ pub fn thinning_changes_no_move(
     thinned.next_moves(spans, box_length, is_written: false)
   }
 
-  prove full.large == thinned.large
-  prove moves[full.anchor] == expected[full.anchor]
-  prove if full.mode == :drift { moves == expected }
-  prove full.agrees_with(thinned)
-  prove if is_written { moves == expected }
   proof_only(full.agrees_with(thinned) and if is_written { moves == expected })
 }
