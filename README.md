@@ -57,6 +57,38 @@ did:
 
       trajclean: warning: touches go around the box in 3 frames, first at step 100
 
+### Writing a stretch of the run, and thinning it
+
+    trajclean clean run0.mtj run1.mtj -o thin.mtj --from 50 --to 750 --every 200
+
+These three options choose among the frames that are left once the runs are joined, so a replaced
+frame never comes back. Each takes a whole number below 2^63, and can be used alone.
+- `--from STEP` and `--to STEP` keep just the frames with steps in that range, both ends included.
+  Neither has to be a frame's step.
+- `--every STEPS` keeps the range's first frame, and each whose step is a multiple of STEPS beyond that
+  one's. It counts steps, not frames, across restarts and gaps.
+
+`--every 0`, or a `--from` above `--to`, is a wrong command line. If no frame is chosen, `clean` refuses,
+and says which steps the joined runs span.
+
+- **Paths.** Above, "the first frame" is the first that's written. Paths are followed from there through
+  every frame, written or not, so written frames may be over half a box apart. Each frame is exactly
+  the one that's written without `--every`.
+- **Damage.** Damaged positions, and molecules that can't be made whole, don't matter before the first
+  written frame or after the last. Between those, they stop `clean` even in a thinned-out frame. Any
+  damage is ignored if it follows, in the same file, a frame at or past `--to`. So `--to` rescues the
+  good part of a run without truncating it.
+- **The report** counts the frames that were neither written nor replaced, as far as they can be found:
+
+      run0.mtj (restart 0): kept 2 frames, steps 100 to 300; skipped 2 frames; a later restart replaced 6 frames, steps 400 to 900
+
+- **Uneven spacing.** If `--every` asks for steps between the first and last written frames that have no
+  frame, `clean` warns on standard error, after any warning about touches, and still exits with 0:
+
+      trajclean: warning: --every finds no frame at 1,200 steps, first at step 500
+
+### Files, time and limits
+
 The output is written completely or not at all. If it's a file that already exists, or a link to one,
 `clean` and `pack` refuse to start unless they're given `--force`. Even then, it can't be one of the
 inputs. They also refuse an input whose name, once links are followed, ends in `.saving~`. That's a
@@ -68,7 +100,8 @@ It holds one frame's positions at a time, and at real densities its time grows a
 atoms kept. Keeping 24,000 atoms from three runs of a million, 5.5 GB in all and already in the disk
 cache, took about 5 seconds and 200 MB. Keeping a million atoms, all in small molecules that touch,
 took about 3 seconds for one frame, and 330 MB. A frame in which a complex goes around the box takes up
-to twice as long.
+to twice as long. A thinned-out frame costs about what a frame costs with `--drift`, which for 24,000
+atoms was a sixth of a written one. Of a frame that's out of range, only the summary is read.
 
 There are two limits:
 - A ring with a bond of exactly half the box may be refused as going around it, when it needn't be.
@@ -84,20 +117,22 @@ These are proved of every `clean` that succeeds, as long as nothing else changes
   written, and every other selected molecule is, with its atoms in order. Exactly their bonds are
   kept, and each joins the same two atoms as before.
 - **The frames.** One header comes first. Then comes every whole frame that no later restart
-  replaces, once each and in the order of their steps, and no other. Each has its step, its box and
+  replaces and that `--from`, `--to` and `--every` choose, once each and in the order of their steps,
+  and no other. If one of those options is given, there's at least one. Each has its step, its box and
   each kept atom's own coordinates from its file, moved only by whole box lengths. Its checksums there
   were right.
-- **The paths.** The largest molecule's middle starts in the box, and is then always within half a box
-  of where it was, once that's scaled with the box. With `--drift`, no molecule jumps. Both hold across
-  restarts.
+- **The paths.** The largest molecule's middle is in the box in the first written frame. In each frame
+  of the joined runs from there to the last written one, even one that's thinned out, it's within half
+  a box of where it was, once that's scaled with the box. With `--drift`, no molecule jumps. Both hold
+  across restarts. All of those frames had the right checksums, and no other frame's positions are read.
 - **The touches.** Molecules that touch in any image are written touching, unless no placing of their
   complex could keep all of its touches. Even then, large molecules that touch are, unless no placing
   could keep just the touches between the large ones. So is a small molecule with the largest of the
   large ones that it touches, unless it touches two images of that one. With `--drift`, all this is for
-  the first frame.
-- **The warning.** If a frame is written with two molecules apart that touch in some image, `clean`
-  warns before its report. The warning is made from the steps of exactly those frames. With `--drift`,
-  only the first frame counts.
+  the first written frame.
+- **The warning about touches.** If a frame is written with two molecules apart that touch in some
+  image, `clean` warns before its report. The warning is made from the steps of exactly those frames.
+  With `--drift`, only the first written frame counts.
 
 These are proved for every input:
 - A header, or any choice of a frame's atoms, reads back as it was written. A frame with any one byte
@@ -107,9 +142,14 @@ These are proved for every input:
   in no molecule but water, or no atom is in a `--water` group.
 - A frame isn't refused for a broken molecule if whole box lengths can bring every bond under half the
   box.
+- Thinning out a frame doesn't change which images the gathering chooses in later ones, given the same
+  whole molecules and touches.
+- If `--every` asks for a step with no frame between two written ones, the first such step is found,
+  and otherwise none is.
 - The only way that the tool changes a file is by saving the output of `clean` or `pack`, and it
-  doesn't start to until it has seen that no input is that file. Without `--force`, it has also seen
-  that the output isn't an existing file, or a link to one.
+  doesn't start to until it has seen that no input is that file, or leads to a name that ends in
+  `.saving~`. Without `--force`, it has also seen that the output isn't an existing file, or a link to
+  one.
 
 Checked on every run: no bond that's written reaches more than halfway across the box.
 
@@ -126,5 +166,8 @@ Only tested:
   box.
 - That a good file or a new output is accepted, that no coordinate is wrongly called too large, and
   what happens if a file changes as it's read.
-- That there's no warning when no touch was given up.
+- That there's no warning about touches when none was given up.
+- That a whole frame written with `--every` is the one written without it, and that a molecule that
+  can't be made whole stops `clean` in a thinned-out frame.
+- That the warning about `--every` is printed, and its count.
 - `info`, `dump`, `pack`'s reading of text, and all messages and exit codes.
