@@ -144,7 +144,7 @@ spec fn has_warned_if_parted() -> Bool {
 // Whether these are just the frames that were asked for, and there are some if any were.
 spec fn is_choice_of(choice: Choice, joined: Series, wanted: Stretch) -> Bool {
   opaque
-  wanted.is_met_by(joined.steps(), choice) and not (wanted.is_given() and choice.steps.is_empty())
+  wanted.is_met_by(joined.steps(), choice) and (wanted == Stretch {} or not choice.steps.is_empty())
 }
 
 fn choose_frames(joined: Series, wanted: Stretch) -> Choice {
