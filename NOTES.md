@@ -1,15 +1,19 @@
 # Notes
 
 ## Open questions
-None.
+- Should `--omit` be able to cut a molecule in two? The ticket for it doesn't say, but leaving out an
+  inner atom, as with `--omit CA`, would leave pieces that no bond joins. That breaks rule 2, so `clean`
+  refuses. To allow it, we'd need to know whether the pieces are to be placed as one molecule or as
+  several. A later `clean` of the output could only take them for several.
 
 ## Rules that must always hold
 1. An atom is only ever moved by whole box lengths.
-2. Every retained bond joins the same two atoms as before, and no molecule is cut in two.
+2. Every retained bond joins the same two atoms as before, and no molecule is cut in two. So the atoms
+   that `--omit` leaves of a molecule are still connected, or nothing is written.
 3. Where runs overlap, the later restart replaces the earlier frames, and time only goes forward. A
    replaced frame never comes back, even if its replacement is out of range.
 4. Files with different atom lists are never joined.
-5. No water is written, and every other molecule that was selected is.
+5. No water is written, and every other molecule that was selected is, unless `--omit` leaves it no atom.
 6. Every molecule that's written is whole, and the molecules are kept together from frame to frame.
 7. The input files are never changed, even with `--force`, and a damaged frame is never passed off as
    a good one. A killed save's hidden file, which the next save would remove, is refused as an input.
@@ -25,6 +29,7 @@ None.
 13. Exactly the frames that `--from`, `--to` and `--every` choose are written, once each and in order.
 14. Thinning changes no coordinate: each frame that's written with `--every` is exactly the frame
     that's written without it.
+15. No atom whose name is omitted is written, and every other atom of the selected molecules is.
 
 ## Other rules
 - All of an earlier run's frames from a restart's first step on are dropped, even those past the
@@ -35,6 +40,13 @@ None.
   leaves a gap in the steps.
 - Group names are case-sensitive. Water can't be selected. `clean` refuses a `--select` that matches
   nothing else, and a recording that has nothing but water.
+- Water and `--select` are settled before `--omit`, and so are their refusals. So a water that's bonded
+  to an omitted ion is still written, and a selected group may lose all of its atoms. Next comes the
+  refusal of the first NAME that matches nothing. One that matches only water or unselected atoms is
+  accepted, and omits 0 atoms.
+- An omitted atom's position plays no part. A molecule's size, middle and touches, and which of two is
+  first, go by the atoms that are written. A ring that `--omit` opens is a chain, so it isn't refused for
+  going around the box.
 - An atom with no bonds, such as an ion or a water model's extra site, is a molecule of its own.
 - A molecule's middle is halfway between its two ends, on each axis, rounded up to a whole picometer.
   It's in the box if it's at least 0 and below the box's length.
