@@ -23,9 +23,10 @@ spec fn is_same_bond(bond: Bond, original: Bond, originals: [u32]) -> Bool {
 }
 
 // Whether it has these atoms of `whole`, each once, in the same order and with the same names. It
-// has every bond of those atoms and no other, and each joins the same two atoms as before.
+// has every bond between those atoms and no other, and each joins the same two atoms as before.
 pub spec fn Subset.is_part_of(self, whole: Topology) -> Bool {
-  kept_bonds = whole.bonds.filter(bond => @originals.has(bond.first) or @originals.has(bond.second))
+  kept_bonds =
+    whole.bonds.filter(bond => @originals.has(bond.first) and @originals.has(bond.second))
   (every i in 1..@originals.size { @originals[i - 1] < @originals[i] })
     and @topology.atoms.size == @originals.size
     and (every i, original in @originals { whole.atoms.get(original) == @topology.atoms[i] })
@@ -35,11 +36,6 @@ pub spec fn Subset.is_part_of(self, whole: Topology) -> Bool {
 
 pub fn Topology.subset(self, is_kept: [Bool]) -> Subset {
   require is_kept.size == @atoms.size
-
-  // No molecule is cut in two.
-  require @bonds.all(bond => is_kept[bond.first] == is_kept[bond.second])
-  proved require every bond in @bonds { is_kept[bond.first] == is_kept[bond.second] }
-
   claim every atom in 0..@atoms.size { result.originals.has(u32(atom)) == is_kept[atom] }
   claim result.is_part_of(self)
 
@@ -60,7 +56,7 @@ pub fn Topology.subset(self, is_kept: [Bool]) -> Subset {
   }
 
   bonds = @bonds
-    .filter(bond => is_kept[bond.first] or is_kept[bond.second])
+    .filter(bond => is_kept[bond.first] and is_kept[bond.second])
     .map(bond => Bond { first: new_number[bond.first], second: new_number[bond.second] })
   Subset { topology: Topology { atoms, bonds }, originals }
 }
