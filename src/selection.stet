@@ -1,5 +1,6 @@
-// Chooses the molecules to keep. A molecule is kept or removed as a whole.
-import ./molecules { are_connected }
+// Chooses the atoms to keep. Each molecule is selected or removed as a whole, and then the atoms
+// with some names may be omitted.
+import ./molecules { Molecules, are_connected }
 import ./refusal { Refusal }
 import ./topology { Subset, Topology }
 
@@ -9,19 +10,26 @@ const usual_water: List<Text> = [
   "SOL", "WAT", "HOH", "H2O", "TIP3", "TIP4", "TIP5", "SPC", "SPCE", "OPC", "water",
 ]
 
-// If `groups` is empty, everything but water is selected.
-pub data Request { groups: List<Text> = [], other_water: List<Text> = [] }
+// If `groups` is empty, everything but water is selected. `omit` has patterns for atoms' names.
+pub data Request { groups: List<Text> = [], other_water: List<Text> = [], omit: List<Text> = [] }
 
-pub type Fate = kept | water | unselected
+// A molecule is `omitted` if it was selected, but has no atom left.
+pub type Fate = kept | water | unselected | omitted
 
-// `fates` has one for each molecule of the original topology.
-pub data Selection { subset: Subset, fates: List<Fate> }
+// `fates` has one for each molecule of the original topology. `omitted_atoms` counts those of the
+// selected molecules, and is none if nothing was to be omitted.
+pub data Selection { subset: Subset, fates: List<Fate>, omitted_atoms: Int? = none }
 
 // Water that's bonded to something else, such as a metal ion, is part of that molecule.
 table fate(is_all_water: Bool, has_selected_atom: Bool) -> Fate {
   true  | _     => :water
   false | true  => :kept
   false | false => :unselected
+}
+
+// A `*` at the end of the pattern stands for any ending, or none.
+fn matches(pattern: Str, name: Str) -> Bool {
+  if pattern.strip_suffix("*") is some(start) { name.starts_with(start) } else { name == pattern }
 }
 
 // Whether every atom of this one's molecule is in a group that stands for water.
@@ -125,5 +133,36 @@ pub fn select(topology: Topology, request: Request) -> Selection {
     fail Refusal { message: "there's nothing but water to keep" }
   }
 
-  Selection { subset, fates }
+  selection = Selection { subset, fates }
+  if request.omit.is_empty() { selection } else { omit_atoms(topology, found, selection, request) }
+}
+
+fn omit_atoms(
+  topology: Topology,
+  found: Molecules,
+  selection: Selection,
+  request: Request,
+) -> Selection {
+  // A misspelled name would otherwise give a recording that quietly keeps those atoms.
+  for pattern in request.omit {
+    if not topology.atoms.any(atom => matches(pattern, atom.name)) {
+      fail Refusal { message: "no atom matches the --omit name {pattern}" }
+    }
+  }
+
+  var is_kept = List.filled(topology.atoms.size, false)
+  for atom in selection.subset.originals {
+    is_kept[atom] = not request.omit.any(pattern => matches(pattern, topology.atoms[atom].name))
+  }
+
+  subset = topology.subset(is_kept)
+  if subset.originals.is_empty() {
+    fail Refusal { message: "no atom is left, since --omit matches all that were selected" }
+  }
+
+  var fates = selection.fates.map(its => if its == :kept { Fate.omitted } else { its })
+  for atom in subset.originals { fates[found.molecule_of[atom]] = :kept }
+
+  omitted_atoms = selection.subset.originals.size - subset.originals.size
+  Selection { subset, fates, omitted_atoms }
 }

@@ -58,6 +58,62 @@ test "a selection that finds nothing is refused" {
   }
 }
 
+test "only a * at the end of a name stands for an ending" {
+  names = "H HA HB2 OH h H* H*1 * *H".words().list()
+  (pattern, expected) = each(
+    ("H", "H"),
+    ("h", "h"),
+    ("H*", "H HA HB2 H* H*1"),
+    ("HB2*", "HB2"),
+    ("H**", "H* H*1"),
+    ("H*1", "H*1"),
+    ("*H", "*H"),
+    ("H*2", ""),
+    ("H?", ""),
+    ("*", "H HA HB2 OH h H* H*1 * *H"),
+    ("", ""),
+  )
+  expect names.filter(name => matches(pattern, name)).join(" ") == expected
+}
+
+// The atoms are named A0, A1 and so on.
+test "an omitted atom goes with its bonds, and a molecule with no atom left is gone" {
+  selection = select(solvated(), Request { omit: ["A1", "A4", "A1*"] })
+  expect selection.subset.originals == [3, 5, 6] and selection.omitted_atoms == 2
+  expect selection.subset.topology.bonds == [Bond { first: 2, second: 1 }]
+  expect selection.fates == [:water, :kept, :omitted, :kept]
+}
+
+test "a name may match only atoms that are removed anyway, which don't count as omitted" {
+  selection = select(solvated(), Request { groups: ["light"], omit: ["A0", "A4"] })
+  expect selection
+    == Selection { ..select(solvated(), Request { groups: ["light"] }), omitted_atoms: 0 }
+}
+
+test "water and the groups are settled before any atom is omitted" {
+  expect select(solvated(), Request { groups: ["light"], omit: ["A3"] }).subset.originals == [1]
+
+  topology = topology_of(["SOL", "ZN"], [(0, 1)])
+  expect select(topology, Request { omit: ["A1"] }).subset.originals == [0]
+  expect select(topology, Request { groups: ["ZM"], omit: ["B"] }) fails Refusal {
+    message: "no molecule but water has an atom in the group ZM",
+  }
+}
+
+test "a name that matches no atom is refused, even if it's a group's" {
+  pattern = each("a1", "A", "B*", "heavy", "")
+  expect select(solvated(), Request { omit: ["A*", pattern] }) fails Refusal {
+    message: "no atom matches the --omit name {pattern}",
+  }
+}
+
+test "omitting every selected atom is refused" {
+  request = each(Request { omit: ["*"] }, Request { groups: ["NA"], omit: ["A4"] })
+  expect select(solvated(), request) fails Refusal {
+    message: "no atom is left, since --omit matches all that were selected",
+  }
+}
+
 type Group = water | heavy | antigen
 
 test "matches a simple model" (groups: List<Group>, pairs: List<(u8, u8)>, only_heavy: Bool) {
