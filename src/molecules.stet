@@ -1,6 +1,6 @@
 // Finds the molecules of a topology. A molecule is a set of atoms that bonds connect, whatever
 // their groups are, so chains that share a disulfide bond are one molecule, and so is a lone ion.
-import ./topology { Bond, Topology }
+import ./topology { Bond, Subset, Topology }
 
 part proofs/molecules
 
@@ -180,6 +180,19 @@ pub fn find(topology: Topology) -> Molecules {
   found = Molecules { molecule_of, first_atoms, links }
   proof are_exact(found, topology)
   found
+}
+
+// Returns two atoms of one molecule that the subset has in different pieces, if there are any. They
+// have their original numbers.
+pub fn Molecules.find_cut(self, subset: Subset) -> (u32, u32)? {
+  var first_kept: List<u32?> = List.filled(@count(), none)
+  for first in find(subset.topology).first_atoms {
+    atom = subset.originals[first]
+    if first_kept[@molecule_of[atom]] is some(earlier) { return (earlier, atom) }
+    first_kept[@molecule_of[atom]] = atom
+  }
+
+  none
 }
 
 fn find_neighbors(topology: Topology) -> List<List<u32>> {

@@ -160,6 +160,11 @@ fn omit_atoms(
     fail Refusal { message: "no atom is left, since --omit matches all that were selected" }
   }
 
+  // The pieces would be placed as separate molecules, and could end up a box length apart.
+  if found.find_cut(subset) is some((one, other)) {
+    fail Refusal { message: "--omit would cut a molecule in two, between atoms {one} and {other}" }
+  }
+
   var fates = selection.fates.map(its => if its == :kept { Fate.omitted } else { its })
   for atom in subset.originals { fates[found.molecule_of[atom]] = :kept }
 

@@ -114,6 +114,26 @@ test "omitting every selected atom is refused" {
   }
 }
 
+test "an atom can't be omitted if it's all that joins two others" {
+  // A ring of atoms 1 to 4, with a tail of 5 and 6.
+  topology = topology_of(
+    ["SOL", "ab", "ab", "ab", "ab", "ab", "ab"],
+    [(1, 2), (2, 3), (3, 4), (4, 1), (4, 5), (5, 6)],
+  )
+  expect select(topology, Request { omit: ["A2"] }).subset.originals == [1, 3, 4, 5, 6]
+  expect select(topology, Request { omit: ["A4", "A5", "A6"] }).subset.originals == [1, 2, 3]
+
+  (one, other, atoms) = each(("A5", "A2", "1 and 6"), ("A1", "A3", "2 and 4"))
+  expect select(topology, Request { omit: [one, other] }) fails Refusal {
+    message: "--omit would cut a molecule in two, between atoms {atoms}",
+  }
+}
+
+test "a molecule that isn't written can't be cut" {
+  topology = topology_of(["SOL", "SOL", "SOL", "ab"], [(0, 1), (0, 2)])
+  expect select(topology, Request { omit: ["A0"] }).subset.originals == [3]
+}
+
 type Group = water | heavy | antigen
 
 test "matches a simple model" (groups: List<Group>, pairs: List<(u8, u8)>, only_heavy: Bool) {
