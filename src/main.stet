@@ -27,6 +27,7 @@ data CleanOptions {
   out: cli.File,       // the recording to write
   select: List<Text>,  // keep just the molecules with an atom in GROUP
   water: List<Text>,   // treat GROUP as water too, like SOL, WAT and HOH
+  omit: List<Text>,    // leave out the atoms named NAME, where a * at the end stands for any ending
   drift: Bool,         // let the molecules drift apart after the first frame, so that none jumps
   stretch: Stretch,
   force: Bool,  // replace the output if it already exists
@@ -40,7 +41,10 @@ data PackOptions {
 Command is cli.Cli
 
 CleanOptions is cli.Cli {
-  out as "-o --out FILE", select as "-s --select GROUP", water as "--water GROUP"
+  out as "-o --out FILE",
+  select as "-s --select GROUP",
+  water as "--water GROUP",
+  omit as "--omit NAME"
 }
 
 PackOptions is cli.Cli { out as "-o --out FILE" }
@@ -168,7 +172,12 @@ fn clean(runs: Runs, options: CleanOptions) {
   // `cleaning.write` says what's written. It's given the runs, the molecules and the frames that
   // were asked for.
   claim before cleaning.write(joined, kept, choice, mode, _) {
-    request = selection.Request { groups: options.select, other_water: options.water }
+    request = selection.Request {
+      groups: options.select,
+      other_water: options.water,
+      omit: options.omit,
+    }
+
     is_series_of(joined, runs)
       and request.is_met_by(joined.topology, kept)
       and is_choice_of(choice, joined, options.stretch)
@@ -201,7 +210,12 @@ fn clean(runs: Runs, options: CleanOptions) {
   for file in runs { refuse_input_as_output(file, output) }
   if not options.force { refuse_existing_output(options.out) }
   joined = join(runs)
-  request = selection.Request { groups: options.select, other_water: options.water }
+  request = selection.Request {
+    groups: options.select,
+    other_water: options.water,
+    omit: options.omit,
+  }
+
   chosen = selection.select(joined.topology, request)
   choice = choose_frames(joined, options.stretch)
   mode: gathering.Mode = if options.drift { :drift } else { :together }

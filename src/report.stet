@@ -41,6 +41,7 @@ pub fn kept_molecules(selection: Selection) -> Text {
   var line =
     "kept {kept} ({sizes(selection.subset.topology)}); removed {water.with_commas()} of water"
   if unselected > 0 { line.add(" and {unselected.with_commas()} not selected") }
+  if selection.omitted_atoms is some(count) { line.add("; omitted {count.with_noun("atom")}") }
   line
 }
 
