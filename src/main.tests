@@ -1545,3 +1545,56 @@ test "nothing is written if --omit is misspelled, leaves no atom or cuts a molec
     expect read_file_bytes("out") is none
   })
 }
+
+test "a ring that --omit opens can't go around the box" with scenarios {
+  with_tool(() => {
+    _ = write_recording("run", ring + "0 0 0\n0 0 0\n0 0 100\n0 0 200")
+    expect run_command("clean run -o out --omit B").exit_code == 0
+    expect run_command("dump out").stdout.ends_with("300\n0 0 300\n0 0 200\n")
+  })
+}
+
+// Returns a frame's text with just these atoms.
+fn frame_text_of(take frame: Frame, atoms: [Int]) -> Text {
+  for edit axis in frame.axes { axis.coordinates = atoms.map(atom => axis.coordinates[atom]) }
+
+  text_form.frame_text(frame)
+}
+
+// So sizes, middles and touches all come from the atoms that are written.
+test "omitting atoms is like cleaning a run that never had them" (seed: u64) with scenarios {
+  var rng = random.new(seed)
+  scene = Scene.draw(edit rng)
+  atoms = List.filled_by(scene.molecule_of.size, atom => Int(atom))
+
+  // Each atom hangs from an earlier one, and is omitted with it, so that no molecule is cut.
+  var omitted: List<Int> = [atoms.size - 1]
+  for atom in 1..atoms.size - 1 {
+    parent = scene.topology.bonds.first_where(bond => bond.second == atom)?.first
+    if rng.chance(0.25) or (parent is some(its) and omitted.has(its)) { omitted.push(atom) }
+  }
+
+  left = atoms.filter(atom => not omitted.has(atom))
+  var full = start_text(0, scene.topology, atoms), bare = start_text(0, scene.topology, left)
+  for step in 0..5 {
+    frame = Frame { ..scene.draw_frame(edit rng), step }
+    full.add(frame_text_of(frame, atoms))
+    bare.add(frame_text_of(frame, left))
+  }
+
+  options = ["--drift", "--from 1", "--to 3", "--every 2"].filter(_ => rng.chance(0.3)).join(" ")
+  names = omitted.map(atom => "--omit A{atom}").join(" ")
+  with_tool(() => {
+    _ = write_recording("run", bare)
+    expected = run_command("clean run -o expected {options}")
+    expect expected.exit_code == 0
+
+    _ = write_recording("run", full)
+    expect run_command("clean run -o out {options} {names}") == CommandResult {
+      ..expected,
+      stdout: "{expected.stdout.trim_end()}; omitted {omitted.size.with_noun("atom")}\n",
+    }
+
+    expect read_file_bytes("out") == read_file_bytes("expected")
+  })
+}

@@ -152,3 +152,26 @@ test "matches a simple model" (groups: List<Group>, pairs: List<(u8, u8)>, only_
     expect select(topology, request).subset.originals == expected
   }
 }
+
+// Each atom has a group, and whether it's omitted.
+test "omitting matches a simple model" (drawn: List<(Group, Bool)>, pairs: List<(u8, u8)>) {
+  topology = topology_of(drawn.map(((group, _)) => group.name), pairs)
+  selected = (select(topology, Request {}) catch _ { return }).subset.originals
+  atoms = List.filled_by(drawn.size, atom => u32(atom))
+  request = Request { omit: atoms.filter(atom => drawn[atom].1).map(atom => "A{atom}") }
+  left = selected.filter(atom => not drawn[atom].1)
+  bonds = topology.bonds.filter(bond => left.has(bond.first) and left.has(bond.second))
+  whole = lowest_connected(topology)
+  pieces = lowest_connected(Topology { ..topology, bonds })
+  molecule_count = Set.of(left.map(atom => whole[atom])).size
+  if left.is_empty() or Set.of(left.map(atom => pieces[atom])).size > molecule_count {
+    expect select(topology, request) fails Refusal { .. }
+    return
+  }
+
+  selection = select(topology, request)
+  expect selection.subset.originals == left
+  expect selection.subset.topology.bonds.map(bond => (left[bond.first], left[bond.second]))
+    == bonds.map(bond => (bond.first, bond.second))
+  expect selection.fates.count(its => its == :kept) == molecule_count
+}
