@@ -4,7 +4,8 @@
 This reads and writes recordings from FORMAT.md alone, so it also checks that page. The complex is
 three long chains end to end. It crosses the edges of a box that changes size, and has to come out
 just as it was before it was wrapped, even when it's thinned so that it moves over half a box between
-the frames that are written. To time a longer run: large.py WATERS FRAMES_PER_RUN
+the frames that are written, or its chains' caps are omitted. To time a longer run:
+large.py WATERS FRAMES_PER_RUN
 """
 import os
 import random
@@ -52,10 +53,11 @@ def read_frame(file, atom_count):
 
 
 def molecules(kinds):
+    """The last tenth of each chain is its cap."""
     atoms, bonds = [], []
     for group, size in kinds:
         bonds += [(len(atoms) + i - 1, len(atoms) + i) for i in range(1, size)]
-        atoms += [(group, f"A{i}") for i in range(size)]
+        atoms += [(group, f"A{i}" if i < size - size // 10 else f"CAP{i}") for i in range(size)]
     return atoms, bonds
 
 
@@ -90,17 +92,18 @@ for restart in range(RUNS):
 runs = [f"run{restart}.mtj" for restart in reversed(range(RUNS))]
 
 
-def expected_frames(steps):
+def expected_frames(steps, kept):
     """The truth, moved by the box lengths that start the largest chain's middle in the box."""
     box, axes = truth(steps[0], source_of_step[steps[0]])
-    largest = [axis[: CHAINS[0][1]] for axis in axes]
+    largest = [[axis[atom] for atom in kept if atom < CHAINS[0][1]] for axis in axes]
     moves = [-((min(axis) + max(axis) + 1) // 2 // side) for axis, side in zip(largest, box)]
     for step in steps:
         box, axes = truth(step, source_of_step[step])
+        axes = [[axis[atom] for atom in kept] for axis in axes]
         yield step, box, [[x + n * side for x in axis] for axis, n, side in zip(axes, moves, box)]
 
 
-def check_clean(options, steps):
+def check_clean(options, steps, kept=range(count)):
     started = time.monotonic()
     command = [os.environ["PROGRAM"], "clean", *runs, "-o", "clean.mtj", "--force", *options]
     subprocess.run(command, check=True)
@@ -109,11 +112,13 @@ def check_clean(options, steps):
     print(f"{size_in:,} bytes became {size_out:,} in {seconds:.2f} s")
     assert size_out < size_in
 
+    number = {atom: at for at, atom in enumerate(kept)}
+    kept_bonds = [(number[a], number[b]) for a, b in solute_bonds if a in number and b in number]
     with open("clean.mtj", "rb") as file:
-        expected_header = header(RUNS - 1, solute_atoms, solute_bonds)
+        expected_header = header(RUNS - 1, [solute_atoms[atom] for atom in kept], kept_bonds)
         assert file.read(len(expected_header)) == expected_header
-        for expected in expected_frames(steps):
-            assert read_frame(file, count) == expected, f"step {expected[0]} is wrong"
+        for expected in expected_frames(steps, kept):
+            assert read_frame(file, len(kept)) == expected, f"step {expected[0]} is wrong"
         assert file.read() == b""
 
 
@@ -122,3 +127,5 @@ check_clean([], range(end))
 check_clean(["--every", "7"], range(0, end, 7))
 options = ["--from", "1", "--to", str(end - 2), "--every", "5", "--drift"]
 check_clean(options, range(1, end - 1, 5))
+uncapped = [atom for atom, (_, name) in enumerate(solute_atoms) if name.startswith("A")]
+check_clean(["--omit", "CAP*", "--every", "3"], range(0, end, 3), uncapped)
