@@ -2,7 +2,7 @@
 // their groups are, so chains that share a disulfide bond are one molecule, and so is a lone ion.
 import ./topology { Bond, Subset, Topology }
 
-part proofs/molecules
+part proofs/molecules, proofs/cuts
 
 pub spec fn are_bonded(bonds: [Bond], one: Int, other: Int) -> Bool {
   any bond in bonds {
@@ -30,6 +30,37 @@ pub proof fn connects_to_itself(bonds: [Bond], atom: Int) {
   claim are_connected(bonds, atom, atom)
 
   prove Chain { atoms: [atom] }.joins(bonds, atom, atom)
+}
+
+// Whether a chain of bonds joins two atoms, and has only atoms that are kept.
+spec fn stay_connected(bonds: [Bond], is_kept: [Bool], one: Int, other: Int) -> Bool {
+  opaque
+  any chain: Chain {
+    chain.joins(bonds, one, other) and every atom in chain.atoms { is_kept.get(atom) == true }
+  }
+}
+
+// Whether keeping just these atoms would cut a molecule in two.
+pub spec fn is_cut(bonds: [Bond], is_kept: [Bool]) -> Bool {
+  opaque
+  any one in 0..is_kept.size {
+    any other in 0..is_kept.size {
+      is_kept[one]
+        and is_kept[other]
+        and are_connected(bonds, one, other)
+        and not stay_connected(bonds, is_kept, one, other)
+    }
+  }
+}
+
+// Whether a subset's own bonds connect two of its atoms exactly when those of the whole did.
+pub spec fn has_same_molecules(subset: Subset, whole: Topology) -> Bool {
+  opaque
+  every i, one in subset.originals {
+    every j, other in subset.originals {
+      are_connected(subset.topology.bonds, i, j) == are_connected(whole.bonds, one, other)
+    }
+  }
 }
 
 // A bond, followed from an atom that has been reached to one that hasn't.
@@ -182,11 +213,20 @@ pub fn find(topology: Topology) -> Molecules {
   found
 }
 
-// Returns two atoms of one molecule that the subset has in different pieces, if there are any. They
-// have their original numbers.
-pub fn Molecules.find_cut(self, subset: Subset) -> (u32, u32)? {
+// Returns two atoms of one molecule that are in different `pieces`, which are the subset's own
+// molecules, if there are any. The atoms have their original numbers.
+pub fn Molecules.find_cut(self, subset: Subset, pieces: Molecules) -> (u32, u32)? {
+  claim (result is none) == @has_one_piece_each(subset, pieces.first_atoms)
+
   var first_kept: List<u32?> = List.filled(@count(), none)
-  for first in find(subset.topology).first_atoms {
+  for at, first in pieces.first_atoms {
+    invariant first_kept.size == @count()
+    invariant @has_one_piece_each(subset, pieces.first_atoms[..at])
+    invariant every molecule, seen in first_kept {
+      (seen is not none)
+        == any done in 0..at { @source_of(subset, pieces.first_atoms[done]) == molecule }
+    }
+
     atom = subset.originals[first]
     if first_kept[@molecule_of[atom]] is some(earlier) { return (earlier, atom) }
     first_kept[@molecule_of[atom]] = atom

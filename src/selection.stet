@@ -28,7 +28,18 @@ table fate(is_all_water: Bool, has_selected_atom: Bool) -> Fate {
 }
 
 // A `*` at the end of the pattern stands for any ending, or none.
+spec fn is_match(pattern: [u8], name: [u8]) -> Bool {
+  opaque
+  if pattern.last() == '*' {
+    name.starts_with(pattern[..pattern.size - 1])
+  } else {
+    name == pattern
+  }
+}
+
 fn matches(pattern: Str, name: Str) -> Bool {
+  claim result == is_match(pattern.bytes, name.bytes)
+
   if pattern.strip_suffix("*") is some(start) { name.starts_with(start) } else { name == pattern }
 }
 
@@ -51,16 +62,44 @@ spec fn Request.is_selected(self, topology: Topology, atom: Int) -> Bool {
 }
 
 // No water is kept, and every other molecule that was selected is.
-pub spec fn Request.is_met_by(self, topology: Topology, kept: Subset) -> Bool {
+spec fn Request.selects(self, topology: Topology, kept: Subset) -> Bool {
   kept.is_part_of(topology) and every atom in 0..topology.atoms.size {
     kept.originals.has(u32(atom))
       == (@is_selected(topology, atom) and not @is_water(topology, atom))
   }
 }
 
+// For each atom, whether it's in a selected molecule that isn't water, and its name isn't omitted.
+spec fn Request.wanted(self, topology: Topology) -> [Bool] {
+  range_list(0, topology.atoms.size).map(atom => {
+    @is_selected(topology, atom) and not @is_water(topology, atom) and not @omits(topology, atom)
+  })
+}
+
+spec fn Request.omits(self, topology: Topology, atom: Int) -> Bool {
+  topology.atoms.get(atom) is some(its)
+    and any pattern in @omit { is_match(pattern.bytes, its.name.bytes) }
+}
+
+// Just the wanted atoms are kept, and no molecule is cut in two.
+pub spec fn Request.is_met_by(self, topology: Topology, kept: Subset) -> Bool {
+  molecules.is_subset_for(kept, topology, @wanted(topology))
+    and molecules.has_same_molecules(kept, topology)
+}
+
+// Whether each name matches an atom, some atom is left, and no molecule would be cut in two.
+spec fn Request.can_omit(self, topology: Topology) -> Bool {
+  opaque
+  (every pattern in @omit {
+    any atom in topology.atoms { is_match(pattern.bytes, atom.name.bytes) }
+  })
+    and @wanted(topology).has(true)
+    and not molecules.is_cut(topology.bonds, @wanted(topology))
+}
+
 // Whether there's something but water, each selected group has some of it, and each group that was
 // named as water has an atom.
-spec fn Request.can_be_met(self, topology: Topology) -> Bool {
+spec fn Request.can_select(self, topology: Topology) -> Bool {
   opaque
   (any atom in 0..topology.atoms.size { not @is_water(topology, atom) })
     and (every group in @groups {
@@ -76,7 +115,8 @@ spec fn Request.has_its_water(self, topology: Topology) -> Bool {
 }
 
 pub fn select(topology: Topology, request: Request) -> Selection {
-  claim succeeds == request.can_be_met(topology)
+  claim succeeds
+    == (request.can_select(topology) and (request.omit.is_empty() or request.can_omit(topology)))
   claim if succeeds { request.is_met_by(topology, result.subset) }
 
   // A misspelled group would otherwise give a recording that quietly keeps its water.
@@ -134,7 +174,11 @@ pub fn select(topology: Topology, request: Request) -> Selection {
   }
 
   selection = Selection { subset, fates }
-  if request.omit.is_empty() { selection } else { omit_atoms(topology, found, selection, request) }
+  if not request.omit.is_empty() { return omit_atoms(topology, found, selection, request) }
+
+  proof molecules.whole_molecules_are_not_cut(found, topology, request.wanted(topology))
+  proof molecules.only_cuts_change_molecules(selection.subset, topology, request.wanted(topology))
+  selection
 }
 
 fn omit_atoms(
@@ -143,6 +187,10 @@ fn omit_atoms(
   selection: Selection,
   request: Request,
 ) -> Selection {
+  proved require found.are_those_of(topology) and request.selects(topology, selection.subset)
+  claim succeeds == request.can_omit(topology)
+  claim if succeeds { request.is_met_by(topology, result.subset) }
+
   // A misspelled name would otherwise give a recording that quietly keeps those atoms.
   for pattern in request.omit {
     if not topology.atoms.any(atom => matches(pattern, atom.name)) {
@@ -151,17 +199,28 @@ fn omit_atoms(
   }
 
   var is_kept = List.filled(topology.atoms.size, false)
-  for atom in selection.subset.originals {
+  for at, atom in selection.subset.originals {
+    invariant is_kept.size == topology.atoms.size
+    invariant every its in 0..is_kept.size {
+      is_kept[its]
+        == (selection.subset.originals[..at].has(u32(its)) and not request.omits(topology, its))
+    }
+
     is_kept[atom] = not request.omit.any(pattern => matches(pattern, topology.atoms[atom].name))
   }
 
   subset = topology.subset(is_kept)
+  prove is_kept == request.wanted(topology)
   if subset.originals.is_empty() {
     fail Refusal { message: "no atom is left, since --omit matches all that were selected" }
   }
 
+  pieces = molecules.find(subset.topology)
+  proof molecules.only_cuts_change_molecules(subset, topology, request.wanted(topology))
+  proof molecules.pieces_show_cuts(found, pieces, subset, topology, request.wanted(topology))
+
   // The pieces would be placed as separate molecules, and could end up a box length apart.
-  if found.find_cut(subset) is some((one, other)) {
+  if found.find_cut(subset, pieces) is some((one, other)) {
     fail Refusal { message: "--omit would cut a molecule in two, between atoms {one} and {other}" }
   }
 

@@ -2,7 +2,7 @@
 part of selection
 
 proof fn kept_atom_is_listed(topology: Topology, request: Request, kept: Subset, at: Int) {
-  require request.is_met_by(topology, kept), 0 <= at < topology.atoms.size
+  require request.selects(topology, kept), 0 <= at < topology.atoms.size
   require request.groups.is_empty() or request.groups.has(topology.atoms[at].group)
   require not request.is_water(topology, at)
   claim any atom in kept.topology.atoms { atom == topology.atoms[at] }
@@ -11,7 +11,7 @@ proof fn kept_atom_is_listed(topology: Topology, request: Request, kept: Subset,
 }
 
 proof fn group_is_listed(topology: Topology, request: Request, kept: Subset, group: Text) {
-  require request.is_met_by(topology, kept), request.groups.has(group)
+  require request.selects(topology, kept), request.groups.has(group)
   claim (any atom in kept.topology.atoms { atom.group == group })
     == any at, atom in topology.atoms { atom.group == group and not request.is_water(topology, at) }
 
@@ -25,8 +25,8 @@ proof fn group_is_listed(topology: Topology, request: Request, kept: Subset, gro
 }
 
 proof fn refusals_are_right(topology: Topology, request: Request, kept: Subset) {
-  require request.is_met_by(topology, kept)
-  claim request.can_be_met(topology)
+  require request.selects(topology, kept)
+  claim request.can_select(topology)
     == (kept.originals.size > 0
       and request.has_its_water(topology)
       and every group in request.groups {
