@@ -220,8 +220,6 @@ pub fn Molecules.find_cut(self, subset: Subset, pieces: Molecules) -> (u32, u32)
 
   var first_kept: List<u32?> = List.filled(@count(), none)
   for at, first in pieces.first_atoms {
-    invariant first_kept.size == @count()
-    invariant @has_one_piece_each(subset, pieces.first_atoms[..at])
     invariant every molecule, seen in first_kept {
       (seen is not none)
         == any done in 0..at { @source_of(subset, pieces.first_atoms[done]) == molecule }

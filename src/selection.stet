@@ -200,7 +200,6 @@ fn omit_atoms(
 
   var is_kept = List.filled(topology.atoms.size, false)
   for at, atom in selection.subset.originals {
-    invariant is_kept.size == topology.atoms.size
     invariant every its in 0..is_kept.size {
       is_kept[its]
         == (selection.subset.originals[..at].has(u32(its)) and not request.omits(topology, its))

@@ -39,7 +39,6 @@ proof fn chain_leads_back(subset: Subset, whole: Topology, is_kept: [Bool], i: I
       stay_connected(whole.bonds, is_kept, subset.originals[i], subset.originals[j])
     }
   } by {
-    prove every k in 0..chain.atoms.size { 0 <= chain.atoms[k] < subset.originals.size }
     back = Chain { atoms: chain.atoms.map(atom => Int(subset.originals.get(atom) else 0)) }
     prove every k in 1..back.atoms.size {
       are_bonded(whole.bonds, back.atoms[k - 1], back.atoms[k])
@@ -48,7 +47,6 @@ proof fn chain_leads_back(subset: Subset, whole: Topology, is_kept: [Bool], i: I
     }
 
     prove every atom in back.atoms { is_kept.get(atom) == true }
-    prove back.joins(whole.bonds, subset.originals[i], subset.originals[j])
   }
 }
 
@@ -170,6 +168,7 @@ pub proof fn whole_molecules_are_not_cut(found: Molecules, whole: Topology, is_k
     }
   } by {
     prove every at, atom in chain.atoms { is_kept.get(atom) == true } by {
+      // A chain never leaves the molecule that it starts in.
       chain_stays(found.molecule_of, whole.bonds, chain, one, other, at)
     }
   }
