@@ -57,6 +57,25 @@ did:
 
       trajclean: warning: touches go around the box in 3 frames, first at step 100
 
+### Leaving out atoms by name
+
+    trajclean clean run0.mtj run1.mtj -o heavy.mtj --omit 'H*' --omit NA
+
+`--omit NAME` leaves out the atoms with that name, and their bonds. It can be repeated, and used with any
+other option. It goes by the atom's name, not its group, and is case-sensitive. A `*` at the end of NAME
+stands for any ending, or none, and elsewhere for itself. So `'H*'` matches H, HA and HB2 but not OH.
+
+- **What's written.** Water and `--select` are settled first. The atoms and bonds that stay keep their
+  order, and the atoms are numbered afresh. A molecule with no atom left, such as an ion, is gone.
+  Molecules are placed as above, with their sizes, middles and touches taken from the written atoms.
+- **The report** counts what's written, and then the atoms that were omitted from the selected molecules:
+
+      kept 1 molecule (2 atoms, 1 bond); removed 1 of water and 2 not selected; omitted 1 atom
+
+- **Refusals.** `clean` refuses a NAME that matches no atom in the whole recording, and refuses if no atom
+  is left. It also refuses to cut a molecule in two, as `--omit CA` would a protein, and gives the input's
+  number for an atom in each of two pieces. So to leave out a cap or a side chain, name all of its atoms.
+
 ### Writing a stretch of the run, and thinning it
 
     trajclean clean run0.mtj run1.mtj -o thin.mtj --from 50 --to 750 --every 200
@@ -113,9 +132,11 @@ There are two limits:
 These are proved of every `clean` that succeeds, as long as nothing else changes its inputs meanwhile:
 - **The runs.** They're just the files that you named, in the order of their restarts. Each has the
   same atoms and bonds, and its own restart number. The output has the highest.
-- **The molecules.** Two atoms are in one molecule exactly when bonds connect them. No water is
-  written, and every other selected molecule is, with its atoms in order. Exactly their bonds are
-  kept, and each joins the same two atoms as before.
+- **The molecules.** Two atoms are in one molecule exactly when bonds connect them. No molecule
+  that's water in the input is written. Of every other selected molecule, exactly the atoms whose names
+  match no `--omit` are, in order. Exactly the bonds between those are kept, in order, and each joins the
+  same two atoms as before. No molecule is cut in two: the written bonds connect two atoms exactly when
+  the input's did.
 - **The frames.** One header comes first. Then comes every whole frame that no later restart
   replaces and that `--from`, `--to` and `--every` choose, once each and in the order of their steps,
   and no other. If one of those options is given, there's at least one. Each has its step, its box and
@@ -139,7 +160,8 @@ These are proved for every input:
   changed is refused when it's decoded.
 - A run is refused a place among the others exactly when its atoms or bonds differ, or its restart
   number is taken. A selection is refused exactly when there's nothing but water, a `--select` group is
-  in no molecule but water, or no atom is in a `--water` group.
+  in no molecule but water, no atom is in a `--water` group, an `--omit` name matches no atom, or
+  `--omit` would leave no atom or cut a molecule in two.
 - A frame isn't refused for a broken molecule if whole box lengths can bring every bond under half the
   box.
 - Thinning out a frame doesn't change which images the gathering chooses in later ones, given the same
@@ -170,4 +192,5 @@ Only tested:
 - That a whole frame written with `--every` is the one written without it, and that a molecule that
   can't be made whole stops `clean` in a thinned-out frame.
 - That the warning about `--every` is printed, and its count.
+- The report's counts of molecules and omitted atoms, and which two atoms are named when a cut is refused.
 - `info`, `dump`, `pack`'s reading of text, and all messages and exit codes.
