@@ -59,7 +59,7 @@ did:
 
 ### Leaving out atoms by name
 
-    trajclean clean run0.mtj run1.mtj -o heavy.mtj --omit 'H*' --omit NA
+    trajclean clean run0.mtj run1.mtj -o heavy.mtj --omit 'H*'
 
 `--omit NAME` leaves out the atoms with that name, and their bonds. It can be repeated, and used with any
 other option. It goes by the atom's name, not its group, and is case-sensitive. A `*` at the end of NAME
