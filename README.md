@@ -132,46 +132,47 @@ There are two limits:
 These are proved of every `clean` that succeeds, as long as nothing else changes its inputs meanwhile:
 - **The runs.** They're just the files that you named, in the order of their restarts. Each has the
   same atoms and bonds, and its own restart number. The output has the highest.
-- **The molecules.** Two atoms are in one molecule exactly when bonds connect them. No molecule
-  that's water in the input is written. Of every other selected molecule, exactly the atoms whose names
-  match no `--omit` are, in order. Exactly the bonds between those are kept, in order, and each joins the
-  same two atoms as before. No molecule is cut in two: the written bonds connect two atoms exactly when
-  the input's did.
-- **The frames.** One header comes first. Then comes every whole frame that no later restart
-  replaces and that `--from`, `--to` and `--every` choose, once each and in the order of their steps,
-  and no other. If one of those options is given, there's at least one. Each has its step, its box and
-  each kept atom's own coordinates from its file, moved only by whole box lengths. Its checksums there
-  were right.
-- **The paths.** The largest molecule's middle is in the box in the first written frame. In each frame
-  of the joined runs from there to the last written one, even one that's thinned out, it's within half
-  a box of where it was, once that's scaled with the box. With `--drift`, no molecule jumps. Both hold
-  across restarts. All of those frames had the right checksums, and no other frame's positions are read.
-- **The touches.** Molecules that touch in any image are written touching, unless no placing of their
-  complex could keep all of its touches. Even then, large molecules that touch are, unless no placing
-  could keep just the touches between the large ones. So is a small molecule with the largest of the
-  large ones that it touches, unless it touches two images of that one. With `--drift`, all this is for
-  the first written frame.
-- **The warning about touches.** If a frame is written with two molecules apart that touch in some
-  image, `clean` warns before its report. The warning is made from the steps of exactly those frames.
-  With `--drift`, only the first written frame counts.
+- **The molecules.** Two atoms are in one molecule exactly when bonds connect them. No molecule that's
+  water in the input is written. Every other selected molecule's atoms are written, in order, except
+  those that `--omit` names. Just the bonds between written atoms are kept, in order, and each joins the
+  same two atoms as before. No molecule is cut in two.
+- **The frames.** The output is one header and then the chosen frames, once each and in the order of
+  their steps. A frame is chosen if it isn't cut short, no later restart among your files replaces it,
+  and `--from`, `--to` and `--every` allow it. If one of those options is given, there's at least one.
+  Each has its step, its box and its atoms' coordinates from its file, moved only by whole box lengths.
+- **The paths.** The largest molecule's middle is in the box in the first written frame. From there to
+  the last written one, it never jumps, and with `--drift` no molecule does. A jump is a move of over
+  half a box from one frame to the next, allowing for a change in the box's size. This holds across
+  restarts, and through frames that are thinned out.
+- **Damage.** Every frame that's written, or that a path is followed through, had the right checksums.
+  No positions are read at a step before the first written frame or after the last.
+- **The touches.** Molecules that touch in any image are written touching, unless their complex goes
+  around the box, so that no placing could keep all of its touches. Even then:
+  - Large molecules that touch are written touching, unless the large ones alone go around the box.
+  - A small molecule is written touching the largest of the large ones that it touches, unless it
+    touches two images of that one.
+- **The warning about touches.** If any touch is lost in a written frame, `clean` warns before its
+  report. The frames that it lists for the warning are exactly those that lost one.
+
+With `--drift`, the last two cover only the first written frame.
 
 These are proved for every input:
-- A header, or any choice of a frame's atoms, reads back as it was written. A frame with any one byte
-  changed is refused when it's decoded.
-- A run is refused a place among the others exactly when its atoms or bonds differ, or its restart
-  number is taken. A selection is refused exactly when there's nothing but water, a `--select` group is
-  in no molecule but water, no atom is in a `--water` group, an `--omit` name matches no atom, or
-  `--omit` would leave no atom or cut a molecule in two.
+- A header or a frame reads back as it was written, whichever of the frame's atoms are read. A frame
+  with any one byte changed is refused when it's decoded.
+- Two runs that can be read are refused as a pair exactly when their atoms or bonds differ, or they have
+  the same restart number.
+- The choice of atoms is refused in just these cases:
+  - There's nothing but water.
+  - A `--select` group is in no molecule but water.
+  - A `--water` group or an `--omit` name matches no atom.
+  - `--omit` would leave no atom, or cut a molecule in two.
 - A frame isn't refused for a broken molecule if whole box lengths can bring every bond under half the
   box.
-- Thinning out a frame doesn't change which images the gathering chooses in later ones, given the same
-  whole molecules and touches.
-- If `--every` asks for a step with no frame between two written ones, the first such step is found,
-  and otherwise none is.
-- The only way that the tool changes a file is by saving the output of `clean` or `pack`, and it
-  doesn't start to until it has seen that no input is that file, or leads to a name that ends in
-  `.saving~`. Without `--force`, it has also seen that the output isn't an existing file, or a link to
-  one.
+- If `--every` asks for steps between two written frames that have no frame, the first such step is
+  found. Otherwise none is.
+- The tool changes no file except by saving the output of `clean` or `pack`. Before it starts to save,
+  it checks that no input is that file or a killed save's hidden file, and without `--force`, that the
+  output isn't already a file. It doesn't look again, so a file that appears there meanwhile is replaced.
 
 Checked on every run: no bond that's written reaches more than halfway across the box.
 
@@ -180,17 +181,17 @@ header or a frame and hand it over to be saved. They rely on Stet's library for 
 bits. They don't rule out a panic.
 
 Only tested:
-- Parsing the command line, that the saved file has just those bytes, and that it's saved completely
-  or not at all.
+- That molecules which don't touch are kept together. The proofs allow any image of a free molecule or
+  complex, unless its path is followed, and of any other molecule that's just gathered.
+- That `clean` succeeds when it should: that it accepts a good file and a new output, ignores damage in
+  a replaced frame or after `--to`, and calls no coordinate too large that fits.
+- That a frame written with `--every` is the one written without it. The part that's proved is that
+  thinning doesn't affect the gathering.
+- That a molecule that can't be made whole stops `clean` in a thinned-out frame.
+- That the saved file has just the bytes that were handed over, and is saved completely or not at all.
+- What happens if a file changes as it's read.
 - That the layout in the claims is FORMAT.md's, and that the names for water are those above.
-- Where the gap in the box is left, and so which image is written of each free molecule or complex
-  but the largest. That includes the molecules that are just gathered when a complex goes around the
-  box.
-- That a good file or a new output is accepted, that no coordinate is wrongly called too large, and
-  what happens if a file changes as it's read.
-- That there's no warning about touches when none was given up.
-- That a whole frame written with `--every` is the one written without it, and that a molecule that
-  can't be made whole stops `clean` in a thinned-out frame.
-- That the warning about `--every` is printed, and its count.
-- The report's counts of molecules and omitted atoms, and which two atoms are named when a cut is refused.
-- `info`, `dump`, `pack`'s reading of text, and all messages and exit codes.
+- That there's no warning about touches when none was lost, and that the warning about `--every` is
+  printed.
+- Reading the command line, `info`, `dump`, `pack`'s reading of text, and the exit codes.
+- The words and numbers in the report, the warnings and all other messages.
