@@ -42,3 +42,43 @@ README.md or NOTES.md names each of these, and I tried each. Any of them could h
   file names, odd `--omit` names, odd text for `pack`, `dump` piped into `pack`, and a second `clean`.
 - A million atoms, 500,000 frames, 20,000 restarts, an atom with 500,000 bonds, huge and flat boxes, and
   1,000 `--omit` names. None took over 10 seconds.
+
+## 2027-01-09, second review, at fc0c830
+
+I found no new bug. The code is as it was, so the bug and the five questions above still stand.
+
+### For the owner to decide
+I saw each of these. None breaks a stated rule, and each exits with 0 and gives no warning.
+1. **An antigen that's just out of touch can be written a box away.** In a box of 5000, bond an antibody's
+   atoms at (500, 500, 0), (2500, 2500, 0) and (4500, 4500, 0), and an antigen's at (5000, 4500, 0) and
+   (6000, 4500, 0). That's written as it is. Move the antigen 1 pm further out, and it's written at x = 1
+   and 1001, over 3 nm from the antibody. So a loose contact flickers across the box from frame to frame.
+   `--omit 'H*'` can bring this on, where the touch was through a hydrogen. It takes a tight box: with a
+   tumbling antibody of 8 nm arms and an antigen 600 pm off a tip, 101 of 300 frames were written apart
+   in a box of 17 nm, 31 in one of 18 nm, and none in one of 20 nm. Does that count as "kept together"?
+2. **`--every` can drop all the rest of a run.** Restart 0 has steps 0 to 400, and restart 1 has 450 to
+   99,950, each 100 apart. `--every 200` writes just steps 0, 200 and 400. The report does say "kept no
+   frames; skipped 996 frames", but the warning only looks as far as the last written frame. Should it
+   look to the end of the range?
+3. **`--drift` can part a pair that touches in every frame, if the frames are far apart.** In a box of
+   5000, an antibody at x = 1000 and 3000 has its antigen at 3400. In the next frame the pair has turned
+   around, and the antigen is at 600. It's written at 5600, and stays a box away. README.md names this
+   limit of half a box between frames. Should a touch that `--drift` loses get a warning?
+4. **`pack` accepts a text that's cut inside a frame's last number.** Without its last 3 bytes,
+   examples/run0.txt packs with a last z of 15, and not 1500. No other cut gave a wrong coordinate. Should
+   a last line with no line ending get a warning?
+
+### What I tried
+- Runs built from a known answer, with my own writer and reader of FORMAT.md: that antibody and antigen,
+  tumbling and wandering through three overlapping restarts, in resized boxes, with up to 3,000 ions and
+  wider packing than `pack` uses. The antibody always kept its true path, and a bound pair was only parted
+  with the warning, or as in 3. Ions never moved the pair. Cleaning each restart and then joining them
+  gave the same bytes as one `clean`, and so did `--omit` of the ions in place of `--select`.
+- Other ways to reach an input: a trailing slash, `..` after a linked folder, /dev/stdin, and a hard link,
+  a link or a folder with the hidden file's name. No input was changed.
+- SIGINT, SIGTERM, SIGHUP and a limit on file size during a save, which all left the old output. Also
+  closed and full standard streams, and pipes that stall for over a minute.
+- Repeated and misspelled options, odd numbers, names that aren't UTF-8, and text from Windows.
+- An output of 4.7 GB (74 s, 53 MB), a million frames whose touches go around the box (3 s), and 100
+  restarts of a million atoms (9 s). One frame of 24,000 atoms given in angstroms by mistake took 74 s,
+  which is README.md's limit on piled atoms.
