@@ -1598,3 +1598,65 @@ test "omitting atoms is like cleaning a run that never had them" (seed: u64) wit
     expect read_file_bytes("out") == read_file_bytes("expected")
   })
 }
+
+fn restart_warning_of(restarts: Str, first_restart: Int) -> Text {
+  "trajclean: warning: no file is given for {restarts}, first for restart {first_restart}\n"
+}
+
+test "clean warns of a forgotten restart, whose abandoned frames it may have kept" with scenarios {
+  with_tool(() => {
+    _ = write_recording("a", run_text(0, [0, 100, 200, 300]))
+    _ = write_recording("b", run_text(1, [200, 300, 400]))
+    _ = write_recording("c", run_text(2, [500]))
+    expect run_command("clean a b c -o all").stderr == ""
+    expect run_command("clean a c -o out") == CommandResult {
+      stdout: """
+        a (restart 0): kept 4 frames, steps 0 to 300
+        c (restart 2): kept 1 frame, step 500
+        kept 1 molecule (1 atom, 0 bonds); removed 0 of water
+
+        """,
+      stderr: restart_warning_of("1 restart", 1),
+    }
+  })
+}
+
+// An antibody stays near x = 100, and an ion moves along y. Each frame gives its step, the
+// antigen's x and the ion's y.
+fn binding_text(restart: Int, has_water: Bool, frames: [(Int, Int, Int)]) -> Text {
+  var text = "restart {restart}\natom antibody N\natom antibody CA\natom antigen N\n"
+  text.add("atom antigen CA\natom ion NA\n")
+  if has_water { text.add("atom SOL OW\n") }
+  text.add("bond 0 1\nbond 2 3\n")
+  for (step, antigen, ion) in frames {
+    text.add("frame {step} box 3000 3000 3000\n100 1500 1500\n240 1500 1500\n")
+    text.add("{antigen} 1500 1500\n{antigen + 140} 1500 1500\n100 {ion} 1500\n")
+    if has_water { text.add("1500 300 1500\n") }
+  }
+
+  text
+}
+
+// Across the edge, the ion touches the antibody at step 200, when the antigen is 1 pm too far to.
+// The antigen does from step 300 on.
+fn write_binding_runs() {
+  first = [(0, 900, 2400), (100, 1700, 200), (200, 2459, 1100), (300, 2460, 600), (400, 2700, 600)]
+  later = List.filled_by(5, i => (450 + 100 * i, 2700, 600))
+  _ = write_recording("run0.mtj", binding_text(0, true, first))
+  _ = write_recording("run3.mtj", binding_text(3, true, later))
+}
+
+test "clean counts the restarts that have no file" with scenarios {
+  with_tool(() => {
+    write_binding_runs()
+    expect run_command("clean run3.mtj run0.mtj -o joined.mtj") == CommandResult {
+      stdout: """
+        run0.mtj (restart 0): kept 5 frames, steps 0 to 400
+        run3.mtj (restart 3): kept 5 frames, steps 450 to 850
+        kept 3 molecules (5 atoms, 2 bonds); removed 1 of water
+
+        """,
+      stderr: restart_warning_of("2 restarts", 1),
+    }
+  })
+}
