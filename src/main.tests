@@ -1660,3 +1660,32 @@ test "clean counts the restarts that have no file" with scenarios {
     }
   })
 }
+
+test "clean warns of exactly the restarts that have no file, whichever frames it writes" (seed: u64)
+    with scenarios {
+  var rng = random.new(seed)
+  lowest = [0, rng.below(1000), Int(u32.max_value()) - 5][rng.below(3)]
+  numbers = List.filled_by(6, i => lowest + i)
+  with_frames = numbers[rng.below(6)]
+  var given = numbers.filter(number => number == with_frames or rng.chance(0.5))
+  rng.shuffle(edit given)
+  missing = numbers.filter(number => {
+    not given.has(number) and given.any(low => low < number) and given.any(high => high > number)
+  })
+
+  options = ["--from 15", "--to 25", "--every 10", "--drift"].filter(_ => rng.chance(0.3)).join(" ")
+  with_tool(() => {
+    for restart in given {
+      start = if restart == with_frames { 0 } else { rng.below(4) }
+      text = run_text(0, [0, 10, 20][start..]).replace("restart 0", "restart {restart}")
+      _ = write_recording("run{restart}", text)
+    }
+
+    result = run_command("clean {given.map(restart => "run{restart}").join(" ")} -o out {options}")
+    expect result.exit_code == 0
+    expect result.stderr == match missing {
+      [] => ""
+      [first, ..] => restart_warning_of(missing.size.with_noun("restart"), first)
+    }
+  })
+}
