@@ -30,14 +30,15 @@
 14. Thinning changes no coordinate: each frame that's written with `--every` is exactly the frame
     that's written without it.
 15. No atom whose name is omitted is written, and every other atom of the selected molecules is.
+16. `clean` warns of missing restarts exactly when a number between the lowest and the highest that
+    it's given has no file.
 
 ## Other rules
 - All of an earlier run's frames from a restart's first step on are dropped, even those past the
   restart's end. They belong to a history that was abandoned.
 - Boxes are rectangular, and their size may change from frame to frame.
 - Bond lists have to match exactly, in order and direction, for two files to be joined.
-- The output has the highest restart number of its inputs. A missing restart isn't an error, and just
-  leaves a gap in the steps.
+- The output has the highest restart number of its inputs.
 - Group names are case-sensitive. Water can't be selected. `clean` refuses a `--select` that matches
   nothing else, and a recording that has nothing but water.
 - Water and `--select` are settled before `--omit`, and so are their refusals. So a water that's bonded

@@ -28,6 +28,12 @@ did:
 - **It joins the runs** by the restart numbers in their headers, so you can name them in any order. A
   restart replaces all earlier frames from its first step on. Files with different atoms or bonds, or
   the same restart number, are refused. A last frame that was cut short is left out, with a warning.
+- **It warns of a missing restart,** since the frames that it would have replaced are kept. That's any
+  number between the lowest and the highest that has no file, whichever frames are chosen. A file with no
+  frames counts as given. It isn't refused, since joining cleaned recordings skips numbers too:
+
+      trajclean: warning: no file is given for 1 restart, first for restart 1
+
 - **It selects whole molecules.** A molecule is a set of atoms that bonds connect. It's water if each
   of its atoms is in the group SOL, WAT, HOH, H2O, TIP3, TIP4, TIP5, SPC, SPCE, OPC or water, or one
   that you add with `--water GROUP`. Everything else is kept, or with `--select GROUP`, just the

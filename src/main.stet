@@ -225,6 +225,7 @@ fn clean(runs: Runs, options: CleanOptions) {
   })
 
   // The output stays even if the report can't be printed, so the warnings go first.
+  if joined.find_missing_restarts() is some(missing) { log(report.missing_restarts(missing)) }
   if not parted_steps.is_empty() { log(report.parted_touches(parted_steps)) }
   if options.stretch.find_gaps(choice) is some(gaps) { log(report.uneven_spacing(gaps)) }
 

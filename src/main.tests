@@ -1689,3 +1689,14 @@ test "clean warns of exactly the restarts that have no file, whichever frames it
     }
   })
 }
+
+test "the most restarts that can be missing are counted at once" with scenarios {
+  with_tool(() => {
+    for restart in [0, 1, 4_294_967_295] {
+      _ = write_recording("run{restart}", run_text(restart, []))
+    }
+
+    expect run_command("clean run0 run1 run4294967295 -o out").stderr
+      == restart_warning_of("4,294,967,293 restarts", 2)
+  })
+}

@@ -2,6 +2,7 @@
 import ./frame { Step }
 import ./recording { Recording }
 import ./selection { Selection }
+import ./series { MissingRestarts }
 import ./stretch { Choice, Gaps }
 import ./topology { Bond, Topology }
 
@@ -43,6 +44,11 @@ pub fn kept_molecules(selection: Selection) -> Text {
   if unselected > 0 { line.add(" and {unselected.with_commas()} not selected") }
   if selection.omitted_atoms is some(count) { line.add("; omitted {count.with_noun("atom")}") }
   line
+}
+
+pub fn missing_restarts(missing: MissingRestarts) -> Text {
+  restarts = missing.count.with_noun("restart")
+  "warning: no file is given for {restarts}, first for restart {missing.first}"
 }
 
 pub fn parted_touches(steps: [Step]) -> Text {

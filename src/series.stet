@@ -52,6 +52,22 @@ pub fn Series.latest_restart(self) -> u32 {
   @recordings[@recordings.size - 1].restart
 }
 
+// The restart numbers between the lowest and the highest that have no recording.
+pub data MissingRestarts { count: Int, first: Int }
+
+// It counts them without visiting them, since there may be four billion.
+pub fn Series.find_missing_restarts(self) -> MissingRestarts? {
+  for at in 1..@recordings.size {
+    next = Int(@recordings[at - 1].restart) + 1
+    if @recordings[at].restart > next {
+      span = Int(@latest_restart()) - @recordings[0].restart + 1
+      return MissingRestarts { count: span - @recordings.size, first: next }
+    }
+  }
+
+  none
+}
+
 // Whether a run has this frame, and no later restart has one at its step or an earlier one.
 pub spec fn Series.survives(self, run: Int, number: Int) -> Bool {
   0 <= run < @recordings.size
