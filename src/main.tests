@@ -1700,3 +1700,30 @@ test "the most restarts that can be missing are counted at once" with scenarios 
       == restart_warning_of("4,294,967,293 restarts", 2)
   })
 }
+
+test "--every warns when a restart is out of phase, and the rest of the run is lost"
+    with scenarios {
+  with_tool(() => {
+    _ = write_recording("a", run_text(0, [0, 100, 200, 300, 400]))
+    _ = write_recording("b", run_text(1, List.filled_by(996, i => 450 + 100 * i)))
+    result = run_command("clean a b -o out --every 200")
+    expect result.exit_code == 0 and result.stderr == gap_warning_of("497 steps", 600)
+    expect run_command("dump out").stdout.count("frame") == 3
+  })
+}
+
+test "--every counts no step beyond the last frame in range" with scenarios {
+  with_tool(() => {
+    write_binding_runs()
+    (to, steps) = each((5000, "2 steps"), (800, "1 step"))
+    expect run_command("clean run0.mtj run3.mtj -o out --every 200 --to {to}") == CommandResult {
+      stdout: """
+        run0.mtj (restart 0): kept 3 frames, steps 0 to 400; skipped 2 frames
+        run3.mtj (restart 3): kept no frames; skipped 5 frames
+        kept 3 molecules (5 atoms, 2 bonds); removed 1 of water
+
+        """,
+      stderr: restart_warning_of("2 restarts", 1) + gap_warning_of(steps, 600),
+    }
+  })
+}
