@@ -1276,7 +1276,7 @@ test "any runs are cleaned as a simple model says" (seed: u64, only_ab: Bool, dr
 }
 
 // Goes through the steps one by one, as README.md describes the options. Returns the steps that
-// are written, and those between them that `--every` asks for in vain.
+// are written, and those that `--every` asks for in vain, up to the last frame in range.
 fn walk_steps(joined: [Int], from: Int?, to: Int?, stride: Int?) -> (List<Int>, List<Int>) {
   var step = from else 0, written = List<Int>(), missing = List<Int>()
   end = to else 99
@@ -1286,7 +1286,7 @@ fn walk_steps(joined: [Int], from: Int?, to: Int?, stride: Int?) -> (List<Int>, 
     step += stride else 1
   }
 
-  (written, missing.filter(its => stride is not none and written.any(later => later > its)))
+  (written, missing.filter(its => stride is not none and joined.any(later => its < later <= end)))
 }
 
 fn frames_text(steps: [Int]) -> Text {

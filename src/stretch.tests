@@ -49,3 +49,20 @@ test "the most gaps that there can be are counted" {
   expect Stretch { stride: 1 }.gaps_in([0, most]) == Gaps { count: most - 1, first: 1 }
   expect Stretch { stride: most }.gaps_in([0, most]) is none
 }
+
+// This doesn't go by how the gaps are counted, but by what someone who reads the output relies on.
+test "without a warning, no frame in range is a whole stride past the last that was written" (
+  frames: List<u8>,
+  stretch: (u8, u8, u8),
+) {
+  (from, length, extra) = stretch
+  steps = Steps(Set.of(frames).keys().sorted().map(step => Step(step)))
+  stride = Stride(1 + Int(extra))
+  wanted = Stretch { from: Int(from), to: Int(from) + length, stride }
+  if wanted.gaps_in(steps) is not none { return }
+
+  written = wanted.choose(steps).steps
+  for step in steps {
+    if from <= step <= Int(from) + length { expect written.any(its => 0 <= step - its < stride) }
+  }
+}
