@@ -32,6 +32,8 @@
 15. No atom whose name is omitted is written, and every other atom of the selected molecules is.
 16. `clean` warns of missing restarts exactly when a number between the lowest and the highest that
     it's given has no file.
+17. It warns about `--every` exactly when a step that's asked for has no frame, and isn't beyond the
+    joined runs' last frame in range.
 
 ## Other rules
 - All of an earlier run's frames from a restart's first step on are dropped, even those past the

@@ -107,8 +107,9 @@ and says which steps the joined runs span.
 
       run0.mtj (restart 0): kept 2 frames, steps 100 to 300; skipped 2 frames; a later restart replaced 6 frames, steps 400 to 900
 
-- **Uneven spacing.** If `--every` asks for steps between the first and last written frames that have no
-  frame, `clean` warns on standard error, after any warning about touches, and still exits with 0:
+- **Uneven spacing.** If `--every` asks for steps that have no frame, `clean` warns. It counts those up to
+  the joined runs' last frame in range, written or not, and none beyond. So it warns if a restart's steps
+  are out of phase, and the rest of the run isn't written:
 
       trajclean: warning: --every finds no frame at 1,200 steps, first at step 500
 
@@ -174,7 +175,7 @@ These are proved for every input:
   - `--omit` would leave no atom, or cut a molecule in two.
 - A frame isn't refused for a broken molecule if whole box lengths can bring every bond under half the
   box.
-- If `--every` asks for steps between two written frames that have no frame, the first such step is
+- If `--every` asks for steps that have no frame, up to the last frame in range, the first such step is
   found. Otherwise none is.
 - The tool changes no file except by saving the output of `clean` or `pack`. Before it starts to save,
   it checks that no input is that file or a killed save's hidden file, and without `--force`, that the

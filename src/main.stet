@@ -152,9 +152,7 @@ spec fn is_choice_of(choice: Choice, joined: Series, wanted: Stretch) -> Bool {
 }
 
 fn choose_frames(joined: Series, wanted: Stretch) -> Choice {
-  claim if succeeds {
-    is_choice_of(result, joined, wanted) and wanted.keeps_stride(result)
-  }
+  claim if succeeds { is_choice_of(result, joined, wanted) }
 
   steps = joined.steps()
   choice = wanted.choose(steps)
@@ -227,7 +225,7 @@ fn clean(runs: Runs, options: CleanOptions) {
   // The output stays even if the report can't be printed, so the warnings go first.
   if joined.find_missing_restarts() is some(missing) { log(report.missing_restarts(missing)) }
   if not parted_steps.is_empty() { log(report.parted_touches(parted_steps)) }
-  if options.stretch.find_gaps(choice) is some(gaps) { log(report.uneven_spacing(gaps)) }
+  if options.stretch.find_gaps(joined.steps()) is some(gaps) { log(report.uneven_spacing(gaps)) }
 
   counts = joined.surviving_counts()
   for at, found in joined.recordings { print(report.kept_frames(found, counts[at], choice)) }

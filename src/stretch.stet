@@ -84,42 +84,81 @@ pub fn Choice.spans(self, step: Int) -> Bool {
   @steps.size > 0 and @steps[0] <= step <= @steps[@steps.size - 1]
 }
 
-// The steps that the stride asks for, between the first and last written frames, that have no
-// frame.
+// The steps that the stride asks for, up to the last frame in range, that have no frame.
 pub data Gaps { count: Int, first: Step }
 
-spec fn Stretch.is_gap(self, choice: Choice, step: Int) -> Bool {
+spec fn Stretch.is_gap(self, steps: [Step], step: Int) -> Bool {
   @stride is some(stride)
-    and choice.spans(step)
-    and (step - choice.steps[0]) % stride == 0
-    and every written in choice.steps { written != step }
+    and (any first in steps {
+      @starts_at(steps, first) and first <= step and (step - first) % stride == 0
+    })
+    and (any last in steps { @is_in_range(last) and step <= last })
+    and every its in steps { its != step }
 }
 
-pub spec fn Stretch.keeps_stride(self, choice: Choice) -> Bool {
+spec fn Stretch.keeps_stride(self, choice: Choice) -> Bool {
   opaque
   every step in choice.steps { (step - choice.steps[0]) % (@stride else 1) == 0 }
 }
 
-// It counts them without visiting them, since there may be 10^18.
-pub fn Stretch.find_gaps(self, choice: Choice) -> Gaps? {
-  proved require @keeps_stride(choice)
-  claim if result is some(gaps) { @is_gap(choice, gaps.first) }
-  claim every step: Step {
-    if @is_gap(choice, step) { result is some(gaps) and gaps.first <= step }
+// Whether `found` has the first gap, or is none if there's no gap.
+pub spec fn Stretch.has_first_gap(self, steps: [Step], found: Gaps?) -> Bool {
+  opaque
+  (if found is some(gaps) { @is_gap(steps, gaps.first) }) and every step: Step {
+    if @is_gap(steps, step) { found is some(gaps) and gaps.first <= step }
   }
+}
+
+// It counts them without visiting them, since there may be 10^18.
+pub fn Stretch.find_gaps(self, steps: Steps) -> Gaps? {
+  claim @has_first_gap(steps, result)
 
   stride = try @stride
-  steps = choice.steps
-  for at in 1..steps.size {
-    invariant every step: Step {
-      if @is_gap(choice, step) { step > steps[at - 1] }
+  last = try steps.last_where(step => @includes(step))
+  written = @choose(steps).steps
+  prove written.size > 0 and @starts_at(steps, written[0])
+
+  // It finds the last frame that's written before any gap.
+  var at = 0
+  while at + 1 < written.size and written[at + 1] - written[at] == stride {
+    invariant 0 <= at < written.size and every step: Step {
+      if @is_gap(steps, step) { step > written[at] }
     }
 
-    if steps[at] - steps[at - 1] > stride {
-      strides = (steps[steps.size - 1] - steps[0]) / stride
-      return Gaps { count: strides - (steps.size - 1), first: steps[at - 1] + stride }
-    }
+    at += 1
   }
 
-  none
+  prove every step: Step {
+    if @is_gap(steps, step) { step - written[at] >= stride }
+  } by {
+    are_a_stride_apart(written[0], written[at], step, stride)
+  }
+
+  if at + 1 < written.size {
+    proof are_a_stride_apart(written[0], written[at], written[at + 1], stride)
+  }
+
+  prove every step in steps { step <= last or not @is_in_range(step) }
+  prove every step: Step {
+    if @is_gap(steps, step) { step <= last }
+  }
+
+  if last - written[at] < stride { return none }
+  first = written[at] + stride
+  prove (first - written[0]) % stride == 0
+  prove every i in 0..=at { written[i] <= written[at] }
+  prove if at + 1 < written.size { written[at + 1] > first }
+  prove every i in at + 1..written.size { written[i] >= written[at + 1] }
+  prove every step in written { step != first }
+  prove not @chooses(steps, first)
+  prove @is_gap(steps, first)
+
+  strides = (last - written[0]) / stride
+  Gaps { count: strides - (written.size - 1), first }
+}
+
+proof fn are_a_stride_apart(start: Int, one: Int, other: Int, stride: Int) {
+  require stride >= 1, start <= one < other
+  require (one - start) % stride == 0, (other - start) % stride == 0
+  claim other - one >= stride
 }

@@ -33,21 +33,23 @@ test "steps and strides may be as large as a file allows" {
   expect Stretch { from: 1, stride: most }.choose([0, 1, most]).steps == [1]
 }
 
-fn Stretch.gaps_in(self, steps: Steps) -> Gaps? { @find_gaps(@choose(steps)) }
-
-test "a gap is a step that the stride asks for between two written frames" {
-  expect Stretch { stride: 50 }.gaps_in(run) == Gaps { count: 4, first: 50 }
-  expect Stretch { stride: 10 }.gaps_in([5, 15, 26, 45, 99]) == Gaps { count: 2, first: 25 }
-  expect Stretch { stride: 100 }.gaps_in(run) is none
-  expect Stretch { stride: 100 }.gaps_in([0, 100, 450]) is none
-  expect Stretch { stride: 1 }.gaps_in([]) is none
-  expect Stretch { from: 0 }.gaps_in([0, 1, 5]) is none
+test "a gap is a step that the stride asks for, up to the last frame in range" {
+  expect Stretch { stride: 50 }.find_gaps(run) == Gaps { count: 4, first: 50 }
+  expect Stretch { stride: 10 }.find_gaps([5, 15, 26, 45, 99]) == Gaps { count: 7, first: 25 }
+  expect Stretch { stride: 100 }.find_gaps(run) is none
+  expect Stretch { stride: 100 }.find_gaps([0, 100, 450]) == Gaps { count: 3, first: 200 }
+  expect Stretch { stride: 100 }.find_gaps([0, 100, 199]) is none
+  expect Stretch { to: 449, stride: 100 }.find_gaps([0, 100, 450]) is none
+  expect Stretch { stride: 1 }.find_gaps([]) is none
+  expect Stretch { from: 0 }.find_gaps([0, 1, 5]) is none
 }
 
 test "the most gaps that there can be are counted" {
   most = Int.max_value()
-  expect Stretch { stride: 1 }.gaps_in([0, most]) == Gaps { count: most - 1, first: 1 }
-  expect Stretch { stride: most }.gaps_in([0, most]) is none
+  expect Stretch { stride: 1 }.find_gaps([0, most]) == Gaps { count: most - 1, first: 1 }
+  expect Stretch { stride: most }.find_gaps([0, most]) is none
+  expect Stretch { stride: most }.find_gaps([1, most]) is none
+  expect Stretch { stride: 2 }.find_gaps([0, most]) == Gaps { count: most / 2, first: 2 }
 }
 
 // This doesn't go by how the gaps are counted, but by what someone who reads the output relies on.
@@ -59,7 +61,7 @@ test "without a warning, no frame in range is a whole stride past the last that 
   steps = Steps(Set.of(frames).keys().sorted().map(step => Step(step)))
   stride = Stride(1 + Int(extra))
   wanted = Stretch { from: Int(from), to: Int(from) + length, stride }
-  if wanted.gaps_in(steps) is not none { return }
+  if wanted.find_gaps(steps) is not none { return }
 
   written = wanted.choose(steps).steps
   for step in steps {
