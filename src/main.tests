@@ -646,48 +646,44 @@ test "a bound antigen is written where it's bound" with scenarios {
 
 test "a bound antigen that may drift starts where it's bound" with scenarios {
   with_tool(() => {
-    expect_bound_cleaned(
-      "-o out --drift",
-      "",
-      """
-        frame 0 box 4000 4000 4000
-        500 500 2000
-        1500 1000 2000
-        2500 1500 2000
-        3500 2000 2000
-        3900 2200 2000
-        4500 2500 2000
-        frame 100 box 4000 4000 4000
-        1400 2200 2000
-        2400 2700 2000
-        3400 3200 2000
-        4400 3700 2000
-        4800 3900 2000
-        5400 4200 2000
-        frame 200 box 4000 4000 4000
-        2300 2200 2000
-        3300 2700 2000
-        4300 3200 2000
-        5300 3700 2000
-        5600 4100 2000
-        6300 4200 2000
-        frame 300 box 4000 4000 4000
-        3200 2200 2000
-        4200 2700 2000
-        5200 3200 2000
-        6200 3700 2000
-        6500 4100 2001
-        7200 4200 2000
-        frame 400 box 4000 4000 4000
-        3200 3700 2000
-        4200 3700 2000
-        5200 3700 2000
-        6200 3700 2000
-        6650 3700 2000
-        6800 3700 2000
+    expect_bound_cleaned("-o out --drift", drift_warning_of("1 frame", 400), """
+      frame 0 box 4000 4000 4000
+      500 500 2000
+      1500 1000 2000
+      2500 1500 2000
+      3500 2000 2000
+      3900 2200 2000
+      4500 2500 2000
+      frame 100 box 4000 4000 4000
+      1400 2200 2000
+      2400 2700 2000
+      3400 3200 2000
+      4400 3700 2000
+      4800 3900 2000
+      5400 4200 2000
+      frame 200 box 4000 4000 4000
+      2300 2200 2000
+      3300 2700 2000
+      4300 3200 2000
+      5300 3700 2000
+      5600 4100 2000
+      6300 4200 2000
+      frame 300 box 4000 4000 4000
+      3200 2200 2000
+      4200 2700 2000
+      5200 3200 2000
+      6200 3700 2000
+      6500 4100 2001
+      7200 4200 2000
+      frame 400 box 4000 4000 4000
+      3200 3700 2000
+      4200 3700 2000
+      5200 3700 2000
+      6200 3700 2000
+      6650 3700 2000
+      6800 3700 2000
 
-        """,
-    )
+      """)
   })
 }
 
@@ -1637,8 +1633,8 @@ fn binding_text(restart: Int, has_water: Bool, frames: [(Int, Int, Int)]) -> Tex
   text
 }
 
-// Across the edge, the ion touches the antibody at step 200, when the antigen is 1 pm too far to.
-// The antigen does from step 300 on.
+// The ion touches the antibody at step 200, when the antigen is 1 pm too far from it. The antigen
+// touches it across the edge from step 300 on.
 fn write_binding_runs() {
   first = [(0, 900, 2400), (100, 1700, 200), (200, 2459, 1100), (300, 2460, 600), (400, 2700, 600)]
   later = List.filled_by(5, i => (450 + 100 * i, 2700, 600))
@@ -1725,5 +1721,33 @@ test "--every counts no step beyond the last frame in range" with scenarios {
         """,
       stderr: restart_warning_of("2 restarts", 1) + gap_warning_of(steps, 600),
     }
+  })
+}
+
+fn drift_warning_of(frames: Str, first_step: Int) -> Text {
+  "trajclean: warning: --drift loses a touch in {frames}, first at step {first_step}\n"
+}
+
+test "--drift keeps its paths, and warns that they hide a binding, but not an ion's touch"
+    with scenarios {
+  with_tool(() => {
+    write_binding_runs()
+    expect run_command("clean run0.mtj -o drift.mtj --drift") == CommandResult {
+      stdout: """
+        run0.mtj (restart 0): kept 5 frames, steps 0 to 400
+        kept 3 molecules (5 atoms, 2 bonds); removed 1 of water
+
+        """,
+      stderr: drift_warning_of("2 frames", 300),
+    }
+
+    paths = [
+      (0, 900, 2400),
+      (100, 1700, 3200),
+      (200, 2459, 4100),
+      (300, 2460, 3600),
+      (400, 2700, 3600),
+    ]
+    expect run_command("dump drift.mtj") == CommandResult { stdout: binding_text(0, false, paths) }
   })
 }
