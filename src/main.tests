@@ -868,7 +868,7 @@ test "clean warns of exactly the frames in which it gave up a touch" (seed: u64,
   scene = Scene.draw(edit rng)
   var tidier = Tidier.new(scene.topology, if drifts { :drift } else { :together })
   var texts = [0, 1].map(restart => text_form.header_text(u32(restart), scene.topology))
-  var written = copy texts[1], parted = List<Int>()
+  var written = copy texts[1], parted = List<Int>(), drifted = List<Int>()
   restart_step = rng.below(4)
   for step in 0..4 {
     // The first run goes on to the end, but the second replaces it from `restart_step`.
@@ -880,6 +880,7 @@ test "clean warns of exactly the frames in which it gave up a touch" (seed: u64,
     written.add(text_form.frame_text(frame))
     is_parted = scene.near_pairs(frame).any(pair => pair.boxes != [0, 0, 0])
     if is_parted and (step == 0 or not drifts) { parted.push(step) }
+    if drifts and step > 0 and scene.loses_bonded_touch(frame) { drifted.push(step) }
   }
 
   with_tool(() => {
@@ -887,12 +888,22 @@ test "clean warns of exactly the frames in which it gave up a touch" (seed: u64,
     result = run_command("clean run0 run1 -o out {if drifts { "--drift" } else { "" }}")
     expect run_command("dump out").stdout == written
     expect result.exit_code == 0
-    expect result.stderr == match parted {
-      [] => ""
-      [only] => warning_of("1 frame", only)
-      [first, ..] => warning_of("{parted.size} frames", first)
-    }
+    expect result.stderr == touch_warnings(parted, drifted)
   })
+}
+
+// The warnings for the steps at which touches went around the box, and at which --drift lost one.
+fn touch_warnings(parted: [Int], drifted: [Int]) -> Text {
+  var warnings = ""
+  if parted is [first, ..] {
+    warnings.add(warning_of(parted.size.with_noun("frame"), first))
+  }
+
+  if drifted is [first, ..] {
+    warnings.add(drift_warning_of(drifted.size.with_noun("frame"), first))
+  }
+
+  warnings
 }
 
 // An antibody of three atoms, with its antigen, moves 900 pm along x in each 100 steps, and an ion
@@ -1347,18 +1358,18 @@ test "any stretch of any runs is written as a simple model says" (seed: u64, mod
   (written, missing) = walk_steps(joined, from, to, stride)
 
   var tidier = Tidier.new(scene.topology, mode)
-  var dumped = text_form.header_text(2, scene.topology), warnings = ""
+  var dumped = text_form.header_text(2, scene.topology), drifted = List<Int>()
   for (_, frame) in history {
     if not written.any(step => step <= frame.step) { continue }
     tidied = tidier.tidy(frame)
-    if written.has(frame.step) { dumped.add(text_form.frame_text(tidied)) }
+    if not written.has(frame.step) { continue }
+    dumped.add(text_form.frame_text(tidied))
+    if mode == :drift and frame.step > written[0] and scene.loses_bonded_touch(tidied) {
+      drifted.push(frame.step)
+    }
   }
 
-  parted = tidier.parted_steps.filter(step => written.has(step))
-  if parted is [first, ..] {
-    warnings.add(warning_of(parted.size.with_noun("frame"), first))
-  }
-
+  var warnings = touch_warnings(written.filter(step => tidier.parted_steps.has(step)), drifted)
   if missing is [first, ..] {
     warnings.add(gap_warning_of(missing.size.with_noun("step"), first))
   }

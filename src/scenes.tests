@@ -105,6 +105,14 @@ pub fn Scene.near_pairs(self, frame: Frame) -> List<NearPair> {
 
 fn Scene.size_of(self, molecule: Int) -> Int { @molecule_of.count(each => each == molecule) }
 
+// Whether a molecule touches an image of another that isn't the one in the frame, leaving out those
+// of one atom.
+pub fn Scene.loses_bonded_touch(self, frame: Frame) -> Bool {
+  @near_pairs(frame).any(pair => {
+    pair.boxes != [0, 0, 0] and [pair.one, pair.other].all(atom => @size_of(@molecule_of[atom]) > 1)
+  })
+}
+
 fn Scene.largest_first(self) -> List<Int> {
   Set.of(@molecule_of).keys().sorted_by(molecule => (-@size_of(molecule), molecule))
 }
