@@ -34,6 +34,8 @@
     it's given has no file.
 17. It warns about `--every` exactly when a step that's asked for has no frame, and isn't beyond the
     joined runs' last frame in range.
+18. It warns about `--drift` exactly when, in a written frame after the first, a molecule touches an
+    image of another that isn't the written one, and both have more than one written atom.
 
 ## Other rules
 - All of an earlier run's frames from a restart's first step on are dropped, even those past the
@@ -75,8 +77,10 @@
 - A last frame that's cut short isn't damage, and gets its warning even if it's out of range.
 - `info` and `dump` refuse the same files. Damaged positions are only found once they've begun to print.
 - `clean` prints its report after it has saved the output. If the report can't be written, it exits
-  with 2, and the output stays. The warnings about touches and about `--every` come between the two, so
-  they're given even then.
+  with 2, and the output stays. The warnings about restarts, touches, `--drift` and `--every` come
+  between the two, so they're given even then.
+- A frame counts for the warning about `--drift` even if the two molecules also touch where they're
+  written, as when one touches two images of the other.
 - The warnings' counts have commas, as in "1,200 frames", like the counts in the report.
 - `clean` and `pack` look for an existing output once, as they begin. A file that appears there while
   they work is replaced, even without `--force`.

@@ -58,10 +58,18 @@ did:
   - Each of its small molecules is written touching the largest of the large molecules that it touches.
     If it touches none, or more than one image of that one, it's just gathered.
 
-  If that happens in any frame that's written, or with `--drift` in the first, `clean` warns on standard
-  error, and still exits with 0:
+  If that happens in any frame that's written, or with `--drift` in the first, `clean` warns:
 
       trajclean: warning: touches go around the box in 3 frames, first at step 100
+
+- **It warns if `--drift` hides a touch.** The paths are kept, so molecules that meet across the edge may
+  be written a box apart. It counts the written frames after the first in which a molecule touches an
+  image of another that isn't the written one. Molecules with one written atom, such as ions, don't count:
+
+      trajclean: warning: --drift loses a touch in 2 frames, first at step 300
+
+These warnings go to standard error, and the exit code is still 0. They come once the output is saved, and
+before the report, in this order: restarts, touches around the box, `--drift`, and `--every` (below).
 
 ### Leaving out atoms by name
 

@@ -58,8 +58,10 @@ spec fn are_parted(steps: [Step], found: Molecules, mode: Mode) -> Bool {
     }
 }
 
-// Returns the steps of the frames in which it gave up a touch.
-//
+// The steps of the written frames that lost a touch, because a complex went around the box or
+// because the molecules drifted.
+pub data LostTouches { parted_steps: List<Step> = [], drifted_steps: List<Step> = [] }
+
 // The claims see only what goes through `put_header` and `put_frame`, so don't call `add` here.
 pub fn write(
   series: Series,
@@ -67,7 +69,7 @@ pub fn write(
   choice: Choice,
   mode: Mode,
   add: fn([u8]) fails io.Error,
-) -> List<Step> {
+) -> LostTouches {
   claim never uses files except [files.read, add]
 
   // There's one header, which comes first. It has the highest restart number, and the kept atoms.
@@ -118,7 +120,9 @@ pub fn write(
   }
 
   // It returns what the user has to be warned of.
-  claim if succeeds { are_parted(result, molecules.find(kept.topology), mode) }
+  claim if succeeds {
+    are_parted(result.parted_steps, molecules.find(kept.topology), mode)
+  }
 
   // No chosen frame is left out, even one that's hidden by damage, and no path skips a frame.
   claim if succeeds {
@@ -212,7 +216,7 @@ pub fn write(
     }
   }
 
-  tidier.parted_steps
+  LostTouches { parted_steps: tidier.parted_steps, drifted_steps: tidier.drifted_steps }
 }
 
 spec fn is_last_followed(latest: Frame?) -> Bool {

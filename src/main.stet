@@ -3,7 +3,7 @@ import cli
 import io
 import system
 import ./cleaning
-import ./frame { Frame, Step }
+import ./frame { Frame }
 import ./gathering
 import ./recording { Recording }
 import ./refusal { Refusal }
@@ -140,7 +140,8 @@ fn join(runs: Runs) -> Series {
 
 // Whether the output has been written, and the user has been told of any touch that was given up.
 spec fn has_warned_if_parted() -> Bool {
-  any cleaning.write(_, _, _, _, _) returned steps {
+  any cleaning.write(_, _, _, _, _) returned lost {
+    steps = lost.parted_steps
     steps.is_empty() or any log(message) returned _ { message == report.parted_touches(steps) }
   }
 }
@@ -217,14 +218,15 @@ fn clean(runs: Runs, options: CleanOptions) {
   chosen = selection.select(joined.topology, request)
   choice = choose_frames(joined, options.stretch)
   mode: gathering.Mode = if options.drift { :drift } else { :together }
-  var parted_steps = List<Step>()
+  var lost = cleaning.LostTouches {}
   io.save_with(output, add => {
-    parted_steps = cleaning.write(joined, chosen.subset, choice, mode, add)
+    lost = cleaning.write(joined, chosen.subset, choice, mode, add)
   })
 
   // The output stays even if the report can't be printed, so the warnings go first.
   if joined.find_missing_restarts() is some(missing) { log(report.missing_restarts(missing)) }
-  if not parted_steps.is_empty() { log(report.parted_touches(parted_steps)) }
+  if not lost.parted_steps.is_empty() { log(report.parted_touches(lost.parted_steps)) }
+  if not lost.drifted_steps.is_empty() { log(report.drifted_touches(lost.drifted_steps)) }
   if options.stretch.find_gaps(joined.steps()) is some(gaps) { log(report.uneven_spacing(gaps)) }
 
   counts = joined.surviving_counts()

@@ -828,9 +828,9 @@ test "clean says how often touches went around the box" with scenarios {
       ("run1.mtj", warning_of("1 frame", 300)),
       ("run0.mtj run1.mtj -s antibody -s antigen", warning_of("1 frame", 300)),
       ("run1.mtj --drift", warning_of("1 frame", 300)),
-      ("run0.mtj run1.mtj --drift", ""),
+      ("run0.mtj run1.mtj --drift", drift_warning_of("1 frame", 300)),
       ("run0.mtj run1.mtj --from 200", warning_of("2 frames", 200)),
-      ("run0.mtj run1.mtj --from 100 --drift", warning_of("1 frame", 100)),
+      ("run0.mtj run1.mtj --from 100 --drift", touch_warnings([100], [300])),
       ("run0.mtj run1.mtj --to 99", ""),
       ("run0.mtj run1.mtj --every 200", warning_of("1 frame", 200)),
       ("run0.mtj --every 300", ""),
@@ -1760,5 +1760,45 @@ test "--drift keeps its paths, and warns that they hide a binding, but not an io
       (400, 2700, 3600),
     ]
     expect run_command("dump drift.mtj") == CommandResult { stdout: binding_text(0, false, paths) }
+  })
+}
+
+test "a molecule that --omit leaves one atom of doesn't count for --drift's warning"
+    with scenarios {
+  with_tool(() => {
+    text = binding_text(0, false, [(0, 900, 600), (1, 1700, 600), (2, 2700, 600)])
+    _ = write_recording("run", text.replace("antigen N", "antigen H"))
+    (options, warning) = each(("", drift_warning_of("1 frame", 2)), ("--omit H", ""))
+    result = run_command("clean run -o out --drift {options}")
+    expect result.exit_code == 0 and result.stderr == warning
+  })
+}
+
+// The box is so tight that the antigen touches the antibody on both sides.
+fn write_runs_for_every_warning() {
+  for (name, restart) in [("a", 0), ("c", 2)] {
+    text = binding_text(restart, false, [(10 * restart, 600, 600)])
+    _ = write_recording(name, text.replace("box 3000", "box 1000"))
+  }
+}
+
+test "the four warnings come in order, and before the report" with scenarios {
+  with_tool(() => {
+    write_runs_for_every_warning()
+    process = start_command("clean a c -o out --drift --every 10")
+    process.close_output()
+    expect process.wait_for_exit(1m) == 141
+    expect process.stderr()
+      == restart_warning_of("1 restart", 1)
+        + touch_warnings([0], [20])
+        + gap_warning_of("1 step", 10)
+  })
+}
+
+test "none of the four warnings comes unless the output is saved" with scenarios {
+  with_tool(() => {
+    write_runs_for_every_warning()
+    expect run_command("clean a c -o nowhere/out --drift --every 10")
+      == CommandResult { exit_code: 2, stderr: "trajclean: nowhere/out: no such file or folder\n" }
   })
 }

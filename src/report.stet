@@ -57,6 +57,12 @@ pub fn parted_touches(steps: [Step]) -> Text {
   "warning: touches go around the box in {steps.size.with_noun("frame")}, first at step {steps[0]}"
 }
 
+pub fn drifted_touches(steps: [Step]) -> Text {
+  require steps.size > 0
+
+  "warning: --drift loses a touch in {steps.size.with_noun("frame")}, first at step {steps[0]}"
+}
+
 pub fn uneven_spacing(gaps: Gaps) -> Text {
   "warning: --every finds no frame at {gaps.count.with_noun("step")}, first at step {gaps.first}"
 }

@@ -2,6 +2,7 @@
 import ./complexes {
   Among, Fit, Placement, Tie, any_goes_around, goes_around, is_with_host, must_keep,
 }
+import ./drift
 import ./frame { Axis, BoxLength, Frame, Step }
 import ./gathering { AxisTie, Gatherer, Mode, Span }
 import ./molecules { Molecules }
@@ -21,13 +22,17 @@ pub type Tidier {
 
   // The frames so far in which a touch was given up, because a complex went around the box.
   pub readonly parted_steps: List<Step> = [],
+
+  // Those that were written with a touch lost, because the molecules were following their paths.
+  pub readonly drifted_steps: List<Step> = [],
 }
   claim @molecules.is_numbered() and @molecules.follow(@bonds)
   claim every i in 0..3 { @molecules.is_largest(@gatherers[i].anchor) }
 
 pub fn Tidier.new(topology: Topology, mode: Mode = :together) -> Tidier {
   claim result.bonds == topology.bonds and result.molecules == molecules.find(topology)
-  claim result.is_after(none, mode) and result.parted_steps.is_empty()
+  claim result.is_after(none, mode)
+  claim result.parted_steps.is_empty() and result.drifted_steps.is_empty()
 
   found = molecules.find(topology)
   gatherer = Gatherer.new(found.sizes(), mode)
@@ -169,11 +174,8 @@ pub fn Tidier.tidy(edit self, take frame: Frame, is_written: Bool = true) -> Fra
     if can_be_made_whole((old frame).axes[i], @bonds) { is_whole(frame.axes[i], @bonds) }
   }
 
-  fit = if @gatherers[0].is_following_paths() or not is_written {
-    Fit {}
-  } else {
-    complexes.find_ties(frame, @molecules)
-  }
+  is_drifting = @gatherers[0].is_following_paths()
+  fit = if is_drifting or not is_written { Fit {} } else { complexes.find_ties(frame, @molecules) }
 
   spec whole = frame
   spec is_tied = is_written and every i in 0..3 { not @gatherers[i].is_following_paths() }
@@ -201,6 +203,10 @@ pub fn Tidier.tidy(edit self, take frame: Frame, is_written: Bool = true) -> Fra
   }
 
   if fit.is_any_around { @parted_steps.push(frame.step) }
+  if is_drifting and is_written and drift.loses_touch(frame, @molecules) {
+    @drifted_steps.push(frame.step)
+  }
+
   frame
 }
 
