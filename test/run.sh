@@ -75,6 +75,19 @@ done
 cat "$examples/run0.txt" | "$PROGRAM" pack /dev/stdin -o piped.mtj
 cmp piped.mtj original.mtj
 
+# A slow job doesn't replace what a quick one saves meanwhile. The pipe only opens once the slow one
+# has begun to save.
+mkdir race
+mkfifo slow_text
+expect_exit 1 "$PROGRAM" pack slow_text -o race/out.mtj &
+{
+  "$PROGRAM" pack "$examples/run0.txt" -o race/out.mtj
+  cat "$examples/run1.txt"
+} > slow_text
+wait $!
+cmp race/out.mtj original.mtj
+[ "$(ls -A race)" = out.mtj ]
+
 # A recording is read twice, so a pipe is refused, and doesn't hang.
 mkfifo pipe
 expect_exit 2 "$PROGRAM" clean pipe -o out.mtj
