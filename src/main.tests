@@ -5,6 +5,7 @@ import server/scenarios {
   CommandResult, check_all_or_nothing, check_concurrent, read_file, read_file_bytes, run_command,
   start_command, write_file,
 }
+import sim
 import ./samples { lowest_connected, topology_of }
 import ./scenes { Scene }
 import ./tidy { Tidier }
@@ -360,6 +361,54 @@ test "two commands at once act as if one ran after the other" with scenarios {
     write_overlapping_runs()
     other = each("clean a -o out --force", "dump out")
     check_concurrent("clean a b -o out --force", other, reads: ["dump out"])
+  })
+}
+
+// It pauses one job before each of its file operations in turn, while another saves its output.
+test "without --force, no job replaces what another saved while it was writing" with scenarios {
+  with_tool(() => {
+    (command, input) = each(saving_commands)
+    theirs = write_recording("other", run_text(1, [5]))
+    ours = write_recording("run", run_text(0, [0]))
+    output = each_name_for("out")
+    other_command = "clean other -o out {each("", "--force")}"
+    names = io.list_names(".")
+    var replaced_at = List<Int>()
+    for operation in 1..100 {
+      io.remove("out")
+      (result, meanwhile) = sim.pause_at_file_operation(
+        operation,
+        1m,
+        () => run_command("{command} {input} -o {output}"),
+        _ => {
+          new_files = io.list_names(".").filter(name => not names.has(name))
+          is_written = new_files.any(name => read_file_bytes(name) == ours)
+          (is_written, run_command(other_command))
+        },
+      )
+
+      // Nothing is left over, whichever job succeeds.
+      expect io.list_names(".") == (names + ["out"]).sorted()
+      some((is_written, other)) = meanwhile else {
+        // Only the save's last two operations, which follow its last look, are unguarded.
+        expect result.exit_code == 0 and replaced_at.size <= 2
+        return
+      }
+
+      if other.exit_code != 0 {
+        expect other == refused_to_replace("out") and result.exit_code == 0
+        expect read_file_bytes("out") == ours
+      } else if read_file_bytes("out") != theirs {
+        expect is_written and result.exit_code == 0 and read_file_bytes("out") == ours
+        replaced_at.push(operation)
+      } else if result.exit_code == 0 {
+        expect is_written and other_command.contains("--force")
+      } else {
+        expect result == refused_to_replace(output)
+      }
+    }
+
+    panic("a job takes fewer operations than that")
   })
 }
 
