@@ -21,7 +21,8 @@
    box or `--drift` is following their paths.
 9. The largest molecule is in the box in the first written frame. From there it never jumps between
    one frame of the joined runs and the next, whether or not they're written.
-10. Without `--force`, no file that was there when the command began is replaced.
+10. Without `--force`, no file is replaced that was there when the command began, or that another job
+    saved while this one's recording was still being written.
 11. Large molecules that touch are written touching, whatever the small ones do, unless the large ones
     alone go around the box or `--drift` is following their paths.
 12. Whenever `clean` gives up a touch in a written frame because a complex goes around the box, it
@@ -82,7 +83,6 @@
 - A frame counts for the warning about `--drift` even if the two molecules also touch where they're
   written, as when one touches two images of the other.
 - The warnings' counts have commas, as in "1,200 frames", like the counts in the report.
-- `clean` and `pack` look for an existing output once, as they begin. A file that appears there while
-  they work is replaced, even without `--force`.
+- Of two jobs with one output and no `--force`, the first to finish keeps it. Neither waits for the other.
 - If `clean` or `pack` is killed or interrupted, it leaves a hidden, unfinished file beside the output.
   The next save of that output removes it.

@@ -124,8 +124,13 @@ and says which steps the joined runs span.
 ### Files, time and limits
 
 The output is written completely or not at all. If it's a file that already exists, or a link to one,
-`clean` and `pack` refuse to start unless they're given `--force`. Even then, it can't be one of the
-inputs. They also refuse an input whose name, once links are followed, ends in `.saving~`. That's a
+`clean` and `pack` refuse to start unless they're given `--force`. Without it, they look again once their
+own recording is all on the disk. If a file has appeared meanwhile, they refuse, and leave just that file.
+One moment is unguarded: a file that appears between that last look and the rename that gives the
+recording its name, a few system calls later, is replaced. So two jobs that finish at the same instant
+can both succeed.
+
+Even with `--force`, the output can't be one of the inputs. They also refuse an input whose name, once links are followed, ends in `.saving~`. That's a
 killed save's hidden file, which the next save would remove, so rename it first. The exit code is 1 if
 the input or the output is refused, and 2 for a wrong command line or a file that can't be read or
 written.

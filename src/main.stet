@@ -1,5 +1,6 @@
 // The command line of trajclean.
 import cli
+import file_changes
 import io
 import system
 import ./cleaning
@@ -49,9 +50,9 @@ CleanOptions is cli.Cli {
 
 PackOptions is cli.Cli { out as "-o --out FILE" }
 
-// Nothing changes a file but the two saves, which have their own claims.
-claim never uses files except [files.read, io.save_with]
-claim never uses io.save_with except [clean, pack]
+// Nothing changes a file but `save`, which has its own claims, as its two callers do.
+claim never uses files except [files.read, save]
+claim never uses save except [clean, pack]
 
 // A file's name may have control characters in it, which these two escape.
 fn print(line: Str) { io.with_stdout(add => add("{system.unquoted_line(line)}\n")) }
@@ -90,10 +91,37 @@ fn refuse_input_as_output(input: cli.File, output: Path) {
 }
 
 // Anything but a regular file is left to the save, which accepts /dev/null and refuses a folder.
-fn refuse_existing_output(output: cli.File) {
-  if io.stat(output.path()) is some(stat) and stat.kind == :file {
-    fail refusal.of_file(output.text(), "it already exists, and is only replaced with --force")
+fn refuse_existing_output(path: Path, name: Str) {
+  if io.stat(path) is some(stat) and stat.kind == :file {
+    fail refusal.of_file(name, "it already exists, and is only replaced with --force")
   }
+}
+
+// Without --force, it refuses a file that's there when it begins, or when its own is on the disk.
+//
+// A save that can only make a new file would leave no moment unguarded. But it makes every other
+// save of that name fail as busy while it runs, even one with --force.
+fn save<E>(
+  path: Path,
+  name: Str,
+  force: Bool,
+  fill: fn(fn([u8]) fails io.Error) fails E | io.Error,
+) {
+  // A Writer can't write to /dev/null, which has nothing to lose.
+  if force or (io.stat(path) is some(stat) and stat.kind == :char_device) {
+    io.save_with(path, fill)
+    return
+  }
+
+  refuse_existing_output(path, name)
+  file_changes.save_by_writer(path, writer => {
+    fill(bytes => writer.add(bytes))
+
+    // The save would sync anyway, but that can take seconds, so it has to come before the last
+    // look.
+    writer.sync()
+    refuse_existing_output(path, name)
+  })
 }
 
 fn scan(file: cli.File) -> (Recording, Topology) {
@@ -190,24 +218,25 @@ fn clean(runs: Runs, options: CleanOptions) {
   claim before print(_) { has_warned_if_parted() }
 
   // It saves only the output, and only once it has seen that no input is that file.
-  claim before io.save_with(path, _, _) {
+  claim before save(path, _, force, _) {
     path == options.out.path()
+      and force == options.force
       and every file in runs { io.is_same_file(file.path(), path) returned false }
   }
 
   // Nor could the save remove an input as a leftover.
-  claim before io.save_with(_, _, _) {
+  claim before save(_, _, _, _) {
     every file in runs { has_seen_no_leftover(file.path()) }
   }
 
   // Without --force, it neither reads nor saves until it has seen that no file would be replaced.
   claim before join(_) { options.force or has_seen_no_file(options.out.path()) }
-  claim before io.save_with(path, _, _) { options.force or has_seen_no_file(path) }
+  claim before save(path, _, _, _) { options.force or has_seen_no_file(path) }
 
   output = options.out.path()
   for file in runs { refuse_leftover(file) }
   for file in runs { refuse_input_as_output(file, output) }
-  if not options.force { refuse_existing_output(options.out) }
+  if not options.force { refuse_existing_output(output, options.out.text()) }
   joined = join(runs)
   request = selection.Request {
     groups: options.select,
@@ -219,7 +248,7 @@ fn clean(runs: Runs, options: CleanOptions) {
   choice = choose_frames(joined, options.stretch)
   mode: gathering.Mode = if options.drift { :drift } else { :together }
   var lost = cleaning.LostTouches {}
-  io.save_with(output, add => {
+  save(output, options.out.text(), options.force, add => {
     lost = cleaning.write(joined, chosen.subset, choice, mode, add)
   })
 
@@ -261,19 +290,18 @@ fn each_frame<E>(found: Recording, topology: Topology, handle: fn(Frame) fails E
 }
 
 fn pack(text: cli.File, options: PackOptions) {
-  claim before io.save_with(path, _, _) {
+  claim before save(path, _, force, _) {
     path == options.out.path()
+      and force == options.force
       and io.is_same_file(text.path(), path) returned false
       and has_seen_no_leftover(text.path())
-      and (options.force or has_seen_no_file(path))
   }
 
   output = options.out.path()
   refuse_leftover(text)
   refuse_input_as_output(text, output)
-  if not options.force { refuse_existing_output(options.out) }
   var packer = text_form.Packer.new(), line_number = 0
-  io.save_with(output, add => {
+  save(output, options.out.text(), options.force, add => {
     io.reader(text.path()).each_line(line => {
       line_number += 1
       add(packer.read_line(line))

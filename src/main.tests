@@ -356,6 +356,14 @@ test "whatever fails, the output is the old one or the new one" with scenarios {
   })
 }
 
+test "whatever fails, a new output is complete or isn't there" with scenarios {
+  with_tool(() => {
+    (command, input) = each(saving_commands)
+    _ = write_recording("run", sample)
+    check_all_or_nothing("{command} {input} -o out", reads: ["dump out"])
+  })
+}
+
 test "two commands at once act as if one ran after the other" with scenarios {
   with_tool(() => {
     write_overlapping_runs()
