@@ -64,6 +64,18 @@ test "pack says where a mistake is, and writes nothing" with scenarios {
   })
 }
 
+test "pack refuses a text that's cut inside its last number" with scenarios {
+  with_tool(() => {
+    write_file("cut.txt", "restart 0\natom antibody CA\nframe 0 box 3000 3000 3000\n550 1400 15")
+    expect run_command("pack cut.txt -o cut.mtj") == refused_as_cut("cut.txt")
+    expect read_file_bytes("cut.mtj") is none
+  })
+}
+
+fn refused_as_cut(name: Str) -> CommandResult {
+  refused("{name}: the last line has no newline, so the text may be cut short")
+}
+
 test "pack doesn't overwrite its input" with scenarios {
   with_tool(() => {
     write_file("in.txt", sample)
