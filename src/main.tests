@@ -76,6 +76,23 @@ fn refused_as_cut(name: Str) -> CommandResult {
   refused("{name}: the last line has no newline, so the text may be cut short")
 }
 
+test "wherever a text is cut, pack stores only whole lines of it, or nothing" with scenarios {
+  with_tool(() => {
+    text = sample.replace("restart 2", "restart 20").replace("\n", each("\n", "\r\n"))
+    for size in 0..=text.size {
+      write_file("cut.txt", text[..size])
+      result = run_command("pack cut.txt -o out")
+      if result.exit_code == 0 {
+        stored = run_command("dump out").stdout.lines()
+        expect stored == text.lines()[..stored.size] and stored.size == text[..size].count("\n")
+        io.remove("out")
+      } else {
+        expect result.exit_code == 1 and size < text.size and read_file_bytes("out") is none
+      }
+    }
+  })
+}
+
 test "pack doesn't overwrite its input" with scenarios {
   with_tool(() => {
     write_file("in.txt", sample)
