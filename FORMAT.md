@@ -53,3 +53,7 @@ lines, and lines that begin with `#`, are skipped.
 
 The restart number comes first, and then the atoms and bonds, with each bond below its two atoms.
 Each frame gives its step and its box, and then a line of x, y and z for each atom.
+
+The text has to end with a newline, or `pack` refuses it, since its last number may have been cut
+short. A text that's cut just at the end of a line in its header, or between two frames, can't be
+told from a whole one.

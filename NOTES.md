@@ -76,6 +76,8 @@
   frame's byte offset, where the file can be truncated. So a damaged summary stops it even before
   `--from`, and is reported in place of "no frame", since it may hide the frames that were asked for.
 - A last frame that's cut short isn't damage, and gets its warning even if it's out of range.
+- If a text has no final newline and another problem too, `pack` reports the other. So an empty text is
+  refused for having no restart number.
 - `info` and `dump` refuse the same files. Damaged positions are only found once they've begun to print.
 - `clean` prints its report after it has saved the output. If the report can't be written, it exits
   with 2, and the output stays. The warnings about restarts, touches, `--drift` and `--every` come

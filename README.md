@@ -16,8 +16,8 @@ Build it with `stet build`, which writes tmp/main. Then:
     trajclean dump clean.mtj
 
 `info` lists a recording's groups of atoms, and then reads all of it to check for damage. `pack` and
-`dump` convert from and to text. [FORMAT.md](FORMAT.md) describes both forms. `clean` says what it
-did:
+`dump` convert from and to text. [FORMAT.md](FORMAT.md) describes both forms. `pack` refuses a text
+that doesn't end with a newline, since it may have been cut short. `clean` says what it did:
 
     run0.mtj (restart 0): kept 2 frames, steps 0 to 100; a later restart replaced 1 frame, step 200
     run1.mtj (restart 1): kept 1 frame, step 200

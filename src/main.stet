@@ -2,6 +2,7 @@
 import cli
 import file_changes
 import io
+import streams
 import system
 import ./cleaning
 import ./frame { Frame }
@@ -289,6 +290,17 @@ fn each_frame<E>(found: Recording, topology: Topology, handle: fn(Frame) fails E
   for number in 0..count { handle(found.read_frame(input, number, every_atom)) }
 }
 
+const byte_order_mark = "\u{feff}"
+
+// `Reader.each_line` would hide whether the last line has an ending.
+fn each_line_with_ending<E>(path: Path, handle: fn([u8]) fails E) {
+  var input = io.reader(path), lines = streams.LineReader.new(system.no_limit)
+  while lines.next(() => input.next()) catch streams.LineTooLong(_) { panic("there's no limit") } {
+    line = lines.line_with_ending()
+    handle(if lines.number == 1 { line.strip_prefix(byte_order_mark) else line } else { line })
+  }
+}
+
 fn pack(text: cli.File, options: PackOptions) {
   claim before save(path, _, force, _) {
     path == options.out.path()
@@ -302,7 +314,7 @@ fn pack(text: cli.File, options: PackOptions) {
   refuse_input_as_output(text, output)
   var packer = text_form.Packer.new(), line_number = 0
   save(output, options.out.text(), options.force, add => {
-    io.reader(text.path()).each_line(line => {
+    each_line_with_ending(text.path(), line => {
       line_number += 1
       add(packer.read_line(line))
     }) catch text_form.Problem(problem) {

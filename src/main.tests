@@ -93,6 +93,24 @@ test "wherever a text is cut, pack stores only whole lines of it, or nothing" wi
   })
 }
 
+test "even a comment or a blank line needs its newline, and other problems come first"
+    with scenarios {
+  with_tool(() => {
+    write_file("in.txt", sample + each("# the end", " ", "\r"))
+    expect run_command("pack in.txt -o run") == refused_as_cut("in.txt")
+    write_file("in.txt", sample + "frame 51 box 1 1 1")
+    expect run_command("pack in.txt -o run")
+      == refused("in.txt: the last frame doesn't have a position for every atom")
+  })
+}
+
+test "pack reads a text from Windows" with scenarios {
+  with_tool(() => {
+    expect write_recording("windows", "\u{feff}" + sample.replace("\n", "\r\n"))
+      == write_recording("unix", sample)
+  })
+}
+
 test "pack doesn't overwrite its input" with scenarios {
   with_tool(() => {
     write_file("in.txt", sample)
@@ -231,7 +249,7 @@ test "a line break in a file's name can't add a line to the report" with scenari
 test "runs that don't belong together aren't joined" with scenarios {
   with_tool(() => {
     write_overlapping_runs()
-    _ = write_recording("other", "restart 3\natom ab C")
+    _ = write_recording("other", "restart 3\natom ab C\n")
     expect run_command("clean a b other -o out")
       == refused("other: it can't be joined to a: atom 0 is ab C, not ab N")
     _ = write_recording("twin", run_text(1, [50]))
@@ -463,6 +481,7 @@ const mixture = """
   30 31 32
   40 41 42
   50 51 52
+
   """
 
 test "clean writes just the selected molecules" with scenarios {
@@ -549,7 +568,7 @@ const ring = """
 
 test "clean makes a molecule whole on every axis" with scenarios {
   with_tool(() => {
-    _ = write_recording("run", ring + "0 0 0\n90 10 295\n95 199 1\n2 20 280")
+    _ = write_recording("run", ring + "0 0 0\n90 10 295\n95 199 1\n2 20 280\n")
     expect run_command("clean run -o out").exit_code == 0
     expect run_command("dump out").stdout.ends_with("300\n90 10 295\n95 -1 301\n102 20 280\n")
   })
@@ -557,7 +576,7 @@ test "clean makes a molecule whole on every axis" with scenarios {
 
 test "a molecule that can't be made whole is refused" with scenarios {
   with_tool(() => {
-    _ = write_recording("run", ring + "0 0 0\n0 0 0\n0 0 100\n0 0 200")
+    _ = write_recording("run", ring + "0 0 0\n0 0 0\n0 0 100\n0 0 200\n")
     expect run_command("clean run -o out") == refused(
       "run: step 5: the molecule with atoms 2 and 3 can't be made whole, since its bonds go right around the box"
     )
@@ -1641,7 +1660,7 @@ test "nothing is written if --omit is misspelled, leaves no atom or cuts a molec
 
 test "a ring that --omit opens can't go around the box" with scenarios {
   with_tool(() => {
-    _ = write_recording("run", ring + "0 0 0\n0 0 0\n0 0 100\n0 0 200")
+    _ = write_recording("run", ring + "0 0 0\n0 0 0\n0 0 100\n0 0 200\n")
     expect run_command("clean run -o out --omit B").exit_code == 0
     expect run_command("dump out").stdout.ends_with("300\n0 0 300\n0 0 200\n")
   })

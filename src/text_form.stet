@@ -13,6 +13,7 @@ pub table Problem | message: Str {
   step_too_low    | "a frame's step has to be higher than that of the frame before"
   bad_position    | "expected an atom's position, as three whole numbers that fit in 32 bits"
   last_frame      | "the last frame doesn't have a position for every atom"
+  no_newline      | "the last line has no newline, so the text may be cut short"
 }
 
 pub fn header_text(restart: u32, topology: Topology) -> Text {
@@ -37,12 +38,15 @@ pub type Packer {
   restart: u32? = none,
   topology: Topology = Topology { atoms: [], bonds: [] },
   frame: Frame? = none,
+  ends_with_newline: Bool = false,
 }
 
 pub fn Packer.new() -> Packer { Packer {} }
 
-// Returns the bytes of the header or the frame that this line brings to an end, if any.
+// Takes a line with its ending, and returns the bytes of the header or the frame that it brings to
+// an end, if any.
 pub fn Packer.read_line(edit self, line: [u8]) -> List<u8> {
+  @ends_with_newline = line.ends_with("\n")
   words = line.words().list()
   if words.is_empty() or words[0].starts_with("#") { return [] }
 
@@ -54,7 +58,7 @@ pub fn Packer.read_line(edit self, line: [u8]) -> List<u8> {
   } else if @frame is not none or words[0] == "frame" {
     next = parse_frame_line(words)
     if @frame is some(last) and next.step <= last.step { fail Problem.step_too_low }
-    finished = @finish()
+    finished = @finish_part()
     @frame = next
     return finished
   } else {
@@ -64,8 +68,15 @@ pub fn Packer.read_line(edit self, line: [u8]) -> List<u8> {
   []
 }
 
-// Returns the bytes of the part that was being read: the latest frame, or else the header.
+// Call it at the end of the text, for the last of the bytes.
 pub fn Packer.finish(self) -> List<u8> {
+  bytes = @finish_part()
+  if not @ends_with_newline { fail Problem.no_newline }
+  bytes
+}
+
+// Returns the bytes of the part that was being read: the latest frame, or else the header.
+fn Packer.finish_part(self) -> List<u8> {
   restart = @restart else fail Problem.no_restart
   if @needs_position() { fail Problem.last_frame }
   frame = @frame else return header.encode(Header { restart, topology: @topology })

@@ -1,6 +1,6 @@
 fn pack(text: Str) -> List<u8> {
   var packer = Packer.new(), bytes = List<u8>()
-  for line in text.lines() { bytes.extend(packer.read_line(line)) }
+  for line in text.lines() { bytes.extend(packer.read_line("{line}\n")) }
   bytes + packer.finish()
 }
 
