@@ -58,6 +58,16 @@ spec fn are_parted(steps: [Step], found: Molecules, mode: Mode) -> Bool {
     }
 }
 
+// The same, for the frames in which following the paths has lost a touch.
+spec fn are_drifted(steps: [Step], found: Molecules, mode: Mode) -> Bool {
+  (every i in 1..steps.size { steps[i - 1] < steps[i] })
+    and (every step in steps { has_put(step) })
+    and every put_frame(frame, _) returned _ {
+      is_first = every put_frame(other, _) returned _ { frame.step <= other.step }
+      steps.has(frame.step) == tidy.drifts_apart(is_first, frame, found, mode)
+    }
+}
+
 // The steps of the written frames that lost a touch, because a complex went around the box or
 // because the molecules drifted.
 pub data LostTouches { parted_steps: List<Step> = [], drifted_steps: List<Step> = [] }
@@ -124,6 +134,10 @@ pub fn write(
     are_parted(result.parted_steps, molecules.find(kept.topology), mode)
   }
 
+  claim if succeeds {
+    are_drifted(result.drifted_steps, molecules.find(kept.topology), mode)
+  }
+
   // No chosen frame is left out, even one that's hidden by damage, and no path skips a frame.
   claim if succeeds {
     every run, recording in series.recordings {
@@ -176,6 +190,7 @@ pub fn write(
     for number in 0..counts[run] {
       invariant tidier.is_after(latest, mode) and is_last_followed(latest)
       invariant are_parted(tidier.parted_steps, tidier.molecules, mode)
+      invariant are_drifted(tidier.drifted_steps, tidier.molecules, mode)
       invariant if latest is some(earlier) {
         if number == 0 {
           comes_before(earlier.step, series, run)
@@ -202,6 +217,7 @@ pub fn write(
 
       stored = recording.read_frame(file, number, kept.originals)
       spec noted = tidier.parted_steps
+      spec drifted = tidier.drifted_steps
       frame = tidy_or_refuse(edit tidier, stored, is_written, recording.name, kept)
       prove series.survives(run, number)
       prove is_copy(frame, recording, number, kept)
@@ -209,6 +225,7 @@ pub fn write(
       // This step is new, so noting it changes nothing about the earlier frames.
       prove every put_frame(earlier, _) returned _ { earlier.step < frame.step }
       prove every step in noted { step < frame.step }
+      prove every step in drifted { step < frame.step }
 
       note_followed(frame)
       if is_written { put_frame(frame, add) }

@@ -1,18 +1,18 @@
 // The command line of trajclean.
 import cli
-import file_changes
+import file_changes { Writer }
 import io
 import streams
 import system
-import ./cleaning
+import ./cleaning { LostTouches }
 import ./frame { Frame }
 import ./gathering
 import ./recording { Recording }
 import ./refusal { Refusal }
 import ./report
 import ./selection
-import ./series { Series }
-import ./stretch { Choice, Stretch }
+import ./series { MissingRestarts, Series }
+import ./stretch { Choice, Gaps, Stretch }
 import ./text_form
 import ./topology { Topology }
 
@@ -66,6 +66,10 @@ spec fn has_seen_no_file(path: Path) -> Bool {
   }
 }
 
+spec fn has_seen_device(path: Path) -> Bool {
+  any io.stat(seen) returned found { seen == path and found?.kind == :char_device }
+}
+
 // Whether it has followed this path's links, and found no file that a save would take for a
 // leftover.
 spec fn has_seen_no_leftover(path: Path) -> Bool {
@@ -108,6 +112,18 @@ fn save<E>(
   force: Bool,
   fill: fn(fn([u8]) fails io.Error) fails E | io.Error,
 ) {
+  claim never uses files except [
+    files.read,
+    io.save_with,
+    file_changes.save_by_writer,
+    Writer.add,
+    Writer.sync,
+  ]
+  claim before io.save_with(target, _, _) { target == path and (force or has_seen_device(path)) }
+  claim before file_changes.save_by_writer(target, _, _) {
+    target == path and has_seen_no_file(path)
+  }
+
   // A Writer can't write to /dev/null, which has nothing to lose.
   if force or (io.stat(path) is some(stat) and stat.kind == :char_device) {
     io.save_with(path, fill)
@@ -116,13 +132,21 @@ fn save<E>(
 
   refuse_existing_output(path, name)
   file_changes.save_by_writer(path, writer => {
-    fill(bytes => writer.add(bytes))
+    // The recording only gets its name if this succeeds.
+    claim if succeeds { last look_again(_, seen, _) returned _ and seen == path }
 
-    // The save would sync anyway, but that can take seconds, so it has to come before the last
-    // look.
-    writer.sync()
-    refuse_existing_output(path, name)
+    fill(bytes => writer.add(bytes))
+    look_again(edit writer, path, name)
   })
+}
+
+// The save would sync anyway, but that can take seconds, so it has to come before the last look.
+fn look_again(edit writer: Writer, path: Path, name: Str) {
+  claim before io.stat(_) { Writer.sync returned _ }
+  claim if succeeds { has_seen_no_file(path) }
+
+  writer.sync()
+  refuse_existing_output(path, name)
 }
 
 fn scan(file: cli.File) -> (Recording, Topology) {
@@ -167,12 +191,29 @@ fn join(runs: Runs) -> Series {
   joined
 }
 
-// Whether the output has been written, and the user has been told of any touch that was given up.
-spec fn has_warned_if_parted() -> Bool {
-  any cleaning.write(_, _, _, _, _) returned lost {
-    steps = lost.parted_steps
-    steps.is_empty() or any log(message) returned _ { message == report.parted_touches(steps) }
-  }
+spec fn has_logged(message: Str) -> Bool {
+  any log(logged) returned _ { logged == message }
+}
+
+fn warn(missing: MissingRestarts?, lost: LostTouches, gaps: Gaps?) {
+  claim if missing is some(found) { has_logged(report.missing_restarts(found)) }
+  claim lost.parted_steps.is_empty() or has_logged(report.parted_touches(lost.parted_steps))
+  claim lost.drifted_steps.is_empty() or has_logged(report.drifted_touches(lost.drifted_steps))
+  claim if gaps is some(found) { has_logged(report.uneven_spacing(found)) }
+
+  // It gives no others.
+  claim log.calls.size
+    == [
+      missing is not none,
+      not lost.parted_steps.is_empty(),
+      not lost.drifted_steps.is_empty(),
+      gaps is not none,
+    ].count(is_due => is_due)
+
+  if missing is some(found) { log(report.missing_restarts(found)) }
+  if not lost.parted_steps.is_empty() { log(report.parted_touches(lost.parted_steps)) }
+  if not lost.drifted_steps.is_empty() { log(report.drifted_touches(lost.drifted_steps)) }
+  if gaps is some(found) { log(report.uneven_spacing(found)) }
 }
 
 // Whether these are just the frames that were asked for, and there are some if any were.
@@ -215,8 +256,18 @@ fn clean(runs: Runs, options: CleanOptions) {
   claim if succeeds { cleaning.write returned _ and cleaning.write never failed }
   claim cleaning.write.calls.size <= 1
 
-  claim if succeeds { has_warned_if_parted() }
-  claim before print(_) { has_warned_if_parted() }
+  // It warns of what's true of the output, once that's saved, and before the report.
+  claim before warn(missing, lost, gaps) {
+    save returned _ and any cleaning.write(joined, _, _, _, _) returned its_lost {
+      lost == its_lost
+        and joined.has_first_missing(missing)
+        and options.stretch.has_first_gap(joined.steps(), gaps)
+    }
+  }
+
+  claim if succeeds { warn returned _ and warn.calls.size == 1 }
+  claim before print(_) { warn returned _ }
+  claim never uses log except [join, warn]
 
   // It saves only the output, and only once it has seen that no input is that file.
   claim before save(path, _, force, _) {
@@ -248,16 +299,13 @@ fn clean(runs: Runs, options: CleanOptions) {
   chosen = selection.select(joined.topology, request)
   choice = choose_frames(joined, options.stretch)
   mode: gathering.Mode = if options.drift { :drift } else { :together }
-  var lost = cleaning.LostTouches {}
+  var lost = LostTouches {}
   save(output, options.out.text(), options.force, add => {
     lost = cleaning.write(joined, chosen.subset, choice, mode, add)
   })
 
   // The output stays even if the report can't be printed, so the warnings go first.
-  if joined.find_missing_restarts() is some(missing) { log(report.missing_restarts(missing)) }
-  if not lost.parted_steps.is_empty() { log(report.parted_touches(lost.parted_steps)) }
-  if not lost.drifted_steps.is_empty() { log(report.drifted_touches(lost.drifted_steps)) }
-  if options.stretch.find_gaps(joined.steps()) is some(gaps) { log(report.uneven_spacing(gaps)) }
+  warn(joined.find_missing_restarts(), lost, options.stretch.find_gaps(joined.steps()))
 
   counts = joined.surviving_counts()
   for at, found in joined.recordings { print(report.kept_frames(found, counts[at], choice)) }

@@ -55,9 +55,29 @@ pub fn Series.latest_restart(self) -> u32 {
 // The restart numbers between the lowest and the highest that have no recording.
 pub data MissingRestarts { count: Int, first: Int }
 
+spec fn Series.lacks(self, restart: Int) -> Bool {
+  (any lower in @recordings { lower.restart < restart })
+    and (any higher in @recordings { higher.restart > restart })
+    and every found in @recordings { found.restart != restart }
+}
+
+// Whether `found` has the first missing restart, or is none if no restart is missing.
+pub spec fn Series.has_first_missing(self, found: MissingRestarts?) -> Bool {
+  opaque
+  (if found is some(missing) { @lacks(missing.first) }) and every restart: Int {
+    if @lacks(restart) { found is some(missing) and missing.first <= restart }
+  }
+}
+
 // It counts them without visiting them, since there may be four billion.
 pub fn Series.find_missing_restarts(self) -> MissingRestarts? {
+  claim @has_first_missing(result)
+
   for at in 1..@recordings.size {
+    invariant every restart: Int {
+      if @lacks(restart) { restart > @recordings[at - 1].restart }
+    }
+
     next = Int(@recordings[at - 1].restart) + 1
     if @recordings[at].restart > next {
       span = Int(@latest_restart()) - @recordings[0].restart + 1

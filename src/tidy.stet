@@ -91,6 +91,11 @@ pub spec fn gives_up_touch(is_first: Bool, frame: Frame, molecules: Molecules, m
   (is_first or mode != :drift) and is_parted(frame, molecules.molecule_of)
 }
 
+// Whether following the paths has lost a touch in this frame.
+pub spec fn drifts_apart(is_first: Bool, frame: Frame, molecules: Molecules, mode: Mode) -> Bool {
+  mode == :drift and not is_first and drift.has_lost_touch(frame, molecules)
+}
+
 // Whether a frame has the touches that it needs to be written.
 pub spec fn keeps_touches(is_first: Bool, frame: Frame, molecules: Molecules, mode: Mode) -> Bool {
   opaque
@@ -163,6 +168,16 @@ pub fn Tidier.tidy(edit self, take frame: Frame, is_written: Bool = true) -> Fra
         is_noted = is_written and gives_up_touch(last is none, result, @molecules, mode)
         @parted_steps
           == if is_noted { old @parted_steps + [result.step] } else { old @parted_steps }
+      }
+    }
+  }
+
+  claim every last: Frame? {
+    every mode: Mode {
+      if succeeds and (old self).is_after(last, mode) {
+        is_noted = is_written and drifts_apart(last is none, result, @molecules, mode)
+        @drifted_steps
+          == if is_noted { old @drifted_steps + [result.step] } else { old @drifted_steps }
       }
     }
   }
