@@ -34,10 +34,6 @@ pub fn loses_touch(frame: Frame, molecules: Molecules) -> Bool {
     if is_lost(pair, frame, molecules) { watcher.has_found_loss }
   } by {
     touches.touching_is_mutual(pair, frame, molecules.molecule_of)
-    boxes = [-pair.boxes[0], -pair.boxes[1], -pair.boxes[2]]
-    mirrored = Pair { one: pair.other, other: pair.one, boxes }
-    prove pair.is_shown_by(watcher.heard(), molecules.molecule_of)
-      or mirrored.is_shown_by(watcher.heard(), molecules.molecule_of)
   }
 
   watcher.has_found_loss
