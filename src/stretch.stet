@@ -115,46 +115,66 @@ pub fn Stretch.find_gaps(self, steps: Steps) -> Gaps? {
 
   stride = try @stride
   last = try steps.last_where(step => @includes(step))
-  written = @choose(steps).steps
+  choice = @choose(steps)
+  written = choice.steps
   prove written.size > 0 and @starts_at(steps, written[0])
+  prove every step in steps { step <= last or not @is_in_range(step) }
 
   // It finds the last frame that's written before any gap.
   var at = 0
   while at + 1 < written.size and written[at + 1] - written[at] == stride {
-    invariant 0 <= at < written.size and every step: Step {
-      if @is_gap(steps, step) { step > written[at] }
-    }
+    invariant 0 <= at < written.size and @has_no_gap_to(steps, written[at])
 
     at += 1
   }
 
-  prove every step: Step {
-    if @is_gap(steps, step) { step - written[at] >= stride }
+  proof @next_stride_is_first_gap(steps, choice, stride, last, at)
+  if last - written[at] < stride { return none }
+  strides = (last - written[0]) / stride
+  Gaps { count: strides - (written.size - 1), first: written[at] + stride }
+}
+
+spec fn Stretch.has_no_gap_to(self, steps: [Step], end: Int) -> Bool {
+  every step: Step {
+    if @is_gap(steps, step) { step > end }
+  }
+}
+
+// Where the written frames stop being a stride apart, the next step that's asked for is the first
+// gap, unless it's beyond the `last` frame in range.
+proof fn Stretch.next_stride_is_first_gap(
+  self,
+  steps: [Step],
+  choice: Choice,
+  stride: Stride,
+  last: Step,
+  at: Int,
+) {
+  spec written = choice.steps
+
+  require @stride == stride, @is_met_by(steps, choice), @keeps_stride(choice)
+  require 0 <= at < written.size, @starts_at(steps, written[0]), @has_no_gap_to(steps, written[at])
+  require at + 1 == written.size or written[at + 1] - written[at] != stride
+  require steps.has(last), @is_in_range(last)
+  require every step in steps { step <= last or not @is_in_range(step) }
+
+  spec next = written[at] + stride
+  claim if next <= last { @is_gap(steps, next) }
+  claim every step: Step {
+    if @is_gap(steps, step) { next <= step <= last }
   } by {
     are_a_stride_apart(written[0], written[at], step, stride)
   }
 
   if at + 1 < written.size {
-    proof are_a_stride_apart(written[0], written[at], written[at + 1], stride)
+    are_a_stride_apart(written[0], written[at], written[at + 1], stride)
   }
 
-  prove every step in steps { step <= last or not @is_in_range(step) }
-  prove every step: Step {
-    if @is_gap(steps, step) { step <= last }
-  }
-
-  if last - written[at] < stride { return none }
-  first = written[at] + stride
-  prove (first - written[0]) % stride == 0
+  prove (next - written[0]) % stride == 0
   prove every i in 0..=at { written[i] <= written[at] }
-  prove if at + 1 < written.size { written[at + 1] > first }
   prove every i in at + 1..written.size { written[i] >= written[at + 1] }
-  prove every step in written { step != first }
-  prove not @chooses(steps, first)
-  prove @is_gap(steps, first)
-
-  strides = (last - written[0]) / stride
-  Gaps { count: strides - (written.size - 1), first }
+  prove every step in written { step != next }
+  prove if next <= last { not @chooses(steps, next) }
 }
 
 proof fn are_a_stride_apart(start: Int, one: Int, other: Int, stride: Int) {
