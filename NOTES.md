@@ -1,19 +1,19 @@
 # Notes
 
 ## Open questions
-- Should `--omit` be able to cut a molecule in two? The ticket for it doesn't say, but leaving out an
-  inner atom, as with `--omit CA`, would leave pieces that no bond joins. That breaks rule 2, so `clean`
-  refuses. To allow it, we'd need to know whether the pieces are to be placed as one molecule or as
-  several. A later `clean` of the output could only take them for several.
+None.
 
 ## Rules that must always hold
 1. An atom is only ever moved by whole box lengths.
 2. Every retained bond joins the same two atoms as before, and no molecule is cut in two. So the atoms
-   that `--omit` leaves of a molecule are still connected, or nothing is written.
+   that `--omit` leaves of a molecule are still connected, or nothing is written. That holds even for
+   an ion that's bonded to two chains.
 3. Where runs overlap, the later restart replaces the earlier frames, and time only goes forward. A
    replaced frame never comes back, even if its replacement is out of range.
 4. Files with different atom lists are never joined.
-5. No water is written, and every other molecule that was selected is, unless `--omit` leaves it no atom.
+5. No molecule that's water in the input is written, and every other that was selected is, unless
+   `--omit` leaves it no atom. A water that's bonded to an ion is part of the ion's molecule there, so
+   it's written even if the ion is omitted.
 6. Every molecule that's written is whole, and the molecules are kept together from frame to frame.
 7. The input files are never changed, even with `--force`, and a damaged frame is never passed off as
    a good one. A killed save's hidden file, which the next save would remove, is refused as an input.
@@ -46,10 +46,9 @@
 - The output has the highest restart number of its inputs.
 - Group names are case-sensitive. Water can't be selected. `clean` refuses a `--select` that matches
   nothing else, and a recording that has nothing but water.
-- Water and `--select` are settled before `--omit`, and so are their refusals. So a water that's bonded
-  to an omitted ion is still written, and a selected group may lose all of its atoms. Next comes the
-  refusal of the first NAME that matches nothing. One that matches only water or unselected atoms is
-  accepted, and omits 0 atoms.
+- Water and `--select` are settled before `--omit`, and so are their refusals. So a selected group may
+  lose all of its atoms. Next comes the refusal of the first NAME that matches nothing. One that matches
+  only water or unselected atoms is accepted, and omits 0 atoms.
 - An omitted atom's position plays no part. A molecule's size, middle and touches, and which of two is
   first, go by the atoms that are written. A ring that `--omit` opens is a chain, so it isn't refused for
   going around the box.
@@ -87,4 +86,5 @@
 - The warnings' counts have commas, as in "1,200 frames", like the counts in the report.
 - Of two jobs with one output and no `--force`, the first to finish keeps it. Neither waits for the other.
 - If `clean` or `pack` is killed or interrupted, it leaves a hidden, unfinished file beside the output.
-  The next save of that output removes it.
+  The next save of that output removes it. But if it was killed while another save of that output ran,
+  the file may stay until it's deleted by hand.

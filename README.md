@@ -68,8 +68,9 @@ that doesn't end with a newline, since it may have been cut short. `clean` says 
 
       trajclean: warning: --drift loses a touch in 2 frames, first at step 300
 
-These warnings go to standard error, and the exit code is still 0. They come once the output is saved, and
-before the report, in this order: restarts, touches around the box, `--drift`, and `--every` (below).
+Warnings go to standard error, and the exit code is still 0. Four of them come only once the output is
+saved, before the report and in this order: restarts, touches around the box, `--drift`, and `--every`
+(below).
 
 ### Leaving out atoms by name
 
@@ -79,16 +80,18 @@ before the report, in this order: restarts, touches around the box, `--drift`, a
 other option. It goes by the atom's name, not its group, and is case-sensitive. A `*` at the end of NAME
 stands for any ending, or none, and elsewhere for itself. So `'H*'` matches H, HA and HB2 but not OH.
 
-- **What's written.** Water and `--select` are settled first. The atoms and bonds that stay keep their
-  order, and the atoms are numbered afresh. A molecule with no atom left, such as an ion, is gone.
-  Molecules are placed as above, with their sizes, middles and touches taken from the written atoms.
+- **What's written.** Water and `--select` are settled first, in the input, so a water that's bonded to an
+  omitted ion is written. The atoms and bonds that stay keep their order, and the atoms are numbered
+  afresh. A molecule with no atom left, such as an ion, is gone. Molecules are placed as above, with their
+  sizes, middles and touches taken from the written atoms.
 - **The report** counts what's written, and then the atoms that were omitted from the selected molecules:
 
       kept 1 molecule (2 atoms, 1 bond); removed 1 of water and 2 not selected; omitted 1 atom
 
 - **Refusals.** `clean` refuses a NAME that matches no atom in the whole recording, and refuses if no atom
-  is left. It also refuses to cut a molecule in two, as `--omit CA` would a protein, and gives the input's
-  number for an atom in each of two pieces. So to leave out a cap or a side chain, name all of its atoms.
+  is left. It also refuses to cut a molecule in two, as `--omit CA` would a protein, even at an ion
+  that's bonded to two chains. It gives the input's number for an atom in each of two pieces. So to leave
+  out a cap or a side chain, name all of its atoms.
 
 ### Writing a stretch of the run, and thinning it
 
@@ -130,19 +133,22 @@ One moment is unguarded: a file that appears between that last look and the rena
 recording its name, a few system calls later, is replaced. So two jobs that finish at the same instant
 can both succeed.
 
-Even with `--force`, the output can't be one of the inputs. They also refuse an input whose name, once links are followed, ends in `.saving~`. That's a
-killed save's hidden file, which the next save would remove, so rename it first. The exit code is 1 if
-the input or the output is refused, and 2 for a wrong command line or a file that can't be read or
-written.
+Even with `--force`, the output can't be one of the inputs. They also refuse an input whose name, once
+links are followed, ends in `.saving~`. That's a killed save's hidden file, which the next save would
+remove, so rename it first. The exit code is 1 if the input or the output is refused, and 2 for a wrong
+command line or a file that can't be read or written.
 
 It holds one frame's positions at a time, and at real densities its time grows about in step with the
 atoms kept. Keeping 24,000 atoms from three runs of a million, 5.5 GB in all and already in the disk
 cache, took about 5 seconds and 200 MB. Keeping a million atoms, all in small molecules that touch,
 took about 3 seconds for one frame, and 330 MB. A frame in which a complex goes around the box takes up
-to twice as long. A thinned-out frame costs about what a frame costs with `--drift`, which for 24,000
-atoms was a sixth of a written one. Of a frame that's out of range, only the summary is read.
+to twice as long. A written frame costs about the same with `--drift` as without, and for 24,000 atoms a
+thinned-out one cost a sixth of that. Of a frame that's out of range, only the summary is read.
 
-There are two limits:
+There are three limits:
+- In a tight box, a molecule that's just out of touch may be written a box away, with no warning. So a
+  loose contact can flicker across the box from frame to frame. To follow an antigen as it comes loose,
+  use `--drift`.
 - A ring with a bond of exactly half the box may be refused as going around it, when it needn't be.
 - Atoms that are piled at one point are cleaned slowly, since the time grows with the square of the
   atoms that are within 500 pm of each other. 40,000 ions at one point take about 20 seconds a frame.
@@ -171,10 +177,15 @@ These are proved of every `clean` that succeeds, as long as nothing else changes
   - Large molecules that touch are written touching, unless the large ones alone go around the box.
   - A small molecule is written touching the largest of the large ones that it touches, unless it
     touches two images of that one.
-- **The warning about touches.** If any touch is lost in a written frame, `clean` warns before its
-  report. The frames that it lists for the warning are exactly those that lost one.
 
-With `--drift`, the last two cover only the first written frame.
+  With `--drift`, this covers only the first written frame.
+- **The warnings.** Each of these is given exactly when it applies, after the output is saved and before
+  the report:
+  - A restart between the lowest and the highest has no file. The first such restart is found.
+  - A touch is lost in a written frame, or with `--drift` in the first. Just those frames are found.
+  - With `--drift`, a later written frame loses a touch between two molecules of more than one atom. Just
+    those frames are found.
+  - `--every` asks for a step that has no frame, up to the last frame in range. The first is found.
 
 These are proved for every input:
 - A header or a frame reads back as it was written, whichever of the frame's atoms are read. A frame
@@ -188,11 +199,10 @@ These are proved for every input:
   - `--omit` would leave no atom, or cut a molecule in two.
 - A frame isn't refused for a broken molecule if whole box lengths can bring every bond under half the
   box.
-- If `--every` asks for steps that have no frame, up to the last frame in range, the first such step is
-  found. Otherwise none is.
 - The tool changes no file except by saving the output of `clean` or `pack`. Before it starts to save,
-  it checks that no input is that file or a killed save's hidden file, and without `--force`, that the
-  output isn't already a file. It doesn't look again, so a file that appears there meanwhile is replaced.
+  it checks that no input is that file or a killed save's hidden file. Without `--force`, unless the output
+  is a device such as /dev/null, it also checks that the output isn't already a file. It then only completes
+  the save if it has synced what it wrote, looked again and still found no file.
 
 Checked on every run: no bond that's written reaches more than halfway across the box.
 
@@ -211,7 +221,8 @@ Only tested:
 - That the saved file has just the bytes that were handed over, and is saved completely or not at all.
 - What happens if a file changes as it's read.
 - That the layout in the claims is FORMAT.md's, and that the names for water are those above.
-- That there's no warning about touches when none was lost, and that the warning about `--every` is
-  printed.
-- Reading the command line, `info`, `dump`, `pack`'s reading of text, and the exit codes.
+- That nothing is left to write after that last look, so that what another job saves before then stays.
+- The order of the warnings, and how many restarts or steps they count as missing.
+- Reading the command line, `info`, `dump`, and the exit codes.
+- `pack`'s reading of text, and its refusal of one with no final newline.
 - The words and numbers in the report, the warnings and all other messages.
