@@ -1,49 +1,38 @@
 # Notes
 
-## Open questions
-None.
-
 ## Rules that must always hold
 1. An atom is only ever moved by whole box lengths.
-2. Every retained bond joins the same two atoms as before, and no molecule is cut in two. So the atoms
-   that `--omit` leaves of a molecule are still connected, or nothing is written. That holds even for
-   an ion that's bonded to two chains.
+2. Every retained bond joins the same two atoms as before, and no molecule is cut in two.
 3. Where runs overlap, the later restart replaces the earlier frames, and time only goes forward. A
    replaced frame never comes back, even if its replacement is out of range.
 4. Files with different atom lists are never joined.
-5. No molecule that's water in the input is written, and every other that was selected is, unless
-   `--omit` leaves it no atom. A water that's bonded to an ion is part of the ion's molecule there, so
-   it's written even if the ion is omitted.
-6. Every molecule that's written is whole, and the molecules are kept together from frame to frame.
-7. The input files are never changed, even with `--force`, and a damaged frame is never passed off as
-   a good one. A killed save's hidden file, which the next save would remove, is refused as an input.
-8. Molecules that touch in a frame are written touching, unless their complex goes right around the
-   box or `--drift` is following their paths.
-9. The largest molecule is in the box in the first written frame. From there it never jumps between
-   one frame of the joined runs and the next, whether or not they're written.
-10. Without `--force`, no file is replaced that was there when the command began, or that another job
+5. The atoms that are written are exactly those of the selected molecules that aren't water in the
+   input, less those whose names are omitted.
+6. Exactly the frames that `--from`, `--to` and `--every` choose are written, once each and in order.
+   Thinning changes no coordinate: each is exactly the frame that's written without `--every`.
+7. Every molecule that's written is whole, and the molecules are kept together from frame to frame. The
+   largest is in the box in the first written frame. From there it never jumps between one frame of the
+   joined runs and the next, whether or not they're written.
+8. Unless `--drift` is following their paths, molecules that touch in a frame are written touching. The
+   one exception is a complex that goes right around the box, and `clean` warns whenever it gives up a
+   touch for that. Even then, large molecules that touch are written touching, whatever the small ones
+   do, unless the large ones alone go around the box.
+9. `clean` gives each of these warnings exactly when it applies:
+   - A restart number between the lowest and the highest that it's given has no file.
+   - With `--drift`, in a written frame after the first, a molecule touches an image of another that
+     isn't the written one, and both have more than one written atom.
+   - A step that `--every` asks for has no frame, and isn't beyond the joined runs' last frame in range.
+10. A damaged frame is never passed off as a good one.
+11. The input files are never changed, even with `--force`. So a killed save's hidden file, which the
+    next save would remove, is refused as an input.
+12. Without `--force`, no file is replaced that was there when the command began, or that another job
     saved while this one's recording was still being written.
-11. Large molecules that touch are written touching, whatever the small ones do, unless the large ones
-    alone go around the box or `--drift` is following their paths.
-12. Whenever `clean` gives up a touch in a written frame because a complex goes around the box, it
-    warns.
-13. Exactly the frames that `--from`, `--to` and `--every` choose are written, once each and in order.
-14. Thinning changes no coordinate: each frame that's written with `--every` is exactly the frame
-    that's written without it.
-15. No atom whose name is omitted is written, and every other atom of the selected molecules is.
-16. `clean` warns of missing restarts exactly when a number between the lowest and the highest that
-    it's given has no file.
-17. It warns about `--every` exactly when a step that's asked for has no frame, and isn't beyond the
-    joined runs' last frame in range.
-18. It warns about `--drift` exactly when, in a written frame after the first, a molecule touches an
-    image of another that isn't the written one, and both have more than one written atom.
 
 ## Other rules
 - All of an earlier run's frames from a restart's first step on are dropped, even those past the
   restart's end. They belong to a history that was abandoned.
 - Boxes are rectangular, and their size may change from frame to frame.
 - Bond lists have to match exactly, in order and direction, for two files to be joined.
-- The output has the highest restart number of its inputs.
 - Group names are case-sensitive. Water can't be selected. `clean` refuses a `--select` that matches
   nothing else, and a recording that has nothing but water.
 - Water and `--select` are settled before `--omit`, and so are their refusals. So a selected group may
@@ -83,7 +72,7 @@ None.
   between the two, so they're given even then.
 - A frame counts for the warning about `--drift` even if the two molecules also touch where they're
   written, as when one touches two images of the other.
-- The warnings' counts have commas, as in "1,200 frames", like the counts in the report.
+- Counts in the report and the warnings have commas, as in "1,200 frames".
 - Of two jobs with one output and no `--force`, the first to finish keeps it. Neither waits for the other.
 - If `clean` or `pack` is killed or interrupted, it leaves a hidden, unfinished file beside the output.
   The next save of that output removes it. But if it was killed while another save of that output ran,
