@@ -1,4 +1,5 @@
 // These tests run the real main on a simulated machine.
+import arrays
 import file_details
 import random { Rng }
 import server/scenarios {
@@ -6,6 +7,9 @@ import server/scenarios {
   start_command, write_file,
 }
 import sim
+import ./end_to_end/texts {
+  Position, frame_text, header_text, partial_frame_text, partial_header_text,
+}
 import ./samples { lowest_connected, topology_of }
 import ./scenes { Scene }
 import ./tidy { Tidier }
@@ -199,8 +203,8 @@ test "a reader that goes away ends the tool with 141" with scenarios {
 
 // A run of one atom, whose position is its restart number, so that each frame shows its source.
 fn run_text(restart: Int, steps: [Int]) -> Text {
-  frames = steps.map(step => "frame {step} box 100 100 100\n{restart} 0 0\n")
-  "restart {restart}\natom ab N\n" + frames.join("")
+  frames = steps.map(step => frame_text(step, [100; 3], [[restart, 0, 0]]))
+  header_text(restart, ["ab N"], []) + frames.join("")
 }
 
 fn write_overlapping_runs() {
@@ -608,9 +612,9 @@ test "a molecule on the edge of the longest box isn't refused" with scenarios {
 
 // An antibody of two atoms and an antigen of one, with a frame for each step and three x values.
 fn complex_text(restart: Int, frames: [(Int, Int, Int, Int)]) -> Text {
-  var text = "restart {restart}\natom ab N\natom ab C\natom antigen C\nbond 0 1\n"
+  var text = header_text(restart, ["ab N", "ab C", "antigen C"], [(0, 1)])
   for (step, n, c, antigen) in frames {
-    text.add("frame {step} box 100 100 100\n{n} 0 0\n{c} 0 0\n{antigen} 0 0\n")
+    text.add(frame_text(step, [100; 3], [[n, 0, 0], [c, 0, 0], [antigen, 0, 0]]))
   }
 
   text
@@ -869,17 +873,19 @@ test "two Fabs are written on their antigen, and a free ion is gathered" with sc
 }
 
 // An antibody of 11 atoms, an antigen of 2 and two ions. Each frame gives the antigen and the ions.
-fn salty_text(restart: Int, has_water: Bool, frames: [(Int, Str)]) -> Text {
-  var text = "restart {restart}\n" + "atom antibody CA\n".repeat(11) + "atom antigen CA\n".repeat(2)
-  text.add("atom CAL CAL\natom NA NA\n")
-  if has_water { text.add("atom PW W\n") }
-  for atom in 0..10 { text.add("bond {atom} {atom + 1}\n") }
-  text.add("bond 11 12\n")
+fn salty_text(restart: Int, has_water: Bool, frames: [(Int, [Position; 4])]) -> Text {
+  var atoms: List<Text> = List.filled(11, "antibody CA")
+  atoms.extend(["antigen CA", "antigen CA", "CAL CAL", "NA NA"])
+  if has_water { atoms.push("PW W") }
+  bonds = List.filled_by(10, atom => (Int(atom), atom + 1)) + [(11, 12)]
+  var antibody: List<Position> = List.filled_by(9, i => [400 + 400 * i, 1000, 2000])
+  antibody.extend([[3600, 1500, 2000], [3600, 2000, 2000]])
+
+  var text = header_text(restart, atoms, bonds)
   for (step, others) in frames {
-    text.add("frame {step} box 4000 4000 4000\n")
-    for x in 400..=3600 by 400 { text.add("{x} 1000 2000\n") }
-    text.add("3600 1500 2000\n3600 2000 2000\n{others.replace(", ", "\n")}\n")
-    if has_water { text.add("2000 3000 3500\n") }
+    var positions = antibody + others
+    if has_water { positions.push([2000, 3000, 3500]) }
+    text.add(frame_text(step, [4000; 3], positions))
   }
 
   text
@@ -890,11 +896,11 @@ fn salty_text(restart: Int, has_water: Bool, frames: [(Int, Str)]) -> Text {
 // antigen itself touches two images of the antibody.
 fn write_salty_runs() {
   first = [
-    (0, "3900 2200 2000, 500 2500 2000, 800 2700 2000, 2000 2500 500"),
-    (100, "3900 2200 2000, 500 2500 2000, 800 2700 2000, 100 1000 2000"),
-    (200, "3900 2200 2000, 400 1800 2000, 700 2000 2000, 400 1400 2000"),
+    (0, [[3900, 2200, 2000], [500, 2500, 2000], [800, 2700, 2000], [2000, 2500, 500]]),
+    (100, [[3900, 2200, 2000], [500, 2500, 2000], [800, 2700, 2000], [100, 1000, 2000]]),
+    (200, [[3900, 2200, 2000], [400, 1800, 2000], [700, 2000, 2000], [400, 1400, 2000]]),
   ]
-  second = [(300, "3900 2200 2000, 400 1400 2000, 600 1750 2000, 2000 2500 500")]
+  second = [(300, [[3900, 2200, 2000], [400, 1400, 2000], [600, 1750, 2000], [2000, 2500, 500]])]
   _ = write_recording("run0.mtj", salty_text(0, true, first))
   _ = write_recording("run1.mtj", salty_text(1, true, second))
 }
@@ -911,10 +917,10 @@ test "an ion that closes a loop around the box doesn't part a complex" with scen
 
       """
     cleaned = [
-      (0, "3900 2200 2000, 4500 2500 2000, 4800 2700 2000, 2000 2500 500"),
-      (100, "3900 2200 2000, 4500 2500 2000, 4800 2700 2000, 100 1000 2000"),
-      (200, "3900 2200 2000, 4400 1800 2000, 4700 2000 2000, 400 1400 2000"),
-      (300, "-100 2200 2000, 400 1400 2000, 600 1750 2000, 2000 2500 500"),
+      (0, [[3900, 2200, 2000], [4500, 2500, 2000], [4800, 2700, 2000], [2000, 2500, 500]]),
+      (100, [[3900, 2200, 2000], [4500, 2500, 2000], [4800, 2700, 2000], [100, 1000, 2000]]),
+      (200, [[3900, 2200, 2000], [4400, 1800, 2000], [4700, 2000, 2000], [400, 1400, 2000]]),
+      (300, [[-100, 2200, 2000], [400, 1400, 2000], [600, 1750, 2000], [2000, 2500, 500]]),
     ]
     expect run_command("dump clean.mtj") == CommandResult { stdout: salty_text(1, false, cleaned) }
   })
@@ -1014,23 +1020,26 @@ fn touch_warnings(parted: [Int], drifted: [Int]) -> Text {
 // An antibody of three atoms, with its antigen, moves 900 pm along x in each 100 steps, and an ion
 // moves along y too. Each restart is a little higher on z.
 fn moving_text(restart: Int, steps: [Int]) -> Text {
-  var text = "restart {restart}\n{moving_atoms}atom SOL OW\nbond 0 1\nbond 1 2\n"
+  var text = header_text(restart, moving_atoms + ["SOL OW"], moving_bonds)
+  z = 2000 + 100 * restart
   for step in steps {
-    z = 2000 + 100 * restart
-    text.add("frame {step} box 4000 4000 4000\n")
-    for (x, y) in [(3100, 2000), (3500, 2000), (3900, 2000), (3900, 2400)] {
-      text.add("{(x + 9 * step) % 4000} {y} {z}\n")
-    }
-
-    text.add("{(3500 + 9 * step) % 4000} {(1000 - 8 * step).floor_mod(4000)} {z + 1000}\n")
-    text.add("200 200 200\n")
+    starts = [(3100, 2000), (3500, 2000), (3900, 2000), (3900, 2400)]
+    complex: List<Position> = starts.map(((x, y)) => [(x + 9 * step) % 4000, y, z])
+    ion = [(3500 + 9 * step) % 4000, (1000 - 8 * step).floor_mod(4000), z + 1000]
+    text.add(frame_text(step, [4000; 3], complex + [ion, [200, 200, 200]]))
   }
 
   text
 }
 
-const moving_atoms = "atom antibody CA\n".repeat(3) + "atom antigen CA\natom NA NA\n"
-const moving_header = "restart 1\n{moving_atoms}bond 0 1\nbond 1 2\n"
+const moving_atoms: List<Text> = [
+  "antibody CA", "antibody CA", "antibody CA", "antigen CA", "NA NA",
+]
+
+const moving_bonds = [(0, 1), (1, 2)]
+
+// How a recording of the moving runs begins, once it's cleaned.
+const moving_header = header_text(1, moving_atoms, moving_bonds)
 
 fn write_moving_runs() {
   _ = write_recording("run0.mtj", moving_text(0, List.filled_by(10, i => 100 * i)))
@@ -1305,36 +1314,18 @@ test "a frame past --to only excuses the damage in its own file" with scenarios 
   })
 }
 
-// The text of a recording's start, with just these atoms and their bonds.
-fn start_text(restart: Int, whole: Topology, atoms: [Int]) -> Text {
-  var text = "restart {restart}\n"
-  for atom in atoms {
-    text.add("atom {whole.atoms[atom].group} {whole.atoms[atom].name}\n")
-  }
-
-  for bond in whole.bonds {
-    if atoms.find(bond.first) is some(first) and atoms.find(bond.second) is some(second) {
-      text.add("bond {first} {second}\n")
-    }
-  }
-
-  text
-}
-
 // Returns a frame's text with each atom thrown into some image, and then as it should be written.
 // The atoms are truly near the middle of the box, so that's where they all belong.
 fn draw_frame(edit rng: Rng, step: Int, atom_count: Int, kept: [Int]) -> (Text, Text) {
-  box = List.filled_by(3, _ => rng.between(9000, 11_000))
-  var stored = "frame {step} box {box[0]} {box[1]} {box[2]}\n"
-  var cleaned = copy stored
+  box = arrays.map([0; 3], _ => rng.between(9000, 11_000))
+  var stored = List<Position>(), cleaned = List<Position>()
   for atom in 0..atom_count {
-    place = box.map(_ => rng.between(4500, 5500))
-    image = List.filled_by(3, i => place[i] + rng.between(-2, 2) * box[i])
-    stored.add("{image[0]} {image[1]} {image[2]}\n")
-    if kept.has(atom) { cleaned.add("{place[0]} {place[1]} {place[2]}\n") }
+    place = arrays.map(box, _ => rng.between(4500, 5500))
+    stored.push(arrays.map([0, 1, 2], i => place[i] + rng.between(-2, 2) * box[i]))
+    if kept.has(atom) { cleaned.push(place) }
   }
 
-  (stored, cleaned)
+  (frame_text(step, box, stored), frame_text(step, box, cleaned))
 }
 
 // The proofs stop short of the command line and the saved file, so this goes from one to the other.
@@ -1355,7 +1346,7 @@ test "any runs are cleaned as a simple model says" (seed: u64, only_ab: Bool, dr
     var names = List<Text>(), history = List<(Int, Text)>(), restart = 0
     for _ in 0..rng.between(1, 4) {
       restart += rng.between(1, 2)
-      var text = start_text(restart, whole, atoms), step = rng.below(6)
+      var text = partial_header_text(restart, whole, atoms), step = rng.below(6)
       for _ in 0..rng.below(4) {
         (stored, cleaned) = draw_frame(edit rng, step, atoms.size, kept)
         text.add(stored)
@@ -1380,7 +1371,7 @@ test "any runs are cleaned as a simple model says" (seed: u64, only_ab: Bool, dr
 
     expect run_command(command).exit_code == 0
     expect run_command("dump out") == CommandResult {
-      stdout: start_text(restart, whole, kept) + history.map(frame => frame.1).join(""),
+      stdout: partial_header_text(restart, whole, kept) + history.map(frame => frame.1).join(""),
     }
 
     expect names.map(name => read_file_bytes(name)) == inputs
@@ -1666,13 +1657,6 @@ test "a ring that --omit opens can't go around the box" with scenarios {
   })
 }
 
-// Returns a frame's text with just these atoms.
-fn frame_text_of(take frame: Frame, atoms: [Int]) -> Text {
-  for edit axis in frame.axes { axis.coordinates = atoms.map(atom => axis.coordinates[atom]) }
-
-  text_form.frame_text(frame)
-}
-
 // So sizes, middles and touches all come from the atoms that are written.
 test "omitting atoms is like cleaning a run that never had them" (seed: u64) with scenarios {
   var rng = random.new(seed)
@@ -1687,11 +1671,12 @@ test "omitting atoms is like cleaning a run that never had them" (seed: u64) wit
   }
 
   left = atoms.filter(atom => not omitted.has(atom))
-  var full = start_text(0, scene.topology, atoms), bare = start_text(0, scene.topology, left)
+  var full = partial_header_text(0, scene.topology, atoms)
+  var bare = partial_header_text(0, scene.topology, left)
   for step in 0..5 {
     frame = Frame { ..scene.draw_frame(edit rng), step }
-    full.add(frame_text_of(frame, atoms))
-    bare.add(frame_text_of(frame, left))
+    full.add(partial_frame_text(frame, atoms))
+    bare.add(partial_frame_text(frame, left))
   }
 
   options = ["--drift", "--from 1", "--to 3", "--every 2"].filter(_ => rng.chance(0.3)).join(" ")
@@ -1736,14 +1721,15 @@ test "clean warns of a forgotten restart, whose abandoned frames it may have kep
 // An antibody stays near x = 100, and an ion moves along y. Each frame gives its step, the
 // antigen's x and the ion's y.
 fn binding_text(restart: Int, has_water: Bool, frames: [(Int, Int, Int)]) -> Text {
-  var text = "restart {restart}\natom antibody N\natom antibody CA\natom antigen N\n"
-  text.add("atom antigen CA\natom ion NA\n")
-  if has_water { text.add("atom SOL OW\n") }
-  text.add("bond 0 1\nbond 2 3\n")
+  var atoms: List<Text> = ["antibody N", "antibody CA", "antigen N", "antigen CA", "ion NA"]
+  if has_water { atoms.push("SOL OW") }
+
+  var text = header_text(restart, atoms, [(0, 1), (2, 3)])
   for (step, antigen, ion) in frames {
-    text.add("frame {step} box 3000 3000 3000\n100 1500 1500\n240 1500 1500\n")
-    text.add("{antigen} 1500 1500\n{antigen + 140} 1500 1500\n100 {ion} 1500\n")
-    if has_water { text.add("1500 300 1500\n") }
+    var positions: List<Position> = [100, 240, antigen, antigen + 140].map(x => [x, 1500, 1500])
+    positions.push([100, ion, 1500])
+    if has_water { positions.push([1500, 300, 1500]) }
+    text.add(frame_text(step, [3000; 3], positions))
   }
 
   text
