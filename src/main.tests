@@ -27,6 +27,49 @@ fn write_recording(name: Str, text: Str) -> List<u8> {
   read_file_bytes(name) else panic("pack succeeded")
 }
 
+// Changes one bit of the byte at this offset.
+fn flip_bit(name: Str, at: Int) {
+  var bytes = read_file_bytes(name) else panic("it was just packed")
+  bytes[at] ^= 1
+  write_file(name, bytes)
+}
+
+// The byte that it changes is one of the last frame's positions.
+fn damage_last_byte(name: Str) {
+  bytes = read_file_bytes(name) else panic("it was just packed")
+  flip_bit(name, bytes.size - 1)
+}
+
+fn missing_restart_warning(restarts: Str, first_restart: Int) -> Text {
+  "trajclean: warning: no file is given for {restarts}, first for restart {first_restart}\n"
+}
+
+fn around_box_warning(frames: Str, first_step: Int) -> Text {
+  "trajclean: warning: touches go around the box in {frames}, first at step {first_step}\n"
+}
+
+fn drift_warning(frames: Str, first_step: Int) -> Text {
+  "trajclean: warning: --drift loses a touch in {frames}, first at step {first_step}\n"
+}
+
+fn missing_step_warning(steps: Str, first_step: Int) -> Text {
+  "trajclean: warning: --every finds no frame at {steps}, first at step {first_step}\n"
+}
+
+// The warnings for the steps at which touches went around the box, and at which --drift lost one.
+fn touch_warnings(parted: [Int], drifted: [Int]) -> Text {
+  var warnings = ""
+  if parted is [first, ..] {
+    warnings.add(around_box_warning(parted.size.with_noun("frame"), first))
+  }
+
+  if drifted is [first, ..] {
+    warnings.add(drift_warning(drifted.size.with_noun("frame"), first))
+  }
+
+  warnings
+}
+
 const sample = """
   restart 2
   atom ab N
@@ -368,9 +411,8 @@ test "--force makes no difference if the output isn't a file" with scenarios {
 
 test "damaged positions stop clean, unless their frame is replaced" with scenarios {
   with_tool(() => {
-    var bytes = write_recording("a", sample)
-    bytes[bytes.size - 1] ^= 1
-    write_file("a", bytes)
+    _ = write_recording("a", sample)
+    damage_last_byte("a")
     write_file("out", "as it was")
     expect run_command("clean a -o out --force")
       == refused("a: the frame at byte {second_frame_at}: its positions are damaged")
@@ -546,10 +588,9 @@ test "info lists the groups that can be selected" with scenarios {
 
 test "info doesn't pass a recording whose positions are damaged" with scenarios {
   with_tool(() => {
-    var bytes = write_recording("run", sample)
+    _ = write_recording("run", sample)
     listing = run_command("info run").stdout
-    bytes[bytes.size - 1] ^= 1
-    write_file("run", bytes)
+    damage_last_byte("run")
     expect run_command("info run") == CommandResult {
       ..refused("run: the frame at byte {second_frame_at}: its positions are damaged"),
       stdout: listing,
@@ -696,7 +737,8 @@ const bound_frames = """
 
   """
 
-fn expect_bound_cleaned(options: Str, stderr: Str, frames: Str) {
+// `--drift` only changes the x of the antigen's two atoms, at steps 300 and 400.
+fn expect_bound_cleaned(options: Str, stderr: Str, at_300: [Int; 2], at_400: [Int; 2]) {
   _ = write_recording("bound.mtj", bound_header + bound_frames)
   expect run_command("clean bound.mtj {options}") == CommandResult {
     stdout: """
@@ -707,92 +749,58 @@ fn expect_bound_cleaned(options: Str, stderr: Str, frames: Str) {
     stderr,
   }
 
+  frames = """
+    frame 0 box 4000 4000 4000
+    500 500 2000
+    1500 1000 2000
+    2500 1500 2000
+    3500 2000 2000
+    3900 2200 2000
+    4500 2500 2000
+    frame 100 box 4000 4000 4000
+    1400 2200 2000
+    2400 2700 2000
+    3400 3200 2000
+    4400 3700 2000
+    4800 3900 2000
+    5400 4200 2000
+    frame 200 box 4000 4000 4000
+    2300 2200 2000
+    3300 2700 2000
+    4300 3200 2000
+    5300 3700 2000
+    5600 4100 2000
+    6300 4200 2000
+    frame 300 box 4000 4000 4000
+    3200 2200 2000
+    4200 2700 2000
+    5200 3200 2000
+    6200 3700 2000
+    {at_300[0]} 4100 2001
+    {at_300[1]} 4200 2000
+    frame 400 box 4000 4000 4000
+    3200 3700 2000
+    4200 3700 2000
+    5200 3700 2000
+    6200 3700 2000
+    {at_400[0]} 3700 2000
+    {at_400[1]} 3700 2000
+
+    """
   expect run_command("dump out") == CommandResult { stdout: bound_header + frames }
 }
 
 test "a bound antigen is written where it's bound" with scenarios {
   with_tool(() => {
-    expect_bound_cleaned("-o out", warning_of("1 frame", 400), """
-      frame 0 box 4000 4000 4000
-      500 500 2000
-      1500 1000 2000
-      2500 1500 2000
-      3500 2000 2000
-      3900 2200 2000
-      4500 2500 2000
-      frame 100 box 4000 4000 4000
-      1400 2200 2000
-      2400 2700 2000
-      3400 3200 2000
-      4400 3700 2000
-      4800 3900 2000
-      5400 4200 2000
-      frame 200 box 4000 4000 4000
-      2300 2200 2000
-      3300 2700 2000
-      4300 3200 2000
-      5300 3700 2000
-      5600 4100 2000
-      6300 4200 2000
-      frame 300 box 4000 4000 4000
-      3200 2200 2000
-      4200 2700 2000
-      5200 3200 2000
-      6200 3700 2000
-      2500 4100 2001
-      3200 4200 2000
-      frame 400 box 4000 4000 4000
-      3200 3700 2000
-      4200 3700 2000
-      5200 3700 2000
-      6200 3700 2000
-      2650 3700 2000
-      2800 3700 2000
-
-      """)
+    warning = around_box_warning("1 frame", 400)
+    expect_bound_cleaned("-o out", warning, at_300: [2500, 3200], at_400: [2650, 2800])
   })
 }
 
 test "a bound antigen that may drift starts where it's bound" with scenarios {
   with_tool(() => {
-    expect_bound_cleaned("-o out --drift", drift_warning_of("1 frame", 400), """
-      frame 0 box 4000 4000 4000
-      500 500 2000
-      1500 1000 2000
-      2500 1500 2000
-      3500 2000 2000
-      3900 2200 2000
-      4500 2500 2000
-      frame 100 box 4000 4000 4000
-      1400 2200 2000
-      2400 2700 2000
-      3400 3200 2000
-      4400 3700 2000
-      4800 3900 2000
-      5400 4200 2000
-      frame 200 box 4000 4000 4000
-      2300 2200 2000
-      3300 2700 2000
-      4300 3200 2000
-      5300 3700 2000
-      5600 4100 2000
-      6300 4200 2000
-      frame 300 box 4000 4000 4000
-      3200 2200 2000
-      4200 2700 2000
-      5200 3200 2000
-      6200 3700 2000
-      6500 4100 2001
-      7200 4200 2000
-      frame 400 box 4000 4000 4000
-      3200 3700 2000
-      4200 3700 2000
-      5200 3700 2000
-      6200 3700 2000
-      6650 3700 2000
-      6800 3700 2000
-
-      """)
+    warning = drift_warning("1 frame", 400)
+    expect_bound_cleaned("-o out --drift", warning, at_300: [6500, 7200], at_400: [6650, 6800])
   })
 }
 
@@ -926,24 +934,20 @@ test "an ion that closes a loop around the box doesn't part a complex" with scen
   })
 }
 
-fn warning_of(frames: Str, first_step: Int) -> Text {
-  "trajclean: warning: touches go around the box in {frames}, first at step {first_step}\n"
-}
-
 test "clean says how often touches went around the box" with scenarios {
   with_tool(() => {
     write_salty_runs()
     (arguments, warning) = each(
-      ("run0.mtj run1.mtj", warning_of("3 frames", 100)),
-      ("run0.mtj", warning_of("2 frames", 100)),
-      ("run1.mtj", warning_of("1 frame", 300)),
-      ("run0.mtj run1.mtj -s antibody -s antigen", warning_of("1 frame", 300)),
-      ("run1.mtj --drift", warning_of("1 frame", 300)),
-      ("run0.mtj run1.mtj --drift", drift_warning_of("1 frame", 300)),
-      ("run0.mtj run1.mtj --from 200", warning_of("2 frames", 200)),
+      ("run0.mtj run1.mtj", around_box_warning("3 frames", 100)),
+      ("run0.mtj", around_box_warning("2 frames", 100)),
+      ("run1.mtj", around_box_warning("1 frame", 300)),
+      ("run0.mtj run1.mtj -s antibody -s antigen", around_box_warning("1 frame", 300)),
+      ("run1.mtj --drift", around_box_warning("1 frame", 300)),
+      ("run0.mtj run1.mtj --drift", drift_warning("1 frame", 300)),
+      ("run0.mtj run1.mtj --from 200", around_box_warning("2 frames", 200)),
       ("run0.mtj run1.mtj --from 100 --drift", touch_warnings([100], [300])),
       ("run0.mtj run1.mtj --to 99", ""),
-      ("run0.mtj run1.mtj --every 200", warning_of("1 frame", 200)),
+      ("run0.mtj run1.mtj --every 200", around_box_warning("1 frame", 200)),
       ("run0.mtj --every 300", ""),
     )
     result = run_command("clean {arguments} -o clean.mtj --water PW")
@@ -954,9 +958,7 @@ test "clean says how often touches went around the box" with scenarios {
 test "clean doesn't warn of an output that it never saved" with scenarios {
   with_tool(() => {
     write_salty_runs()
-    var bytes = read_file_bytes("run1.mtj") else panic("it was just packed")
-    bytes[bytes.size - 1] ^= 1
-    write_file("run1.mtj", bytes)
+    damage_last_byte("run1.mtj")
     result = run_command("clean run0.mtj run1.mtj -o clean.mtj")
     expect result.exit_code == 1 and not result.stderr.contains("warning")
   })
@@ -968,7 +970,7 @@ test "clean still warns if nobody reads its report" with scenarios {
     process = start_command("clean run1.mtj -o clean.mtj")
     process.close_output()
     expect process.wait_for_exit(1m) == 141
-    expect process.stderr() == warning_of("1 frame", 300)
+    expect process.stderr() == around_box_warning("1 frame", 300)
   })
 }
 
@@ -1001,20 +1003,6 @@ test "clean warns of exactly the frames in which it gave up a touch" (seed: u64,
     expect result.exit_code == 0
     expect result.stderr == touch_warnings(parted, drifted)
   })
-}
-
-// The warnings for the steps at which touches went around the box, and at which --drift lost one.
-fn touch_warnings(parted: [Int], drifted: [Int]) -> Text {
-  var warnings = ""
-  if parted is [first, ..] {
-    warnings.add(warning_of(parted.size.with_noun("frame"), first))
-  }
-
-  if drifted is [first, ..] {
-    warnings.add(drift_warning_of(drifted.size.with_noun("frame"), first))
-  }
-
-  warnings
 }
 
 // An antibody of three atoms, with its antigen, moves 900 pm along x in each 100 steps, and an ion
@@ -1082,7 +1070,7 @@ test "clean thins a range, and follows the paths through the frames that it leav
   with_tool(() => {
     write_moving_runs()
     result = run_command("clean run0.mtj run1.mtj -o thin.mtj --from 50 --to 750 --every 200")
-    expect result.exit_code == 0 and result.stderr == gap_warning_of("1 step", 500)
+    expect result.exit_code == 0 and result.stderr == missing_step_warning("1 step", 500)
     expect result.stdout == """
       run0.mtj (restart 0): kept 2 frames, steps 100 to 300; skipped 2 frames; a later restart replaced 6 frames, steps 400 to 900
       run1.mtj (restart 1): kept 1 frame, step 700; skipped 3 frames
@@ -1144,16 +1132,12 @@ test "with --drift, every path is followed through the frames that are left out"
   })
 }
 
-fn gap_warning_of(steps: Str, first_step: Int) -> Text {
-  "trajclean: warning: --every finds no frame at {steps}, first at step {first_step}\n"
-}
-
 test "--every 1 is quick, however far apart the steps are" with scenarios {
   with_tool(() => {
     _ = write_recording("run", run_text(0, [1000, 1001, 1_000_000_000_000_001_001]))
     result = run_command("clean run -o out --every 1")
     expect result.exit_code == 0
-    expect result.stderr == gap_warning_of("999,999,999,999,999,999 steps", 1002)
+    expect result.stderr == missing_step_warning("999,999,999,999,999,999 steps", 1002)
   })
 }
 
@@ -1164,7 +1148,8 @@ test "the warning about gaps follows the one about touches, and precedes the rep
     process = start_command("clean run0.mtj run1.mtj -o clean.mtj --every 150")
     process.close_output()
     expect process.wait_for_exit(1m) == 141
-    expect process.stderr() == warning_of("1 frame", 300) + gap_warning_of("1 step", 150)
+    expect process.stderr()
+      == around_box_warning("1 frame", 300) + missing_step_warning("1 step", 150)
   })
 }
 
@@ -1234,12 +1219,6 @@ test "a range that runs backward, or --every 0, is a wrong command line" with sc
 // Returns where the frame with this number begins, in the recording of `moving_text`.
 fn moving_frame_at(restart: Int, steps: [Int], number: Int) -> Int {
   write_recording("start", moving_text(restart, steps[..number])).size
-}
-
-fn flip_bit(name: Str, at: Int) {
-  var bytes = read_file_bytes(name) else panic("it was just packed")
-  bytes[at] ^= 1
-  write_file(name, bytes)
 }
 
 // Writes a run of five frames, and damages the one at step 200, this many bytes into it. Returns
@@ -1467,7 +1446,7 @@ test "any stretch of any runs is written as a simple model says" (seed: u64, mod
 
   var warnings = touch_warnings(written.filter(step => tidier.parted_steps.has(step)), drifted)
   if missing is [first, ..] {
-    warnings.add(gap_warning_of(missing.size.with_noun("step"), first))
+    warnings.add(missing_step_warning(missing.size.with_noun("step"), first))
   }
 
   with_tool(() => {
@@ -1696,10 +1675,6 @@ test "omitting atoms is like cleaning a run that never had them" (seed: u64) wit
   })
 }
 
-fn restart_warning_of(restarts: Str, first_restart: Int) -> Text {
-  "trajclean: warning: no file is given for {restarts}, first for restart {first_restart}\n"
-}
-
 test "clean warns of a forgotten restart, whose abandoned frames it may have kept" with scenarios {
   with_tool(() => {
     _ = write_recording("a", run_text(0, [0, 100, 200, 300]))
@@ -1713,7 +1688,7 @@ test "clean warns of a forgotten restart, whose abandoned frames it may have kep
         kept 1 molecule (1 atom, 0 bonds); removed 0 of water
 
         """,
-      stderr: restart_warning_of("1 restart", 1),
+      stderr: missing_restart_warning("1 restart", 1),
     }
   })
 }
@@ -1754,7 +1729,7 @@ test "clean counts the restarts that have no file" with scenarios {
         kept 3 molecules (5 atoms, 2 bonds); removed 1 of water
 
         """,
-      stderr: restart_warning_of("2 restarts", 1),
+      stderr: missing_restart_warning("2 restarts", 1),
     }
   })
 }
@@ -1783,7 +1758,7 @@ test "clean warns of exactly the restarts that have no file, whichever frames it
     expect result.exit_code == 0
     expect result.stderr == match missing {
       [] => ""
-      [first, ..] => restart_warning_of(missing.size.with_noun("restart"), first)
+      [first, ..] => missing_restart_warning(missing.size.with_noun("restart"), first)
     }
   })
 }
@@ -1795,7 +1770,7 @@ test "the most restarts that can be missing are counted at once" with scenarios 
     }
 
     expect run_command("clean run0 run1 run4294967295 -o out").stderr
-      == restart_warning_of("4,294,967,293 restarts", 2)
+      == missing_restart_warning("4,294,967,293 restarts", 2)
   })
 }
 
@@ -1805,7 +1780,7 @@ test "--every warns when a restart is out of phase, and the rest of the run is l
     _ = write_recording("a", run_text(0, [0, 100, 200, 300, 400]))
     _ = write_recording("b", run_text(1, List.filled_by(996, i => 450 + 100 * i)))
     result = run_command("clean a b -o out --every 200")
-    expect result.exit_code == 0 and result.stderr == gap_warning_of("497 steps", 600)
+    expect result.exit_code == 0 and result.stderr == missing_step_warning("497 steps", 600)
     expect run_command("dump out").stdout.count("frame") == 3
   })
 }
@@ -1821,13 +1796,9 @@ test "--every counts no step beyond the last frame in range" with scenarios {
         kept 3 molecules (5 atoms, 2 bonds); removed 1 of water
 
         """,
-      stderr: restart_warning_of("2 restarts", 1) + gap_warning_of(steps, 600),
+      stderr: missing_restart_warning("2 restarts", 1) + missing_step_warning(steps, 600),
     }
   })
-}
-
-fn drift_warning_of(frames: Str, first_step: Int) -> Text {
-  "trajclean: warning: --drift loses a touch in {frames}, first at step {first_step}\n"
 }
 
 test "--drift keeps its paths, and warns that they hide a binding, but not an ion's touch"
@@ -1840,7 +1811,7 @@ test "--drift keeps its paths, and warns that they hide a binding, but not an io
         kept 3 molecules (5 atoms, 2 bonds); removed 1 of water
 
         """,
-      stderr: drift_warning_of("2 frames", 300),
+      stderr: drift_warning("2 frames", 300),
     }
 
     paths = [
@@ -1859,7 +1830,7 @@ test "a molecule that --omit leaves one atom of doesn't count for --drift's warn
   with_tool(() => {
     text = binding_text(0, false, [(0, 900, 600), (1, 1700, 600), (2, 2700, 600)])
     _ = write_recording("run", text.replace("antigen N", "antigen H"))
-    (options, warning) = each(("", drift_warning_of("1 frame", 2)), ("--omit H", ""))
+    (options, warning) = each(("", drift_warning("1 frame", 2)), ("--omit H", ""))
     result = run_command("clean run -o out --drift {options}")
     expect result.exit_code == 0 and result.stderr == warning
   })
@@ -1880,9 +1851,9 @@ test "the four warnings come in order, and before the report" with scenarios {
     process.close_output()
     expect process.wait_for_exit(1m) == 141
     expect process.stderr()
-      == restart_warning_of("1 restart", 1)
+      == missing_restart_warning("1 restart", 1)
         + touch_warnings([0], [20])
-        + gap_warning_of("1 step", 10)
+        + missing_step_warning("1 step", 10)
   })
 }
 
