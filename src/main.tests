@@ -1,18 +1,14 @@
 // These tests, and those in end_to_end/, run the real main on a simulated machine.
-import arrays
-import random { Rng }
+import random
 import server/scenarios { CommandResult, read_file_bytes, run_command, start_command, write_file }
 import ./end_to_end/runs {
   moving_header, ring, run_text, salty_text, sample, write_moving_runs, write_overlapping_runs,
   write_salty_runs,
 }
-import ./end_to_end/texts {
-  Position, frame_text, header_text, partial_frame_text, partial_header_text,
-}
+import ./end_to_end/texts { frame_text, header_text, partial_frame_text, partial_header_text }
 import ./end_to_end/warnings {
   around_box_warning, drift_warning, missing_step_warning, touch_warnings,
 }
-import ./samples { lowest_connected, topology_of }
 import ./scenes { Scene }
 import ./tidy { Tidier }
 
@@ -42,72 +38,6 @@ pub fn damage_last_byte(name: Str) {
   flip_bit(name, bytes.size - 1)
 }
 
-test "pack writes a recording, and dump prints it" with scenarios {
-  with_tool(() => {
-    expect write_recording("run", sample).starts_with("MOLTRAJ1")
-    expect run_command("dump run") == CommandResult { stdout: sample }
-  })
-}
-
-test "pack says where a mistake is, and writes nothing" with scenarios {
-  with_tool(() => {
-    write_file("in.txt", sample + "frame 50 box 1 1 1\n")
-    expect run_command("pack in.txt -o run")
-      == refused("in.txt: line 14: a frame's step has to be higher than that of the frame before")
-    write_file("in.txt", sample + "frame 51 box 1 1 1\n")
-    expect run_command("pack in.txt -o run")
-      == refused("in.txt: the last frame doesn't have a position for every atom")
-    expect read_file_bytes("run") is none
-  })
-}
-
-test "pack refuses a text that's cut inside its last number" with scenarios {
-  with_tool(() => {
-    write_file("cut.txt", "restart 0\natom antibody CA\nframe 0 box 3000 3000 3000\n550 1400 15")
-    expect run_command("pack cut.txt -o cut.mtj") == refused_as_cut("cut.txt")
-    expect read_file_bytes("cut.mtj") is none
-  })
-}
-
-fn refused_as_cut(name: Str) -> CommandResult {
-  refused("{name}: the last line has no newline, so the text may be cut short")
-}
-
-test "wherever a text is cut, pack stores only whole lines of it, or nothing" with scenarios {
-  with_tool(() => {
-    text = sample.replace("restart 2", "restart 20").replace("\n", each("\n", "\r\n"))
-    for size in 0..=text.size {
-      write_file("cut.txt", text[..size])
-      result = run_command("pack cut.txt -o out")
-      if result.exit_code == 0 {
-        stored = run_command("dump out").stdout.lines()
-        expect stored == text.lines()[..stored.size] and stored.size == text[..size].count("\n")
-        io.remove("out")
-      } else {
-        expect result.exit_code == 1 and size < text.size and read_file_bytes("out") is none
-      }
-    }
-  })
-}
-
-test "even a comment or a blank line needs its newline, and other problems come first"
-    with scenarios {
-  with_tool(() => {
-    write_file("in.txt", sample + each("# the end", " ", "\r"))
-    expect run_command("pack in.txt -o run") == refused_as_cut("in.txt")
-    write_file("in.txt", sample + "frame 51 box 1 1 1")
-    expect run_command("pack in.txt -o run")
-      == refused("in.txt: the last frame doesn't have a position for every atom")
-  })
-}
-
-test "pack reads a text from Windows" with scenarios {
-  with_tool(() => {
-    expect write_recording("windows", "\u{feff}" + sample.replace("\n", "\r\n"))
-      == write_recording("unix", sample)
-  })
-}
-
 test "a missing file or a wrong command line exits with 2" with scenarios {
   with_tool(() => {
     expect run_command("pack x -o run")
@@ -134,57 +64,7 @@ test "a reader that goes away ends the tool with 141" with scenarios {
   })
 }
 
-test "the later restart wins, in whatever order the runs are named" with scenarios {
-  with_tool(() => {
-    write_overlapping_runs()
-    expect run_command("clean {each("a b c", "c b a", "b a c")} -o out") == CommandResult {
-      stdout: """
-        a (restart 0): kept 2 frames, steps 0 to 10; a later restart replaced 2 frames, steps 20 to 30
-        b (restart 1): kept 2 frames, steps 20 to 40
-        c (restart 2): kept no frames
-        kept 1 molecule (1 atom, 0 bonds); removed 0 of water
-
-        """,
-    }
-
-    expect run_command("dump out").stdout == """
-      restart 2
-      atom ab N
-      frame 0 box 100 100 100
-      0 0 0
-      frame 10 box 100 100 100
-      0 0 0
-      frame 20 box 100 100 100
-      1 0 0
-      frame 40 box 100 100 100
-      1 0 0
-
-      """
-  })
-}
-
-test "a line break in a file's name can't add a line to the report" with scenarios {
-  with_tool(() => {
-    write_file("a\nb", write_recording("a", run_text(0, [])))
-    expect run_command("clean 'a\nb' -o out").stdout.lines()[0]
-      == `a\x0ab (restart 0): kept no frames`
-  })
-}
-
-test "runs that don't belong together aren't joined" with scenarios {
-  with_tool(() => {
-    write_overlapping_runs()
-    _ = write_recording("other", "restart 3\natom ab C\n")
-    expect run_command("clean a b other -o out")
-      == refused("other: it can't be joined to a: atom 0 is ab C, not ab N")
-    _ = write_recording("twin", run_text(1, [50]))
-    expect run_command("clean a b twin -o out")
-      == refused("twin: b is restart 1 too, so neither is later")
-    expect read_file_bytes("out") is none
-  })
-}
-
-const mixture = """
+pub const mixture = """
   restart 0
   atom SOL O
   atom antigen C
@@ -231,29 +111,6 @@ test "a --water group that no atom has is refused, and nothing is written" with 
     expect run_command("clean run0.mtj -o wet.mtj {each("", "--water PW")} --water {group}")
       == refused("no atom is in the --water group {group}")
     expect read_file_bytes("wet.mtj") is none
-  })
-}
-
-test "runs that differ only in their water still aren't joined" with scenarios {
-  with_tool(() => {
-    _ = write_recording("a", mixture)
-    _ = write_recording("b", mixture.replace("restart 0", "restart 1").replace("SOL", "WAT"))
-    expect run_command("clean a b -o out")
-      == refused("b: it can't be joined to a: atom 0 is WAT O, not SOL O")
-  })
-}
-
-test "info lists the groups that can be selected" with scenarios {
-  with_tool(() => {
-    _ = write_recording("run", sample)
-    expect run_command("info run").stdout == """
-      restart 2
-      2 frames, steps 0 to 50
-      3 atoms, 1 bond
-        ab: 2 atoms
-        SOL: 1 atom
-
-      """
   })
 }
 
@@ -720,70 +577,6 @@ test "a broken molecule only matters from the first written frame to the last" w
     for options in ["--from 6", "--to 4", "--every 11"] {
       expect run_command("clean run -o out --force {mode} {options}").exit_code == 0
     }
-  })
-}
-
-// Returns a frame's text with each atom thrown into some image, and then as it should be written.
-// The atoms are truly near the middle of the box, so that's where they all belong.
-fn draw_frame(edit rng: Rng, step: Int, atom_count: Int, kept: [Int]) -> (Text, Text) {
-  box = arrays.map([0; 3], _ => rng.between(9000, 11_000))
-  var stored = List<Position>(), cleaned = List<Position>()
-  for atom in 0..atom_count {
-    place = arrays.map(box, _ => rng.between(4500, 5500))
-    stored.push(arrays.map([0, 1, 2], i => place[i] + rng.between(-2, 2) * box[i]))
-    if kept.has(atom) { cleaned.push(place) }
-  }
-
-  (frame_text(step, box, stored), frame_text(step, box, cleaned))
-}
-
-// The proofs stop short of the command line and the saved file, so this goes from one to the other.
-test "any runs are cleaned as a simple model says" (seed: u64, only_ab: Bool, drifts: Bool)
-    with scenarios {
-  var rng = random.new(seed)
-  groups = List.filled_by(rng.between(1, 8), _ => ["SOL", "W", "NA", "ab"][rng.below(4)]) + ["ab"]
-  pairs = List.filled_by(rng.below(6), _ => (u8(rng.below(99)), u8(rng.below(99))))
-  whole = topology_of(groups, pairs)
-  lowest = lowest_connected(whole)
-  atoms = List.filled_by(groups.size, atom => Int(atom))
-  kept = atoms.filter(atom => {
-    mates = atoms.filter(other => lowest[other] == lowest[atom]).map(other => groups[other])
-    mates.has("ab") or (mates.has("NA") and not only_ab)
-  })
-
-  with_tool(() => {
-    var names = List<Text>(), history = List<(Int, Text)>(), restart = 0
-    for _ in 0..rng.between(1, 4) {
-      restart += rng.between(1, 2)
-      var text = partial_header_text(restart, whole, atoms), step = rng.below(6)
-      for _ in 0..rng.below(4) {
-        (stored, cleaned) = draw_frame(edit rng, step, atoms.size, kept)
-        text.add(stored)
-        history.retain(earlier => earlier.0 < step)
-        history.push((step, cleaned))
-        step += rng.between(1, 2)
-      }
-
-      _ = write_recording("run{restart}", text)
-      names.insert(rng.below(names.size + 1), "run{restart}")
-    }
-
-    inputs = names.map(name => read_file_bytes(name))
-    var command = "clean {names.join(" ")} -o out"
-    if only_ab { command.add(" --select ab") }
-    if drifts { command.add(" --drift") }
-    if groups.has("W") {
-      command.add(" --water W")
-    } else {
-      expect run_command("{command} --water W") == refused("no atom is in the --water group W")
-    }
-
-    expect run_command(command).exit_code == 0
-    expect run_command("dump out") == CommandResult {
-      stdout: partial_header_text(restart, whole, kept) + history.map(frame => frame.1).join(""),
-    }
-
-    expect names.map(name => read_file_bytes(name)) == inputs
   })
 }
 
