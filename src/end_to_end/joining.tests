@@ -2,9 +2,10 @@
 import arrays
 import random { Rng }
 import server/scenarios { CommandResult, read_file_bytes, run_command, write_file }
-import ../main { mixture, refused, with_tool, write_recording }
+import ../main { refused, with_tool, write_recording }
 import ../samples { lowest_connected, topology_of }
 import ./runs { run_text, write_overlapping_runs }
+import ./selecting { mixture }
 import ./texts { Position, frame_text, partial_header_text }
 
 test "the later restart wins, in whatever order the runs are named" with scenarios {
