@@ -2,7 +2,7 @@
 import io
 import server/scenarios { CommandResult, read_file_bytes, run_command, write_file }
 import ../main { refused, with_tool, write_recording }
-import ./runs { sample }
+import ./runs { magnesium, sample }
 
 test "pack writes a recording, and dump prints it" with scenarios {
   with_tool(() => {
@@ -81,5 +81,22 @@ test "info lists the groups that can be selected" with scenarios {
         SOL: 1 atom
 
       """
+  })
+}
+
+test "info lists the groups in the order of their first atoms" with scenarios {
+  with_tool(() => {
+    _ = write_recording("run0.mtj", magnesium)
+    expect run_command("info run0.mtj") == CommandResult {
+      stdout: """
+        restart 0
+        3 frames, steps 0 to 200
+        6 atoms, 3 bonds
+          heavy: 3 atoms
+          ion: 1 atom
+          SOL: 2 atoms
+
+        """,
+    }
   })
 }

@@ -4,9 +4,9 @@ import random { Rng }
 import server/scenarios { CommandResult, read_file_bytes, run_command, write_file }
 import ../main { refused, with_tool, write_recording }
 import ../samples { lowest_connected, topology_of }
-import ./runs { run_text, write_overlapping_runs }
+import ./runs { magnesium, run_text, write_overlapping_runs }
 import ./selecting { mixture }
-import ./texts { Position, frame_text, partial_header_text }
+import ./texts { Position, frame_text, header_text, partial_header_text }
 
 test "the later restart wins, in whatever order the runs are named" with scenarios {
   with_tool(() => {
@@ -64,6 +64,24 @@ test "runs that differ only in their water still aren't joined" with scenarios {
     _ = write_recording("b", mixture.replace("restart 0", "restart 1").replace("SOL", "WAT"))
     expect run_command("clean a b -o out")
       == refused("b: it can't be joined to a: atom 0 is WAT O, not SOL O")
+  })
+}
+
+test "nothing is written if one water's group differs, or a run is named twice" with scenarios {
+  with_tool(() => {
+    _ = write_recording("run0.mtj", magnesium)
+    atoms: List<Text> = ["heavy N", "heavy CA", "heavy C", "ion MG", "SOL OW", "WAT OW"]
+    last_frame = magnesium.cut_text("frame 200").1 else panic("it has that frame")
+    _ = write_recording(
+      "run1.mtj",
+      header_text(1, atoms, [(0, 1), (1, 2), (3, 4)]) + "frame 300{last_frame}",
+    )
+
+    expect run_command("clean run0.mtj run1.mtj -o out")
+      == refused("run1.mtj: it can't be joined to run0.mtj: atom 5 is WAT OW, not SOL OW")
+    expect run_command("clean run0.mtj run0.mtj -o out")
+      == refused("run0.mtj: run0.mtj is restart 0 too, so neither is later")
+    expect read_file_bytes("out") is none
   })
 }
 

@@ -110,3 +110,39 @@ pub fn write_moving_runs() {
   _ = write_recording("run0.mtj", moving_text(0, List.filled_by(10, i => 100 * i)))
   _ = write_recording("run1.mtj", moving_text(1, [400, 600, 700, 800]))
 }
+
+// The first water is bonded to the magnesium, and the box changes size.
+pub const magnesium = """
+  restart 0
+  atom heavy N
+  atom heavy CA
+  atom heavy C
+  atom ion MG
+  atom SOL OW
+  atom SOL OW
+  bond 0 1
+  bond 1 2
+  bond 3 4
+  frame 0 box 3000 3000 3000
+  2800 1500 1500
+  2940 1500 1500
+  80 1500 1500
+  1000 500 1500
+  1210 500 1500
+  2000 2500 300
+  frame 100 box 3100 3100 3100
+  900 1500 1500
+  1040 1500 1500
+  1180 1500 1500
+  2690 500 1500
+  2900 500 1500
+  2000 2500 300
+  frame 200 box 2900 2900 2900
+  2360 1500 1500
+  2500 1500 1500
+  2640 1500 1500
+  2800 500 1500
+  110 500 1500
+  2000 2500 300
+
+  """

@@ -4,7 +4,7 @@ import server/scenarios { CommandResult, read_file_bytes, run_command }
 import ../frame { Frame }
 import ../main { refused, with_tool, write_recording }
 import ../scenes { Scene }
-import ./runs { ring, write_salty_runs }
+import ./runs { magnesium, ring, write_salty_runs }
 import ./texts { partial_frame_text, partial_header_text }
 
 // ## Water and --select
@@ -219,6 +219,54 @@ test "nothing is written if --omit is misspelled, leaves no atom or cuts a molec
     )
     expect run_command("clean run.mtj -o out {options}") == refused(message)
     expect read_file_bytes("out") is none
+  })
+}
+
+test "a water that's bonded to an omitted ion is written" with scenarios {
+  with_tool(() => {
+    _ = write_recording("run0.mtj", magnesium)
+    expect run_command("clean run0.mtj -o clean.mtj --omit MG") == CommandResult {
+      stdout: """
+        run0.mtj (restart 0): kept 3 frames, steps 0 to 200
+        kept 2 molecules (4 atoms, 2 bonds); removed 1 of water; omitted 1 atom
+
+        """,
+    }
+
+    expect run_command("dump clean.mtj").stdout == """
+      restart 0
+      atom heavy N
+      atom heavy CA
+      atom heavy C
+      atom SOL OW
+      bond 0 1
+      bond 1 2
+      frame 0 box 3000 3000 3000
+      2800 1500 1500
+      2940 1500 1500
+      3080 1500 1500
+      4210 500 1500
+      frame 100 box 3100 3100 3100
+      4000 1500 1500
+      4140 1500 1500
+      4280 1500 1500
+      2900 500 1500
+      frame 200 box 2900 2900 2900
+      2360 1500 1500
+      2500 1500 1500
+      2640 1500 1500
+      3010 500 1500
+
+      """
+  })
+}
+
+test "a chain can't be cut at its middle atom" with scenarios {
+  with_tool(() => {
+    _ = write_recording("run0.mtj", magnesium)
+    expect run_command("clean run0.mtj -o cut.mtj --omit CA")
+      == refused("--omit would cut a molecule in two, between atoms 0 and 2")
+    expect read_file_bytes("cut.mtj") is none
   })
 }
 
