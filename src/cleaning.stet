@@ -11,7 +11,7 @@ import ./refusal
 import ./report
 import ./series { Series }
 import ./stretch { Choice }
-import ./tidy { Tidier }
+import ./tidy { Loss, Tidied, Tidier }
 import ./topology { Subset }
 
 // Whether `frame` has the step and the box of one of a recording's frames, and each kept atom's own
@@ -47,30 +47,21 @@ spec fn is_done(step: Int, choice: Choice) -> Bool {
     }
 }
 
-// Whether these are the steps of just the frames so far that give up a touch, once each and in
-// order.
-spec fn are_parted(steps: [Step], found: Molecules, mode: Mode) -> Bool {
-  (every i in 1..steps.size { steps[i - 1] < steps[i] })
-    and (every step in steps { has_put(step) })
+// A written frame that lost a touch.
+pub data LostTouch { step: Step, loss: Loss }
+
+// Whether these are just the frames so far that lost a touch, once each and in order.
+spec fn are_lost(lost: [LostTouch], found: Molecules, mode: Mode) -> Bool {
+  (every i in 1..lost.size { lost[i - 1].step < lost[i].step })
+    and (every entry in lost { has_put(entry.step) })
     and every put_frame(frame, _) returned _ {
       is_first = every put_frame(other, _) returned _ { frame.step <= other.step }
-      steps.has(frame.step) == tidy.gives_up_touch(is_first, frame, found, mode)
+      loss = tidy.loss_in(is_first, frame, found, mode)
+      (loss is none or any entry in lost { entry.step == frame.step }) and every entry in lost {
+        if entry.step == frame.step { entry.loss == loss }
+      }
     }
 }
-
-// The same, for the frames in which following the paths has lost a touch.
-spec fn are_drifted(steps: [Step], found: Molecules, mode: Mode) -> Bool {
-  (every i in 1..steps.size { steps[i - 1] < steps[i] })
-    and (every step in steps { has_put(step) })
-    and every put_frame(frame, _) returned _ {
-      is_first = every put_frame(other, _) returned _ { frame.step <= other.step }
-      steps.has(frame.step) == tidy.drifts_apart(is_first, frame, found, mode)
-    }
-}
-
-// The steps of the written frames that lost a touch, because a complex went around the box or
-// because the molecules drifted.
-pub data LostTouches { parted_steps: List<Step> = [], drifted_steps: List<Step> = [] }
 
 // The claims see only what goes through `put_header` and `put_frame`, so don't call `add` here.
 pub fn write(
@@ -79,7 +70,7 @@ pub fn write(
   choice: Choice,
   mode: Mode,
   add: fn([u8]) fails io.Error,
-) -> LostTouches {
+) -> List<LostTouch> {
   claim never uses files except [files.read, add]
 
   // There's one header, which comes first. It has the highest restart number, and the kept atoms.
@@ -130,13 +121,7 @@ pub fn write(
   }
 
   // It returns what the user has to be warned of.
-  claim if succeeds {
-    are_parted(result.parted_steps, molecules.find(kept.topology), mode)
-  }
-
-  claim if succeeds {
-    are_drifted(result.drifted_steps, molecules.find(kept.topology), mode)
-  }
+  claim if succeeds { are_lost(result, molecules.find(kept.topology), mode) }
 
   // No chosen frame is left out, even one that's hidden by damage, and no path skips a frame.
   claim if succeeds {
@@ -163,7 +148,7 @@ pub fn write(
   put_header(Header { restart: series.latest_restart(), topology: kept.topology }, add)
 
   // One tidier sees every frame that's read, so a molecule's path carries on across each restart.
-  var tidier = Tidier.new(kept.topology, mode)
+  var tidier = Tidier.new(kept.topology, mode), lost = List<LostTouch>()
   spec var latest: Frame? = none
   counts = series.surviving_counts()
   for run, recording in series.recordings {
@@ -189,8 +174,7 @@ pub fn write(
     file = recording.open()
     for number in 0..counts[run] {
       invariant tidier.is_after(latest, mode) and is_last_followed(latest)
-      invariant are_parted(tidier.parted_steps, tidier.molecules, mode)
-      invariant are_drifted(tidier.drifted_steps, tidier.molecules, mode)
+      invariant are_lost(lost, tidier.molecules, mode)
       invariant if latest is some(earlier) {
         if number == 0 {
           comes_before(earlier.step, series, run)
@@ -216,24 +200,22 @@ pub fn write(
       }
 
       stored = recording.read_frame(file, number, kept.originals)
-      spec noted = tidier.parted_steps
-      spec drifted = tidier.drifted_steps
-      frame = tidy_or_refuse(edit tidier, stored, is_written, recording.name, kept)
+      Tidied { frame, loss } = tidy_or_refuse(edit tidier, stored, is_written, recording.name, kept)
       prove series.survives(run, number)
       prove is_copy(frame, recording, number, kept)
 
       // This step is new, so noting it changes nothing about the earlier frames.
       prove every put_frame(earlier, _) returned _ { earlier.step < frame.step }
-      prove every step in noted { step < frame.step }
-      prove every step in drifted { step < frame.step }
+      prove every entry in lost { entry.step < frame.step }
 
       note_followed(frame)
       if is_written { put_frame(frame, add) }
+      if loss is some(its) { lost.push(LostTouch { step: frame.step, loss: its }) }
       spec latest = some(frame)
     }
   }
 
-  LostTouches { parted_steps: tidier.parted_steps, drifted_steps: tidier.drifted_steps }
+  lost
 }
 
 spec fn is_last_followed(latest: Frame?) -> Bool {
@@ -267,7 +249,7 @@ fn tidy_or_refuse(
   is_written: Bool,
   file_name: Str,
   kept: Subset,
-) -> Frame {
+) -> Tidied {
   step = frame.step
   tidier.tidy(frame, is_written) catch failure {
     problem = match failure {

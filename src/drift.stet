@@ -5,7 +5,7 @@ import ./molecules { Molecules }
 import ./touches { Listener, Pair, Touch }
 
 // Whether two molecules, each of more than one atom, touch in an image that isn't where they are.
-pub spec fn has_lost_touch(frame: Frame, molecules: Molecules) -> Bool {
+pub spec fn has_drift_loss(frame: Frame, molecules: Molecules) -> Bool {
   opaque
   any pair: Pair { is_lost(pair, frame, molecules) }
 }
@@ -18,9 +18,9 @@ spec fn is_lost(pair: Pair, frame: Frame, molecules: Molecules) -> Bool {
 }
 
 // The molecules have to be whole.
-pub fn loses_touch(frame: Frame, molecules: Molecules) -> Bool {
+pub fn finds_drift_loss(frame: Frame, molecules: Molecules) -> Bool {
   proved require molecules.is_numbered()
-  claim result == has_lost_touch(frame, molecules)
+  claim result == has_drift_loss(frame, molecules)
 
   // This saves a search that can't find anything.
   sizes = molecules.sizes()

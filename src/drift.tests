@@ -6,7 +6,7 @@ fn loses_touch_along_x(box_length: BoxLength, xs: [i32; 4], has_ions: Bool) -> B
   pairs: List<(u8, u8)> = if has_ions { [(0, 1)] } else { [(0, 1), (2, 3)] }
   flat = Axis { box_length: 9000, coordinates: [0, 0, 0, 0] }
   frame = Frame { step: 0, axes: [Axis { box_length, coordinates: xs }, flat, flat] }
-  loses_touch(frame, molecules.find(topology_of(["ab", "ab", "ab", "ab"], pairs)))
+  finds_drift_loss(frame, molecules.find(topology_of(["ab", "ab", "ab", "ab"], pairs)))
 }
 
 test loses_touch_along_x {

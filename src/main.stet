@@ -4,7 +4,7 @@ import file_changes { Writer }
 import io
 import streams
 import system
-import ./cleaning { LostTouches }
+import ./cleaning { LostTouch }
 import ./frame { Frame }
 import ./gathering
 import ./recording { Recording }
@@ -14,6 +14,7 @@ import ./selection
 import ./series { MissingRestarts, Series }
 import ./stretch { Choice, Gaps, Stretch }
 import ./text_form
+import ./tidy { Loss }
 import ./topology { Topology }
 
 // Joins restarted molecular recordings, removes the water and makes the molecules whole.
@@ -195,24 +196,26 @@ spec fn has_logged(message: Str) -> Bool {
   any log(logged) returned _ { logged == message }
 }
 
-fn warn(missing: MissingRestarts?, lost: LostTouches, gaps: Gaps?) {
+fn warn(missing: MissingRestarts?, lost: [LostTouch], gaps: Gaps?) {
   claim if missing is some(found) { has_logged(report.missing_restarts(found)) }
-  claim lost.parted_steps.is_empty() or has_logged(report.parted_touches(lost.parted_steps))
-  claim lost.drifted_steps.is_empty() or has_logged(report.drifted_touches(lost.drifted_steps))
+  claim every loss: Loss {
+    if report.lost_touches(lost, loss) is some(message) { has_logged(message) }
+  }
+
   claim if gaps is some(found) { has_logged(report.uneven_spacing(found)) }
 
   // It gives no others.
   claim log.calls.size
     == [
       missing is not none,
-      not lost.parted_steps.is_empty(),
-      not lost.drifted_steps.is_empty(),
+      lost.any(entry => entry.loss == :around_box),
+      lost.any(entry => entry.loss == :drift),
       gaps is not none,
     ].count(is_due => is_due)
 
   if missing is some(found) { log(report.missing_restarts(found)) }
-  if not lost.parted_steps.is_empty() { log(report.parted_touches(lost.parted_steps)) }
-  if not lost.drifted_steps.is_empty() { log(report.drifted_touches(lost.drifted_steps)) }
+  if report.lost_touches(lost, :around_box) is some(message) { log(message) }
+  if report.lost_touches(lost, :drift) is some(message) { log(message) }
   if gaps is some(found) { log(report.uneven_spacing(found)) }
 }
 
@@ -299,7 +302,7 @@ fn clean(runs: Runs, options: CleanOptions) {
   chosen = selection.select(joined.topology, request)
   choice = choose_frames(joined, options.stretch)
   mode: gathering.Mode = if options.drift { :drift } else { :together }
-  var lost = LostTouches {}
+  var lost = List<LostTouch>()
   save(output, options.out.text(), options.force, add => {
     lost = cleaning.write(joined, chosen.subset, choice, mode, add)
   })

@@ -1,9 +1,11 @@
 // What the commands tell the user about recordings.
+import ./cleaning { LostTouch }
 import ./frame { Step }
 import ./recording { Recording }
 import ./selection { Selection }
 import ./series { MissingRestarts }
 import ./stretch { Choice, Gaps }
+import ./tidy { Loss }
 import ./topology { Bond, Topology }
 
 pub fn contents(recording: Recording, topology: Topology) -> List<Text> {
@@ -51,16 +53,18 @@ pub fn missing_restarts(missing: MissingRestarts) -> Text {
   "warning: no file is given for {restarts}, first for restart {missing.first}"
 }
 
-pub fn parted_touches(steps: [Step]) -> Text {
-  require steps.size > 0
+// Returns none if no frame has this kind of loss.
+pub fn lost_touches(lost: [LostTouch], loss: Loss) -> Text? {
+  claim (result is not none) == any entry in lost { entry.loss == loss }
 
-  "warning: touches go around the box in {steps.size.with_noun("frame")}, first at step {steps[0]}"
-}
+  first = try lost.first_where(entry => entry.loss == loss)
+  count = lost.count(entry => entry.loss == loss).with_noun("frame")
+  what = match loss {
+    :around_box => "touches go around the box"
+    :drift => "--drift loses a touch"
+  }
 
-pub fn drifted_touches(steps: [Step]) -> Text {
-  require steps.size > 0
-
-  "warning: --drift loses a touch in {steps.size.with_noun("frame")}, first at step {steps[0]}"
+  "warning: {what} in {count}, first at step {first.step}"
 }
 
 pub fn uneven_spacing(gaps: Gaps) -> Text {

@@ -3,7 +3,7 @@ import ./complexes {
   Among, Fit, Placement, Tie, any_goes_around, goes_around, is_with_host, must_keep,
 }
 import ./drift
-import ./frame { Axis, BoxLength, Frame, Step }
+import ./frame { Axis, BoxLength, Frame }
 import ./gathering { AxisTie, Gatherer, Mode, Span }
 import ./molecules { Molecules }
 import ./periodic { is_same_scene }
@@ -15,16 +15,16 @@ part proofs/tidy
 // The bond is part of a ring that goes right around the box, so no moves can close it.
 pub data StillBroken { bond: Bond }
 
+// Why a frame is written with two molecules apart, though they touch in some image. Either their
+// complex goes around the box, or `--drift` has kept them to their paths. Each has its own warning.
+pub type Loss = around_box | drift
+
+pub data Tidied { frame: Frame, loss: Loss? }
+
 pub type Tidier {
   pub readonly bonds: List<Bond>,
   pub readonly molecules: Molecules,
   gatherers: [Gatherer; 3],
-
-  // The frames so far in which a touch was given up, because a complex went around the box.
-  pub readonly parted_steps: List<Step> = [],
-
-  // Those that were written with a touch lost, because the molecules were following their paths.
-  pub readonly drifted_steps: List<Step> = [],
 }
   claim @molecules.is_numbered() and @molecules.follow(@bonds)
   claim every i in 0..3 { @molecules.is_largest(@gatherers[i].anchor) }
@@ -32,7 +32,6 @@ pub type Tidier {
 pub fn Tidier.new(topology: Topology, mode: Mode = :together) -> Tidier {
   claim result.bonds == topology.bonds and result.molecules == molecules.find(topology)
   claim result.is_after(none, mode)
-  claim result.parted_steps.is_empty() and result.drifted_steps.is_empty()
 
   found = molecules.find(topology)
   gatherer = Gatherer.new(found.sizes(), mode)
@@ -80,20 +79,20 @@ spec fn is_written_touching(frame: Frame, molecules: Molecules) -> Bool {
   }
 }
 
-// Whether two molecules touch in some image, but not where they are.
-spec fn is_parted(frame: Frame, molecule_of: [u32]) -> Bool {
+// Whether two molecules touch in some image, but not where they are. In a frame that has been
+// gathered, that means that their complex goes around the box.
+spec fn has_around_box_loss(frame: Frame, molecule_of: [u32]) -> Bool {
   opaque
   any pair: Pair { pair.touches(frame, molecule_of) and pair.boxes != [0, 0, 0] }
 }
 
-// Whether a touch has been given up in this frame. Following the paths doesn't count as that.
-pub spec fn gives_up_touch(is_first: Bool, frame: Frame, molecules: Molecules, mode: Mode) -> Bool {
-  (is_first or mode != :drift) and is_parted(frame, molecules.molecule_of)
-}
-
-// Whether following the paths has lost a touch in this frame.
-pub spec fn drifts_apart(is_first: Bool, frame: Frame, molecules: Molecules, mode: Mode) -> Bool {
-  mode == :drift and not is_first and drift.has_lost_touch(frame, molecules)
+// What the user has to be warned of, if this frame is written.
+pub spec fn loss_in(is_first: Bool, frame: Frame, molecules: Molecules, mode: Mode) -> Loss? {
+  if mode == :drift and not is_first {
+    if drift.has_drift_loss(frame, molecules) { :drift } else { none }
+  } else {
+    if has_around_box_loss(frame, molecules.molecule_of) { :around_box } else { none }
+  }
 }
 
 // Whether a frame has the touches that it needs to be written.
@@ -136,16 +135,16 @@ spec fn has_short_bonds(axis: Axis, bonds: [Bond]) -> Bool {
 
 // Call it for each frame in turn. One that isn't written is only needed for the paths, so it's
 // spared the search for touches, which is most of the work.
-pub fn Tidier.tidy(edit self, take frame: Frame, is_written: Bool = true) -> Frame {
+pub fn Tidier.tidy(edit self, take frame: Frame, is_written: Bool = true) -> Tidied {
   require frame.axes.all(axis => axis.coordinates.size == @molecules.molecule_of.size)
   claim @bonds == old @bonds and @molecules == old @molecules
-  claim if succeeds { result.step == (old frame).step }
+  claim if succeeds { result.frame.step == (old frame).step }
   claim if succeeds {
-    every i in 0..3 { is_same_scene(result.axes[i], (old frame).axes[i]) }
+    every i in 0..3 { is_same_scene(result.frame.axes[i], (old frame).axes[i]) }
   }
 
   claim if succeeds {
-    every axis in result.axes { is_whole(axis, @bonds) }
+    every axis in result.frame.axes { is_whole(axis, @bonds) }
   }
 
   claim if every i in 0..3 { can_be_made_whole((old frame).axes[i], @bonds) } {
@@ -155,29 +154,14 @@ pub fn Tidier.tidy(edit self, take frame: Frame, is_written: Bool = true) -> Fra
   claim every last: Frame? {
     every mode: Mode {
       if succeeds and (old self).is_after(last, mode) {
-        keeps_paths(last, result, @molecules, mode)
-          and @is_after(result, mode)
-          and if is_written { keeps_touches(last is none, result, @molecules, mode) }
-      }
-    }
-  }
-
-  claim every last: Frame? {
-    every mode: Mode {
-      if succeeds and (old self).is_after(last, mode) {
-        is_noted = is_written and gives_up_touch(last is none, result, @molecules, mode)
-        @parted_steps
-          == if is_noted { old @parted_steps + [result.step] } else { old @parted_steps }
-      }
-    }
-  }
-
-  claim every last: Frame? {
-    every mode: Mode {
-      if succeeds and (old self).is_after(last, mode) {
-        is_noted = is_written and drifts_apart(last is none, result, @molecules, mode)
-        @drifted_steps
-          == if is_noted { old @drifted_steps + [result.step] } else { old @drifted_steps }
+        keeps_paths(last, result.frame, @molecules, mode)
+          and @is_after(result.frame, mode)
+          and if is_written {
+            keeps_touches(last is none, result.frame, @molecules, mode)
+              and result.loss == loss_in(last is none, result.frame, @molecules, mode)
+          } else {
+            result.loss is none
+          }
       }
     }
   }
@@ -217,12 +201,15 @@ pub fn Tidier.tidy(edit self, take frame: Frame, is_written: Bool = true) -> Fra
     rebuilt_frame_is_touching(whole, frame, @molecules)
   }
 
-  if fit.is_any_around { @parted_steps.push(frame.step) }
-  if is_drifting and is_written and drift.loses_touch(frame, @molecules) {
-    @drifted_steps.push(frame.step)
+  loss: Loss? = if fit.is_any_around {
+    :around_box
+  } else if is_drifting and is_written and drift.finds_drift_loss(frame, @molecules) {
+    :drift
+  } else {
+    none
   }
 
-  frame
+  Tidied { frame, loss }
 }
 
 // Moves whole molecules along axis number `i`.

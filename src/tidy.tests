@@ -14,7 +14,7 @@ fn Tidier.tidy_line(
   is_written: Bool = true,
 ) -> List<i32> {
   axis = Axis { box_length, coordinates }
-  [x, y, z] = @tidy(Frame { step: 0, axes: [axis, axis, axis] }, is_written).axes
+  [x, y, z] = @tidy(Frame { step: 0, axes: [axis, axis, axis] }, is_written).frame.axes
   expect x == y and y == z
   x.coordinates
 }
@@ -145,7 +145,7 @@ test "molecules that touch are written touching, and the rest are just gathered"
     var tidier = Tidier.new(scene.topology), plain = Tidier.new(scene.topology)
     for _ in 0..3 {
       frame = scene.draw_frame(edit rng)
-      expect tidier.tidy(frame) == scene.with_touches_kept(plain.only_gather(frame))
+      expect tidier.tidy(frame).frame == scene.with_touches_kept(plain.only_gather(frame))
     }
   }
 }
@@ -170,30 +170,29 @@ test "molecules that may drift start out touching, and then just follow their pa
     var tidier = Tidier.new(scene.topology, :drift), plain = Tidier.new(scene.topology)
     var truth = scene.with_touches_kept(plain.only_gather(scene.draw_frame(edit rng)))
     for _ in 0..3 {
-      expect tidier.tidy(scenes.scattered(truth, edit rng)) == truth
+      expect tidier.tidy(scenes.scattered(truth, edit rng)).frame == truth
       truth = wander(scene, truth, edit rng)
     }
   }
 }
 
-test "frames that aren't written change no coordinate in those that are" (seed: u64, mode: Mode) {
+test "frames that aren't written change no coordinate or loss in those that are" (
+  seed: u64,
+  mode: Mode,
+) {
   var rng = random.new(seed)
   for _ in 0..10 {
     scene = Scene.draw(edit rng)
     var full = Tidier.new(scene.topology, mode), thinned = Tidier.new(scene.topology, mode)
-    var written_steps = List<Step>()
     for step in 0..6 {
       frame = Frame { ..scene.draw_frame(edit rng), step }
       expected = full.tidy(frame)
       if step == 0 or rng.chance(0.4) {
         expect thinned.tidy(frame) == expected
-        written_steps.push(step)
       } else {
-        _ = thinned.tidy(frame, is_written: false)
+        expect thinned.tidy(frame, is_written: false).loss is none
       }
     }
-
-    expect thinned.parted_steps == full.parted_steps.filter(step => written_steps.has(step))
   }
 }
 
@@ -215,6 +214,6 @@ test "a frame that isn't written only needs room for the paths that are followed
     expect tidier.tidy(frames[2], is_written: false) fails periodic.OutOfRange {}
   } else {
     for frame in frames[2..5] { _ = tidier.tidy(frame, is_written: false) }
-    expect tidier.tidy(frames[5]) == frames[5]
+    expect tidier.tidy(frames[5]).frame == frames[5]
   }
 }

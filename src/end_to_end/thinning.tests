@@ -266,18 +266,20 @@ test "any stretch of any runs is written as a simple model says" (seed: u64, mod
   (written, missing) = walk_steps(joined, from, to, stride)
 
   var tidier = Tidier.new(scene.topology, mode)
-  var dumped = text_form.header_text(2, scene.topology), drifted = List<Int>()
+  var dumped = text_form.header_text(2, scene.topology)
+  var around_box = List<Int>(), drifted = List<Int>()
   for (_, frame) in history {
     if not written.any(step => step <= frame.step) { continue }
     tidied = tidier.tidy(frame)
     if not written.has(frame.step) { continue }
-    dumped.add(text_form.frame_text(tidied))
-    if mode == :drift and frame.step > written[0] and scene.loses_bonded_touch(tidied) {
+    dumped.add(text_form.frame_text(tidied.frame))
+    if tidied.loss == :around_box { around_box.push(frame.step) }
+    if mode == :drift and frame.step > written[0] and scene.loses_bonded_touch(tidied.frame) {
       drifted.push(frame.step)
     }
   }
 
-  var warnings = touch_warnings(written.filter(step => tidier.parted_steps.has(step)), drifted)
+  var warnings = touch_warnings(around_box, drifted)
   if missing is [first, ..] {
     warnings.add(missing_step_warning(missing.size.with_noun("step"), first))
   }

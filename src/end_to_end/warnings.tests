@@ -26,10 +26,10 @@ pub fn missing_step_warning(steps: Str, first_step: Int) -> Text {
 }
 
 // The warnings for the steps at which touches went around the box, and at which --drift lost one.
-pub fn touch_warnings(parted: [Int], drifted: [Int]) -> Text {
+pub fn touch_warnings(around_box: [Int], drifted: [Int]) -> Text {
   var warnings = ""
-  if parted is [first, ..] {
-    warnings.add(around_box_warning(parted.size.with_noun("frame"), first))
+  if around_box is [first, ..] {
+    warnings.add(around_box_warning(around_box.size.with_noun("frame"), first))
   }
 
   if drifted is [first, ..] {
@@ -170,7 +170,7 @@ test "clean warns of exactly the frames in which it gave up a touch" (seed: u64,
   scene = Scene.draw(edit rng)
   var tidier = Tidier.new(scene.topology, if drifts { :drift } else { :together })
   var texts = [0, 1].map(restart => text_form.header_text(u32(restart), scene.topology))
-  var written = copy texts[1], parted = List<Int>(), drifted = List<Int>()
+  var written = copy texts[1], around_box = List<Int>(), drifted = List<Int>()
   restart_step = rng.below(4)
   for step in 0..4 {
     // The first run goes on to the end, but the second replaces it from `restart_step`.
@@ -178,10 +178,10 @@ test "clean warns of exactly the frames in which it gave up a touch" (seed: u64,
     texts[0].add(text_form.frame_text(frames[0]))
     if step >= restart_step { texts[1].add(text_form.frame_text(frames[1])) }
 
-    frame = tidier.tidy(frames[if step < restart_step { 0 } else { 1 }])
+    frame = tidier.tidy(frames[if step < restart_step { 0 } else { 1 }]).frame
     written.add(text_form.frame_text(frame))
     is_parted = scene.near_pairs(frame).any(pair => pair.boxes != [0, 0, 0])
-    if is_parted and (step == 0 or not drifts) { parted.push(step) }
+    if is_parted and (step == 0 or not drifts) { around_box.push(step) }
     if drifts and step > 0 and scene.loses_bonded_touch(frame) { drifted.push(step) }
   }
 
@@ -190,7 +190,7 @@ test "clean warns of exactly the frames in which it gave up a touch" (seed: u64,
     result = run_command("clean run0 run1 -o out {if drifts { "--drift" } else { "" }}")
     expect run_command("dump out").stdout == written
     expect result.exit_code == 0
-    expect result.stderr == touch_warnings(parted, drifted)
+    expect result.stderr == touch_warnings(around_box, drifted)
   })
 }
 

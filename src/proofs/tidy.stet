@@ -330,14 +330,14 @@ proof fn moved_frame_is_touching(moves: Moves, before: Frame, after: Frame, mole
 }
 
 // So a touch is given up exactly when a complex goes around the box.
-proof fn only_loops_are_parted(moves: Moves, before: Frame, after: Frame, molecules: Molecules) {
+proof fn only_loops_lose_touches(moves: Moves, before: Frame, after: Frame, molecules: Molecules) {
   require moves.lead(before, after, molecules)
-  claim is_parted(after, molecules.molecule_of) == any_goes_around(before, molecules)
+  claim has_around_box_loss(after, molecules.molecule_of) == any_goes_around(before, molecules)
 
   molecule_of = molecules.molecule_of
   if any_goes_around(before, molecules) {
     prove every molecule in molecule_of {
-      if not is_parted(after, molecule_of) {
+      if not has_around_box_loss(after, molecule_of) {
         not goes_around(before, molecules, :any_size, molecule)
       }
     } by {
@@ -357,7 +357,7 @@ proof fn only_loops_are_parted(moves: Moves, before: Frame, after: Frame, molecu
 
 spec fn is_rebuilt_well(whole: Frame, frame: Frame, molecules: Molecules) -> Bool {
   is_written_touching(frame, molecules)
-    and is_parted(frame, molecules.molecule_of) == any_goes_around(whole, molecules)
+    and has_around_box_loss(frame, molecules.molecule_of) == any_goes_around(whole, molecules)
 }
 
 proof fn rebuilt_frame_is_touching(whole: Frame, frame: Frame, molecules: Molecules) {
@@ -378,6 +378,6 @@ proof fn rebuilt_frame_is_touching(whole: Frame, frame: Frame, molecules: Molecu
   } by {
     moves = Moves { axes: [x, y, z] }
     moved_frame_is_touching(moves, whole, frame, molecules)
-    only_loops_are_parted(moves, whole, frame, molecules)
+    only_loops_lose_touches(moves, whole, frame, molecules)
   }
 }
