@@ -6,6 +6,7 @@ import ./header { Header }
 import ./molecules { Molecules }
 import ./packing
 import ./periodic { is_same_scene }
+import ./reassembly
 import ./recording { Recording }
 import ./refusal
 import ./report
@@ -85,7 +86,7 @@ pub fn write(
   claim before put_frame(frame, _) { is_surviving_copy(frame, series, kept) }
   claim before put_frame(frame, _) {
     frame.has_atoms(kept.topology.atoms.size)
-      and every axis in frame.axes { tidy.is_whole(axis, kept.topology.bonds) }
+      and every axis in frame.axes { reassembly.is_whole(axis, kept.topology.bonds) }
   }
 
   // The paths start at a written frame, and lead through surviving ones to each that's written.
@@ -253,7 +254,7 @@ fn tidy_or_refuse(
   step = frame.step
   tidier.tidy(frame, is_written) catch failure {
     problem = match failure {
-      tidy.StillBroken(broken) => report.broken_bond(broken.bond, kept.originals)
+      reassembly.StillBroken(broken) => report.broken_bond(broken.bond, kept.originals)
       periodic.OutOfRange(_) => "an atom would move to a coordinate that doesn't fit in 32 bits"
     }
 

@@ -1,19 +1,18 @@
-// Makes the molecules of each frame whole, and keeps them together from frame to frame.
+// Takes each frame through its stages: the molecules are made whole, their touches are found, and
+// they're moved so as to stay together from frame to frame.
 import ./complexes {
   Among, Fit, Placement, Tie, any_goes_around, goes_around, is_with_host, must_keep,
 }
 import ./drift
-import ./frame { Axis, BoxLength, Frame }
+import ./frame { Axis, Frame }
 import ./gathering { AxisTie, Gatherer, Mode, Span }
 import ./molecules { Molecules }
 import ./periodic { is_same_scene }
+import ./reassembly { StillBroken, can_be_made_whole, is_whole }
 import ./topology { Bond, Topology }
 import ./touches { Pair }
 
 part proofs/tidy
-
-// The bond is part of a ring that goes right around the box, so no moves can close it.
-pub data StillBroken { bond: Bond }
 
 // Why a frame is written with two molecules apart, though they touch in some image. Either their
 // complex goes around the box, or `--drift` has kept them to their paths. Each has its own warning.
@@ -112,27 +111,6 @@ pub spec fn keeps_paths(last: Frame?, frame: Frame, molecules: Molecules, mode: 
   }
 }
 
-// Whether no bond reaches more than halfway across the box.
-pub spec fn is_whole(axis: Axis, bonds: [Bond]) -> Bool {
-  every bond in bonds {
-    axis.coordinates.get(bond.first) is some(first)
-      and axis.coordinates.get(bond.second) is some(second)
-      and 2 * (Int(first) - second).abs() <= axis.box_length
-  }
-}
-
-// Whether whole box lengths can move the atoms so that each bond reaches less than halfway across.
-spec fn can_be_made_whole(axis: Axis, bonds: [Bond]) -> Bool {
-  opaque
-  any truth: Axis { is_same_scene(truth, axis) and has_short_bonds(truth, bonds) }
-}
-
-spec fn has_short_bonds(axis: Axis, bonds: [Bond]) -> Bool {
-  every bond in bonds {
-    2 * (axis.at(bond.first) - axis.at(bond.second)).abs() < axis.box_length
-  }
-}
-
 // Call it for each frame in turn. One that isn't written is only needed for the paths, so it's
 // spared the search for touches, which is most of the work.
 pub fn Tidier.tidy(edit self, take frame: Frame, is_written: Bool = true) -> Tidied {
@@ -166,7 +144,7 @@ pub fn Tidier.tidy(edit self, take frame: Frame, is_written: Bool = true) -> Tid
     }
   }
 
-  for edit axis in frame.axes { make_whole(edit axis, @molecules) }
+  for edit axis in frame.axes { reassembly.make_whole(edit axis, @molecules) }
 
   // Following the bonds is all that it takes.
   prove every i in 0..3 {
@@ -194,7 +172,7 @@ pub fn Tidier.tidy(edit self, take frame: Frame, is_written: Bool = true) -> Tid
 
     // Both ends of a bond have had the same move.
     prove if is_whole(whole.axes[i], @bonds) { is_whole(axis, @bonds) }
-    check_whole(axis, @bonds)
+    reassembly.check_whole(axis, @bonds)
   }
 
   prove if is_tied { is_rebuilt_well(whole, frame, @molecules) } by {
@@ -258,70 +236,6 @@ fn gather(
   }
 }
 
-// Leaves each molecule in the lowest image that 32 bits can hold, which has the most room above it.
-// So it only fails for one that fits in no image. Gathering then chooses the image that's written.
-fn make_whole(edit axis: Axis, molecules: Molecules) {
-  proved require molecules.is_numbered() and axis.coordinates.size == molecules.molecule_of.size
-  claim is_same_scene(axis, old axis)
-  claim every bonds: List<Bond> {
-    if succeeds and molecules.follow(bonds) and can_be_made_whole(old axis, bonds) {
-      is_whole(axis, bonds)
-    }
-  }
-
-  length = axis.box_length
-  places = follow_bonds(axis, molecules)
-  var lows = molecules.first_atoms.map(atom => places[atom])
-  for atom, molecule in molecules.molecule_of { lows[molecule] = min(lows[molecule], places[atom]) }
-
-  moves = lows.map(low => (i32.min_value() - low).ceil_div(length))
-  for atom, molecule in molecules.molecule_of {
-    axis.coordinates[atom] = periodic.moved(places[atom], moves[molecule], length)
-  }
-
-  prove every bonds: List<Bond> {
-    every truth: Axis {
-      if is_truth(truth, old axis, molecules, bonds) { is_whole(axis, bonds) }
-    }
-  } by {
-    true_shape_is_whole(old axis, places, moves, axis, truth, molecules, bonds)
-  }
-}
-
-// Returns a place for each atom, beside one that it's bonded to. It may not fit in 32 bits.
-fn follow_bonds(axis: Axis, molecules: Molecules) -> List<Int> {
-  proved require molecules.is_numbered() and axis.coordinates.size == molecules.molecule_of.size
-  claim are_images(result, axis)
-  claim every bonds: List<Bond> {
-    every truth: Axis {
-      if is_truth(truth, axis, molecules, bonds) {
-        has_shape(result, truth, molecules, molecules.links.size)
-      }
-    }
-  }
-
-  var places = axis.coordinates.map(coordinate => Int(coordinate))
-  for at, link in molecules.links {
-    invariant every bonds: List<Bond> {
-      every truth: Axis {
-        if is_truth(truth, axis, molecules, bonds) { has_shape(places, truth, molecules, at) }
-      }
-    }
-
-    spec before = places
-    places[link.to] = periodic.nearest_image(places[link.to], places[link.from], axis.box_length)
-    prove every bonds: List<Bond> {
-      every truth: Axis {
-        if is_truth(truth, axis, molecules, bonds) { has_shape(places, truth, molecules, at + 1) }
-      }
-    } by {
-      link_keeps_shape(axis, before, places, truth, molecules, bonds, at)
-    }
-  }
-
-  places
-}
-
 fn find_spans(axis: Axis, molecules: Molecules) -> List<Span> {
   proved require molecules.is_numbered() and axis.coordinates.size == molecules.molecule_of.size
   claim result.size == molecules.count()
@@ -353,15 +267,5 @@ fn move_molecules(edit axis: Axis, molecules: Molecules, moves: [Int]) {
   for atom in 0..axis.coordinates.size {
     boxes = moves[molecules.molecule_of[atom]]
     axis.coordinates[atom] = periodic.moved(axis.coordinates[atom], boxes, axis.box_length)
-  }
-}
-
-// The links leave out one bond of each ring, so those have to be checked.
-fn check_whole(axis: Axis, bonds: [Bond]) {
-  claim succeeds == is_whole(axis, bonds)
-
-  for bond in bonds {
-    distance = Int(axis.coordinates[bond.first]) - axis.coordinates[bond.second]
-    if 2 * distance.abs() > axis.box_length { fail StillBroken { bond } }
   }
 }

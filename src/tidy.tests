@@ -1,4 +1,5 @@
 import random { Rng }
+import ./frame { BoxLength }
 import ./samples { lowest_connected, topology_of }
 import ./scenes { Scene }
 
@@ -130,7 +131,7 @@ test "a molecule is refused as too large only if it doesn't fit where it belongs
 // Makes the molecules whole, and gathers them with no regard for which of them touch.
 fn Tidier.only_gather(edit self, take frame: Frame) -> Frame {
   for i, edit axis in frame.axes {
-    make_whole(edit axis, @molecules)
+    reassembly.make_whole(edit axis, @molecules)
     moves = @gatherers[i].next_moves(find_spans(axis, @molecules), axis.box_length)
     move_molecules(edit axis, @molecules, moves)
   }
