@@ -153,7 +153,7 @@ pub fn write(
   spec var latest: Frame? = none
   counts = series.surviving_counts()
   for run, recording in series.recordings {
-    invariant tidier.is_after(latest, mode) and is_last_followed(latest)
+    invariant tidier.mode == mode and tidier.is_after(latest) and is_last_followed(latest)
 
     // A frame only survives if all of the later runs' frames come after it.
     invariant if latest is some(earlier) { comes_before(earlier.step, series, run) }
@@ -174,7 +174,7 @@ pub fn write(
     steps = recording.steps()
     file = recording.open()
     for number in 0..counts[run] {
-      invariant tidier.is_after(latest, mode) and is_last_followed(latest)
+      invariant tidier.mode == mode and tidier.is_after(latest) and is_last_followed(latest)
       invariant are_lost(lost, tidier.molecules, mode)
       invariant if latest is some(earlier) {
         if number == 0 {

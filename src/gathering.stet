@@ -27,8 +27,23 @@ pub data AxisTie { molecule: u32, leader: u32, boxes: Int }
 // path.
 pub type Mode = together | drift
 
+// A frame that's thinned out isn't written, and is only read for the paths that lead through it.
+// The anchor's path is followed through every kind.
+pub table FrameKind | follows_every_path: Bool {
+  gathered          | false  // The others are gathered around the anchor, and keep their touches.
+  drifting          | true
+  thinned           | false  // The others are left wherever they are.
+  thinned_drifting  | true
+}
+
+pub table frame_kind(mode: Mode, is_first: Bool, is_written: Bool) -> FrameKind {
+  :drift | false | true  => :drifting
+  :drift | false | false => :thinned_drifting
+  _      | _     | true  => :gathered
+  _      | _     | false => :thinned
+}
+
 pub type Gatherer {
-  pub readonly mode: Mode,
   pub readonly anchor: Size,
   large: List<Size>,
   pub readonly previous: Placed? = none,
@@ -64,8 +79,8 @@ pub spec fn AxisTie.is_kept_by(self, moves: [Int]) -> Bool {
 }
 
 // `sizes` has the number of atoms in each molecule.
-pub fn Gatherer.new(sizes: [Int], mode: Mode = :together) -> Gatherer {
-  claim result.mode == mode and result.previous is none and result.anchor < sizes.size
+pub fn Gatherer.new(sizes: [Int]) -> Gatherer {
+  claim result.previous is none and result.anchor < sizes.size
   claim every size in sizes { size <= sizes[result.anchor] }
   claim every earlier in 0..result.anchor { sizes[earlier] < sizes[result.anchor] }
 
@@ -74,24 +89,20 @@ pub fn Gatherer.new(sizes: [Int], mode: Mode = :together) -> Gatherer {
   // Ions and other small molecules are scattered through the solvent, and would hide its gap.
   numbers = List.filled_by(sizes.size, molecule => Size(molecule))
   large = numbers.filter(molecule => counts_as_large(sizes[molecule], sizes[anchor]))
-  Gatherer { mode, anchor, large }
+  Gatherer { anchor, large }
 }
 
-// Whether the next frame's molecules will just follow their paths, so that ties play no part.
-pub fn Gatherer.is_following_paths(self) -> Bool { @mode == :drift and @previous is not none }
-
-// Returns how many box lengths to move each molecule by. Call it for each frame in turn. In a frame
-// that isn't written, it only moves the molecules whose paths it has to follow.
+// Returns how many box lengths to move each molecule by. Call it for each frame in turn.
 pub fn Gatherer.next_moves(
   edit self,
+  kind: FrameKind,
   spans: [Span],
   box_length: BoxLength,
   ties: [AxisTie] = [],
-  is_written: Bool = true,
 ) -> List<Int> {
   proved require every span in spans { span.low <= span.high }
   proved require are_compatible(ties) and every tie in ties { tie.molecule != @anchor }
-  claim result.size == spans.size and @mode == old @mode and @anchor == old @anchor
+  claim result.size == spans.size and @anchor == old @anchor
   claim @previous is some(placed)
     and placed.box_length == box_length
     and placed.middles.size == spans.size
@@ -100,7 +111,7 @@ pub fn Gatherer.next_moves(
     }
 
   claim every molecule, span in spans {
-    if molecule == @anchor or (old self).is_following_paths() {
+    if molecule == @anchor or kind.follows_every_path {
       middle = halfway(span.low, span.high) + result[molecule] * box_length
       is_on_path(old @previous, molecule, middle, box_length)
     }
@@ -109,29 +120,34 @@ pub fn Gatherer.next_moves(
   // These are all that its moves depend on.
   claim @large == old @large
   claim every molecule, span in spans {
-    if molecule == @anchor or (old self).is_following_paths() {
+    if molecule == @anchor or kind.follows_every_path {
       result[molecule] == (old self).move_along_path(molecule, span, box_length)
     }
   }
 
   claim @anchor < spans.size
-    and if is_written and not (old self).is_following_paths() {
+    and if kind == :gathered {
       result == moves_to_gather(spans, box_length, ties, @large, @anchor, result[@anchor])
     }
 
-  claim if is_written and not (old self).is_following_paths() {
+  claim if kind == :gathered {
     every tie in ties { tie.is_kept_by(result) }
   }
 
   anchor_move = @move_along_path(@anchor, spans[@anchor], box_length)
-  moves = if @is_following_paths() {
-    List.filled_by(spans.size, molecule => @move_along_path(molecule, spans[molecule], box_length))
-  } else if is_written {
-    moves_to_gather(spans, box_length, ties, @large, @anchor, anchor_move)
-  } else {
-    var anchor_only = List.filled(spans.size, 0)
-    anchor_only[@anchor] = anchor_move
-    anchor_only
+  moves = match kind {
+    :gathered => moves_to_gather(spans, box_length, ties, @large, @anchor, anchor_move)
+    :drifting | :thinned_drifting => {
+      List.filled_by(
+        spans.size,
+        molecule => @move_along_path(molecule, spans[molecule], box_length),
+      )
+    }
+    :thinned => {
+      var anchor_only = List.filled(spans.size, 0)
+      anchor_only[@anchor] = anchor_move
+      anchor_only
+    }
   }
 
   middles = List.filled_by(spans.size, i => spans[i].middle() + moves[i] * box_length)

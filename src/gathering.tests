@@ -1,8 +1,14 @@
 import random
 
 // Places one frame's molecules, given as their two ends, and returns where their low ends go.
-fn Gatherer.place(edit self, box_length: BoxLength, ends: [(Int, Int)]) -> List<Int> {
-  moves = @next_moves(ends.map(((low, high)) => Span { low, high }), box_length)
+fn Gatherer.place(
+  edit self,
+  box_length: BoxLength,
+  ends: [(Int, Int)],
+  mode: Mode = :together,
+) -> List<Int> {
+  kind = frame_kind(mode, is_first: @previous is none, is_written: true)
+  moves = @next_moves(kind, ends.map(((low, high)) => Span { low, high }), box_length)
   List.filled_by(ends.size, i => ends[i].0 + moves[i] * box_length)
 }
 
@@ -31,10 +37,10 @@ test "a molecule that binds to another image of the anchor is shown bound" {
 }
 
 test "molecules that may drift are gathered at first, and then never jump" {
-  var gatherer = Gatherer.new([9, 5], :drift)
-  expect gatherer.place(100, [(70, 90), (0, 10)]) == [70, 100]
-  expect gatherer.place(100, [(70, 90), (40, 50)]) == [70, 140]
-  expect gatherer.place(100, [(70, 90), (80, 90)]) == [70, 180]
+  var gatherer = Gatherer.new([9, 5])
+  expect gatherer.place(100, [(70, 90), (0, 10)], :drift) == [70, 100]
+  expect gatherer.place(100, [(70, 90), (40, 50)], :drift) == [70, 140]
+  expect gatherer.place(100, [(70, 90), (80, 90)], :drift) == [70, 180]
 }
 
 test "a complex that's longer than half the box isn't torn, even among ions" {
@@ -49,11 +55,12 @@ test "if there's no gap, the molecules go nearest to the anchor" {
 }
 
 test "a box that breathes doesn't throw off a molecule that has drifted far" {
-  var gatherer = Gatherer.new([1], each(Mode.all))
+  mode = each(Mode.all)
+  var gatherer = Gatherer.new([1])
   for tenths in 0..2000 {
     length = 1000 + tenths % 2 * 50
     place = tenths * length / 10
-    expect gatherer.place(length, [(place % length, place % length)]) == [place]
+    expect gatherer.place(length, [(place % length, place % length)], mode) == [place]
   }
 }
 
@@ -129,7 +136,7 @@ test "every molecule goes where a slow model puts it" (seed: u64, mode: Mode) {
     sizes = List.filled_by(rng.between(1, 5), _ => [1, 2, 3, 20, 21, 30][rng.below(6)])
     most = sizes.sorted()[sizes.size - 1]
     anchor = sizes.find(most) else panic("it's one of them")
-    var gatherer = Gatherer.new(sizes, mode), earlier = List<Int>(), earlier_length = 0
+    var gatherer = Gatherer.new(sizes), earlier = List<Int>(), earlier_length = 0
     for _ in 0..4 {
       length = BoxLength(rng.between(1, 24))
       ends = sizes.map(_ => {
@@ -157,7 +164,7 @@ test "every molecule goes where a slow model puts it" (seed: u64, mode: Mode) {
         middles.map(middle => model_nearest(middle, center, length))
       }
 
-      expect gatherer.place(length, ends)
+      expect gatherer.place(length, ends, mode)
         == List.filled_by(sizes.size, i => ends[i].0 + wanted[i] - middles[i])
       (earlier, earlier_length) = (wanted, length)
     }

@@ -5,7 +5,7 @@ import ./complexes {
 }
 import ./drift
 import ./frame { Axis, Frame }
-import ./gathering { AxisTie, Gatherer, Mode, Span }
+import ./gathering { AxisTie, FrameKind, Gatherer, Mode, Span }
 import ./molecules { Molecules }
 import ./periodic { is_same_scene }
 import ./reassembly { StillBroken, can_be_made_whole, is_whole }
@@ -23,25 +23,31 @@ pub data Tidied { frame: Frame, loss: Loss? }
 pub type Tidier {
   pub readonly bonds: List<Bond>,
   pub readonly molecules: Molecules,
+  pub readonly mode: Mode,
   gatherers: [Gatherer; 3],
+  has_begun: Bool = false,
 }
   claim @molecules.is_numbered() and @molecules.follow(@bonds)
   claim every i in 0..3 { @molecules.is_largest(@gatherers[i].anchor) }
 
 pub fn Tidier.new(topology: Topology, mode: Mode = :together) -> Tidier {
   claim result.bonds == topology.bonds and result.molecules == molecules.find(topology)
-  claim result.is_after(none, mode)
+  claim result.mode == mode and result.is_after(none)
 
   found = molecules.find(topology)
-  gatherer = Gatherer.new(found.sizes(), mode)
-  Tidier { bonds: topology.bonds, molecules: found, gatherers: [gatherer, gatherer, gatherer] }
+  gatherer = Gatherer.new(found.sizes())
+  Tidier {
+    bonds: topology.bonds,
+    molecules: found,
+    mode,
+    gatherers: [gatherer, gatherer, gatherer],
+  }
 }
 
-// Whether it has this mode, and `last` is the last frame that it returned, if any.
-pub spec fn Tidier.is_after(self, last: Frame?, mode: Mode) -> Bool {
-  every i in 0..3 {
-    @gatherers[i].mode == mode and remembers(@gatherers[i].previous, last, i, @molecules)
-  }
+// Whether `last` is the last frame that it returned, if any.
+pub spec fn Tidier.is_after(self, last: Frame?) -> Bool {
+  @has_begun == (last is not none)
+    and every i in 0..3 { remembers(@gatherers[i].previous, last, i, @molecules) }
 }
 
 // Halfway between a molecule's two ends.
@@ -115,7 +121,7 @@ pub spec fn keeps_paths(last: Frame?, frame: Frame, molecules: Molecules, mode: 
 // spared the search for touches, which is most of the work.
 pub fn Tidier.tidy(edit self, take frame: Frame, is_written: Bool = true) -> Tidied {
   require frame.axes.all(axis => axis.coordinates.size == @molecules.molecule_of.size)
-  claim @bonds == old @bonds and @molecules == old @molecules
+  claim @bonds == old @bonds and @molecules == old @molecules and @mode == old @mode
   claim if succeeds { result.frame.step == (old frame).step }
   claim if succeeds {
     every i in 0..3 { is_same_scene(result.frame.axes[i], (old frame).axes[i]) }
@@ -130,20 +136,20 @@ pub fn Tidier.tidy(edit self, take frame: Frame, is_written: Bool = true) -> Tid
   }
 
   claim every last: Frame? {
-    every mode: Mode {
-      if succeeds and (old self).is_after(last, mode) {
-        keeps_paths(last, result.frame, @molecules, mode)
-          and @is_after(result.frame, mode)
-          and if is_written {
-            keeps_touches(last is none, result.frame, @molecules, mode)
-              and result.loss == loss_in(last is none, result.frame, @molecules, mode)
-          } else {
-            result.loss is none
-          }
-      }
+    if succeeds and (old self).is_after(last) {
+      @is_after(result.frame)
+        and keeps_paths(last, result.frame, @molecules, @mode)
+        and if is_written {
+          keeps_touches(last is none, result.frame, @molecules, @mode)
+            and result.loss == loss_in(last is none, result.frame, @molecules, @mode)
+        } else {
+          result.loss is none
+        }
     }
   }
 
+  kind = gathering.frame_kind(@mode, is_first: not @has_begun, is_written: is_written)
+  @has_begun = true
   for edit axis in frame.axes { reassembly.make_whole(edit axis, @molecules) }
 
   // Following the bonds is all that it takes.
@@ -151,40 +157,36 @@ pub fn Tidier.tidy(edit self, take frame: Frame, is_written: Bool = true) -> Tid
     if can_be_made_whole((old frame).axes[i], @bonds) { is_whole(frame.axes[i], @bonds) }
   }
 
-  is_drifting = @gatherers[0].is_following_paths()
-  fit = if is_drifting or not is_written { Fit {} } else { complexes.find_ties(frame, @molecules) }
+  fit = if kind == :gathered { complexes.find_ties(frame, @molecules) } else { Fit {} }
 
   spec whole = frame
-  spec is_tied = is_written and every i in 0..3 { not @gatherers[i].is_following_paths() }
   for i, edit axis in frame.axes {
     invariant every done in 0..i {
       is_same_scene(frame.axes[done], whole.axes[done])
         and is_whole(frame.axes[done], @bonds)
-        and has_placed(old @gatherers[done], @gatherers[done], frame.axes[done], @molecules)
+        and has_placed(old @gatherers[done], @gatherers[done], kind, frame.axes[done], @molecules)
     }
 
     // Each axis so far has been moved so as to keep the touches.
     invariant every done in 0..i {
-      if is_tied { is_rebuilt(whole, done, frame.axes[done], @molecules) }
+      if kind == :gathered { is_rebuilt(whole, done, frame.axes[done], @molecules) }
     }
 
-    gather(edit axis, i, edit @gatherers[i], @molecules, fit.ties, is_written)
+    gather(edit axis, i, edit @gatherers[i], @molecules, kind, fit.ties)
 
     // Both ends of a bond have had the same move.
     prove if is_whole(whole.axes[i], @bonds) { is_whole(axis, @bonds) }
     reassembly.check_whole(axis, @bonds)
   }
 
-  prove if is_tied { is_rebuilt_well(whole, frame, @molecules) } by {
+  prove if kind == :gathered { is_rebuilt_well(whole, frame, @molecules) } by {
     rebuilt_frame_is_touching(whole, frame, @molecules)
   }
 
-  loss: Loss? = if fit.is_any_around {
-    :around_box
-  } else if is_drifting and is_written and drift.finds_drift_loss(frame, @molecules) {
-    :drift
-  } else {
-    none
+  loss: Loss? = match kind {
+    :gathered if fit.is_any_around => :around_box
+    :drifting if drift.finds_drift_loss(frame, @molecules) => :drift
+    else => none
   }
 
   Tidied { frame, loss }
@@ -196,8 +198,8 @@ fn gather(
   i: Int,
   edit gatherer: Gatherer,
   molecules: Molecules,
+  kind: FrameKind,
   ties: [Tie],
-  is_written: Bool,
 ) {
   proved require molecules.is_numbered() and axis.coordinates.size == molecules.molecule_of.size
   proved require every j in 0..ties.size {
@@ -214,8 +216,8 @@ fn gather(
     if succeeds and molecules.follow(bonds) and is_whole(old axis, bonds) { is_whole(axis, bonds) }
   }
 
-  claim if succeeds { has_placed(old gatherer, gatherer, axis, molecules) }
-  claim if succeeds and is_written and 0 <= i < 3 and not (old gatherer).is_following_paths() {
+  claim if succeeds { has_placed(old gatherer, gatherer, kind, axis, molecules) }
+  claim if succeeds and kind == :gathered and 0 <= i < 3 {
     any moves: List<Int> {
       moves.size == molecules.count()
         and is_moved(old axis, axis, molecules.molecule_of, moves)
@@ -226,7 +228,7 @@ fn gather(
   axis_ties =
     ties.map(tie => AxisTie { molecule: tie.molecule, leader: tie.leader, boxes: tie.boxes[i] })
   spans = find_spans(axis, molecules)
-  moves = gatherer.next_moves(spans, axis.box_length, axis_ties, is_written)
+  moves = gatherer.next_moves(kind, spans, axis.box_length, axis_ties)
   move_molecules(edit axis, molecules, moves)
   prove every molecule, span in spans {
     middle(axis, molecules.molecule_of, molecule)

@@ -132,7 +132,7 @@ test "a molecule is refused as too large only if it doesn't fit where it belongs
 fn Tidier.only_gather(edit self, take frame: Frame) -> Frame {
   for i, edit axis in frame.axes {
     reassembly.make_whole(edit axis, @molecules)
-    moves = @gatherers[i].next_moves(find_spans(axis, @molecules), axis.box_length)
+    moves = @gatherers[i].next_moves(:gathered, find_spans(axis, @molecules), axis.box_length)
     move_molecules(edit axis, @molecules, moves)
   }
 

@@ -71,12 +71,17 @@ spec fn remembers(previous: gathering.Placed?, last: Frame?, i: Int, molecules: 
 }
 
 // Whether a gatherer has gone from `before` to `after` by placing the molecules on this axis.
-spec fn has_placed(before: Gatherer, after: Gatherer, axis: Axis, molecules: Molecules) -> Bool {
-  after.mode == before.mode
-    and after.previous is some(placed)
+spec fn has_placed(
+  before: Gatherer,
+  after: Gatherer,
+  kind: FrameKind,
+  axis: Axis,
+  molecules: Molecules,
+) -> Bool {
+  after.previous is some(placed)
     and has_middles(placed, axis, molecules)
     and every molecule, its in placed.middles {
-      if molecule == before.anchor or before.is_following_paths() {
+      if molecule == before.anchor or kind.follows_every_path {
         gathering.is_on_path(before.previous, molecule, its, axis.box_length)
       }
     }
