@@ -1,6 +1,5 @@
 // The command line of trajclean.
 import cli
-import file_changes { Writer }
 import io
 import streams
 import system
@@ -10,6 +9,7 @@ import ./gathering
 import ./recording { Recording }
 import ./refusal { Refusal }
 import ./report
+import ./saving { has_seen_no_file, has_seen_no_input_at, has_seen_no_leftover }
 import ./selection
 import ./series { MissingRestarts, Series }
 import ./stretch { Choice, Gaps, Stretch }
@@ -53,102 +53,12 @@ CleanOptions is cli.Cli {
 PackOptions is cli.Cli { out as "-o --out FILE" }
 
 // Nothing changes a file but `save`, which has its own claims, as its two callers do.
-claim never uses files except [files.read, save]
-claim never uses save except [clean, pack]
+claim never uses files except [files.read, saving.save]
+claim never uses saving.save except [clean, pack]
 
 // A file's name may have control characters in it, which these two escape.
 fn print(line: Str) { io.with_stdout(add => add("{system.unquoted_line(line)}\n")) }
 fn log(message: Str) { Log.line("trajclean: {system.unquoted_line(message)}") }
-
-// Whether it has looked at this path, and found neither a regular file nor a link to one.
-spec fn has_seen_no_file(path: Path) -> Bool {
-  any io.stat(seen) returned found {
-    seen == path and not (found is some(stat) and stat.kind == :file)
-  }
-}
-
-spec fn has_seen_device(path: Path) -> Bool {
-  any io.stat(seen) returned found { seen == path and found?.kind == :char_device }
-}
-
-// Whether it has followed this path's links, and found no file that a save would take for a
-// leftover.
-spec fn has_seen_no_leftover(path: Path) -> Bool {
-  (any io.real_path(seen) returned real { seen == path and not real.ends_with(".saving~") })
-    or io.real_path(path) failed io.Error { reason: :missing | :not_folder, .. }
-}
-
-// A killed save leaves a hidden file, which the next save of the same output removes.
-fn refuse_leftover(input: cli.File) {
-  // A pipe has no real path, and a missing file is reported when it's opened.
-  real = io.real_path(input.path()) catch io.Error { reason: :missing | :not_folder, .. } { return }
-  if real.ends_with(".saving~") {
-    fail refusal.of_file(
-      input.text(),
-      "a save may remove a file whose name ends in .saving~, so rename it first",
-    )
-  }
-}
-
-fn refuse_input_as_output(input: cli.File, output: Path) {
-  if io.is_same_file(input.path(), output) {
-    fail refusal.of_file(input.text(), "it's an input, so it can't be the output")
-  }
-}
-
-// Anything but a regular file is left to the save, which accepts /dev/null and refuses a folder.
-fn refuse_existing_output(path: Path, name: Str) {
-  if io.stat(path) is some(stat) and stat.kind == :file {
-    fail refusal.of_file(name, "it already exists, and is only replaced with --force")
-  }
-}
-
-// Without --force, it refuses a file that's there when it begins, or when its own is on the disk.
-//
-// A save that can only make a new file would leave no moment unguarded. But it makes every other
-// save of that name fail as busy while it runs, even one with --force.
-fn save<E>(
-  path: Path,
-  name: Str,
-  force: Bool,
-  fill: fn(fn([u8]) fails io.Error) fails E | io.Error,
-) {
-  claim never uses files except [
-    files.read,
-    io.save_with,
-    file_changes.save_by_writer,
-    Writer.add,
-    Writer.sync,
-  ]
-  claim before io.save_with(target, _, _) { target == path and (force or has_seen_device(path)) }
-  claim before file_changes.save_by_writer(target, _, _) {
-    target == path and has_seen_no_file(path)
-  }
-
-  // A Writer can't write to /dev/null, which has nothing to lose.
-  if force or (io.stat(path) is some(stat) and stat.kind == :char_device) {
-    io.save_with(path, fill)
-    return
-  }
-
-  refuse_existing_output(path, name)
-  file_changes.save_by_writer(path, writer => {
-    // The recording only gets its name if this succeeds.
-    claim if succeeds { last look_again(_, seen, _) returned _ and seen == path }
-
-    fill(bytes => writer.add(bytes))
-    look_again(edit writer, path, name)
-  })
-}
-
-// The save would sync anyway, but that can take seconds, so it has to come before the last look.
-fn look_again(edit writer: Writer, path: Path, name: Str) {
-  claim before io.stat(_) { Writer.sync returned _ }
-  claim if succeeds { has_seen_no_file(path) }
-
-  writer.sync()
-  refuse_existing_output(path, name)
-}
 
 fn scan(file: cli.File) -> (Recording, Topology) {
   (found, topology) = recording.scan(file.path(), file.text())
@@ -261,7 +171,7 @@ fn clean(runs: Runs, options: CleanOptions) {
 
   // It warns of what's true of the output, once that's saved, and before the report.
   claim before warn(missing, lost, gaps) {
-    save returned _ and any cleaning.write(joined, _, _, _, _) returned its_lost {
+    saving.save returned _ and any cleaning.write(joined, _, _, _, _) returned its_lost {
       lost == its_lost
         and joined.has_first_missing(missing)
         and options.stretch.has_first_gap(joined.steps(), gaps)
@@ -272,26 +182,19 @@ fn clean(runs: Runs, options: CleanOptions) {
   claim before print(_) { warn returned _ }
   claim never uses log except [join, warn]
 
-  // It saves only the output, and only once it has seen that no input is that file.
-  claim before save(path, _, force, _) {
-    path == options.out.path()
+  // It saves only the output, and only once it has seen that this can't harm an input.
+  claim before saving.save(output, force, _) {
+    output.path() == options.out.path()
       and force == options.force
-      and every file in runs { io.is_same_file(file.path(), path) returned false }
-  }
-
-  // Nor could the save remove an input as a leftover.
-  claim before save(_, _, _, _) {
-    every file in runs { has_seen_no_leftover(file.path()) }
+      and has_seen_no_input_at(output.path(), runs)
+      and has_seen_no_leftover(runs)
   }
 
   // Without --force, it neither reads nor saves until it has seen that no file would be replaced.
   claim before join(_) { options.force or has_seen_no_file(options.out.path()) }
-  claim before save(path, _, _, _) { options.force or has_seen_no_file(path) }
+  claim before saving.save(output, _, _) { options.force or has_seen_no_file(output.path()) }
 
-  output = options.out.path()
-  for file in runs { refuse_leftover(file) }
-  for file in runs { refuse_input_as_output(file, output) }
-  if not options.force { refuse_existing_output(output, options.out.text()) }
+  saving.check_before_reading(runs, options.out, options.force)
   joined = join(runs)
   request = selection.Request {
     groups: options.select,
@@ -303,7 +206,7 @@ fn clean(runs: Runs, options: CleanOptions) {
   choice = choose_frames(joined, options.stretch)
   mode: gathering.Mode = if options.drift { :drift } else { :together }
   var lost = List<LostTouch>()
-  save(output, options.out.text(), options.force, add => {
+  saving.save(options.out, options.force, add => {
     lost = cleaning.write(joined, chosen.subset, choice, mode, add)
   })
 
@@ -353,18 +256,16 @@ fn each_line_with_ending<E>(path: Path, handle: fn([u8]) fails E) {
 }
 
 fn pack(text: cli.File, options: PackOptions) {
-  claim before save(path, _, force, _) {
-    path == options.out.path()
+  claim before saving.save(output, force, _) {
+    output.path() == options.out.path()
       and force == options.force
-      and io.is_same_file(text.path(), path) returned false
-      and has_seen_no_leftover(text.path())
+      and has_seen_no_input_at(output.path(), [text])
+      and has_seen_no_leftover([text])
   }
 
-  output = options.out.path()
-  refuse_leftover(text)
-  refuse_input_as_output(text, output)
+  saving.check_before_reading([text], options.out, options.force)
   var packer = text_form.Packer.new(), line_number = 0
-  save(output, options.out.text(), options.force, add => {
+  saving.save(options.out, options.force, add => {
     each_line_with_ending(text.path(), line => {
       line_number += 1
       add(packer.read_line(line))
