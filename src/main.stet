@@ -11,11 +11,11 @@ import ./refusal { Refusal }
 import ./report
 import ./saving { has_seen_no_file, has_seen_no_input_at, has_seen_no_leftover }
 import ./selection
-import ./series { MissingRestarts, Series }
-import ./stretch { Choice, Gaps, Stretch }
+import ./series { Series }
+import ./stretch { Choice, Stretch }
 import ./text_form
-import ./tidy { Loss }
 import ./topology { Topology }
+import ./warnings { warn }
 
 // Joins restarted molecular recordings, removes the water and makes the molecules whole.
 type Command =
@@ -56,16 +56,12 @@ PackOptions is cli.Cli { out as "-o --out FILE" }
 claim never uses files except [files.read, saving.save]
 claim never uses saving.save except [clean, pack]
 
-// A file's name may have control characters in it, which these two escape.
+// A file's name may have control characters in it, which this escapes.
 fn print(line: Str) { io.with_stdout(add => add("{system.unquoted_line(line)}\n")) }
-fn log(message: Str) { Log.line("trajclean: {system.unquoted_line(message)}") }
 
 fn scan(file: cli.File) -> (Recording, Topology) {
   (found, topology) = recording.scan(file.path(), file.text())
-  if found.is_cut_short {
-    log("{found.name}: warning: its last frame is cut short, and is left out")
-  }
-
+  warnings.warn_if_cut_short(found)
   (found, topology)
 }
 
@@ -100,33 +96,6 @@ fn join(runs: Runs) -> Series {
   }
 
   joined
-}
-
-spec fn has_logged(message: Str) -> Bool {
-  any log(logged) returned _ { logged == message }
-}
-
-fn warn(missing: MissingRestarts?, lost: [LostTouch], gaps: Gaps?) {
-  claim if missing is some(found) { has_logged(report.missing_restarts(found)) }
-  claim every loss: Loss {
-    if report.lost_touches(lost, loss) is some(message) { has_logged(message) }
-  }
-
-  claim if gaps is some(found) { has_logged(report.uneven_spacing(found)) }
-
-  // It gives no others.
-  claim log.calls.size
-    == [
-      missing is not none,
-      lost.any(entry => entry.loss == :around_box),
-      lost.any(entry => entry.loss == :drift),
-      gaps is not none,
-    ].count(is_due => is_due)
-
-  if missing is some(found) { log(report.missing_restarts(found)) }
-  if report.lost_touches(lost, :around_box) is some(message) { log(message) }
-  if report.lost_touches(lost, :drift) is some(message) { log(message) }
-  if gaps is some(found) { log(report.uneven_spacing(found)) }
 }
 
 // Whether these are just the frames that were asked for, and there are some if any were.
@@ -180,7 +149,7 @@ fn clean(runs: Runs, options: CleanOptions) {
 
   claim if succeeds { warn returned _ and warn.calls.size == 1 }
   claim before print(_) { warn returned _ }
-  claim never uses log except [join, warn]
+  claim never uses warnings.log except [join, warn]
 
   // It saves only the output, and only once it has seen that this can't harm an input.
   claim before saving.save(output, force, _) {

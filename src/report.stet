@@ -1,11 +1,8 @@
 // What the commands tell the user about recordings.
-import ./cleaning { LostTouch }
 import ./frame { Step }
 import ./recording { Recording }
 import ./selection { Selection }
-import ./series { MissingRestarts }
-import ./stretch { Choice, Gaps }
-import ./tidy { Loss }
+import ./stretch { Choice }
 import ./topology { Bond, Topology }
 
 pub fn contents(recording: Recording, topology: Topology) -> List<Text> {
@@ -46,29 +43,6 @@ pub fn kept_molecules(selection: Selection) -> Text {
   if unselected > 0 { line.add(" and {unselected.with_commas()} not selected") }
   if selection.omitted_atoms is some(count) { line.add("; omitted {count.with_noun("atom")}") }
   line
-}
-
-pub fn missing_restarts(missing: MissingRestarts) -> Text {
-  restarts = missing.count.with_noun("restart")
-  "warning: no file is given for {restarts}, first for restart {missing.first}"
-}
-
-// Returns none if no frame has this kind of loss.
-pub fn lost_touches(lost: [LostTouch], loss: Loss) -> Text? {
-  claim (result is not none) == any entry in lost { entry.loss == loss }
-
-  first = try lost.first_where(entry => entry.loss == loss)
-  count = lost.count(entry => entry.loss == loss).with_noun("frame")
-  what = match loss {
-    :around_box => "touches go around the box"
-    :drift => "--drift loses a touch"
-  }
-
-  "warning: {what} in {count}, first at step {first.step}"
-}
-
-pub fn uneven_spacing(gaps: Gaps) -> Text {
-  "warning: --every finds no frame at {gaps.count.with_noun("step")}, first at step {gaps.first}"
 }
 
 pub fn none_chosen(joined_steps: [Step]) -> Text {
