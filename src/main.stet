@@ -12,7 +12,7 @@ import ./report
 import ./saving { has_seen_no_file, has_seen_no_input_at, has_seen_no_leftover }
 import ./selection
 import ./series { Series }
-import ./stretch { Choice, Stretch }
+import ./stretch { Stretch }
 import ./text_form
 import ./topology { Topology }
 import ./warnings { warn }
@@ -98,27 +98,6 @@ fn join(runs: Runs) -> Series {
   joined
 }
 
-// Whether these are just the frames that were asked for, and there are some if any were.
-spec fn is_choice_of(choice: Choice, joined: Series, wanted: Stretch) -> Bool {
-  opaque
-  wanted.is_met_by(joined.steps(), choice) and (wanted == Stretch {} or not choice.steps.is_empty())
-}
-
-fn choose_frames(joined: Series, wanted: Stretch) -> Choice {
-  claim if succeeds { is_choice_of(result, joined, wanted) }
-
-  steps = joined.steps()
-  choice = wanted.choose(steps)
-  if wanted.is_given() and choice.steps.is_empty() {
-    // Damage may hide the frames that were asked for, so it's the first thing to report.
-    counts = joined.surviving_counts()
-    for at, found in joined.recordings { found.check_none_hidden(counts[at], wanted.to) }
-    fail Refusal { message: report.none_chosen(steps) }
-  }
-
-  choice
-}
-
 fn clean(runs: Runs, options: CleanOptions) {
   // `cleaning.write` says what's written. It's given the runs, the molecules and the frames that
   // were asked for.
@@ -131,7 +110,7 @@ fn clean(runs: Runs, options: CleanOptions) {
 
     is_series_of(joined, runs)
       and request.is_met_by(joined.topology, kept)
-      and is_choice_of(choice, joined, options.stretch)
+      and joined.is_choice_for(options.stretch, choice)
       and (mode == :drift) == options.drift
   }
 
@@ -172,7 +151,7 @@ fn clean(runs: Runs, options: CleanOptions) {
   }
 
   chosen = selection.select(joined.topology, request)
-  choice = choose_frames(joined, options.stretch)
+  choice = joined.choose_frames(options.stretch)
   mode: gathering.Mode = if options.drift { :drift } else { :together }
   var lost = List<LostTouch>()
   saving.save(options.out, options.force, add => {

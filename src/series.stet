@@ -1,8 +1,10 @@
 // The recordings of one simulation, in the order of their restarts.
 import ./frame { Step }
 import ./recording { Recording }
-import ./refusal
+import ./refusal { Refusal }
+import ./report
 import ./restarts
+import ./stretch { Choice, Stretch }
 import ./topology { Topology }
 
 // The fields can't be written from outside, so `add` is the only way to join two recordings.
@@ -147,4 +149,25 @@ pub fn Series.steps(self) -> restarts.Steps {
   for run, recording in @recordings { steps.extend(recording.steps()[..counts[run]]) }
 
   restarts.Steps(steps)
+}
+
+// Whether these are just the frames that were asked for, and there are some if any were.
+pub spec fn Series.is_choice_for(self, wanted: Stretch, choice: Choice) -> Bool {
+  opaque
+  wanted.is_met_by(@steps(), choice) and (wanted == Stretch {} or not choice.steps.is_empty())
+}
+
+pub fn Series.choose_frames(self, wanted: Stretch) -> Choice {
+  claim if succeeds { @is_choice_for(wanted, result) }
+
+  steps = @steps()
+  choice = wanted.choose(steps)
+  if wanted.is_given() and choice.steps.is_empty() {
+    // Damage may hide the frames that were asked for, so it's the first thing to report.
+    counts = @surviving_counts()
+    for at, found in @recordings { found.check_none_hidden(counts[at], wanted.to) }
+    fail Refusal { message: report.none_chosen(steps) }
+  }
+
+  choice
 }
