@@ -1,7 +1,6 @@
 // The command line of trajclean.
 import cli
 import io
-import streams
 import system
 import ./cleaning { LostTouch }
 import ./frame { Frame }
@@ -192,17 +191,6 @@ fn each_frame<E>(found: Recording, topology: Topology, handle: fn(Frame) fails E
   for number in 0..count { handle(found.read_frame(input, number, every_atom)) }
 }
 
-const byte_order_mark = "\u{feff}"
-
-// `Reader.each_line` would hide whether the last line has an ending.
-fn each_line_with_ending<E>(path: Path, handle: fn([u8]) fails E) {
-  var input = io.reader(path), lines = streams.LineReader.new(system.no_limit)
-  while lines.next(() => input.next()) catch streams.LineTooLong(_) { panic("there's no limit") } {
-    line = lines.line_with_ending()
-    handle(if lines.number == 1 { line.strip_prefix(byte_order_mark) else line } else { line })
-  }
-}
-
 fn pack(text: cli.File, options: PackOptions) {
   claim before saving.save(output, force, _) {
     output.path() == options.out.path()
@@ -212,17 +200,7 @@ fn pack(text: cli.File, options: PackOptions) {
   }
 
   saving.check_before_reading([text], options.out, options.force)
-  var packer = text_form.Packer.new(), line_number = 0
-  saving.save(options.out, options.force, add => {
-    each_line_with_ending(text.path(), line => {
-      line_number += 1
-      add(packer.read_line(line))
-    }) catch text_form.Problem(problem) {
-      fail refusal.of_file(text.text(), "line {line_number}: {problem.message}")
-    }
-
-    add(packer.finish() catch problem { fail refusal.of_file(text.text(), problem.message) })
-  })
+  saving.save(options.out, options.force, add => text_form.pack_file(text.path(), text.text(), add))
 }
 
 fn run(command: Command) {

@@ -1,19 +1,23 @@
 // A recording as lines of text, for people and for other programs. FORMAT.md describes it.
+import io
+import streams
+import system
 import ./frame { Axis, BoxLength, Frame, Step }
 import ./header { Header }
 import ./packing
+import ./refusal
 import ./topology { Atom, Bond, Name, Topology }
 
-pub table Problem | message: Str {
-  no_restart      | "expected `restart NUMBER` first, with a number from 0 to 2^32 - 1"
-  unknown_line    | "expected `atom GROUP NAME`, `bond ATOM ATOM` or `frame STEP box X Y Z`"
-  bad_name        | "a group or a name is 1 to 255 characters of printable ASCII"
-  bad_bond        | "a bond joins two different atoms that are listed above it, counted from 0"
-  bad_frame       | "expected `frame STEP box X Y Z`, with box lengths from 1 to 2^31 - 1"
-  step_too_low    | "a frame's step has to be higher than that of the frame before"
-  bad_position    | "expected an atom's position, as three whole numbers that fit in 32 bits"
-  last_frame      | "the last frame doesn't have a position for every atom"
-  no_newline      | "the last line has no newline, so the text may be cut short"
+table Problem  | message: Str {
+  no_restart   | "expected `restart NUMBER` first, with a number from 0 to 2^32 - 1"
+  unknown_line | "expected `atom GROUP NAME`, `bond ATOM ATOM` or `frame STEP box X Y Z`"
+  bad_name     | "a group or a name is 1 to 255 characters of printable ASCII"
+  bad_bond     | "a bond joins two different atoms that are listed above it, counted from 0"
+  bad_frame    | "expected `frame STEP box X Y Z`, with box lengths from 1 to 2^31 - 1"
+  step_too_low | "a frame's step has to be higher than that of the frame before"
+  bad_position | "expected an atom's position, as three whole numbers that fit in 32 bits"
+  last_frame   | "the last frame doesn't have a position for every atom"
+  no_newline   | "the last line has no newline, so the text may be cut short"
 }
 
 pub fn header_text(restart: u32, topology: Topology) -> Text {
@@ -33,19 +37,41 @@ pub fn frame_text(frame: Frame) -> Text {
   text
 }
 
+// Reads a file of text, and passes its recording to `add`, a piece at a time.
+pub fn pack_file(path: Path, name: Str, add: fn([u8]) fails io.Error) {
+  var packer = Packer {}, line_number = 0
+  each_line_with_ending(path, line => {
+    line_number += 1
+    add(packer.read_line(line))
+  }) catch Problem(problem) {
+    fail refusal.of_file(name, "line {line_number}: {problem.message}")
+  }
+
+  add(packer.finish() catch problem { fail refusal.of_file(name, problem.message) })
+}
+
+const byte_order_mark = "\u{feff}"
+
+// `Reader.each_line` would hide whether the last line has an ending.
+fn each_line_with_ending<E>(path: Path, handle: fn([u8]) fails E) {
+  var input = io.reader(path), lines = streams.LineReader.new(system.no_limit)
+  while lines.next(() => input.next()) catch streams.LineTooLong(_) { panic("there's no limit") } {
+    line = lines.line_with_ending()
+    handle(if lines.number == 1 { line.strip_prefix(byte_order_mark) else line } else { line })
+  }
+}
+
 // Turns text into a recording, a line at a time, and holds no more than one frame.
-pub type Packer {
+type Packer {
   restart: u32? = none,
   topology: Topology = Topology { atoms: [], bonds: [] },
   frame: Frame? = none,
   ends_with_newline: Bool = false,
 }
 
-pub fn Packer.new() -> Packer { Packer {} }
-
 // Takes a line with its ending, and returns the bytes of the header or the frame that it brings to
 // an end, if any.
-pub fn Packer.read_line(edit self, line: [u8]) -> List<u8> {
+fn Packer.read_line(edit self, line: [u8]) -> List<u8> {
   @ends_with_newline = line.ends_with("\n")
   words = line.words().list()
   if words.is_empty() or words[0].starts_with("#") { return [] }
@@ -69,7 +95,7 @@ pub fn Packer.read_line(edit self, line: [u8]) -> List<u8> {
 }
 
 // Call it at the end of the text, for the last of the bytes.
-pub fn Packer.finish(self) -> List<u8> {
+fn Packer.finish(self) -> List<u8> {
   bytes = @finish_part()
   if not @ends_with_newline { fail Problem.no_newline }
   bytes

@@ -1,5 +1,5 @@
 fn pack(text: Str) -> List<u8> {
-  var packer = Packer.new(), bytes = List<u8>()
+  var packer = Packer {}, bytes = List<u8>()
   for line in text.lines() { bytes.extend(packer.read_line("{line}\n")) }
   bytes + packer.finish()
 }
