@@ -35,7 +35,7 @@ pub fn kept_frames(recording: Recording, count: Size, choice: Choice) -> Text {
 }
 
 pub fn kept_molecules(selection: Selection) -> Text {
-  kept = selection.fates.count(fate => fate == :kept).with_noun("molecule")
+  kept = selection.molecule_count.with_noun("molecule")
   water = selection.fates.count(fate => fate == :water)
   unselected = selection.fates.count(fate => fate == :unselected)
   var line =

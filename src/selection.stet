@@ -13,17 +13,22 @@ const usual_water: List<Text> = [
 // If `groups` is empty, everything but water is selected. `omit` has patterns for atoms' names.
 pub data Request { groups: List<Text> = [], other_water: List<Text> = [], omit: List<Text> = [] }
 
-// A molecule is `omitted` if it was selected, but has no atom left.
-pub type Fate = kept | water | unselected | omitted
+// What water and the groups make of a molecule, before any of its atoms is omitted.
+pub type Fate = selected | water | unselected
 
-// `fates` has one for each molecule of the original topology. `omitted_atoms` counts those of the
-// selected molecules, and is none if nothing was to be omitted.
-pub data Selection { subset: Subset, fates: List<Fate>, omitted_atoms: Int? = none }
+pub data Selection {
+  subset: Subset,
+  fates: List<Fate>,    // There's one for each molecule of the original topology.
+  molecule_count: Int,  // The selected molecules that have an atom left.
+
+  // It counts those of the selected molecules, and is none if nothing was to be omitted.
+  omitted_atoms: Int?,
+}
 
 // Water that's bonded to something else, such as a metal ion, is part of that molecule.
 table fate(is_all_water: Bool, has_selected_atom: Bool) -> Fate {
   true  | _     => :water
-  false | true  => :kept
+  false | true  => :selected
   false | false => :unselected
 }
 
@@ -119,14 +124,45 @@ pub fn select(topology: Topology, request: Request) -> Selection {
     == (request.can_select(topology) and (request.omit.is_empty() or request.can_omit(topology)))
   claim if succeeds { request.is_met_by(topology, result.subset) }
 
-  // A misspelled group would otherwise give a recording that quietly keeps its water.
+  // Water and the groups are settled first, in the input, and so are their refusals.
+  check_water_groups(topology, request)
+  found = molecules.find(topology)
+  fates = find_fates(topology, found, request)
+  selected = topology.subset(found.molecule_of.map(molecule => fates[molecule] == :selected))
+  check_selected(topology, request, selected)
+
+  // Only then is any atom omitted.
+  proof selection_is_uncut(topology, found, request, selected)
+  selected_atoms = selected.originals.size
+  is_omitting = not request.omit.is_empty()
+  subset = if is_omitting { omit_atoms(topology, found, request, selected) } else { selected }
+
+  Selection {
+    fates,
+    molecule_count: count_molecules(found, subset),
+    omitted_atoms: if is_omitting { selected_atoms - subset.originals.size } else { none },
+    subset,
+  }
+}
+
+// A misspelled group would otherwise give a recording that quietly keeps its water.
+fn check_water_groups(topology: Topology, request: Request) {
+  claim succeeds == request.has_its_water(topology)
+
   for group in request.other_water {
     if not topology.atoms.any(atom => atom.group == group) {
       fail Refusal { message: "no atom is in the --water group {group}" }
     }
   }
+}
 
-  found = molecules.find(topology)
+fn find_fates(topology: Topology, found: Molecules, request: Request) -> List<Fate> {
+  proved require found.is_numbered() and found.are_those_of(topology)
+  claim result.size == found.count() and every atom, molecule in found.molecule_of {
+    (result[molecule] == :selected)
+      == (request.is_selected(topology, atom) and not request.is_water(topology, atom))
+  }
+
   water = Set.of(usual_water + request.other_water)
   selected = Set.of(request.groups)
   var is_all_water = List.filled(found.count(), true)
@@ -158,38 +194,32 @@ pub fn select(topology: Topology, request: Request) -> Selection {
     has_selected_atom[molecule] == request.is_selected(topology, atom)
   }
 
-  fates = List.filled_by(found.count(), i => fate(is_all_water[i], has_selected_atom[i]))
-  subset = topology.subset(found.molecule_of.map(molecule => fates[molecule] == :kept))
-  proof refusals_are_right(topology, request, subset)
+  List.filled_by(found.count(), i => fate(is_all_water[i], has_selected_atom[i]))
+}
+
+fn check_selected(topology: Topology, request: Request, selected: Subset) {
+  proved require request.has_its_water(topology) and request.selects(topology, selected)
+  claim succeeds == request.can_select(topology)
+
+  proof refusals_are_right(topology, request, selected)
 
   // A misspelled group would otherwise give a recording that quietly lacks a molecule.
   for group in request.groups {
-    if not subset.topology.atoms.any(atom => atom.group == group) {
+    if not selected.topology.atoms.any(atom => atom.group == group) {
       fail Refusal { message: "no molecule but water has an atom in the group {group}" }
     }
   }
 
-  if subset.originals.is_empty() {
+  if selected.originals.is_empty() {
     fail Refusal { message: "there's nothing but water to keep" }
   }
-
-  selection = Selection { subset, fates }
-  if not request.omit.is_empty() { return omit_atoms(topology, found, selection, request) }
-
-  proof molecules.whole_molecules_are_not_cut(found, topology, request.wanted(topology))
-  proof molecules.only_cuts_change_molecules(selection.subset, topology, request.wanted(topology))
-  selection
 }
 
-fn omit_atoms(
-  topology: Topology,
-  found: Molecules,
-  selection: Selection,
-  request: Request,
-) -> Selection {
-  proved require found.are_those_of(topology) and request.selects(topology, selection.subset)
+// Returns what's left of the selected atoms.
+fn omit_atoms(topology: Topology, found: Molecules, request: Request, selected: Subset) -> Subset {
+  proved require found.are_those_of(topology) and request.selects(topology, selected)
   claim succeeds == request.can_omit(topology)
-  claim if succeeds { request.is_met_by(topology, result.subset) }
+  claim if succeeds { request.is_met_by(topology, result) }
 
   // A misspelled name would otherwise give a recording that quietly keeps those atoms.
   for pattern in request.omit {
@@ -199,10 +229,9 @@ fn omit_atoms(
   }
 
   var is_kept = List.filled(topology.atoms.size, false)
-  for at, atom in selection.subset.originals {
+  for at, atom in selected.originals {
     invariant every its in 0..is_kept.size {
-      is_kept[its]
-        == (selection.subset.originals[..at].has(u32(its)) and not request.omits(topology, its))
+      is_kept[its] == (selected.originals[..at].has(u32(its)) and not request.omits(topology, its))
     }
 
     is_kept[atom] = not request.omit.any(pattern => matches(pattern, topology.atoms[atom].name))
@@ -223,9 +252,13 @@ fn omit_atoms(
     fail Refusal { message: "--omit would cut a molecule in two, between atoms {one} and {other}" }
   }
 
-  var fates = selection.fates.map(its => if its == :kept { Fate.omitted } else { its })
-  for atom in subset.originals { fates[found.molecule_of[atom]] = :kept }
+  subset
+}
 
-  omitted_atoms = selection.subset.originals.size - subset.originals.size
-  Selection { subset, fates, omitted_atoms }
+// Counts the molecules that have an atom in the subset.
+fn count_molecules(found: Molecules, subset: Subset) -> Int {
+  var has_atom = List.filled(found.count(), false)
+  for atom in subset.originals { has_atom[found.molecule_of[atom]] = true }
+
+  has_atom.count(its => its)
 }

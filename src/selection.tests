@@ -14,13 +14,15 @@ test "water is removed, and the other bonds are renumbered" {
   expect selection.subset.originals == [1, 3, 4, 5, 6]
   expect selection.subset.topology.bonds
     == [Bond { first: 4, second: 3 }, Bond { first: 0, second: 1 }]
-  expect selection.fates == [:water, :kept, :kept, :kept]
+  expect selection.fates == [:water, :selected, :selected, :selected]
+  expect selection.molecule_count == 3
 }
 
 test "selecting one chain keeps all of its molecule" {
   selection = select(solvated(), Request { groups: ["light"] })
   expect selection.subset.originals == [1, 3]
-  expect selection.fates == [:water, :kept, :unselected, :unselected]
+  expect selection.fates == [:water, :selected, :unselected, :unselected]
+  expect selection.molecule_count == 1
 }
 
 test "water that's bonded to something else stays with it" {
@@ -81,7 +83,8 @@ test "an omitted atom goes with its bonds, and a molecule with no atom left is g
   selection = select(solvated(), Request { omit: ["A1", "A4", "A1*"] })
   expect selection.subset.originals == [3, 5, 6] and selection.omitted_atoms == 2
   expect selection.subset.topology.bonds == [Bond { first: 2, second: 1 }]
-  expect selection.fates == [:water, :kept, :omitted, :kept]
+  expect selection.fates == [:water, :selected, :selected, :selected]
+  expect selection.molecule_count == 2
 }
 
 test "a name may match only atoms that are removed anyway, which don't count as omitted" {
@@ -173,5 +176,5 @@ test "omitting matches a simple model" (drawn: List<(Group, Bool)>, pairs: List<
   expect selection.subset.originals == left
   expect selection.subset.topology.bonds.map(bond => (left[bond.first], left[bond.second]))
     == bonds.map(bond => (bond.first, bond.second))
-  expect selection.fates.count(its => its == :kept) == molecule_count
+  expect selection.molecule_count == molecule_count
 }

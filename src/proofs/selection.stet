@@ -46,3 +46,16 @@ proof fn refusals_are_right(topology: Topology, request: Request, kept: Subset) 
       and not request.is_water(topology, kept.originals[0])
   }
 }
+
+// With nothing to omit, the molecules are kept or removed whole, so none is cut.
+proof fn selection_is_uncut(topology: Topology, found: Molecules, request: Request, kept: Subset) {
+  require found.follow(topology.bonds),
+    found.are_those_of(topology),
+    request.selects(topology, kept)
+  claim if request.omit.is_empty() { request.is_met_by(topology, kept) }
+
+  if request.omit.is_empty() {
+    molecules.whole_molecules_are_not_cut(found, topology, request.wanted(topology))
+    molecules.only_cuts_change_molecules(kept, topology, request.wanted(topology))
+  }
+}
