@@ -118,7 +118,7 @@ pub fn write(
   }
 
   claim before put_frame(frame, _) {
-    tidy.keeps_touches(not put_frame called, frame, molecules.find(kept.topology), mode)
+    tidy.is_touching_if_gathered(not put_frame called, frame, molecules.find(kept.topology), mode)
   }
 
   // It returns what the user has to be warned of.

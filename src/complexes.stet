@@ -48,7 +48,7 @@ pub spec fn Among.counts(self, pair: Pair, frame: Frame, molecules: Molecules) -
     }
 }
 
-pub spec fn Placement.keeps_touches(
+pub spec fn Placement.keeps_every_touch(
   self,
   frame: Frame,
   molecules: Molecules,
@@ -66,7 +66,7 @@ pub spec fn Placement.keeps_touches(
 pub spec fn goes_around(frame: Frame, molecules: Molecules, among: Among, molecule: Int) -> Bool {
   opaque
   not any placement: Placement {
-    placement.has(molecule) and placement.keeps_touches(frame, molecules, among)
+    placement.has(molecule) and placement.keeps_every_touch(frame, molecules, among)
   }
 }
 
@@ -88,7 +88,7 @@ pub proof fn touching_frame_does_not_go_around(
   claim not goes_around(frame, molecules, among, molecule)
 
   unmoved = Placement { moves: range_list(0, 1 << 32).map(_ => some(Move { x: 0, y: 0, z: 0 })) }
-  prove unmoved.has(molecule) and unmoved.keeps_touches(frame, molecules, among)
+  prove unmoved.has(molecule) and unmoved.keeps_every_touch(frame, molecules, among)
 }
 
 // Whether it's a touch of a small molecule with a large one, which is the largest that it touches,
@@ -128,8 +128,13 @@ pub spec fn keep_ties(moves: [Int], ties: [Tie], i: Int) -> Bool {
   }
 }
 
-// Whether they keep every touch that has to be kept.
-pub spec fn keep_touches(moves: [Int], frame: Frame, molecules: Molecules, i: Int) -> Bool {
+// Whether they line up, along that axis, every touch that has to be kept.
+pub spec fn align_required_touches(
+  moves: [Int],
+  frame: Frame,
+  molecules: Molecules,
+  i: Int,
+) -> Bool {
   opaque
   0 <= i < 3 and every pair: Pair {
     if pair.touches(frame, molecules.molecule_of) and must_keep(pair, frame, molecules) {
@@ -157,7 +162,7 @@ pub fn find_ties(frame: Frame, molecules: Molecules) -> Fit {
   claim every i in 0..3 {
     every moves: List<Int> {
       if moves.size == molecules.count() and keep_ties(moves, result.ties, i) {
-        keep_touches(moves, frame, molecules, i)
+        align_required_touches(moves, frame, molecules, i)
       }
     }
   }
@@ -187,18 +192,18 @@ pub fn find_ties(frame: Frame, molecules: Molecules) -> Fit {
     if tie.leader != molecule { ties.push(tie) }
   }
 
-  prove every tie in ties { last.place(tie.leader).leader == tie.leader } by {
+  prove every tie in ties { last.offset(tie.leader).leader == tie.leader } by {
     leader_is_free(last, tie.molecule, tie.leader)
   }
 
   prove every i in 0..3 {
     every moves: List<Int> {
       if moves.size == molecules.count() and keep_ties(moves, ties, i) {
-        keep_touches(moves, frame, molecules, i)
+        align_required_touches(moves, frame, molecules, i)
       }
     }
   } by {
-    ties_keep_touches(first, last, ties, frame, molecules, moves, i)
+    ties_align_touches(first, last, ties, frame, molecules, moves, i)
   }
 
   Fit { ties, is_any_around }
@@ -308,7 +313,7 @@ fn offer_host(
 fn Joiner.tie_of(edit self, molecule: u32) -> Tie {
   claim @is_shortened(old self)
     and result.molecule == molecule
-    and result.is_at((old self).place(molecule))
+    and result.is_at((old self).offset(molecule))
 
   if @hosts.get(molecule) is some(Host { molecule: host, boxes: some(boxes) }) {
     tie = @forest.tie_of(host)
@@ -326,8 +331,8 @@ type Forest {
   // For a leader, whether its complex's touches go right around the box.
   goes_around: List<Bool>,
 
-  // Each molecule's place in its tree.
-  places: ProofOnly<List<Place>>,
+  // Each molecule's offset from its leader.
+  offsets: ProofOnly<List<Offset>>,
 }
   claim @is_valid()
 
@@ -342,18 +347,18 @@ fn Forest.new(take sizes: List<Int>) -> Forest {
   claim every molecule in 0..result.sizes.size { result.leader(molecule) == molecule }
 
   nodes = List.filled_by(sizes.size, molecule => Node { parent: u32(molecule) })
-  spec places = range_list(0, sizes.size).map(molecule => Place.alone(molecule))
-  Forest { nodes, goes_around: List.filled(sizes.size, false), sizes, places: proof_only(places) }
+  spec offsets = range_list(0, sizes.size).map(molecule => Offset.alone(molecule))
+  Forest { nodes, goes_around: List.filled(sizes.size, false), sizes, offsets: proof_only(offsets) }
 }
 
 // It halves the path as it climbs, so that a long chain of molecules stays quick.
 fn Forest.tie_to_leader(edit self, molecule: u32) -> Tie {
   require molecule < @nodes.size
-  claim @is_shortened(old self) and result.is_at(@places[molecule]) and result.molecule == molecule
+  claim @is_shortened(old self) and result.is_at(@offsets[molecule]) and result.molecule == molecule
 
   var at = molecule, boxes = [0; 3]
   while @nodes[at].parent != at {
-    invariant at < @nodes.size and @places[molecule].is_at(@places[at], boxes)
+    invariant at < @nodes.size and @offsets[molecule].is_at(@offsets[at], boxes)
 
     above = @nodes[@nodes[at].parent]
     shortcut = Node { parent: above.parent, boxes: plus(@nodes[at].boxes, above.boxes) }
@@ -398,8 +403,8 @@ fn Forest.attach(edit self, root: u32, parent: u32, boxes: [Int; 3]) {
   claim @has_joined(old self, parent, root, boxes)
 
   @nodes[root] = Node { parent, boxes }
-  @places = proof_only(
-    @places.map(place => if place.leader == root { place.plus(parent, boxes) } else { place })
+  @offsets = proof_only(
+    @offsets.map(offset => if offset.leader == root { offset.plus(parent, boxes) } else { offset })
   )
   if @goes_around[root] { @goes_around[parent] = true }
 }

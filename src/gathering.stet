@@ -46,11 +46,11 @@ pub table frame_kind(mode: Mode, is_first: Bool, is_written: Bool) -> FrameKind 
 pub type Gatherer {
   pub readonly anchor: Size,
   large: List<Size>,
-  pub readonly previous: Placed? = none,
+  pub readonly previous: Waypoints? = none,
 }
 
 // Where each molecule's middle was put in a frame.
-pub data Placed { middles: List<Int>, box_length: BoxLength }
+pub data Waypoints { middles: List<Int>, box_length: BoxLength }
 
 // Whether a middle is within half a box of where it was, once that's scaled with the box.
 pub spec fn is_no_jump(was: Int, old_length: BoxLength, middle: Int, length: BoxLength) -> Bool {
@@ -59,9 +59,15 @@ pub spec fn is_no_jump(was: Int, old_length: BoxLength, middle: Int, length: Box
 }
 
 // Whether a molecule with this middle hasn't jumped, or in the first frame, is in the box.
-pub spec fn is_on_path(previous: Placed?, molecule: Int, middle: Int, length: BoxLength) -> Bool {
-  some(placed) = previous else return 0 <= middle < length
-  placed.middles.get(molecule) is some(was) and is_no_jump(was, placed.box_length, middle, length)
+pub spec fn is_on_path(
+  previous: Waypoints?,
+  molecule: Int,
+  middle: Int,
+  length: BoxLength,
+) -> Bool {
+  some(waypoints) = previous else return 0 <= middle < length
+  waypoints.middles.get(molecule) is some(was)
+    and is_no_jump(was, waypoints.box_length, middle, length)
 }
 
 // Whether no molecule has two ties, and no leader has one.
@@ -103,11 +109,11 @@ pub fn Gatherer.next_moves(
   proved require every span in spans { span.low <= span.high }
   proved require are_compatible(ties) and every tie in ties { tie.molecule != @anchor }
   claim result.size == spans.size and @anchor == old @anchor
-  claim @previous is some(placed)
-    and placed.box_length == box_length
-    and placed.middles.size == spans.size
+  claim @previous is some(waypoints)
+    and waypoints.box_length == box_length
+    and waypoints.middles.size == spans.size
     and every molecule, span in spans {
-      placed.middles[molecule] == halfway(span.low, span.high) + result[molecule] * box_length
+      waypoints.middles[molecule] == halfway(span.low, span.high) + result[molecule] * box_length
     }
 
   claim every molecule, span in spans {
@@ -151,7 +157,7 @@ pub fn Gatherer.next_moves(
   }
 
   middles = List.filled_by(spans.size, i => spans[i].middle() + moves[i] * box_length)
-  @previous = Placed { middles, box_length }
+  @previous = Waypoints { middles, box_length }
   moves
 }
 

@@ -100,8 +100,13 @@ pub spec fn loss_in(is_first: Bool, frame: Frame, molecules: Molecules, mode: Mo
   }
 }
 
-// Whether a frame has the touches that it needs to be written.
-pub spec fn keeps_touches(is_first: Bool, frame: Frame, molecules: Molecules, mode: Mode) -> Bool {
+// Whether a written frame has the touches that it needs. One that's drifting needs none.
+pub spec fn is_touching_if_gathered(
+  is_first: Bool,
+  frame: Frame,
+  molecules: Molecules,
+  mode: Mode,
+) -> Bool {
   opaque
   (mode == :drift and not is_first) or is_written_touching(frame, molecules)
 }
@@ -140,7 +145,7 @@ pub fn Tidier.tidy(edit self, take frame: Frame, is_written: Bool = true) -> Tid
       @is_after(result.frame)
         and keeps_paths(last, result.frame, @molecules, @mode)
         and if is_written {
-          keeps_touches(last is none, result.frame, @molecules, @mode)
+          is_touching_if_gathered(last is none, result.frame, @molecules, @mode)
             and result.loss == loss_in(last is none, result.frame, @molecules, @mode)
         } else {
           result.loss is none

@@ -5,35 +5,35 @@ part of complexes
 // ## The forest
 
 // A molecule's leader, and how much more than that it's moved.
-spec data Place { leader: Int, boxes: [Int; 3] }
+spec data Offset { leader: Int, boxes: [Int; 3] }
 
-spec fn Place.alone(molecule: Int) -> Place { Place { leader: molecule, boxes: [0, 0, 0] } }
+spec fn Offset.alone(molecule: Int) -> Offset { Offset { leader: molecule, boxes: [0, 0, 0] } }
 
-spec fn Place.plus(self, leader: Int, boxes: [Int; 3]) -> Place {
-  Place { leader, boxes: [@boxes[0] + boxes[0], @boxes[1] + boxes[1], @boxes[2] + boxes[2]] }
+spec fn Offset.plus(self, leader: Int, boxes: [Int; 3]) -> Offset {
+  Offset { leader, boxes: [@boxes[0] + boxes[0], @boxes[1] + boxes[1], @boxes[2] + boxes[2]] }
 }
 
 // Whether it has the same leader as `one`, and is moved by `boxes` more.
-spec fn Place.is_at(self, one: Place, boxes: [Int]) -> Bool {
+spec fn Offset.is_at(self, one: Offset, boxes: [Int]) -> Bool {
   @leader == one.leader and every i in 0..3 { boxes.get(i) == @boxes[i] - one.boxes[i] }
 }
 
-spec fn Tie.is_at(self, place: Place) -> Bool {
-  @leader == place.leader and every i in 0..3 { @boxes[i] == place.boxes[i] }
+spec fn Tie.is_at(self, offset: Offset) -> Bool {
+  @leader == offset.leader and every i in 0..3 { @boxes[i] == offset.boxes[i] }
 }
 
 spec fn Forest.is_valid(self) -> Bool {
-  @nodes.size == @sizes.size == @goes_around.size == @places.size
+  @nodes.size == @sizes.size == @goes_around.size == @offsets.size
     and (every molecule, node in @nodes {
       node.parent < @nodes.size
-        and @places[molecule].is_at(@places[node.parent], node.boxes)
-        and (node.parent == molecule) == (@places[molecule].leader == molecule)
+        and @offsets[molecule].is_at(@offsets[node.parent], node.boxes)
+        and (node.parent == molecule) == (@offsets[molecule].leader == molecule)
         and @ranks_with(node.parent, molecule)
     })
-    and every molecule, place in @places {
-      0 <= place.leader < @nodes.size
-        and @places[place.leader] == Place.alone(place.leader)
-        and @ranks_with(place.leader, molecule)
+    and every molecule, offset in @offsets {
+      0 <= offset.leader < @nodes.size
+        and @offsets[offset.leader] == Offset.alone(offset.leader)
+        and @ranks_with(offset.leader, molecule)
     }
 }
 
@@ -44,7 +44,7 @@ spec fn Forest.ranks_with(self, one: Int, other: Int) -> Bool {
     and (size > its_size or (size == its_size and one <= other))
 }
 
-spec fn Forest.leader(self, molecule: Int) -> Int { @places.get(molecule)?.leader else -1 }
+spec fn Forest.leader(self, molecule: Int) -> Int { @offsets.get(molecule)?.leader else -1 }
 
 spec fn Forest.is_around(self, molecule: Int) -> Bool {
   @goes_around.get(@leader(molecule)) == true
@@ -52,14 +52,14 @@ spec fn Forest.is_around(self, molecule: Int) -> Bool {
 
 // Whether the two are in one tree, which goes around the box or moves `other` by `boxes` more.
 spec fn Forest.keeps(self, one: Int, other: Int, boxes: [Int]) -> Bool {
-  0 <= one < @places.size
-    and 0 <= other < @places.size
+  0 <= one < @offsets.size
+    and 0 <= other < @offsets.size
     and @leader(one) == @leader(other)
-    and (@is_around(one) or @places[other].is_at(@places[one], boxes))
+    and (@is_around(one) or @offsets[other].is_at(@offsets[one], boxes))
 }
 
 spec fn Forest.allows(self, placement: Placement) -> Bool {
-  (every molecule, place in @places { placement.keeps(place.leader, molecule, place.boxes) })
+  (every molecule, offset in @offsets { placement.keeps(offset.leader, molecule, offset.boxes) })
     and every molecule, is_around in @goes_around {
       if is_around { not placement.has(molecule) }
     }
@@ -67,7 +67,7 @@ spec fn Forest.allows(self, placement: Placement) -> Bool {
 
 // Whether it's the forest `before`, with perhaps some shorter paths.
 spec fn Forest.is_shortened(self, before: Forest) -> Bool {
-  @sizes == before.sizes and @places == before.places and @goes_around == before.goes_around
+  @sizes == before.sizes and @offsets == before.offsets and @goes_around == before.goes_around
 }
 
 // Whether it's the forest `before`, with one more touch.
@@ -91,11 +91,11 @@ spec fn Forest.has_joined(self, before: Forest, one: Int, other: Int, boxes: [In
 }
 
 // Where a molecule is tied, which is nowhere if its tree goes around the box.
-spec fn Forest.tied_place(self, molecule: Int) -> Place {
+spec fn Forest.tied_offset(self, molecule: Int) -> Offset {
   if @is_around(molecule) {
-    Place.alone(molecule)
+    Offset.alone(molecule)
   } else {
-    @places.get(molecule) else Place.alone(molecule)
+    @offsets.get(molecule) else Offset.alone(molecule)
   }
 }
 
@@ -106,7 +106,7 @@ spec fn links(touch: Touch, a: Int, b: Int) -> Bool {
 }
 
 // How much more a touch moves one of its two molecules than the other.
-spec fn offset(touch: Touch, molecule: Int, i: Int) -> Int {
+spec fn boxes_for(touch: Touch, molecule: Int, i: Int) -> Int {
   require 0 <= i < 3
 
   if molecule == touch.other { touch.boxes[i] } else { -touch.boxes[i] }
@@ -130,22 +130,22 @@ spec fn Host.is_shown_by(self, guest: u32, touches: [Touch]) -> Bool {
   any touch in touches {
     links(touch, guest, @molecule)
       and if @boxes is some(boxes) {
-        every i in 0..3 { boxes[i] == offset(touch, guest, i) }
+        every i in 0..3 { boxes[i] == boxes_for(touch, guest, i) }
       } else {
         any second in touches {
           links(second, guest, @molecule)
-            and any i in 0..3 { offset(second, guest, i) != offset(touch, guest, i) }
+            and any i in 0..3 { boxes_for(second, guest, i) != boxes_for(touch, guest, i) }
         }
       }
   }
 }
 
-spec fn Joiner.place(self, molecule: u32) -> Place {
+spec fn Joiner.offset(self, molecule: u32) -> Offset {
   if @hosts.get(molecule) is some(Host { molecule: host, boxes: some(boxes) }) {
-    beside = @forest.tied_place(host)
+    beside = @forest.tied_offset(host)
     beside.plus(beside.leader, boxes)
   } else {
-    @forest.tied_place(molecule)
+    @forest.tied_offset(molecule)
   }
 }
 
@@ -223,7 +223,7 @@ proof fn host_is_found(joiner: Joiner, frame: Frame, molecules: Molecules, pair:
       if links(touch, guest, host.molecule)
           and rival.touches(frame, molecule_of)
           and touch.is_made_by(rival, molecule_of) {
-        host.molecule == wanted and every i in 0..3 { offset(touch, guest, i) == -pair.boxes[i] }
+        host.molecule == wanted and every i in 0..3 { boxes_for(touch, guest, i) == -pair.boxes[i] }
       }
     }
   } by {
@@ -246,22 +246,22 @@ spec fn Joiner.follows(self, first: Joiner, frame: Frame, molecules: Molecules) 
 
 // Places the trees that don't go around the box, and leaves the other molecules to `rest`.
 spec fn Forest.placement(self, rest: Placement) -> Placement {
-  claim every molecule, place in @places {
+  claim every molecule, offset in @offsets {
     if @is_around(molecule) {
       result.has(molecule) == rest.has(molecule)
         and every i in 0..3 { result.boxes(molecule, i) == rest.boxes(molecule, i) }
     } else {
-      result.has(molecule) and every i in 0..3 { result.boxes(molecule, i) == place.boxes[i] }
+      result.has(molecule) and every i in 0..3 { result.boxes(molecule, i) == offset.boxes[i] }
     }
   }
 
-  Placement { moves: range_list(0, @places.size).map(molecule => @move_of(molecule, rest)) }
+  Placement { moves: range_list(0, @offsets.size).map(molecule => @move_of(molecule, rest)) }
 }
 
 spec fn Forest.move_of(self, molecule: Int, rest: Placement) -> Move? {
   if @is_around(molecule) { return rest.moves.get(molecule) else none }
-  place = @places.get(molecule) else return none
-  Move { x: place.boxes[0], y: place.boxes[1], z: place.boxes[2] }
+  offset = @offsets.get(molecule) else return none
+  Move { x: offset.boxes[0], y: offset.boxes[1], z: offset.boxes[2] }
 }
 
 // The second search only goes around the box where the first did, and the large molecules alone do.
@@ -273,7 +273,7 @@ proof fn large_placement_suffices(
   large: Placement,
   molecule: Int,
 ) {
-  require last.follows(first, frame, molecules), large.keeps_touches(frame, molecules, :large)
+  require last.follows(first, frame, molecules), large.keeps_every_touch(frame, molecules, :large)
   require 0 <= molecule < molecules.count(),
     large.has(molecule) or not first.forest.is_around(molecule)
   claim not last.forest.is_around(molecule)
@@ -299,7 +299,7 @@ proof fn loop_is_real(first: Joiner, frame: Frame, molecules: Molecules, molecul
 
   // The forest allows any placement that keeps the touches, and none that it allows has a loop.
   prove every placement: Placement {
-    if placement.keeps_touches(frame, molecules, :any_size) { not placement.has(molecule) }
+    if placement.keeps_every_touch(frame, molecules, :any_size) { not placement.has(molecule) }
   } by {
     placement_is_allowed(first, frame, molecules, placement)
   }
@@ -314,10 +314,10 @@ proof fn every_loop_is_found(first: Joiner, frame: Frame, molecules: Molecules) 
   if first.forest.goes_around.find(true) is some(molecule) {
     loop_is_real(first, frame, molecules, molecule)
   } else {
-    placed = first.forest.placement(Placement { moves: [] })
+    placement = first.forest.placement(Placement { moves: [] })
     prove every pair: Pair {
       if pair.touches(frame, molecule_of) {
-        placed.keeps(molecule_of[pair.one], molecule_of[pair.other], pair.boxes)
+        placement.keeps(molecule_of[pair.one], molecule_of[pair.other], pair.boxes)
       }
     } by {
       members_touch_is_kept(first, frame, molecules, pair)
@@ -325,7 +325,7 @@ proof fn every_loop_is_found(first: Joiner, frame: Frame, molecules: Molecules) 
   }
 }
 
-proof fn places_keep_touch(
+proof fn offsets_keep_touch(
   first: Joiner,
   last: Joiner,
   frame: Frame,
@@ -337,7 +337,7 @@ proof fn places_keep_touch(
   require last.follows(first, frame, molecules), pair.touches(frame, molecule_of)
   require must_keep(pair, frame, molecules) or not first.forest.is_around(molecule_of[pair.one])
 
-  claim last.place(molecule_of[pair.other]).is_at(last.place(molecule_of[pair.one]), pair.boxes)
+  claim last.offset(molecule_of[pair.other]).is_at(last.offset(molecule_of[pair.one]), pair.boxes)
 
   one = molecule_of[pair.one]
   members_touch_is_kept(first, frame, molecules, pair)
@@ -350,7 +350,7 @@ proof fn places_keep_touch(
     loop_is_real(first, frame, molecules, one)
     members_touch_is_kept(last, frame, molecules, pair)
     prove every large: Placement {
-      if large.has(one) and large.keeps_touches(frame, molecules, :large) {
+      if large.has(one) and large.keeps_every_touch(frame, molecules, :large) {
         not last.forest.is_around(one)
       }
     } by {
@@ -371,21 +371,21 @@ spec fn Joiner.has_ties(self, ties: [Tie], count: Int) -> Bool {
     every i in 0..j { ties[i].molecule < ties[j].molecule }
   })
     and (every tie in ties {
-      tie.molecule < count and tie.molecule != tie.leader and tie.is_at(@place(tie.molecule))
+      tie.molecule < count and tie.molecule != tie.leader and tie.is_at(@offset(tie.molecule))
     })
     and every molecule: u32 {
-      if molecule < count and @place(molecule).leader != molecule {
+      if molecule < count and @offset(molecule).leader != molecule {
         any tie in ties { tie.molecule == molecule }
       }
     }
 }
 
 proof fn leader_is_free(joiner: Joiner, molecule: u32, leader: u32) {
-  require molecule < joiner.is_guest.size, joiner.place(molecule).leader == leader
-  claim joiner.place(leader) == Place.alone(leader)
+  require molecule < joiner.is_guest.size, joiner.offset(molecule).leader == leader
+  claim joiner.offset(leader) == Offset.alone(leader)
 }
 
-proof fn ties_keep_touches(
+proof fn ties_align_touches(
   first: Joiner,
   last: Joiner,
   ties: [Tie],
@@ -396,12 +396,12 @@ proof fn ties_keep_touches(
 ) {
   require last.follows(first, frame, molecules), last.has_ties(ties, molecules.count())
   require moves.size == molecules.count(), keep_ties(moves, ties, i)
-  claim keep_touches(moves, frame, molecules, i)
+  claim align_required_touches(moves, frame, molecules, i)
 
   molecule_of = molecules.molecule_of
   prove every molecule in molecule_of {
-    place = last.place(molecule)
-    0 <= place.leader < moves.size and moves[molecule] == moves[place.leader] + place.boxes[i]
+    offset = last.offset(molecule)
+    0 <= offset.leader < moves.size and moves[molecule] == moves[offset.leader] + offset.boxes[i]
   }
 
   prove every pair: Pair {
@@ -409,6 +409,6 @@ proof fn ties_keep_touches(
       moves[molecule_of[pair.other]] == moves[molecule_of[pair.one]] + pair.boxes[i]
     }
   } by {
-    places_keep_touch(first, last, frame, molecules, pair)
+    offsets_keep_touch(first, last, frame, molecules, pair)
   }
 }

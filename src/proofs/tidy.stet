@@ -55,19 +55,24 @@ proof fn middle_moves(
   span_gives_middle(span.low + shift, span.high + shift, after, molecule_of, molecule)
 }
 
-spec fn has_middles(placed: gathering.Placed, axis: Axis, molecules: Molecules) -> Bool {
-  placed.box_length == axis.box_length
-    and placed.middles.size == molecules.count()
-    and every molecule, its in placed.middles {
+spec fn has_middles(waypoints: gathering.Waypoints, axis: Axis, molecules: Molecules) -> Bool {
+  waypoints.box_length == axis.box_length
+    and waypoints.middles.size == molecules.count()
+    and every molecule, its in waypoints.middles {
       its == middle(axis, molecules.molecule_of, molecule)
     }
 }
 
-spec fn remembers(previous: gathering.Placed?, last: Frame?, i: Int, molecules: Molecules) -> Bool {
+spec fn remembers(
+  previous: gathering.Waypoints?,
+  last: Frame?,
+  i: Int,
+  molecules: Molecules,
+) -> Bool {
   require 0 <= i < 3
 
   some(frame) = last else return previous is none
-  previous is some(placed) and has_middles(placed, frame.axes[i], molecules)
+  previous is some(waypoints) and has_middles(waypoints, frame.axes[i], molecules)
 }
 
 // Whether a gatherer has gone from `before` to `after` by placing the molecules on this axis.
@@ -78,9 +83,9 @@ spec fn has_placed(
   axis: Axis,
   molecules: Molecules,
 ) -> Bool {
-  after.previous is some(placed)
-    and has_middles(placed, axis, molecules)
-    and every molecule, its in placed.middles {
+  after.previous is some(waypoints)
+    and has_middles(waypoints, axis, molecules)
+    and every molecule, its in waypoints.middles {
       if molecule == before.anchor or kind.follows_every_path {
         gathering.is_on_path(before.previous, molecule, its, axis.box_length)
       }
@@ -96,7 +101,7 @@ spec fn rebuilds(moves: [Int], whole: Frame, i: Int, axis: Axis, molecules: Mole
   0 <= i < 3
     and moves.size == molecules.count()
     and is_moved(whole.axes[i], axis, molecules.molecule_of, moves)
-    and complexes.keep_touches(moves, whole, molecules, i)
+    and complexes.align_required_touches(moves, whole, molecules, i)
 }
 
 // The moves that were made along each axis.
@@ -183,7 +188,7 @@ proof fn moves_cannot_unwind(
 
   molecule_of = molecules.molecule_of
   prove every placement: Placement {
-    if placement.has(molecule) and placement.keeps_touches(after, molecules, among) {
+    if placement.has(molecule) and placement.keeps_every_touch(after, molecules, among) {
       not goes_around(before, molecules, among, molecule)
     }
   } by {
