@@ -117,11 +117,11 @@ fn clean(runs: Runs, options: CleanOptions) {
   claim cleaning.write.calls.size <= 1
 
   // It warns of what's true of the output, once that's saved, and before the report.
-  claim before warn(missing, lost, gaps) {
+  claim before warn(restarts, lost, steps) {
     saving.save returned _ and any cleaning.write(joined, _, _, _, _) returned its_lost {
       lost == its_lost
-        and joined.has_first_missing(missing)
-        and options.stretch.has_first_gap(joined.steps(), gaps)
+        and joined.has_first_missing(restarts)
+        and options.stretch.has_first_missing(joined.steps(), steps)
     }
   }
 
@@ -158,7 +158,7 @@ fn clean(runs: Runs, options: CleanOptions) {
   })
 
   // The output stays even if the report can't be printed, so the warnings go first.
-  warn(joined.find_missing_restarts(), lost, options.stretch.find_gaps(joined.steps()))
+  warn(joined.find_missing_restarts(), lost, options.stretch.find_missing_steps(joined.steps()))
 
   counts = joined.surviving_counts()
   for at, found in joined.recordings { print(report.kept_frames(found, counts[at], choice)) }

@@ -71,12 +71,15 @@ pub fn scattered(take frame: Frame, edit rng: Rng) -> Frame {
 // The atom `one` is within 500 pm of where `other` would be if it were moved by `boxes`.
 pub data NearPair { one: Int, other: Int, boxes: [Int; 3] }
 
-// Returns the moves that bring `other` within 500 pm of `one` on this axis, with the gaps left.
+// Returns the moves that bring `other` within 500 pm of `one` on this axis, each with the
+// separation that it leaves.
 fn near_images(axis: Axis, one: Int, other: Int) -> List<(Int, Int)> {
-  gap = Int(axis.coordinates[other]) - axis.coordinates[one]
+  separation = Int(axis.coordinates[other]) - axis.coordinates[one]
   var images = List<(Int, Int)>()
-  for boxes in (-500 - gap).ceil_div(axis.box_length)..=(500 - gap).floor_div(axis.box_length) {
-    images.push((boxes, gap + boxes * axis.box_length))
+  for boxes in (-500 - separation).ceil_div(axis.box_length)..=(500 - separation).floor_div(
+    axis.box_length
+  ) {
+    images.push((boxes, separation + boxes * axis.box_length))
   }
 
   images

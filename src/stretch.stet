@@ -84,10 +84,11 @@ pub fn Choice.spans(self, step: Int) -> Bool {
   @steps.size > 0 and @steps[0] <= step <= @steps[@steps.size - 1]
 }
 
-// The steps that the stride asks for, up to the last frame in range, that have no frame.
-pub data Gaps { count: Int, first: Step }
+// The steps that the stride asks for, up to the last frame in range, that have no frame. They may
+// leave the written frames unevenly spaced, or lose the whole end of a run.
+pub data MissingSteps { count: Int, first: Step }
 
-spec fn Stretch.is_gap(self, steps: [Step], step: Int) -> Bool {
+spec fn Stretch.lacks(self, steps: [Step], step: Int) -> Bool {
   @stride is some(stride)
     and (any first in steps {
       @starts_at(steps, first) and first <= step and (step - first) % stride == 0
@@ -101,17 +102,17 @@ spec fn Stretch.keeps_stride(self, choice: Choice) -> Bool {
   every step in choice.steps { (step - choice.steps[0]) % (@stride else 1) == 0 }
 }
 
-// Whether `found` has the first gap, or is none if there's no gap.
-pub spec fn Stretch.has_first_gap(self, steps: [Step], found: Gaps?) -> Bool {
+// Whether `found` has the first missing step, or is none if no step is missing.
+pub spec fn Stretch.has_first_missing(self, steps: [Step], found: MissingSteps?) -> Bool {
   opaque
-  (if found is some(gaps) { @is_gap(steps, gaps.first) }) and every step: Step {
-    if @is_gap(steps, step) { found is some(gaps) and gaps.first <= step }
+  (if found is some(missing) { @lacks(steps, missing.first) }) and every step: Step {
+    if @lacks(steps, step) { found is some(missing) and missing.first <= step }
   }
 }
 
 // It counts them without visiting them, since there may be 10^18.
-pub fn Stretch.find_gaps(self, steps: Steps) -> Gaps? {
-  claim @has_first_gap(steps, result)
+pub fn Stretch.find_missing_steps(self, steps: Steps) -> MissingSteps? {
+  claim @has_first_missing(steps, result)
 
   stride = try @stride
   last = try steps.last_where(step => @includes(step))
@@ -120,29 +121,29 @@ pub fn Stretch.find_gaps(self, steps: Steps) -> Gaps? {
   prove written.size > 0 and @starts_at(steps, written[0])
   prove every step in steps { step <= last or not @is_in_range(step) }
 
-  // It finds the last frame that's written before any gap.
+  // It finds the last frame that's written before any missing step.
   var at = 0
   while at + 1 < written.size and written[at + 1] - written[at] == stride {
-    invariant 0 <= at < written.size and @has_no_gap_to(steps, written[at])
+    invariant 0 <= at < written.size and @lacks_none_up_to(steps, written[at])
 
     at += 1
   }
 
-  proof @next_stride_is_first_gap(steps, choice, stride, last, at)
+  proof @next_stride_is_first_missing(steps, choice, stride, last, at)
   if last - written[at] < stride { return none }
   strides = (last - written[0]) / stride
-  Gaps { count: strides - (written.size - 1), first: written[at] + stride }
+  MissingSteps { count: strides - (written.size - 1), first: written[at] + stride }
 }
 
-spec fn Stretch.has_no_gap_to(self, steps: [Step], end: Int) -> Bool {
+spec fn Stretch.lacks_none_up_to(self, steps: [Step], end: Int) -> Bool {
   every step: Step {
-    if @is_gap(steps, step) { step > end }
+    if @lacks(steps, step) { step > end }
   }
 }
 
 // Where the written frames stop being a stride apart, the next step that's asked for is the first
-// gap, unless it's beyond the `last` frame in range.
-proof fn Stretch.next_stride_is_first_gap(
+// that's missing, unless it's beyond the `last` frame in range.
+proof fn Stretch.next_stride_is_first_missing(
   self,
   steps: [Step],
   choice: Choice,
@@ -153,15 +154,17 @@ proof fn Stretch.next_stride_is_first_gap(
   spec written = choice.steps
 
   require @stride == stride, @is_met_by(steps, choice), @keeps_stride(choice)
-  require 0 <= at < written.size, @starts_at(steps, written[0]), @has_no_gap_to(steps, written[at])
+  require 0 <= at < written.size,
+    @starts_at(steps, written[0]),
+    @lacks_none_up_to(steps, written[at])
   require at + 1 == written.size or written[at + 1] - written[at] != stride
   require steps.has(last), @is_in_range(last)
   require every step in steps { step <= last or not @is_in_range(step) }
 
   spec next = written[at] + stride
-  claim if next <= last { @is_gap(steps, next) }
+  claim if next <= last { @lacks(steps, next) }
   claim every step: Step {
-    if @is_gap(steps, step) { next <= step <= last }
+    if @lacks(steps, step) { next <= step <= last }
   } by {
     are_a_stride_apart(written[0], written[at], step, stride)
   }

@@ -19,7 +19,7 @@ test "a range may have no frame in it" {
   expect Stretch { from: 0 }.choose([]).steps == []
 }
 
-test "thinning counts steps from the range's first frame, across any gap" {
+test "thinning counts steps from the range's first frame, across any that are missing" {
   expect Stretch { stride: 200 }.choose(run).steps == [0, 200, 400]
   expect Stretch { from: 50, stride: 200 }.choose(run).steps == [100, 300]
   expect Stretch { stride: 150 }.choose(run).steps == [0, 300]
@@ -33,26 +33,31 @@ test "steps and strides may be as large as a file allows" {
   expect Stretch { from: 1, stride: most }.choose([0, 1, most]).steps == [1]
 }
 
-test "a gap is a step that the stride asks for, up to the last frame in range" {
-  expect Stretch { stride: 50 }.find_gaps(run) == Gaps { count: 4, first: 50 }
-  expect Stretch { stride: 10 }.find_gaps([5, 15, 26, 45, 99]) == Gaps { count: 7, first: 25 }
-  expect Stretch { stride: 100 }.find_gaps(run) is none
-  expect Stretch { stride: 100 }.find_gaps([0, 100, 450]) == Gaps { count: 3, first: 200 }
-  expect Stretch { stride: 100 }.find_gaps([0, 100, 199]) is none
-  expect Stretch { to: 449, stride: 100 }.find_gaps([0, 100, 450]) is none
-  expect Stretch { stride: 1 }.find_gaps([]) is none
-  expect Stretch { from: 0 }.find_gaps([0, 1, 5]) is none
+test "a missing step is one that the stride asks for, up to the last frame in range" {
+  expect Stretch { stride: 50 }.find_missing_steps(run) == MissingSteps { count: 4, first: 50 }
+  expect Stretch { stride: 10 }.find_missing_steps([5, 15, 26, 45, 99])
+    == MissingSteps { count: 7, first: 25 }
+  expect Stretch { stride: 100 }.find_missing_steps(run) is none
+  expect Stretch { stride: 100 }.find_missing_steps([0, 100, 450])
+    == MissingSteps { count: 3, first: 200 }
+  expect Stretch { stride: 100 }.find_missing_steps([0, 100, 199]) is none
+  expect Stretch { to: 449, stride: 100 }.find_missing_steps([0, 100, 450]) is none
+  expect Stretch { stride: 1 }.find_missing_steps([]) is none
+  expect Stretch { from: 0 }.find_missing_steps([0, 1, 5]) is none
 }
 
-test "the most gaps that there can be are counted" {
+test "the most steps that can be missing are counted" {
   most = Int.max_value()
-  expect Stretch { stride: 1 }.find_gaps([0, most]) == Gaps { count: most - 1, first: 1 }
-  expect Stretch { stride: most }.find_gaps([0, most]) is none
-  expect Stretch { stride: most }.find_gaps([1, most]) is none
-  expect Stretch { stride: 2 }.find_gaps([0, most]) == Gaps { count: most / 2, first: 2 }
+  expect Stretch { stride: 1 }.find_missing_steps([0, most])
+    == MissingSteps { count: most - 1, first: 1 }
+  expect Stretch { stride: most }.find_missing_steps([0, most]) is none
+  expect Stretch { stride: most }.find_missing_steps([1, most]) is none
+  expect Stretch { stride: 2 }.find_missing_steps([0, most])
+    == MissingSteps { count: most / 2, first: 2 }
 }
 
-// This doesn't go by how the gaps are counted, but by what someone who reads the output relies on.
+// This doesn't go by how the missing steps are counted, but by what someone who reads the output
+// relies on.
 test "without a warning, no frame in range is a whole stride past the last that was written" (
   frames: List<u8>,
   stretch: (u8, u8, u8),
@@ -61,7 +66,7 @@ test "without a warning, no frame in range is a whole stride past the last that 
   steps = Steps(Set.of(frames).keys().sorted().map(step => Step(step)))
   stride = Stride(1 + Int(extra))
   wanted = Stretch { from: Int(from), to: Int(from) + length, stride }
-  if wanted.find_gaps(steps) is not none { return }
+  if wanted.find_missing_steps(steps) is not none { return }
 
   written = wanted.choose(steps).steps
   for step in steps {

@@ -20,10 +20,11 @@ pub spec fn Pair.touches(self, frame: Frame, molecule_of: [u32]) -> Bool {
   0 <= @one < molecule_of.size
     and 0 <= @other < molecule_of.size
     and molecule_of[@one] != molecule_of[@other]
-    and is_within_reach(@gap(frame, 0), @gap(frame, 1), @gap(frame, 2))
+    and is_within_reach(@separation(frame, 0), @separation(frame, 1), @separation(frame, 2))
 }
 
-pub spec fn Pair.gap(self, frame: Frame, i: Int) -> Int {
+// How far the other atom is above the one along axis `i`, once it has been moved.
+pub spec fn Pair.separation(self, frame: Frame, i: Int) -> Int {
   require 0 <= i < 3
 
   axis = frame.axes[i]
@@ -233,8 +234,8 @@ inline fn Grid.touch_between(self, one: Point, other: Point, image: [Int; 3]) ->
 
   var squared_distance = 0, boxes = [0; 3]
   for i, length in @box_lengths {
-    gap = other.place[i] + image[i] * length - one.place[i]
-    squared_distance += gap * gap
+    separation = other.place[i] + image[i] * length - one.place[i]
+    squared_distance += separation * separation
     boxes[i] = image[i] + one.boxes[i] - other.boxes[i]
   }
 

@@ -3,7 +3,7 @@ import system
 import ./cleaning { LostTouch }
 import ./recording { Recording }
 import ./series { MissingRestarts }
-import ./stretch { Gaps }
+import ./stretch { MissingSteps }
 import ./tidy { Loss }
 
 // A file's name may have control characters in it, which this escapes.
@@ -20,27 +20,27 @@ spec fn has_logged(message: Str) -> Bool {
 }
 
 // Gives the warnings about an output that has been saved.
-pub fn warn(missing: MissingRestarts?, lost: [LostTouch], gaps: Gaps?) {
-  claim if missing is some(found) { has_logged(missing_restarts(found)) }
+pub fn warn(restarts: MissingRestarts?, lost: [LostTouch], steps: MissingSteps?) {
+  claim if restarts is some(found) { has_logged(missing_restarts(found)) }
   claim every loss: Loss {
     if lost_touches(lost, loss) is some(message) { has_logged(message) }
   }
 
-  claim if gaps is some(found) { has_logged(uneven_spacing(found)) }
+  claim if steps is some(found) { has_logged(missing_steps(found)) }
 
   // It gives no others.
   claim log.calls.size
     == [
-      missing is not none,
+      restarts is not none,
       lost.any(entry => entry.loss == :around_box),
       lost.any(entry => entry.loss == :drift),
-      gaps is not none,
+      steps is not none,
     ].count(is_due => is_due)
 
-  if missing is some(found) { log(missing_restarts(found)) }
+  if restarts is some(found) { log(missing_restarts(found)) }
   if lost_touches(lost, :around_box) is some(message) { log(message) }
   if lost_touches(lost, :drift) is some(message) { log(message) }
-  if gaps is some(found) { log(uneven_spacing(found)) }
+  if steps is some(found) { log(missing_steps(found)) }
 }
 
 fn missing_restarts(missing: MissingRestarts) -> Text {
@@ -62,6 +62,7 @@ fn lost_touches(lost: [LostTouch], loss: Loss) -> Text? {
   "warning: {what} in {count}, first at step {first.step}"
 }
 
-fn uneven_spacing(gaps: Gaps) -> Text {
-  "warning: --every finds no frame at {gaps.count.with_noun("step")}, first at step {gaps.first}"
+fn missing_steps(missing: MissingSteps) -> Text {
+  steps = missing.count.with_noun("step")
+  "warning: --every finds no frame at {steps}, first at step {missing.first}"
 }

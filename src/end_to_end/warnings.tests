@@ -180,8 +180,8 @@ test "clean warns of exactly the frames in which it gave up a touch" (seed: u64,
 
     frame = tidier.tidy(frames[if step < restart_step { 0 } else { 1 }]).frame
     written.add(text_form.frame_text(frame))
-    is_parted = scene.near_pairs(frame).any(pair => pair.boxes != [0, 0, 0])
-    if is_parted and (step == 0 or not drifts) { around_box.push(step) }
+    is_apart = scene.near_pairs(frame).any(pair => pair.boxes != [0, 0, 0])
+    if is_apart and (step == 0 or not drifts) { around_box.push(step) }
     if drifts and step > 0 and scene.loses_bonded_touch(frame) { drifted.push(step) }
   }
 
@@ -292,7 +292,7 @@ test "the four warnings come in order, and before the report" with scenarios {
   })
 }
 
-test "the warning about gaps follows the one about touches, and precedes the report"
+test "the warning about --every follows the one about touches, and precedes the report"
     with scenarios {
   with_tool(() => {
     write_salty_runs()

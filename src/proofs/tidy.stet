@@ -132,7 +132,7 @@ spec fn Moves.carry(self, pair: Pair, molecule_of: [u32], sign: Int) -> Pair {
   Pair { one: pair.one, other: pair.other, boxes }
 }
 
-proof fn moves_keep_gaps(
+proof fn moves_keep_separations(
   moves: Moves,
   before: Frame,
   after: Frame,
@@ -198,7 +198,7 @@ proof fn moves_cannot_unwind(
         both.keeps(molecule_of[pair.one], molecule_of[pair.other], pair.boxes)
       }
     } by {
-      moves_keep_gaps(moves, before, after, molecules, pair)
+      moves_keep_separations(moves, before, after, molecules, pair)
     }
   }
 }
@@ -217,7 +217,7 @@ proof fn moves_keep_hosts(
   claim is_with_host(earlier, before, molecules)
 
   molecule_of = molecules.molecule_of
-  moves_keep_gaps(moves, before, after, molecules, earlier)
+  moves_keep_separations(moves, before, after, molecules, earlier)
 
   // Each rival that it had before is still one afterward.
   prove every rival: Pair {
@@ -238,7 +238,7 @@ proof fn moved_frame_is_touching(moves: Moves, before: Frame, after: Frame, mole
     }
   } by {
     earlier = moves.carry(pair, molecule_of, -1)
-    moves_keep_gaps(moves, before, after, molecules, earlier)
+    moves_keep_separations(moves, before, after, molecules, earlier)
     if is_with_host(pair, after, molecules) {
       moves_keep_hosts(moves, before, after, molecules, pair)
     }
@@ -275,7 +275,7 @@ proof fn only_loops_lose_touches(moves: Moves, before: Frame, after: Frame, mole
       if pair.touches(after, molecule_of) { pair.boxes == [0, 0, 0] }
     } by {
       earlier = moves.carry(pair, molecule_of, -1)
-      moves_keep_gaps(moves, before, after, molecules, earlier)
+      moves_keep_separations(moves, before, after, molecules, earlier)
       prove must_keep(earlier, before, molecules)
     }
   }

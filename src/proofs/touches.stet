@@ -88,7 +88,7 @@ spec fn Grid.image_of(self, cell: [Int; 3]) -> [Int; 3] {
   ]
 }
 
-spec fn Grid.gap(self, one: Point, other: Point, image: [Int; 3], i: Int) -> Int {
+spec fn Grid.separation(self, one: Point, other: Point, image: [Int; 3], i: Int) -> Int {
   require 0 <= i < 3
 
   other.place[i] + image[i] * @box_lengths[i] - one.place[i]
@@ -97,9 +97,9 @@ spec fn Grid.gap(self, one: Point, other: Point, image: [Int; 3], i: Int) -> Int
 spec fn Grid.are_near(self, one: Point, other: Point, image: [Int; 3]) -> Bool {
   opaque
   is_within_reach(
-    @gap(one, other, image, 0),
-    @gap(one, other, image, 1),
-    @gap(one, other, image, 2),
+    @separation(one, other, image, 0),
+    @separation(one, other, image, 1),
+    @separation(one, other, image, 2),
   )
 }
 
@@ -173,7 +173,7 @@ proof fn stays_compared(
 
 // ## Points and atoms
 
-proof fn gaps_agree(
+proof fn separations_agree(
   grid: Grid,
   frame: Frame,
   molecule_of: [u32],
@@ -188,7 +188,9 @@ proof fn gaps_agree(
   claim pair.touches(frame, molecule_of)
     == (one.molecule != other.molecule and grid.are_near(one, other, image))
 
-  prove every i in 0..3 { pair.gap(frame, i) == grid.gap(one, other, image, i) }
+  prove every i in 0..3 {
+    pair.separation(frame, i) == grid.separation(one, other, image, i)
+  }
 }
 
 proof fn found_touch_is_real(
@@ -222,13 +224,13 @@ proof fn found_touch_is_real(
     }
   } by {
     pair = Pair { one: a, other: b, boxes: touch.boxes }
-    gaps_agree(grid, frame, molecule_of, one, other, image, pair)
+    separations_agree(grid, frame, molecule_of, one, other, image, pair)
   }
 }
 
 // ## No touch is missed
 
-proof fn reach_limits_each_gap(x: Int, y: Int, z: Int) {
+proof fn reach_limits_each_separation(x: Int, y: Int, z: Int) {
   require is_within_reach(x, y, z)
   claim x.abs() <= 500 and y.abs() <= 500 and z.abs() <= 500
 }
@@ -266,7 +268,7 @@ spec fn Pair.cell_on(self, frame: Frame, i: Int) -> Int {
 }
 
 proof fn pair_is_in_near_cell(frame: Frame, pair: Pair, i: Int) {
-  require 0 <= i < 3, pair.gap(frame, i).abs() <= min(500, frame.axes[i].box_length)
+  require 0 <= i < 3, pair.separation(frame, i).abs() <= min(500, frame.axes[i].box_length)
 
   spec count = cells_across(frame.axes[i].box_length)
   claim -1 <= pair.cell_on(frame, i) - home_on(frame, pair.one, i) <= 1
@@ -296,10 +298,14 @@ proof fn near_pair_is_heard(
 ) {
   require grid.is_of(frame, molecule_of), grid.is_all_searched(heard)
   require pair.touches(frame, molecule_of), molecule_of[pair.other] < molecule_of[pair.one]
-  require every i in 0..3 { pair.gap(frame, i).abs() <= frame.axes[i].box_length }
+  require every i in 0..3 { pair.separation(frame, i).abs() <= frame.axes[i].box_length }
   claim any touch in heard { touch.is_made_by(pair, molecule_of) }
 
-  reach_limits_each_gap(pair.gap(frame, 0), pair.gap(frame, 1), pair.gap(frame, 2))
+  reach_limits_each_separation(
+    pair.separation(frame, 0),
+    pair.separation(frame, 1),
+    pair.separation(frame, 2),
+  )
   pair_is_in_near_cell(frame, pair, 0)
   pair_is_in_near_cell(frame, pair, 1)
   pair_is_in_near_cell(frame, pair, 2)
@@ -320,7 +326,7 @@ proof fn near_pair_is_heard(
       }
     }
   } by {
-    gaps_agree(grid, frame, molecule_of, one, other, image, pair)
+    separations_agree(grid, frame, molecule_of, one, other, image, pair)
     prove grid.is_heard(one, other, image, heard)
   }
 }
@@ -329,7 +335,7 @@ proof fn near_pair_is_heard(
 spec fn Pair.nearer_on(self, frame: Frame, i: Int) -> Int {
   require 0 <= i < 3
 
-  @boxes[i] - @gap(frame, i) / frame.axes[i].box_length
+  @boxes[i] - @separation(frame, i) / frame.axes[i].box_length
 }
 
 // If that isn't `boxes`, the move that leaves them within a box length on the other side.
@@ -343,19 +349,21 @@ spec fn Pair.second_on(self, frame: Frame, i: Int) -> Int {
 spec fn Pair.is_nearer_on(self, far: Pair, frame: Frame, i: Int) -> Bool {
   require 0 <= i < 3
 
-  @gap(frame, i).abs() <= min(far.gap(frame, i).abs(), frame.axes[i].box_length)
+  @separation(frame, i).abs() <= min(far.separation(frame, i).abs(), frame.axes[i].box_length)
 }
 
 proof fn images_are_nearer(frame: Frame, pair: Pair, i: Int) {
   require 0 <= i < 3
 
   spec length = frame.axes[i].box_length
-  spec gap = pair.gap(frame, i)
-  claim (gap + (pair.nearer_on(frame, i) - pair.boxes[i]) * length).abs() <= min(gap.abs(), length)
-  claim (gap + (pair.second_on(frame, i) - pair.boxes[i]) * length).abs() <= min(gap.abs(), length)
+  spec separation = pair.separation(frame, i)
+  claim (separation + (pair.nearer_on(frame, i) - pair.boxes[i]) * length).abs()
+    <= min(separation.abs(), length)
+  claim (separation + (pair.second_on(frame, i) - pair.boxes[i]) * length).abs()
+    <= min(separation.abs(), length)
 }
 
-proof fn shorter_gaps_are_within_reach(x: Int, y: Int, z: Int, a: Int, b: Int, c: Int) {
+proof fn shorter_separations_are_within_reach(x: Int, y: Int, z: Int, a: Int, b: Int, c: Int) {
   require is_within_reach(x, y, z), a.abs() <= x.abs(), b.abs() <= y.abs(), c.abs() <= z.abs()
   claim is_within_reach(a, b, c)
 
@@ -376,13 +384,13 @@ proof fn nearer_pair_is_heard(
   require every i in 0..3 { near.is_nearer_on(pair, frame, i) }
   claim any touch in heard { touch.is_made_by(near, molecule_of) }
 
-  shorter_gaps_are_within_reach(
-    pair.gap(frame, 0),
-    pair.gap(frame, 1),
-    pair.gap(frame, 2),
-    near.gap(frame, 0),
-    near.gap(frame, 1),
-    near.gap(frame, 2),
+  shorter_separations_are_within_reach(
+    pair.separation(frame, 0),
+    pair.separation(frame, 1),
+    pair.separation(frame, 2),
+    near.separation(frame, 0),
+    near.separation(frame, 1),
+    near.separation(frame, 2),
   )
   near_pair_is_heard(grid, frame, molecule_of, heard, near)
 }
@@ -435,7 +443,11 @@ proof fn none_is_missed(grid: Grid, frame: Frame, molecule_of: [u32], heard: [To
       any touch in heard { touch.is_made_by(pair, molecule_of) }
     }
   } by {
-    reach_limits_each_gap(pair.gap(frame, 0), pair.gap(frame, 1), pair.gap(frame, 2))
+    reach_limits_each_separation(
+      pair.separation(frame, 0),
+      pair.separation(frame, 1),
+      pair.separation(frame, 2),
+    )
     near_pair_is_heard(grid, frame, molecule_of, heard, pair)
   }
 }
