@@ -7,7 +7,19 @@ import ./frame { Axis, BoxLength, Frame, Step }
 
 part proofs/packing
 
-pub const summary_size = 43
+// Where each field of a summary begins. The claims give these as FORMAT.md's own numbers, so that
+// they check them.
+const step_at = 0
+const axes_at = step_at + 8
+const positions_checksum_at = axes_at + 3 * axis_size
+const summary_checksum_at = positions_checksum_at + 4
+pub const summary_size = summary_checksum_at + 4
+
+// The same, within one axis's part of the summary.
+const box_length_at = 0
+const origin_at = box_length_at + 4
+const width_at = origin_at + 4
+const axis_size = width_at + 1
 
 type Width = Int where 0 <= it <= 32
 
@@ -114,7 +126,9 @@ pub proof fn damaged_summary_is_refused(bytes: [u8], at: Size, byte: u8) {
   require at < bytes.size, byte != bytes[at]
   claim decode_summary(bytes.with_item_at(at, byte)) fails _
 
-  if at < 39 { crc.crc32_shows_change(0, bytes[..39], at, byte) }
+  if at < summary_checksum_at {
+    crc.crc32_shows_change(0, bytes[..summary_checksum_at], at, byte)
+  }
 }
 
 // So are good positions with any one byte changed, even one of an atom that isn't wanted.
@@ -220,19 +234,25 @@ pub fn decode_summary(bytes: [u8]) -> Summary {
 
   claim if succeeds { result.is_stored_as(bytes) }
 
-  if crc.crc32(0, bytes[..39]) != bytes.load_le32(39) { fail Problem.damaged_summary }
+  if crc.crc32(0, bytes[..summary_checksum_at]) != bytes.load_le32(summary_checksum_at) {
+    fail Problem.damaged_summary
+  }
+
   Summary {
-    step: Step.of(bytes.load_le64(0)) else fail Problem.impossible_summary,
-    axes: [decode_axis(bytes[8..17]), decode_axis(bytes[17..26]), decode_axis(bytes[26..35])],
-    positions_checksum: bytes.load_le32(35),
+    step: Step.of(bytes.load_le64(step_at)) else fail Problem.impossible_summary,
+    axes: [decode_axis(bytes, 0), decode_axis(bytes, 1), decode_axis(bytes, 2)],
+    positions_checksum: bytes.load_le32(positions_checksum_at),
   }
 }
 
-fn decode_axis(bytes: [u8]) -> AxisSummary {
+// Reads axis number `i` from a summary's bytes.
+fn decode_axis(summary: [u8], i: Int) -> AxisSummary {
+  start = axes_at + i * axis_size
+  bytes = summary[start..start + axis_size]
   AxisSummary {
-    box_length: BoxLength.of(bytes.load_le32(0)) else fail Problem.impossible_summary,
-    origin: i32.wrap(bytes.load_le32(4)),
-    width: Width.of(bytes[8]) else fail Problem.impossible_summary,
+    box_length: BoxLength.of(bytes.load_le32(box_length_at)) else fail Problem.impossible_summary,
+    origin: i32.wrap(bytes.load_le32(origin_at)),
+    width: Width.of(bytes[width_at]) else fail Problem.impossible_summary,
   }
 }
 
