@@ -74,7 +74,8 @@ pub spec fn any_goes_around(frame: Frame, molecules: Molecules) -> Bool {
   any molecule in molecules.molecule_of { goes_around(frame, molecules, :any_size, molecule) }
 }
 
-// That excuses nothing that could be written with all of its touches.
+// If every touch in a frame is between the molecules just where they are, no complex goes around
+// the box, since leaving them all unmoved keeps every touch.
 pub proof fn touching_frame_does_not_go_around(
   frame: Frame,
   molecules: Molecules,

@@ -92,12 +92,6 @@ fn cell_of(coordinate: Int, box_length: BoxLength) -> Int {
   (coordinate * cell_count(box_length)).floor_div(box_length)
 }
 
-// No touch is long enough to skip a cell.
-pub proof fn near_atoms_are_in_near_cells(one: i32, other: i32, box_length: BoxLength) {
-  require box_length >= 500, one <= other <= one + 500
-  claim 0 <= cell_of(other, box_length) - cell_of(one, box_length) <= 1
-}
-
 fn Grid.new(frame: Frame, molecule_of: [u32]) -> Grid {
   claim result.is_of(frame, molecule_of)
 
