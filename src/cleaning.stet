@@ -15,6 +15,8 @@ import ./stretch { Choice }
 import ./tidy { Loss, Tidied, Tidier }
 import ./topology { Subset }
 
+part proofs/cleaning
+
 // Whether `frame` has the step and the box of one of a recording's frames, and each kept atom's own
 // coordinates from the file, moved only by whole box lengths.
 spec fn is_copy(frame: Frame, recording: Recording, number: Int, kept: Subset) -> Bool {
@@ -153,43 +155,15 @@ pub fn write(
   spec var latest: Frame? = none
   counts = series.surviving_counts()
   for run, recording in series.recordings {
-    invariant tidier.mode == mode and tidier.is_after(latest) and is_last_followed(latest)
-
-    // A frame only survives if all of the later runs' frames come after it.
-    invariant if latest is some(earlier) { comes_before(earlier.step, series, run) }
-
-    // The earlier runs had no damage that mattered.
-    invariant every done in 0..run {
-      counts[done] < series.recordings[done].frame_count()
-        or series.recordings[done].is_complete()
-        or series.recordings[done].reaches(choice.to)
-    }
-
-    // All that survives of them is done.
-    invariant every done in 0..run {
-      every number in 0..counts[done] { is_done(series.recordings[done].step(number), choice) }
-    }
+    invariant is_up_to_date(tidier, lost, latest, mode)
+    invariant has_reached(series, counts, choice, latest, run, 0)
 
     recording.check_none_hidden(counts[run], choice.to)
     steps = recording.steps()
     file = recording.open()
     for number in 0..counts[run] {
-      invariant tidier.mode == mode and tidier.is_after(latest) and is_last_followed(latest)
-      invariant are_lost(lost, tidier.molecules, mode)
-      invariant if latest is some(earlier) {
-        if number == 0 {
-          comes_before(earlier.step, series, run)
-        } else {
-          earlier.step <= recording.step(number - 1)
-        }
-      }
-
-      // What has been done stays done.
-      invariant every done in 0..run {
-        every its in 0..counts[done] { is_done(series.recordings[done].step(its), choice) }
-      }
-
-      invariant every done in 0..number { is_done(recording.step(done), choice) }
+      invariant is_up_to_date(tidier, lost, latest, mode)
+      invariant has_reached(series, counts, choice, latest, run, number)
 
       if not choice.spans(steps[number]) { continue }
       is_written = choice.writes(steps[number])
@@ -202,12 +176,8 @@ pub fn write(
 
       stored = recording.read_frame(file, number, kept.originals)
       Tidied { frame, loss } = tidy_or_refuse(edit tidier, stored, is_written, recording.name, kept)
-      prove series.survives(run, number)
-      prove is_copy(frame, recording, number, kept)
-
-      // This step is new, so noting it changes nothing about the earlier frames.
-      prove every put_frame(earlier, _) returned _ { earlier.step < frame.step }
-      prove every entry in lost { entry.step < frame.step }
+      prove series.survives(run, number) and is_copy(frame, recording, number, kept)
+      prove is_new(frame.step, lost)
 
       note_followed(frame)
       if is_written { put_frame(frame, add) }
@@ -217,25 +187,6 @@ pub fn write(
   }
 
   lost
-}
-
-spec fn is_last_followed(latest: Frame?) -> Bool {
-  if latest is some(frame) {
-    (last note_followed(followed) returned _ and followed == frame)
-      and (any put_frame(_, _) returned _ { true })
-      and every put_frame(earlier, _) returned _ { earlier.step <= frame.step }
-  } else {
-    not note_followed called and not put_frame called
-  }
-}
-
-// Whether a step is below that of every frame, from this run on.
-spec fn comes_before(step: Int, series: Series, run: Int) -> Bool {
-  every later, recording in series.recordings {
-    if later >= run {
-      every number in 0..recording.frame_count() { step < recording.step(number) }
-    }
-  }
 }
 
 // It does nothing but show the claims each frame that the paths are followed through.
