@@ -1,5 +1,5 @@
 #!/bin/sh
-# Tries each command of the built program, $PROGRAM, on README.md's example. It runs in an empty
+# Tries each command of the built program, $PROGRAM, on the runs in examples/. It runs in an empty
 # folder.
 set -eu
 
