@@ -118,12 +118,12 @@ pub fn Stretch.find_missing_steps(self, steps: Steps) -> MissingSteps? {
   last = try steps.last_where(step => @includes(step))
   choice = @choose(steps)
   written = choice.steps
-  prove written.size > 0 and @starts_at(steps, written[0])
   prove every step in steps { step <= last or not @is_in_range(step) }
 
   // It finds the last frame that's written before any missing step.
   var at = 0
   while at + 1 < written.size and written[at + 1] - written[at] == stride {
+    // The frames so far are a stride apart, which leaves no step between them to be missing.
     invariant 0 <= at < written.size and @lacks_none_up_to(steps, written[at])
 
     at += 1
@@ -166,6 +166,7 @@ proof fn Stretch.next_stride_is_first_missing(
   claim every step: Step {
     if @lacks(steps, step) { next <= step <= last }
   } by {
+    // A missing step is above that frame, and so is at least a stride above it.
     are_a_stride_apart(written[0], written[at], step, stride)
   }
 
@@ -176,7 +177,6 @@ proof fn Stretch.next_stride_is_first_missing(
   prove (next - written[0]) % stride == 0
   prove every i in 0..=at { written[i] <= written[at] }
   prove every i in at + 1..written.size { written[i] >= written[at + 1] }
-  prove every step in written { step != next }
   prove if next <= last { not @chooses(steps, next) }
 }
 

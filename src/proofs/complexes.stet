@@ -297,10 +297,11 @@ proof fn loop_is_real(first: Joiner, frame: Frame, molecules: Molecules, molecul
   require first.forest.is_around(molecule) or first.forest.goes_around.get(molecule) == true
   claim goes_around(frame, molecules, :any_size, molecule)
 
-  // The forest allows any placement that keeps the touches, and none that it allows has a loop.
+  // No placement that the forest allows has a molecule that's in a loop.
   prove every placement: Placement {
     if placement.keeps_every_touch(frame, molecules, :any_size) { not placement.has(molecule) }
   } by {
+    // It allows any that keeps the touches.
     placement_is_allowed(first, frame, molecules, placement)
   }
 }
