@@ -23,7 +23,8 @@ spec fn has_logged(message: Str) -> Bool {
 pub fn warn(restarts: MissingRestarts?, lost: [LostTouch], steps: MissingSteps?) {
   claim if restarts is some(found) { has_logged(missing_restarts(found)) }
   claim every loss: Loss {
-    if lost_touches(lost, loss) is some(message) { has_logged(message) }
+    frames = lost.filter(entry => entry.loss == loss)
+    frames.is_empty() or has_logged(lost_touches(loss, frames))
   }
 
   claim if steps is some(found) { has_logged(missing_steps(found)) }
@@ -38,9 +39,14 @@ pub fn warn(restarts: MissingRestarts?, lost: [LostTouch], steps: MissingSteps?)
     ].count(is_due => is_due)
 
   if restarts is some(found) { log(missing_restarts(found)) }
-  if lost_touches(lost, :around_box) is some(message) { log(message) }
-  if lost_touches(lost, :drift) is some(message) { log(message) }
+  warn_of_loss(lost, :around_box)
+  warn_of_loss(lost, :drift)
   if steps is some(found) { log(missing_steps(found)) }
+}
+
+fn warn_of_loss(lost: [LostTouch], loss: Loss) {
+  frames = lost.filter(entry => entry.loss == loss)
+  if not frames.is_empty() { log(lost_touches(loss, frames)) }
 }
 
 fn missing_restarts(missing: MissingRestarts) -> Text {
@@ -48,18 +54,15 @@ fn missing_restarts(missing: MissingRestarts) -> Text {
   "warning: no file is given for {restarts}, first for restart {missing.first}"
 }
 
-// Returns none if no frame has this kind of loss.
-fn lost_touches(lost: [LostTouch], loss: Loss) -> Text? {
-  claim (result is not none) == any entry in lost { entry.loss == loss }
+fn lost_touches(loss: Loss, frames: [LostTouch]) -> Text {
+  require frames.size > 0
 
-  first = try lost.first_where(entry => entry.loss == loss)
-  count = lost.count(entry => entry.loss == loss).with_noun("frame")
   what = match loss {
     :around_box => "touches go around the box"
     :drift => "--drift loses a touch"
   }
 
-  "warning: {what} in {count}, first at step {first.step}"
+  "warning: {what} in {frames.size.with_noun("frame")}, first at step {frames[0].step}"
 }
 
 fn missing_steps(missing: MissingSteps) -> Text {
