@@ -1,5 +1,4 @@
 // Which runs `clean` joins, and which of their frames survive.
-import arrays
 import random { Rng }
 import server/scenarios { CommandResult, read_file_bytes, run_command, write_file }
 import ../main { refused, with_tool, write_recording }
@@ -85,14 +84,20 @@ test "nothing is written if one water's group differs, or a run is named twice" 
   })
 }
 
+fn draw_three(edit rng: Rng, low: Int, high: Int) -> [Int; 3] {
+  [rng.between(low, high), rng.between(low, high), rng.between(low, high)]
+}
+
 // Returns a frame's text with each atom thrown into some image, and then as it should be written.
 // The atoms are truly near the middle of the box, so that's where they all belong.
 fn draw_frame(edit rng: Rng, step: Int, atom_count: Int, kept: [Int]) -> (Text, Text) {
-  box = arrays.map([0; 3], _ => rng.between(9000, 11_000))
+  box = draw_three(edit rng, 9000, 11_000)
   var stored = List<Position>(), cleaned = List<Position>()
   for atom in 0..atom_count {
-    place = arrays.map(box, _ => rng.between(4500, 5500))
-    stored.push(arrays.map([0, 1, 2], i => place[i] + rng.between(-2, 2) * box[i]))
+    place = draw_three(edit rng, 4500, 5500)
+    var image = place
+    for i, boxes in draw_three(edit rng, -2, 2) { image[i] += boxes * box[i] }
+    stored.push(image)
     if kept.has(atom) { cleaned.push(place) }
   }
 
